@@ -1,0 +1,40 @@
+// Mail addresses, and how the relay compares them.
+import addr
+import smtp
+
+pub type Address = Text where is_address(it), "must be an address such as ann@example.com"
+
+// Mail is grouped and routed by its domain, so an IP address in place of one is refused.
+fn is_address(text: Str) -> Bool {
+  (_, some(host)) = text.cut_last('@') else return false
+  smtp.Address.parse(text) is not none and not host.starts_with("[") and addr.parse(host) is none
+}
+
+// The name that an address is compared by. Case is ignored, or Ann@ would get past a block on ann@.
+pub fn mailbox(address: Str) -> Text { address.lower_ascii() }
+
+pub fn domain(address: Address) -> Text {
+  (_, some(host)) = address.cut_last('@') else panic("an Address has an @")
+  host.lower_ascii()
+}
+
+// Keeps the first spelling of each mailbox.
+pub fn without_repeats(addresses: [Address]) -> List<Address> {
+  var seen = Set<Text>(), firsts = List<Address>()
+  for address in addresses {
+    if seen.add(mailbox(address)) { firsts.push(address) }
+  }
+
+  firsts
+}
+
+test "an address needs a domain name, and can't carry a command" {
+  expect is_address("o'hara+news@Mail.example.com")
+  expect not is_address(each("", "ann", "@x.test", "ann@", "ann@x.test.", "a b@x.test"))
+  expect not is_address(each("ann@[192.0.2.1]", "ann@192.0.2.1", "a@x.test>\r\nRCPT TO:<b@x.test"))
+}
+
+test "case is ignored" {
+  expect domain("Ann@X.Test") == "x.test"
+  expect without_repeats(["Ann@x.test", "bo@x.test", "ann@X.test"]) == ["Ann@x.test", "bo@x.test"]
+}
