@@ -1,0 +1,48 @@
+import ./envelope { Envelope }
+
+const start = Moment.epoch()
+
+fn ledger_with_one_message() -> Ledger {
+  recipients: List<address.Address> = ["ann@a.test", "bo@a.test", "ANN@a.test"]
+  envelope = Envelope { sender: "shop@home.test", kind: :receipt, recipients }
+  var ledger = Ledger {}
+  expect ledger.apply(:queued("m", Mail.new(envelope, start)))
+  ledger
+}
+
+test "each recipient is tracked once, and an acceptance is final" {
+  var ledger = ledger_with_one_message()
+  expect ledger.apply(:updated("m", 0, :accepted))
+  expect not ledger.apply(:updated("m", 0, :waiting(start, "")))
+  expect not ledger.apply(:updated("m", 2, :accepted))
+  expect ledger.mails["m"].recipients.map(each => each.status) == [:accepted, :waiting(start, "")]
+}
+
+test "a message stays until everyone is settled and its failures are reported, once" {
+  var ledger = ledger_with_one_message()
+  expect ledger.apply(:updated("m", 0, :failed(:refused, "554 no")))
+  expect not ledger.apply(each(Entry.reported("m"), Entry.removed("m")))
+
+  expect ledger.apply(:updated("m", 1, :accepted))
+  expect not ledger.apply(:removed("m"))
+  expect ledger.apply(:reported("m"))
+  expect not ledger.apply(:reported("m"))
+  expect ledger.apply(:removed("m")) and ledger.mails.is_empty()
+}
+
+test "a block covers every spelling of the address" {
+  var ledger = Ledger {}
+  expect ledger.apply(:blocked("ann@a.test", "550 unknown"))
+  expect ledger.block_on("Ann@A.test") == "550 unknown" and ledger.block_on("bo@a.test") is none
+}
+
+test "a ledger can be rebuilt from its saved entries" {
+  var ledger = ledger_with_one_message(), rebuilt = Ledger {}
+  expect ledger.apply(:updated("m", 1, :failed(:no_such_person, "550 unknown")))
+  expect ledger.apply(:blocked("bo@a.test", "550 unknown"))
+  ledger.each_entry(entry => {
+    expect bytes.try_decode<Entry>(bytes.encode(entry)) is some(saved) and rebuilt.apply(saved)
+  })
+
+  expect rebuilt == ledger
+}
