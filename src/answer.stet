@@ -1,0 +1,98 @@
+// Works out what a server's replies mean for one recipient.
+
+// How much of a reply is kept. It has to fit on one line of a report.
+const max_reply_bytes = 400
+
+pub data Reply { code: Int, text: Text }
+
+// What the server said to this recipient's own RCPT command.
+pub type OwnReply = missing | accepted | refused(Reply)
+
+// How the transaction as a whole ended.
+pub type Ending =
+  | delivered
+  | refused(Reply)
+  | broken(why: Text)      // The server can't have the whole message.
+  | unanswered(why: Text)  // It may have the whole message.
+  | interrupted            // The relay is stopping, and didn't finish the message.
+
+pub type Answer =
+  | accepted
+  | try_later(Text)
+  | mailbox_full(Text)  // This is retried too, but says nothing about the domain's pace.
+  | not_tried
+  | no_such_person(Text)
+  | refused(Text)  // This is for good, but isn't the address's fault.
+  | unconfirmed(Text)
+
+pub fn Answer.is_retried(self) -> Bool { self is :try_later(_) | :mailbox_full(_) | :not_tried }
+
+pub fn decide(own: OwnReply, ending: Ending) -> Answer {
+  claim (result is :accepted) == (own is :accepted and ending is :delivered)
+
+  // Nobody who may have the message is retried.
+  claim if own is :accepted and ending is :delivered | :unanswered(_) { not result.is_retried() }
+
+  // Nobody is blocked unless their own address was refused for good.
+  claim if result is :no_such_person(_) { own is :refused(reply) and 500 <= reply.code <= 599 }
+
+  // Nobody who was asked to try later is given up on.
+  claim if own is :refused(reply) and 400 <= reply.code <= 499 { result.is_retried() }
+
+  match own {
+    :refused(reply) => own_refusal(reply, was_delivered: ending is :delivered)
+    :accepted | :missing => match ending {
+      :delivered => if own is :accepted { :accepted } else { :not_tried }
+      :refused(reply) if reply.is_permanent() => :refused(reply.line())
+      :refused(reply) => :try_later(reply.line())
+      :broken(why) => :try_later(why)
+      :unanswered(why) => if own is :accepted { :unconfirmed(why) } else { :try_later(why) }
+      :interrupted => :not_tried
+    }
+  }
+}
+
+fn own_refusal(reply: Reply, was_delivered: Bool) -> Answer {
+  if reply.is_permanent() {
+    return if reply.spares_address() {
+      :refused(reply.line())
+    } else {
+      :no_such_person(reply.line())
+    }
+  }
+
+  match reply.detail() {
+    "2.2" => :mailbox_full(reply.line())
+    // There were too many recipients. The rest can go at once, as long as some got through.
+    "5.3" if was_delivered => :not_tried
+    else => :try_later(reply.line())
+  }
+}
+
+fn Reply.is_permanent(self) -> Bool { 500 <= @code <= 599 }
+
+// Whether a permanent reply to RCPT says that the trouble is something other than the address.
+fn Reply.spares_address(self) -> Bool {
+  detail = @detail()
+  is_about_session = @code is 500 | 502..=504 | 521 | 530..=539 | 555
+  is_about_sender = detail is "1.7" | "1.8"
+  is_about_room = @code == 552 or detail is "2.2" | "2.3" or detail.starts_with("3.")
+  is_about_policy = detail.starts_with("7.")
+  is_about_session or is_about_sender or is_about_room or is_about_policy
+}
+
+// The enhanced status code (RFC 3463) without its class, such as "1.1" for 5.1.1, or else "".
+fn Reply.detail(self) -> Str {
+  first_word = @text.words().first() else return ""
+  first_word.strip_prefix("4.") else first_word.strip_prefix("5.") else ""
+}
+
+// The reply as one line of printable ASCII, which is safe in a log or a report.
+pub fn Reply.line(self) -> Text {
+  var line = "{@code} "
+  for char in @text.first_bytes(max_reply_bytes).chars {
+    line.push_char(if char is ' '..='~' { char } else if char.is_space() { ' ' } else { '?' })
+  }
+
+  line
+}
