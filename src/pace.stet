@@ -1,0 +1,68 @@
+// How fast one domain is sent to. It starts at full speed. Each temporary refusal halves the speed,
+// and each batch that's accepted wins a little back, so it settles near what the domain allows.
+
+pub const max_connections = 3
+const max_batch_size = 100  // Every server has to take this many (RFC 5321, 4.5.3.1.8).
+
+// The milliseconds to leave for each recipient, or 0 at full speed.
+pub type Gap = Int where 0 <= it <= max_gap
+
+const first_gap = 10
+const max_gap = 30_000
+const max_burst_ms = 2000  // One batch uses at most this much of a slowed domain's time.
+const rest_after_refusal = 5s
+
+// How long to leave a domain that can't be reached. It doubles each time.
+const first_pause = 2s
+const max_pause = 30m
+
+pub type Pace { pub readonly gap: Gap, pub readonly next_start: Moment, pause: Duration? = none }
+
+pub fn Pace.new(gap: Gap, now: Moment) -> Pace { Pace { gap, next_start: now } }
+
+pub fn Pace.connections(self) -> Size {
+  claim 1 <= result <= max_connections
+
+  if @gap == 0 and @pause is none { max_connections } else { 1 }
+}
+
+pub fn Pace.batch_size(self) -> Size {
+  claim 1 <= result <= max_batch_size
+
+  if @gap == 0 { max_batch_size } else { (max_burst_ms / @gap).clamp(1, max_batch_size) }
+}
+
+pub fn Pace.start_batch(edit self, recipients: Size, now: Moment) {
+  @next_start = now + Duration.from_ms(@gap) * recipients
+}
+
+// `sent_at` is the gap when the batch began. Batches that were out together are often refused
+// together, and that only counts once.
+pub fn Pace.slow_down(edit self, sent_at: Gap, now: Moment) {
+  claim @gap > sent_at or @gap == max_gap
+  claim @gap >= old @gap and @next_start >= old @next_start
+
+  @gap = max(@gap, (sent_at * 2).clamp(first_gap, max_gap))
+  @wait_until(now + max(Duration.from_ms(@gap), rest_after_refusal))
+}
+
+// Takes a 32nd off the gap for each recipient who accepted, and at most a 16th for one batch.
+pub fn Pace.speed_up(edit self, sent_at: Gap, accepted: Size) {
+  claim @gap <= old @gap
+
+  // A domain that accepts mail doesn't stay slow for ever.
+  claim if accepted > 0 and sent_at >= old @gap > 0 { @gap < old @gap }
+
+  // A batch that began before the latest refusal doesn't show that the trouble is over.
+  if sent_at >= @gap { @gap -= (@gap * min(accepted, 2)).ceil_div(32) }
+}
+
+pub fn Pace.note_unreachable(edit self, now: Moment) {
+  pause = if @pause is some(last) { min(last * 2, max_pause) } else { first_pause }
+  @pause = pause
+  @wait_until(now + pause)
+}
+
+pub fn Pace.note_reached(edit self) { @pause = none }
+
+fn Pace.wait_until(edit self, time: Moment) { @next_start = max(@next_start, time) }
