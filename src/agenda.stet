@@ -12,6 +12,8 @@ pub type Agenda {
   newsletters: Waiting = SortedSet.new(),
 }
 
+pub fn Agenda.new() -> Agenda { Agenda {} }
+
 fn Agenda.waiting(self, kind: Kind) -> edit Waiting {
   match kind {
     :receipt => @receipts

@@ -2,10 +2,12 @@
 import bytes { Bytes }
 import ./address
 import ./mail { Mail, Status }
+import ./pace { Gap }
 
 pub type Ledger {
   pub readonly mails: Map<Text, Mail> = Map(),    // by id
   pub readonly blocked: Map<Text, Text> = Map(),  // the refusal that blocked each mailbox
+  pub readonly gaps: Map<Text, Gap> = Map(),      // the pace of each domain that's been slowed
 }
   // An address stays blocked.
   claim every method {
@@ -30,10 +32,13 @@ pub type Entry =
   | queued(id: Text, Mail)
   | updated(id: Text, position: Size, Status)
   | blocked(mailbox: Text, refusal: Text)
+  | paced(domain: Text, Gap)
   | reported(id: Text)
   | removed(id: Text)
 
 pub Entry is Bytes { is_saved = true }
+
+pub fn Ledger.new() -> Ledger { Ledger {} }
 
 // Returns false, and changes nothing, if the entry would break a rule.
 pub fn Ledger.apply(edit self, take entry: Entry) -> Bool {
@@ -47,6 +52,8 @@ pub fn Ledger.apply(edit self, take entry: Entry) -> Bool {
       return message.set_status(position, status)
     }
     :blocked(mailbox, refusal) => @blocked[mailbox] = refusal
+    :paced(domain, 0) => _ = @gaps.swap_remove(domain)
+    :paced(domain, gap) => @gaps[domain] = gap
     :reported(id) => {
       edit message = @mails.get(id) else return false
       return message.mark_reported()
@@ -65,6 +72,7 @@ pub fn Ledger.apply(edit self, take entry: Entry) -> Bool {
 pub fn Ledger.each_entry(self, visit: fn(take Entry)) {
   for id, message in @mails { visit(:queued(id, message)) }
   for mailbox, refusal in @blocked { visit(:blocked(mailbox, refusal)) }
+  for domain, gap in @gaps { visit(:paced(domain, gap)) }
 }
 
 // Returns the refusal that put the address on the blocked list, if it's there.

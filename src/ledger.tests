@@ -40,6 +40,7 @@ test "a ledger can be rebuilt from its saved entries" {
   var ledger = ledger_with_one_message(), rebuilt = Ledger {}
   expect ledger.apply(:updated("m", 1, :failed(:no_such_person, "550 unknown")))
   expect ledger.apply(:blocked("bo@a.test", "550 unknown"))
+  expect ledger.apply(:paced("a.test", 80))
   ledger.each_entry(entry => {
     expect bytes.try_decode<Entry>(bytes.encode(entry)) is some(saved) and rebuilt.apply(saved)
   })

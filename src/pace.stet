@@ -8,7 +8,7 @@ const max_batch_size = 100  // Every server has to take this many (RFC 5321, 4.5
 pub type Gap = Int where 0 <= it <= max_gap
 
 const first_gap = 10
-const max_gap = 30_000
+pub const max_gap = 30_000
 const max_burst_ms = 2000  // One batch uses at most this much of a slowed domain's time.
 const rest_after_refusal = 5s
 

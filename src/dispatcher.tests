@@ -1,0 +1,77 @@
+import ./envelope { Kind }
+
+const start = Moment.epoch()
+
+fn Dispatcher.submit(edit self, id: Str, kind: Kind, recipients: [Address], now: Moment = start) {
+  @admit(id, Envelope { sender: "shop@home.test", kind, recipients }, now)
+}
+
+// Takes the next batch, which has to be for these recipients.
+fn Dispatcher.expect_batch(edit self, recipients: [Address], now: Moment = start) -> Batch {
+  batch = @next_batch(now) else panic("no batch is due")
+  expect batch.picks.map(pick => pick.address) == recipients
+  batch
+}
+
+fn Dispatcher.statuses(self, id: Str) -> List<Status> {
+  @ledger.mails[id].recipients.map(each => each.status)
+}
+
+test "recipients are grouped by domain, and only the one who was deferred is retried" {
+  var relay = Dispatcher.resume(Ledger.new(), start)
+  relay.submit("m", :receipt, ["ann@a.test", "di@b.test", "bo@A.test", "cy@a.test"])
+  batch = relay.expect_batch(["ann@a.test", "bo@A.test", "cy@a.test"])
+  _ = relay.expect_batch(["di@b.test"])
+
+  relay.settle(batch, :answered([:accepted, :try_later("450"), :no_such_person("550")]), start)
+  expect relay.next_batch(start + 59s) is none and relay.next_time() == start + 1m
+  _ = relay.expect_batch(["bo@A.test"], start + 1m)
+}
+
+test "a refusal blocks the address for mail that's already queued, and for later mail" {
+  var relay = Dispatcher.resume(Ledger.new(), start)
+  relay.submit("first", :receipt, ["ann@a.test"])
+  relay.submit("queued", :newsletter, ["ANN@a.test", "bo@a.test"])
+  batch = relay.expect_batch(["ann@a.test"])
+  relay.settle(batch, :answered([:no_such_person("550")]), start)
+  relay.submit("later", :receipt, ["Ann@a.test"])
+
+  _ = relay.expect_batch(["bo@a.test"])
+  expect relay.next_batch(start + 1h) is none
+  expect relay.statuses(each("queued", "later"))[0] == :failed(:blocked, "550")
+}
+
+test "a refusal slows its own domain and no other, even for mail that comes later" {
+  var relay = Dispatcher.resume(Ledger.new(), start)
+  relay.submit("first", :receipt, ["ann@a.test"])
+  batch = relay.expect_batch(["ann@a.test"])
+  relay.settle(batch, :answered([:try_later("450")]), start)
+  relay.submit("second", :receipt, ["bo@a.test", "di@b.test"])
+
+  _ = relay.expect_batch(["di@b.test"])
+  expect relay.next_batch(start) is none
+  _ = relay.expect_batch(["bo@a.test"], start + 5s)
+}
+
+test "a receipt stays in front while its domain can't be reached" {
+  var relay = Dispatcher.resume(Ledger.new(), start)
+  relay.submit("news", :newsletter, ["bo@a.test"])
+  relay.submit("paid", :receipt, ["ann@a.test"])
+  batch = relay.expect_batch(["ann@a.test"])
+  relay.settle(batch, each(Outcome.unreachable("down"), Outcome.turned_away("421")), start)
+  expect relay.next_batch(start + 1s) is none
+  _ = relay.expect_batch(["ann@a.test"], start + 5s)
+}
+
+test "a restart keeps the pace, and retries nobody who was handed the message" {
+  var relay = Dispatcher.resume(Ledger.new(), start)
+  relay.submit("m", :receipt, ["ann@a.test", "bo@a.test", "di@b.test"])
+  batch = relay.expect_batch(["ann@a.test", "bo@a.test"])
+  relay.hand_over("m", [0])
+  relay.settle(relay.expect_batch(["di@b.test"]), :answered([:try_later("450")]), start)
+
+  var again = Dispatcher.resume(relay.ledger, start)
+  expect again.statuses(batch.id)[0] is :failed(:unconfirmed, _)
+  expect again.expect_batch(["bo@a.test"]).gap == 0
+  expect again.expect_batch(["di@b.test"], start + 1m).gap == 10
+}
