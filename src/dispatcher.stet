@@ -1,7 +1,8 @@
 // Decides what to send, and what each answer leads to. It does no I/O, and is told the time.
 //
-// The ledger is the only state that's saved. The lanes and the agenda are rebuilt from it.
+// The ledger is the only state that's saved. The rest is rebuilt from it.
 import bytes
+import sorted { SortedSet }
 import ./address { Address }
 import ./agenda { Agenda }
 import ./answer { Answer }
@@ -13,6 +14,7 @@ import ./pace { Gap, Pace }
 
 const min_retry_delay = 1m
 const max_retry_delay = 1h
+const lifetime = 120h  // RFC 5321, 4.5.4.1, asks for four or five days.
 
 // One message, for some of its recipients at one domain.
 pub data Batch { domain: Text, id: Text, sender: Address?, picks: List<Pick>, gap: Gap }
@@ -27,6 +29,8 @@ pub type Dispatcher {
   pub readonly unsaved: List<u8> = [],  // the ledger's latest entries, encoded
   lanes: Map<Text, Lane> = Map(),
   agenda: Agenda = Agenda.new(),
+  deadlines: SortedSet<(Moment, Text)> = SortedSet.new(),  // when to give up on each message
+  settled: Set<Text> = Set(),  // the messages that `take_settled` hasn't returned yet
 }
 
 pub fn Dispatcher.resume(take saved: Ledger, now: Moment) -> Dispatcher {
@@ -44,6 +48,15 @@ fn Dispatcher.record(edit self, take entry: Entry) {
 
 fn Dispatcher.set_status(edit self, id: Str, position: Size, take status: Status) {
   @record(:updated(id, position, status))
+  @note_progress(id)
+}
+
+fn Dispatcher.note_progress(edit self, id: Str) {
+  message = @ledger.mails[id]
+  if message.is_settled() {
+    _ = @deadlines.remove((message.queued_at + lifetime, id))
+    @settled.add(id)
+  }
 }
 
 // Does nothing if it already has a message with this id.
@@ -75,6 +88,7 @@ fn Dispatcher.line_up(edit self, id: Str, now: Moment) {
   }
 
   for domain in domains { @reschedule(domain, now) }
+  @note_progress(id)
 }
 
 fn Dispatcher.put_in_lane(edit self, domain: Str, id: Str, pick: Pick, now: Moment) {
@@ -86,6 +100,9 @@ fn Dispatcher.put_in_lane(edit self, domain: Str, id: Str, pick: Pick, now: Mome
   gap = @ledger.gaps.get(domain) else 0
   edit queue = @lanes.get_or_insert_by(domain, () => Lane.new(Pace.new(gap, now)))
   queue.add(message.kind, (due, id, pick.position), pick.address)
+
+  // This is set each time, since it may have passed while the recipient was being sent to.
+  _ = @deadlines.add((message.queued_at + lifetime, id))
 }
 
 fn Dispatcher.fail_blocked(edit self, id: Str, pick: Pick) {
@@ -148,6 +165,7 @@ pub fn Dispatcher.settle(edit self, batch: Batch, outcome: Outcome, now: Moment)
 
   edit queue = @lanes[batch.domain]
   queue.finish(batch.picks)
+  queue.trouble = if outcome is :unreachable(why) | :turned_away(why) { why } else { none }
   learn(edit queue.pace, batch.gap, outcome, now)
   gap = queue.pace.gap
   if gap != (@ledger.gaps.get(batch.domain) else 0) { @record(:paced(batch.domain, gap)) }
@@ -199,4 +217,35 @@ fn learn(edit speed: Pace, sent_at: Gap, outcome: Outcome, now: Moment) {
       speed.note_unreachable(now)
     }
   }
+}
+
+// Gives up on the waiting recipients of each message that has been queued for too long.
+pub fn Dispatcher.expire(edit self, now: Moment) {
+  while @deadlines.first() is some((deadline, _)) and deadline <= now {
+    (_, id) = @deadlines.pop_first() else panic("there's a first deadline")
+    for position in 0..@ledger.mails[id].recipients.size { @expire_recipient(id, position, now) }
+  }
+}
+
+fn Dispatcher.expire_recipient(edit self, id: Str, position: Size, now: Moment) {
+  message = @ledger.mails[id]
+  :waiting(due, last_answer) = message.recipients[position].status else return
+  domain = address.domain(message.recipients[position].address)
+  edit queue = @lanes[domain]
+  if not queue.remove(message.kind, (due, id, position)) { return }  // It's being sent right now.
+
+  why = queue.trouble else if last_answer.is_empty() { "its turn never came" } else { last_answer }
+  @set_status(id, position, :failed(:expired, why))
+  @reschedule(domain, now)
+}
+
+// Returns the messages whose last recipient has been settled since the previous call.
+pub fn Dispatcher.take_settled(edit self) -> List<Text> { replace(edit @settled, Set()).keys() }
+
+pub fn Dispatcher.remove(edit self, id: Str) { @record(:removed(id)) }
+
+// Queues a report and notes that its message has one. They're saved together, so there's only one.
+pub fn Dispatcher.admit_report(edit self, about: Str, id: Str, envelope: Envelope, now: Moment) {
+  @record(:reported(about))
+  @admit(id, envelope, now)
 }

@@ -75,3 +75,30 @@ test "a restart keeps the pace, and retries nobody who was handed the message" {
   expect again.expect_batch(["bo@a.test"]).gap == 0
   expect again.expect_batch(["di@b.test"], start + 1m).gap == 10
 }
+
+test "retries get further apart, and end after five days with the last answer" {
+  var relay = Dispatcher.resume(Ledger.new(), start), minutes = List<Int>()
+  relay.submit("m", :receipt, ["ann@a.test"])
+  while relay.next_time() is some(now) {
+    relay.expire(now)
+    batch = relay.next_batch(now) else break
+    minutes.push((now - start).seconds() / 60)
+    relay.settle(batch, :answered([:mailbox_full("452 full")]), now)
+  }
+
+  expect minutes.starts_with([0, 1, 2, 4, 8, 16, 32, 64, 124, 184]) and minutes.last() == 7144
+  expect relay.statuses("m") == [:failed(:expired, "452 full")]
+  expect relay.take_settled() == ["m"] and relay.take_settled().is_empty()
+}
+
+test "a recipient who is being sent to at the deadline expires once that has failed" {
+  var relay = Dispatcher.resume(Ledger.new(), start)
+  relay.submit("m", :receipt, ["ann@a.test"])
+  batch = relay.expect_batch(["ann@a.test"])
+  relay.expire(start + 121h)
+  expect relay.take_settled().is_empty()
+
+  relay.settle(batch, :unreachable("down"), start + 121h)
+  relay.expire(start + 121h)
+  expect relay.statuses("m") == [:failed(:expired, "down")] and relay.lanes.is_empty()
+}

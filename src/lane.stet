@@ -17,6 +17,7 @@ pub data Group { id: Text, kind: Kind, picks: List<Pick>, blocked: List<Pick> }
 
 pub type Lane {
   pub pace: Pace,
+  pub trouble: Text? = none,         // why the latest batch reached no server
   pub readonly in_flight: Size = 0,  // batches, each on its own connection
   receipts: Line = SortedMap.new(),
   newsletters: Line = SortedMap.new(),
