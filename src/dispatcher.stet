@@ -22,7 +22,7 @@ pub data Batch { domain: Text, id: Text, sender: Address?, picks: List<Pick>, ga
 pub type Outcome =
   | answered(List<Answer>)  // one for each pick
   | unreachable(why: Text)  // No server was offered the message.
-  | turned_away(why: Text)  // The same, but because one said to try later.
+  | turned_away(why: Text)  // The same, but because one refused the connection.
 
 pub type Dispatcher {
   pub readonly ledger: Ledger,

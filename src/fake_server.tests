@@ -1,0 +1,114 @@
+// Receiving mail servers for the tests. They accept everything, unless a test scripts a reply.
+import net
+import streams
+import tasks
+
+// What a server does at some point of the conversation.
+pub type Action = say(Text) | drop | accept_and_drop | slowly(Duration)
+
+pub data Delivery { sender: Text, to: Text, text: Text }
+
+pub type FakeServers {
+  // The keys are "greeting", ".", and a command's verb and any address, as in "RCPT ann@a.test".
+  scripts: Map<Text, Deque<Action>> = Map(),
+  heard: List<Text> = [],
+  inboxes: List<Delivery> = [],
+}
+
+pub shared port Servers = FakeServers { script, action_at, times_heard, deliver, deliveries }
+
+pub fn FakeServers.new() -> FakeServers { FakeServers {} }
+
+// Each call scripts one more time that a server reaches this point.
+fn FakeServers.script(edit self, point: Str, action: Action) {
+  @scripts.get_or_insert(point, Deque()).push_back(action)
+}
+
+fn FakeServers.action_at(edit self, point: Str) -> Action? {
+  @heard.push(point)
+  edit script = try @scripts.get(point)
+  script.pop_front()
+}
+
+fn FakeServers.times_heard(self, point: Str) -> Int { @heard.count(each => each == point) }
+
+fn FakeServers.deliver(edit self, delivery: Delivery) {
+  expect not @inboxes.has(delivery)  // Nobody ever gets a message twice.
+  @inboxes.push(delivery)
+}
+
+fn FakeServers.deliveries(self) -> List<Delivery> { @inboxes }
+
+// Who has been sent a message, in order.
+pub fn delivered_to() -> List<Text> { Servers.deliveries().map(each => each.to) }
+
+pub fn serve(listener: net.Conn) {
+  tasks.workers(() => listener.next_client(), client => converse(client) catch _ {})
+}
+
+data HungUp {}
+
+// Returns the reply for this point, or none if the server should accept and then hang up.
+fn reply_at(point: Str, usual: Str) -> Text? {
+  match Servers.action_at(point) {
+    none => usual
+    some(:say(reply)) => reply
+    some(:drop) => fail HungUp {}
+    some(:accept_and_drop) => none
+    some(:slowly(delay)) => {
+      _ = tasks.sleep(delay)
+      usual
+    }
+  }
+}
+
+// Replies, and returns whether the reply was a positive one.
+fn respond(client: net.Conn, point: Str, usual: Str) -> Bool {
+  reply = reply_at(point, usual) else fail HungUp {}
+  client.add("{reply}\r\n")
+  if reply.starts_with("421") { fail HungUp {} }
+  reply[0] is '2' | '3'
+}
+
+fn read_line(client: net.Conn, edit lines: streams.LineReader) -> Text {
+  if not client.next_line(edit lines) { fail HungUp {} }
+  lines.line().utf8_lossy()
+}
+
+fn converse(client: net.Conn) {
+  var lines = streams.LineReader.new(10_000), sender: Text? = none, to = List<Text>()
+  _ = respond(client, "greeting", "220 ready")
+  loop {
+    line = read_line(client, edit lines)
+    address = (line.cut('<').1 else "").cut('>').0
+    match line.cut(' ').0 {
+      "EHLO" => _ = respond(client, "EHLO", "250-hello\r\n250 PIPELINING")
+      "MAIL" => if respond(client, "MAIL {address}", "250 ok") { sender = address }
+      "RCPT" if sender is not none => if respond(client, "RCPT {address}", "250 ok") {
+        to.push(address)
+      }
+      "DATA" if sender is some(from) and not to.is_empty() => if respond(client, "DATA", "354 go") {
+        receive_message(client, edit lines, from, to)
+      }
+      "RSET" => if respond(client, "RSET", "250 ok") { (sender, to) = (none, []) }
+      "QUIT" => _ = respond(client, "QUIT", "221 bye")
+      else => client.add("503 5.5.1 out of order\r\n")
+    }
+  }
+}
+
+fn receive_message(client: net.Conn, edit lines: streams.LineReader, sender: Str, to: [Text]) {
+  var text = ""
+  loop {
+    line = read_line(client, edit lines)
+    if line == "." { break }
+    text.add("{line.trim_prefix(".")}\n")
+  }
+
+  reply = reply_at(".", "250 queued")
+  if (reply else "250").starts_with("2") {
+    for each in to { Servers.deliver(Delivery { sender, to: each, text }) }
+  }
+
+  client.add("{reply else fail HungUp {}}\r\n")
+}

@@ -1,0 +1,152 @@
+// One SMTP connection, and the sending of a message over it.
+import io
+import net
+import smtp
+import tasks
+import ./address { Address }
+import ./answer { Ending, OwnReply, Reply }
+import ./dispatcher { Outcome }
+
+// These are from RFC 5321, 4.5.3.2.
+const reply_timeout = 5m
+const final_reply_timeout = 10m
+
+// A message and who to offer it to. Its text is the `size` bytes of `file` from `start` on.
+pub data Letter { sender: Address?, to: List<Address>, file: io.File, start: Size, size: Size }
+
+pub type Session { connection: net.Conn, client: smtp.Client, outgoing: List<u8> = [] }
+
+// The connection failed or timed out.
+data Lost { why: Text }
+
+fn wire_address(text: Address) -> smtp.Address {
+  smtp.Address.parse(text) else panic("an Address is one that smtp accepts")
+}
+
+// Begins a session, on a new connection, whose first message is `letter`.
+pub fn Session.new(take connection: net.Conn, hostname: Str, letter: Letter) -> Session {
+  options = smtp.Options { start_tls: :never, body_type: :eight_bit_if_offered, size: letter.size }
+  to = letter.to.map(wire_address)
+  client = if letter.sender is some(sender) {
+    smtp.Client.new(hostname, wire_address(sender), to, options)
+  } else {
+    smtp.Client.new_bounce(hostname, to, options)
+  }
+
+  Session { connection, client: client else panic("the name is valid, and there's a recipient") }
+}
+
+// Sends the letter that the session was begun with. Just before the dot that completes the message,
+// it calls `hand_over` with the indexes of the recipients who will get it. If that fails, or the
+// file can't be read, nobody gets the message.
+pub fn Session.send<E>(edit self, letter: Letter, hand_over: fn([Size]) fails E) -> Outcome {
+  ending = @converse(letter, hand_over) catch Lost(lost) {
+    if tasks.is_canceled() { Ending.interrupted } else { Ending.broken(lost.why) }
+  }
+
+  // Whatever happens before MAIL says nothing about the message, even with a 5xx code.
+  if not @client.has_sent_mail_command {
+    match ending {
+      :refused(reply) => return :turned_away(reply.line())
+      :broken(why) => return :unreachable(why)
+      :delivered | :unanswered(_) | :interrupted => {}
+    }
+  }
+
+  :answered(List.filled_by(letter.to.size, index => answer.decide(@own_reply(index), ending)))
+}
+
+fn Session.converse<E>(edit self, letter: Letter, hand_over: fn([Size]) fails E) -> Ending {
+  step = @exchange(reply_timeout)
+  if step is not :send_body { return @refusal(step) }
+
+  @write_body(letter)
+  if @early_reply() is some(early) { return @refusal(early) }
+
+  // From here on a shutdown waits, since giving up would leave the delivery unconfirmed.
+  tasks.uncanceled(forever, () => {
+    var taken = List<Size>()
+    for index in 0..letter.to.size {
+      if @own_reply(index) is :accepted { taken.push(index) }
+    }
+
+    hand_over(taken)
+    @complete_message()
+  })
+}
+
+fn Session.write_body(edit self, letter: Letter) {
+  letter.file.read_with(at: letter.start, chunk => {
+    if not @client.write_data(chunk, edit @outgoing) { panic("the server has asked for the body") }
+    @flush()
+  }) catch io.Error { reason: :canceled, .. } {
+    fail Lost { why: "the relay is stopping" }
+  }
+}
+
+// Sees whether the server gave up during the body. Until the dot is sent, that's safe to retry.
+fn Session.early_reply(edit self) -> smtp.Step? {
+  var input = List<u8>()
+  :ok(count) = Net.read_some(@connection, edit input, 4096)
+    else fail Lost { why: "the server closed the connection" }
+
+  if count == 0 { return none }
+  step = @client.read(input, edit @outgoing)
+  if step is :need_input { @exchange(reply_timeout) } else { step }
+}
+
+fn Session.complete_message(edit self) -> Ending {
+  _ = @client.end_data(edit @outgoing)
+  match @exchange(final_reply_timeout) catch lost { return :unanswered(lost.why) } {
+    :sent | :partly_sent => :delivered
+    :failed(:refused) if 400 <= @client.code <= 599 => :refused(@last_reply())
+    else => :unanswered("the server's answer made no sense")
+  }
+}
+
+fn Session.refusal(self, step: smtp.Step) -> Ending {
+  if step is :failed(:refused) {
+    :refused(@last_reply())
+  } else {
+    :broken("the server's reply made no sense")
+  }
+}
+
+fn Session.last_reply(self) -> Reply { Reply { code: @client.code, text: @client.last_reply_text } }
+
+fn Session.own_reply(self, index: Size) -> OwnReply {
+  match @client.recipient_status(index) {
+    :no_reply => :missing
+    :accepted => :accepted
+    :refused(_, code) => {
+      refusal = @client.refusals.first_where(each => each.index == index) else {
+        panic("the client keeps each refusal")
+      }
+
+      :refused(Reply { code, text: refusal.text })
+    }
+  }
+}
+
+// Trades commands and replies until the client needs something else.
+fn Session.exchange(edit self, timeout: Duration) -> smtp.Step {
+  loop {
+    @flush()
+    step = tasks.limit_waits(timeout, () => @read_replies())
+    if step is not :need_input { return step }
+  }
+}
+
+fn Session.read_replies(edit self) -> smtp.Step {
+  loop {
+    input = @connection.next() catch e { fail Lost { why: "{e}" } }
+    bytes = input else fail Lost { why: "the server closed the connection" }
+    step = @client.read(bytes, edit @outgoing)
+    if step is not :need_input or not @outgoing.is_empty() { return step }
+  }
+}
+
+fn Session.flush(edit self) {
+  if @outgoing.is_empty() { return }
+  @connection.add(replace(edit @outgoing, [])) catch e { fail Lost { why: "{e}" } }
+}
