@@ -1,7 +1,10 @@
 // relay --spool FOLDER COMMAND
 import cli
 import io
+import settings
+import ./config
 import ./submit
+import ./worker
 
 // Sends a company's outgoing mail, at a pace that each receiving domain accepts.
 data Relay {
@@ -11,13 +14,22 @@ data Relay {
 
 type Command =
   | submit(submit.Options)  // queue a message, and print its id
+  | run(worker.Options)     // send the mail
 
 Relay is cli.Cli { spool as "--spool FOLDER", command as "COMMAND" }
+
+fn load_config() -> config.Config {
+  settings.load(() => {
+    :run(options) = cli.given<Relay>().command else panic("only run has a config")
+    config.read(options.config.path())
+  })
+}
 
 fn run(relay: Relay) {
   folder = relay.spool.path()
   match relay.command {
     :submit(options) => submit.run(folder, options)
+    :run(options) => worker.run(folder, load_config(), options.until_empty)
   }
 }
 

@@ -15,7 +15,7 @@ test "a submitted message waits in the inbox with its envelope" with scenarios {
 
     recipients = `"recipients":["ann@a.test","bo@b.test","cy@b.test"]`
     expect read_file("spool/inbox/{submitted.stdout.trim()}")
-      == "\{\"sender\":\"shop@home.test\",\"kind\":\"receipt\",{recipients}}\n{letter}"
+      == "97\n\{\"sender\":\"shop@home.test\",\"kind\":\"receipt\",{recipients}}\n{letter}"
   })
 }
 

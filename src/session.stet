@@ -6,13 +6,14 @@ import tasks
 import ./address { Address }
 import ./answer { Ending, OwnReply, Reply }
 import ./dispatcher { Outcome }
+import ./spool { Stored }
 
 // These are from RFC 5321, 4.5.3.2.
 const reply_timeout = 5m
 const final_reply_timeout = 10m
 
-// A message and who to offer it to. Its text is the `size` bytes of `file` from `start` on.
-pub data Letter { sender: Address?, to: List<Address>, file: io.File, start: Size, size: Size }
+// A message and who to offer it to.
+pub data Letter { sender: Address?, to: List<Address>, stored: Stored }
 
 pub type Session { connection: net.Conn, client: smtp.Client, outgoing: List<u8> = [] }
 
@@ -25,7 +26,12 @@ fn wire_address(text: Address) -> smtp.Address {
 
 // Begins a session, on a new connection, whose first message is `letter`.
 pub fn Session.new(take connection: net.Conn, hostname: Str, letter: Letter) -> Session {
-  options = smtp.Options { start_tls: :never, body_type: :eight_bit_if_offered, size: letter.size }
+  options = smtp.Options {
+    start_tls: :never,
+    body_type: :eight_bit_if_offered,
+    size: letter.stored.size,
+  }
+
   to = letter.to.map(wire_address)
   client = if letter.sender is some(sender) {
     smtp.Client.new(hostname, wire_address(sender), to, options)
@@ -76,7 +82,7 @@ fn Session.converse<E>(edit self, letter: Letter, hand_over: fn([Size]) fails E)
 }
 
 fn Session.write_body(edit self, letter: Letter) {
-  letter.file.read_with(at: letter.start, chunk => {
+  letter.stored.file.read_with(at: letter.stored.start, chunk => {
     if not @client.write_data(chunk, edit @outgoing) { panic("the server has asked for the body") }
     @flush()
   }) catch io.Error { reason: :canceled, .. } {

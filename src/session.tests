@@ -11,7 +11,8 @@ data DiskFull {}
 
 fn send_with<E>(to: [Address], hand_over: fn([Size]) fails E) -> Outcome {
   io.save("mail", "envelope\n{text}")
-  letter = Letter { sender: "shop@home.test", to, file: io.open("mail"), start: 9, size: text.size }
+  stored = Stored { file: io.open("mail"), envelope_start: 0, start: 9, size: text.size }
+  letter = Letter { sender: "shop@home.test", to, stored }
   listener = net.listen("127.0.0.1", 2525)
   tasks.cancel_when(
     () => {

@@ -1,0 +1,56 @@
+// Takes batches to their domains' servers, one after another.
+import net
+import tasks
+import ./answer { Answer }
+import ./config { Config }
+import ./dispatcher { Batch, Outcome }
+import ./office { Office }
+import ./session { Letter, Session }
+import ./spool { Spool }
+
+// Runs until the task is canceled. It fails if the spool can't be read or written.
+pub fn run(mail: Spool, setup: Config) {
+  while office.wait_for_batch() is some(batch) {
+    outcome = deliver(batch, mail, setup)
+    tasks.uncanceled(forever, () => Office.settle(batch, outcome))
+    log_outcome(batch, outcome)
+  }
+}
+
+fn deliver(batch: Batch, mail: Spool, setup: Config) -> Outcome {
+  stored = mail.open(batch.id) catch spool.Damaged(_) {
+    return same_answer(batch, :refused("the relay's copy of the message was removed or damaged"))
+  }
+
+  letter = Letter { sender: batch.sender, to: batch.picks.map(pick => pick.address), stored }
+  server = setup.routes.get(batch.domain) else return :unreachable("the domain has no route")
+  connection = net.connect(server.host, server.port) catch e { return :unreachable("{e}") }
+  var conversation = Session.new(connection, setup.hostname, letter)
+  conversation.send(letter, taken => {
+    Office.hand_over(batch.id, taken.map(index => batch.picks[index].position))
+  })
+}
+
+fn same_answer(batch: Batch, answer: Answer) -> Outcome {
+  :answered(List.filled(batch.picks.size, answer))
+}
+
+fn log_outcome(batch: Batch, outcome: Outcome) {
+  match outcome {
+    :answered(answers) => for index, pick in batch.picks {
+      Log.line("{batch.id} {pick.address}: {describe(answers[index]) else continue}")
+    }
+    :unreachable(why) | :turned_away(why) => Log.line("{batch.domain}: unavailable: {why}")
+  }
+}
+
+fn describe(answer: Answer) -> LogLine? {
+  match answer {
+    :accepted => "accepted"
+    :try_later(why) | :mailbox_full(why) => "deferred: {why}"
+    :not_tried => none
+    :no_such_person(why) => "refused and blocked: {why}"
+    :refused(why) => "refused: {why}"
+    :unconfirmed(why) => "unconfirmed: {why}"
+  }
+}

@@ -1,0 +1,105 @@
+import io
+import server/scenarios { becomes_true, main_host, read_file, run_command, wait, write_file }
+import ./fake_server { Delivery, FakeServers, Servers, delivered_to }
+import ./scene { run_worker, send_everything, start_worker, submit, with_relay }
+
+with scenarios, Servers = FakeServers.new()
+
+fn files_in(folder: Str) -> List<Text> {
+  main_host().run_function(() => io.list_names("spool/{folder}"))
+}
+
+test "each domain gets one copy, and a retry goes only to whoever was deferred" {
+  with_relay(() => {
+    Servers.script("RCPT bo@a.test", :say("451 4.7.1 later"))
+    _ = submit("receipt", "Paid", ["ann@a.test", "di@b.test", "bo@a.test", "cy@a.test"])
+    send_everything()
+
+    expect delivered_to().sorted() == ["ann@a.test", "bo@a.test", "cy@a.test", "di@b.test"]
+    expect Servers.deliveries().last() == Delivery {
+      sender: "shop@home.test",
+      to: "bo@a.test",
+      text: "Subject: Paid\n\nHi there.\n",
+    }
+
+    expect Servers.times_heard(".") == 3 and Servers.times_heard("RCPT ann@a.test") == 1
+    expect files_in("inbox").is_empty() and files_in("queue").is_empty()
+  })
+}
+
+test "a blocked address isn't tried for queued mail, nor after a restart" {
+  with_relay(() => {
+    Servers.script("RCPT ann@a.test", :say("550 5.1.1 unknown"))
+    for number in 0..5 {
+      _ = submit("newsletter", "Issue {number}", ["ann@a.test", "bo@a.test"])
+    }
+
+    worker = start_worker()
+    expect becomes_true(10s, () => delivered_to().count(to => to == "bo@a.test") == 5)
+
+    worker.signal(:kill)
+    _ = submit("receipt", "Paid", ["ann@a.test", "cy@a.test"])
+    _ = start_worker()
+    expect becomes_true(10s, () => delivered_to().has("cy@a.test"))
+    expect Servers.times_heard("RCPT ann@a.test") == 1
+  })
+}
+
+test "a receipt overtakes the newsletters that are waiting for a slowed domain" {
+  with_relay(() => {
+    Servers.script("greeting", :say("421 busy"))
+    _ = start_worker()
+    _ = submit("newsletter", "News", ["ann@a.test"])
+    wait(1s)
+    _ = submit("newsletter", "More news", ["bo@a.test"])
+    _ = submit("receipt", "Paid", ["cy@a.test"])
+    expect becomes_true(10s, () => delivered_to() == ["cy@a.test", "ann@a.test", "bo@a.test"])
+  })
+}
+
+test "a domain that hangs or is down holds up no other" {
+  with_relay(() => {
+    Servers.script("RCPT ann@a.test", :slowly(4m))
+    _ = submit("receipt", "Paid", ["ann@a.test", "ed@down.test"])
+    _ = submit("newsletter", "News", ["di@b.test"])
+    _ = start_worker()
+    expect becomes_true(1s, () => delivered_to() == ["di@b.test"])
+  })
+}
+
+test "SIGTERM waits for the answer to a finished message, and leaves the rest for the next run" {
+  with_relay(() => {
+    Servers.script(".", :slowly(10s))
+    Servers.script("RCPT di@b.test", :slowly(1m))
+    _ = submit("receipt", "Paid", ["ann@a.test", "di@b.test"])
+    worker = start_worker()
+    wait(1s)
+    worker.signal(:term)
+    expect worker.wait_for_exit(15s) == 0 and delivered_to() == ["ann@a.test"]
+
+    send_everything()
+    expect delivered_to() == ["ann@a.test", "di@b.test"]
+  })
+}
+
+test "a second worker refuses to start, and so does one with a bad config" {
+  with_relay(() => {
+    _ = start_worker()
+    wait(1s)
+    expect run_command(run_worker).exit_code == 1
+
+    write_file("relay.json", `{"hostname": "relay.test", "routes": {"a.test": "nowhere"}}`)
+    expect run_command(run_worker).stderr.contains("must be HOST:PORT")
+  })
+}
+
+test "a damaged file is set aside, and the other mail goes on" {
+  with_relay(() => {
+    contents = each("", "junk", "99\n\{}", "2\n\{}")
+    id = submit("receipt", "Damaged", ["ann@a.test"])
+    write_file("spool/inbox/{id}", contents)
+    _ = submit("receipt", "Paid", ["bo@a.test"])
+    send_everything()
+    expect delivered_to() == ["bo@a.test"] and read_file("spool/undelivered/{id}") == contents
+  })
+}
