@@ -18,6 +18,10 @@ pub fn domain(address: Address) -> Text {
   host.lower_ascii()
 }
 
+pub fn for_smtp(address: Address) -> smtp.Address {
+  smtp.Address.parse(address) else panic("an Address is one that smtp accepts")
+}
+
 // Keeps the first spelling of each mailbox.
 pub fn without_repeats(addresses: [Address]) -> List<Address> {
   var seen = Set<Text>(), firsts = List<Address>()

@@ -2,38 +2,70 @@
 //
 // A file enters queue/ before its message enters the ledger, and leaves before its message does. So
 // after a crash, a file that the ledger doesn't know is one that has never been sent.
+import ./config { Hostname }
+import ./envelope { Envelope }
+import ./mail { Mail }
 import ./office { Arrival, Office }
+import ./report
 import ./spool { Spool }
 
 // Admits whatever the last run moved to the queue and didn't record, along with any new mail.
-pub fn recover(mail: Spool) {
-  _ = mail.take_in()
-  mail.sync()
-  admit(mail, mail.queued_ids().filter(id => not Office.knows(id)))
+pub fn recover(files: Spool) {
+  files.sync()
+  var arrivals = List<Arrival>()
+  for left in read_arrivals(files, files.queued_ids().filter(id => not Office.knows(id))) {
+    // A report that the ledger doesn't know is still due, so it will be written again.
+    if left.envelope.sender is none { files.remove(left.id) } else { arrivals.push(left) }
+  }
+
+  Office.admit(arrivals + read_arrivals(files, files.take_in()))
 }
 
-pub fn take_in(mail: Spool) { admit(mail, mail.take_in()) }
+pub fn take_in(files: Spool) {
+  arrivals = read_arrivals(files, files.take_in())
+  if not arrivals.is_empty() { Office.admit(arrivals) }
+}
 
-fn admit(mail: Spool, ids: [Text]) {
+fn read_arrivals(files: Spool, ids: [Text]) -> List<Arrival> {
   var arrivals = List<Arrival>()
   for id in ids {
-    envelope = mail.open(id).envelope() catch spool.Damaged(_) {
+    envelope = files.open(id).envelope() catch spool.Damaged(_) {
       Log.line("{id}: the file is damaged, so it was moved to undelivered/")
-      mail.set_aside(id)
+      files.set_aside(id)
       continue
     }
 
     arrivals.push(Arrival { id, envelope })
   }
 
-  if not arrivals.is_empty() { Office.admit(arrivals) }
+  arrivals
 }
 
-pub fn clear_settled(mail: Spool) {
+// Reports the failures of each message whose recipients are all settled, and then forgets it.
+pub fn clear_settled(files: Spool, hostname: Hostname) {
   ids = Office.collect_settled()
   if ids.is_empty() { return }
 
-  for id in ids { mail.remove(id) }
-  mail.sync()
+  for id in ids {
+    message = Office.settled_mail(id)
+    if message.is_report_due() { queue_report(files, id, message, hostname) }
+    if message.sender is none and message.has_failures() {
+      Log.line("{id}: this report wasn't delivered, so it was moved to undelivered/")
+      files.set_aside(id)
+    } else {
+      files.remove(id)
+    }
+  }
+
+  files.sync()
   Office.remove(ids)
+}
+
+fn queue_report(files: Spool, id: Str, message: Mail, hostname: Hostname) {
+  sender = message.sender else panic("a report is only due to a sender")
+  headers = files.open(id).headers() catch spool.Damaged(_) { [] }
+  envelope = Envelope { sender: none, kind: :receipt, recipients: [sender] }
+  report_id = files.enqueue(envelope, report.write(id, message, headers, hostname, Clock.now()))
+  Office.admit_report(id, Arrival { id: report_id, envelope })
+  Log.line("{id}: its failures are reported to {sender} in {report_id}")
 }

@@ -1,12 +1,11 @@
 // The worker's config file.
 import json { Json }
 import settings
-import smtp
 import system
+import ./address { Address }
 
 // What the relay calls itself to other servers, and the domain that its reports come from.
-pub type Hostname = Text
-  where smtp.Address.parse("postmaster@{it}") is not none, "must be a host name"
+pub type Hostname = Text where Address.of("postmaster@{it}") is not none, "must be a host name"
 
 pub data Config {
   hostname: Hostname,

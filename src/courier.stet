@@ -9,16 +9,16 @@ import ./session { Letter, Session }
 import ./spool { Spool }
 
 // Runs until the task is canceled. It fails if the spool can't be read or written.
-pub fn run(mail: Spool, setup: Config) {
+pub fn run(files: Spool, setup: Config) {
   while office.wait_for_batch() is some(batch) {
-    outcome = deliver(batch, mail, setup)
+    outcome = deliver(batch, files, setup)
     tasks.uncanceled(forever, () => Office.settle(batch, outcome))
     log_outcome(batch, outcome)
   }
 }
 
-fn deliver(batch: Batch, mail: Spool, setup: Config) -> Outcome {
-  stored = mail.open(batch.id) catch spool.Damaged(_) {
+fn deliver(batch: Batch, files: Spool, setup: Config) -> Outcome {
+  stored = files.open(batch.id) catch spool.Damaged(_) {
     return same_answer(batch, :refused("the relay's copy of the message was removed or damaged"))
   }
 

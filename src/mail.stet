@@ -73,12 +73,11 @@ pub fn Mail.is_settled(self) -> Bool {
   @unsettled == 0
 }
 
+pub fn Mail.has_failures(self) -> Bool { @recipients.any(each => each.status is :failed(_, _)) }
+
 // The report waits until every recipient is settled, so that one report covers them all.
 pub fn Mail.is_report_due(self) -> Bool {
-  @is_settled()
-    and not @is_reported
-    and @sender is not none
-    and @recipients.any(each => each.status is :failed(_, _))
+  @is_settled() and not @is_reported and @sender is not none and @has_failures()
 }
 
 // Returns false if no report is due.

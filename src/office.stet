@@ -6,6 +6,7 @@ import server/wal
 import ./dispatcher { Batch, Dispatcher, Outcome }
 import ./envelope { Envelope }
 import ./ledger { Entry, Ledger }
+import ./mail { Mail }
 
 const journal_name = "ledger"
 const changed = tasks.Notify.new()
@@ -22,6 +23,8 @@ pub shared port Office = Desk {
   hand_over,
   settle,
   collect_settled,
+  settled_mail,
+  admit_report,
   remove,
   is_empty,
 }
@@ -87,7 +90,15 @@ fn Desk.collect_settled(edit self) -> List<Text> fails error.Error {
   @dispatcher.expire(Clock.now())
   @save()
   if @next_time() != planned { changed.wake_all() }
-  @dispatcher.take_settled().filter(id => not @dispatcher.ledger.mails[id].is_report_due())
+  @dispatcher.take_settled()
+}
+
+fn Desk.settled_mail(self, id: Str) -> Mail { @dispatcher.ledger.mails[id] }
+
+fn Desk.admit_report(edit self, about: Str, report: Arrival) fails error.Error {
+  @dispatcher.admit_report(about, report.id, report.envelope, Clock.now())
+  @save()
+  changed.wake_all()
 }
 
 fn Desk.remove(edit self, ids: [Text]) fails error.Error {

@@ -20,10 +20,6 @@ pub type Session { connection: net.Conn, client: smtp.Client, outgoing: List<u8>
 // The connection failed or timed out.
 data Lost { why: Text }
 
-fn wire_address(text: Address) -> smtp.Address {
-  smtp.Address.parse(text) else panic("an Address is one that smtp accepts")
-}
-
 // Begins a session, on a new connection, whose first message is `letter`.
 pub fn Session.new(take connection: net.Conn, hostname: Str, letter: Letter) -> Session {
   options = smtp.Options {
@@ -32,9 +28,9 @@ pub fn Session.new(take connection: net.Conn, hostname: Str, letter: Letter) -> 
     size: letter.stored.size,
   }
 
-  to = letter.to.map(wire_address)
+  to = letter.to.map(address.for_smtp)
   client = if letter.sender is some(sender) {
-    smtp.Client.new(hostname, wire_address(sender), to, options)
+    smtp.Client.new(hostname, address.for_smtp(sender), to, options)
   } else {
     smtp.Client.new_bounce(hostname, to, options)
   }

@@ -12,6 +12,8 @@ import json
 import uuid
 import ./envelope { Envelope }
 
+const max_quoted_bytes = 65_536
+
 pub type Spool { top: Path }
 
 // A message's text is the `size` bytes of its file from `start` on.
@@ -54,6 +56,13 @@ pub fn Spool.submit(self, envelope: Envelope, take message: io.Reader) -> Text {
   id
 }
 
+// Saves a message of the worker's own straight into the queue, and returns its id.
+pub fn Spool.enqueue(self, envelope: Envelope, message: Str) -> Text {
+  id = new_id()
+  io.save("{@queue()}/{id}", file_head(envelope) + message)
+  id
+}
+
 // Moves new messages to the queue, and returns their ids.
 pub fn Spool.take_in(self) -> List<Text> {
   ids = list_ids(@inbox())
@@ -89,6 +98,19 @@ pub fn Spool.open(self, id: Str) -> Stored {
 pub fn Stored.envelope(self) -> Envelope {
   encoded = @file.read_exact(@envelope_start, @start - @envelope_start) else fail Damaged {}
   json.decode_saved<Envelope>(encoded) catch _ { fail Damaged {} }
+}
+
+// The message up to its first empty line, or as much of that as is worth quoting.
+pub fn Stored.headers(self) -> List<u8> {
+  head = @file.read_exact(@start, min(@size, max_quoted_bytes)) else fail Damaged {}
+  var headers = List<u8>()
+  for line in head.split('\n') {
+    if line.is_empty() or line == "\r" { break }
+    headers.extend(line)
+    headers.push('\n')
+  }
+
+  headers
 }
 
 // The removal isn't durable until `sync`.

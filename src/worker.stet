@@ -22,22 +22,22 @@ pub Options is cli.Cli
 // Returns after SIGTERM or Ctrl-C. It fails if the spool can't be read or written, since it
 // couldn't then keep track of who has had what.
 pub fn run(folder: Path, setup: Config, until_empty: Bool) {
-  mail = Spool.create(folder)
-  with Office = Desk.open(mail.journal()) {
-    clerk.recover(mail)
+  files = Spool.create(folder)
+  with Office = Desk.open(files.journal()) {
+    clerk.recover(files)
     _ = sockets.until_signal([:term, :int], shutdown_grace, () => {
       tasks.all(
-        () => unless_stopping(() => keep_house(mail, until_empty)),
-        () => tasks.each_index(couriers, _ => unless_stopping(() => courier.run(mail, setup))),
+        () => unless_stopping(() => keep_house(files, setup, until_empty)),
+        () => tasks.each_index(couriers, _ => unless_stopping(() => courier.run(files, setup))),
       )
     })
   }
 }
 
-fn keep_house(mail: Spool, until_empty: Bool) {
+fn keep_house(files: Spool, setup: Config, until_empty: Bool) {
   loop {
-    clerk.clear_settled(mail)
-    clerk.take_in(mail)
+    clerk.clear_settled(files, setup.hostname)
+    clerk.take_in(files)
     if until_empty and Office.is_empty() { return tasks.cancel_siblings() }
     if tasks.sleep(poll_interval) is not :woke { return }
   }

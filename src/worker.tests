@@ -1,5 +1,7 @@
 import io
-import server/scenarios { becomes_true, main_host, read_file, run_command, wait, write_file }
+import server/scenarios {
+  becomes_true, main_host, move_clock, read_file, remove_file, run_command, wait, write_file,
+}
 import ./fake_server { Delivery, FakeServers, Servers, delivered_to }
 import ./scene { run_worker, send_everything, start_worker, submit, with_relay }
 
@@ -101,5 +103,65 @@ test "a damaged file is set aside, and the other mail goes on" {
     _ = submit("receipt", "Paid", ["bo@a.test"])
     send_everything()
     expect delivered_to() == ["bo@a.test"] and read_file("spool/undelivered/{id}") == contents
+  })
+}
+
+fn reports() -> List<Delivery> { Servers.deliveries().filter(each => each.sender == "") }
+
+test "the sender gets one report, once the last recipient is settled" {
+  with_relay(() => {
+    Servers.script("RCPT ann@a.test", :say("550 5.1.1 unknown"))
+    Servers.script("RCPT di@b.test", :say("554 5.7.1 no spam"))
+    _ = submit("newsletter", "News", ["ann@a.test", "bo@a.test", "di@b.test", "ed@down.test"])
+    _ = start_worker()
+    wait(1m)
+    expect reports().is_empty()
+
+    move_clock(120h)
+    wait(1m)
+    [report] = reports() else panic("there should be one report")
+    expect report.to == "shop@home.test"
+    for line in [
+      "Subject: News",
+      "ann@a.test: 550 5.1.1",
+      "di@b.test: 554 5.7.1",
+      "ed@down.test: ",
+    ] {
+      expect report.text.contains(line)
+    }
+
+    expect not report.text.contains("bo@a.test") and files_in("queue").is_empty()
+  })
+}
+
+test "a delivery that's never confirmed is reported, and isn't repeated" {
+  with_relay(() => {
+    Servers.script(".", :accept_and_drop)
+    _ = submit("receipt", "Paid", ["ann@a.test"])
+    send_everything()
+    expect delivered_to() == ["ann@a.test", "shop@home.test"]
+    expect reports()[0].text.contains("wasn't confirmed")
+  })
+}
+
+test "a report that's refused is kept, and causes no other" {
+  with_relay(() => {
+    for to in ["ann@a.test", "shop@home.test"] { Servers.script("RCPT {to}", :say("550 unknown")) }
+    _ = submit("receipt", "Paid", ["ann@a.test"])
+    send_everything()
+    expect Servers.times_heard("MAIL ") == 1
+    [id] = files_in("undelivered") else panic("one file should be kept")
+    expect read_file("spool/undelivered/{id}") is some(kept) and kept.contains("ann@a.test: 550")
+  })
+}
+
+test "a queued message whose file is removed is reported" {
+  with_relay(() => {
+    Servers.script("RCPT ann@a.test", :say("451 later"))
+    id = submit("receipt", "Paid", ["ann@a.test"])
+    _ = start_worker()
+    wait(1s)
+    remove_file("spool/queue/{id}")
+    expect becomes_true(2m, () => reports() is [report] and report.text.contains("was removed"))
   })
 }
