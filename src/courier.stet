@@ -5,6 +5,7 @@ import ./answer { Answer }
 import ./config { Config }
 import ./dispatcher { Batch, Outcome }
 import ./office { Office }
+import ./pool { Pool }
 import ./session { Letter, Session }
 import ./spool { Spool }
 
@@ -14,6 +15,7 @@ pub fn run(files: Spool, setup: Config) {
     outcome = deliver(batch, files, setup)
     tasks.uncanceled(forever, () => Office.settle(batch, outcome))
     log_outcome(batch, outcome)
+    pool.trim()
   }
 }
 
@@ -23,12 +25,27 @@ fn deliver(batch: Batch, files: Spool, setup: Config) -> Outcome {
   }
 
   letter = Letter { sender: batch.sender, to: batch.picks.map(pick => pick.address), stored }
+
+  // A server may close an idle connection at any time, so that's not held against the domain.
+  while Pool.borrow(batch.domain) is some(idle) {
+    var reused = take idle
+    reused.begin(letter)
+    outcome = send(reused, batch, letter)
+    if outcome is :answered(_) { return outcome }
+  }
+
   server = setup.routes.get(batch.domain) else return :unreachable("the domain has no route")
   connection = net.connect(server.host, server.port) catch e { return :unreachable("{e}") }
-  var conversation = Session.new(connection, setup.hostname, letter)
-  conversation.send(letter, taken => {
+  send(Session.new(connection, setup.hostname, letter), batch, letter)
+}
+
+fn send(take begun: Session, batch: Batch, letter: Letter) -> Outcome {
+  outcome = begun.send(letter, taken => {
     Office.hand_over(batch.id, taken.map(index => batch.picks[index].position))
   })
+
+  if begun.is_reusable { Pool.give_back(batch.domain, begun) }
+  outcome
 }
 
 fn same_answer(batch: Batch, answer: Answer) -> Outcome {

@@ -12,10 +12,18 @@ import ./spool { Stored }
 const reply_timeout = 5m
 const final_reply_timeout = 10m
 
+// A firewall may have forgotten an idle connection, and a new one is quicker than waiting for that.
+const reset_timeout = 20s
+
 // A message and who to offer it to.
 pub data Letter { sender: Address?, to: List<Address>, stored: Stored }
 
-pub type Session { connection: net.Conn, client: smtp.Client, outgoing: List<u8> = [] }
+pub type Session {
+  connection: net.Conn,
+  client: smtp.Client,
+  outgoing: List<u8> = [],
+  pub readonly is_reusable: Bool = false,
+}
 
 // The connection failed or timed out.
 data Lost { why: Text }
@@ -26,6 +34,7 @@ pub fn Session.new(take connection: net.Conn, hostname: Str, letter: Letter) -> 
     start_tls: :never,
     body_type: :eight_bit_if_offered,
     size: letter.stored.size,
+    keep_open: true,
   }
 
   to = letter.to.map(address.for_smtp)
@@ -38,13 +47,29 @@ pub fn Session.new(take connection: net.Conn, hostname: Str, letter: Letter) -> 
   Session { connection, client: client else panic("the name is valid, and there's a recipient") }
 }
 
-// Sends the letter that the session was begun with. Just before the dot that completes the message,
+// Begins another message on a session that's reusable.
+pub fn Session.begin(edit self, letter: Letter) {
+  sender = letter.sender.map(address.for_smtp)
+  to = letter.to.map(address.for_smtp)
+  step = @client.start_next_message(sender, to, letter.stored.size, false, edit @outgoing)
+  if step is not :need_input { panic("the session is reusable") }
+}
+
+pub fn Session.quit(take self) {
+  @client.quit(edit @outgoing)
+  tasks.limit_waits(1s, () => @flush()) catch _ {}  // Nothing depends on the server hearing it.
+  Net.shutdown(@connection)
+}
+
+// Sends the letter that was last begun. Just before the dot that completes the message,
 // it calls `hand_over` with the indexes of the recipients who will get it. If that fails, or the
 // file can't be read, nobody gets the message.
 pub fn Session.send<E>(edit self, letter: Letter, hand_over: fn([Size]) fails E) -> Outcome {
   ending = @converse(letter, hand_over) catch Lost(lost) {
     if tasks.is_canceled() { Ending.interrupted } else { Ending.broken(lost.why) }
   }
+
+  @is_reusable = ending is :delivered or (ending is :refused(_) and @client.can_send_again())
 
   // Whatever happens before MAIL says nothing about the message, even with a 5xx code.
   if not @client.has_sent_mail_command {
@@ -134,7 +159,8 @@ fn Session.own_reply(self, index: Size) -> OwnReply {
 fn Session.exchange(edit self, timeout: Duration) -> smtp.Step {
   loop {
     @flush()
-    step = tasks.limit_waits(timeout, () => @read_replies())
+    limit = if @client.stage() is :reset { reset_timeout } else { timeout }
+    step = tasks.limit_waits(limit, () => @read_replies())
     if step is not :need_input { return step }
   }
 }

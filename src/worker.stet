@@ -6,6 +6,7 @@ import ./clerk
 import ./config { Config }
 import ./courier
 import ./office { Desk, Office }
+import ./pool { IdleSessions, Pool }
 import ./spool { Spool }
 
 const couriers = 100  // how many batches can be on their way at once, over all domains
@@ -23,7 +24,7 @@ pub Options is cli.Cli
 // couldn't then keep track of who has had what.
 pub fn run(folder: Path, setup: Config, until_empty: Bool) {
   files = Spool.create(folder)
-  with Office = Desk.open(files.journal()) {
+  with Office = Desk.open(files.journal()), Pool = IdleSessions.new() {
     clerk.recover(files)
     _ = sockets.until_signal([:term, :int], shutdown_grace, () => {
       tasks.all(
@@ -31,6 +32,8 @@ pub fn run(folder: Path, setup: Config, until_empty: Bool) {
         () => tasks.each_index(couriers, _ => unless_stopping(() => courier.run(files, setup))),
       )
     })
+
+    pool.close_all()
   }
 }
 
@@ -38,6 +41,7 @@ fn keep_house(files: Spool, setup: Config, until_empty: Bool) {
   loop {
     clerk.clear_settled(files, setup.hostname)
     clerk.take_in(files)
+    pool.trim()
     if until_empty and Office.is_empty() { return tasks.cancel_siblings() }
     if tasks.sleep(poll_interval) is not :woke { return }
   }

@@ -2,7 +2,7 @@ import io
 import server/scenarios {
   becomes_true, main_host, move_clock, read_file, remove_file, run_command, wait, write_file,
 }
-import ./fake_server { Delivery, FakeServers, Servers, delivered_to }
+import ./fake_server { Action, Delivery, FakeServers, Servers, delivered_to }
 import ./scene { run_worker, send_everything, start_worker, submit, with_relay }
 
 with scenarios, Servers = FakeServers.new()
@@ -163,5 +163,46 @@ test "a queued message whose file is removed is reported" {
     wait(1s)
     remove_file("spool/queue/{id}")
     expect becomes_true(2m, () => reports() is [report] and report.text.contains("was removed"))
+  })
+}
+
+test "many messages share a domain's three connections, which close once they're idle" {
+  with_relay(() => {
+    for number in 0..20 {
+      _ = submit("receipt", "Order {number}", ["user{number}@a.test"])
+    }
+
+    _ = start_worker()
+    wait(30s)
+    expect delivered_to().size == 20 and Servers.times_heard("greeting") == 3
+    expect Servers.times_heard("QUIT") == 0
+    wait(31s)
+    expect Servers.times_heard("QUIT") == 3
+  })
+}
+
+test "a connection is reused after a refusal" {
+  with_relay(() => {
+    Servers.script(each("MAIL shop@home.test", "RCPT ann@a.test", "."), :say("451 later"))
+    _ = submit("receipt", "Paid", ["ann@a.test"])
+    _ = start_worker()
+    wait(10s)
+    _ = submit("receipt", "Paid", ["bo@a.test"])
+    expect becomes_true(1s, () => delivered_to() == ["bo@a.test"])
+    expect Servers.times_heard("greeting") == 1
+  })
+}
+
+test "a connection that died while it was idle is replaced, without slowing the domain" {
+  with_relay(() => {
+    Servers.script("RSET", each(Action.drop, Action.say("421 idle"), Action.slowly(1h)))
+    _ = submit("receipt", "Paid", ["ann@a.test"])
+    worker = start_worker()
+    wait(10s)
+    _ = submit("receipt", "Paid", ["bo@a.test"])
+    expect becomes_true(21s, () => delivered_to() == ["ann@a.test", "bo@a.test"])
+    expect worker.stderr()
+      .lines()
+      .all(line => line.starts_with("journal:") or line.ends_with("accepted"))
   })
 }

@@ -1,0 +1,42 @@
+// Connections that are open between batches. A courier only opens one if its domain has none here,
+// so the limit on a domain's batches limits its connections too.
+import ./session { Session }
+
+const max_idle = 100
+
+// This is longer than the slowest pace, so a slowed domain keeps its connection.
+const idle_time = 1m
+
+type Idle { domain: Text, since: MonotonicTime, session: Session }
+
+pub type IdleSessions { oldest_first: List<Idle> = [] }
+
+pub shared port Pool = IdleSessions { borrow, give_back, take_unwanted }
+
+pub fn IdleSessions.new() -> IdleSessions { IdleSessions {} }
+
+// Returns the domain's most recently used session, which leaves any spare ones to time out.
+fn IdleSessions.borrow(edit self, domain: Str) -> Session? {
+  index = try @oldest_first.find_last_where(idle => idle.domain == domain)
+  @oldest_first.remove(index).session
+}
+
+fn IdleSessions.give_back(edit self, domain: Str, take session: Session) {
+  @oldest_first.push(Idle { domain, since: Clock.monotonic(), session })
+}
+
+fn IdleSessions.take_unwanted(edit self, wants_none: Bool) -> Session? {
+  oldest = try @oldest_first.first()
+  is_stale = Clock.monotonic() - oldest.since >= idle_time
+  if not (wants_none or is_stale or @oldest_first.size > max_idle) { return none }
+  @oldest_first.remove(0).session
+}
+
+// Closes the sessions that have been idle for too long, or that there's no room for.
+pub fn trim() {
+  while Pool.take_unwanted(false) is some(unwanted) { unwanted.quit() }
+}
+
+pub fn close_all() {
+  while Pool.take_unwanted(true) is some(unwanted) { unwanted.quit() }
+}
