@@ -9,19 +9,27 @@ pub type Hostname = Text where Address.of("postmaster@{it}") is not none, "must 
 
 pub data Config {
   hostname: Hostname,
-  routes: Map<Text, settings.Peer>,  // the server for each of these domains
+  resolver: settings.Peer,           // the DNS server to ask for MX records
+  routes: Map<Text, settings.Peer>,  // These domains go to the given server, whatever DNS says.
 }
 
-data ConfigFile is Json { hostname: Hostname, routes: Map<Text, system.Setting> = Map() }
+data ConfigFile is Json {
+  hostname: Hostname,
+  resolver: system.Setting,
+  routes: Map<Text, system.Setting> = Map(),
+}
 
 // Call this inside `settings.load`.
 pub fn read(file: Path) -> Config {
   written = settings.read_json<ConfigFile>(file)
+  resolver = settings.parse_peer(written.resolver)
+    else fail settings.invalid("resolver", "must be HOST:PORT")
+
   var routes = Map<Text, settings.Peer>()
   for domain, server in written.routes {
     routes[domain.lower_ascii()] = settings.parse_peer(server)
       else fail settings.invalid("routes", "the server for {domain} must be HOST:PORT")
   }
 
-  Config { hostname: written.hostname, routes }
+  Config { hostname: written.hostname, resolver, routes }
 }

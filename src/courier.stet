@@ -1,11 +1,11 @@
 // Takes batches to their domains' servers, one after another.
-import net
 import tasks
 import ./answer { Answer }
 import ./config { Config }
 import ./dispatcher { Batch, Outcome }
 import ./office { Office }
 import ./pool { Pool }
+import ./routing { Server }
 import ./session { Letter, Session }
 import ./spool { Spool }
 
@@ -34,9 +34,34 @@ fn deliver(batch: Batch, files: Spool, setup: Config) -> Outcome {
     if outcome is :answered(_) { return outcome }
   }
 
-  server = setup.routes.get(batch.domain) else return :unreachable("the domain has no route")
-  connection = net.connect(server.host, server.port) catch e { return :unreachable("{e}") }
-  send(Session.new(connection, setup.hostname, letter), batch, letter)
+  match routing.find(batch.domain, setup) {
+    :servers(servers) => send_to_first_willing(servers, batch, letter, setup.hostname)
+    :nowhere(why) => same_answer(batch, :refused(why))
+    :unknown(why) => :unreachable(why)
+  }
+}
+
+fn send_to_first_willing(
+  servers: [Server],
+  batch: Batch,
+  letter: Letter,
+  hostname: Str,
+) -> Outcome {
+  var trouble: Outcome? = none
+  for server in servers {
+    outcome = send_to(server, batch, letter, hostname)
+    if outcome is :answered(_) { return outcome }
+
+    // A refusal says more about the domain than a backup server that's down.
+    if trouble is not some(:turned_away(_)) { trouble = outcome }
+  }
+
+  trouble else panic("a route has at least one server")
+}
+
+fn send_to(server: Server, batch: Batch, letter: Letter, hostname: Str) -> Outcome {
+  connection = server.connect() catch e { return :unreachable(e.why) }
+  send(Session.new(connection, hostname, letter), batch, letter)
 }
 
 fn send(take begun: Session, batch: Batch, letter: Letter) -> Outcome {

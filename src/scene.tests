@@ -1,12 +1,15 @@
 // Runs the real program on a simulated machine, beside the fake mail servers.
 import net
+import tasks
 import server/scenarios { HostProcess, run_command, start_command }
+import ./fake_resolver
 import ./fake_server
 import ./main
 
 const config = """
   \{
     "hostname": "relay.home.test",
+    "resolver": "127.0.0.1:53",
     "routes": \{"home.test": "127.0.0.1:2525", "a.test": "127.0.0.1:2525", "B.test": "127.0.0.1:2525",
       "down.test": "127.0.0.1:2526"}
   }
@@ -18,6 +21,7 @@ pub fn with_relay(scene: fn()) {
   scenarios.run(
     main.main,
     autostart: false,
+    settings: ["STET_TREAT_AS_PUBLIC=127.0.0.1/32"],
     files: [("relay.json", config)],
     beside: serve_mail,
     scene,
@@ -25,7 +29,15 @@ pub fn with_relay(scene: fn()) {
 }
 
 fn serve_mail() {
-  fake_server.serve(net.listen("127.0.0.1", 2525) catch e { panic("can't listen: {e}") })
+  _ = tasks.all(
+    () => fake_server.serve(listen(2525)),
+    () => fake_server.serve(listen(25)),
+    () => fake_resolver.serve(listen(53)),
+  )
+}
+
+fn listen(port: net.Port) -> net.Conn {
+  net.listen("127.0.0.1", port) catch e { panic("can't listen: {e}") }
 }
 
 // Returns the message's id.

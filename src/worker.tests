@@ -90,7 +90,10 @@ test "a second worker refuses to start, and so does one with a bad config" {
     wait(1s)
     expect run_command(run_worker).exit_code == 1
 
-    write_file("relay.json", `{"hostname": "relay.test", "routes": {"a.test": "nowhere"}}`)
+    write_file(
+      "relay.json",
+      `{"hostname": "relay.test", "resolver": "dns:53", "routes": {"a.test": "nowhere"}}`,
+    )
     expect run_command(run_worker).stderr.contains("must be HOST:PORT")
   })
 }
@@ -204,5 +207,41 @@ test "a connection that died while it was idle is replaced, without slowing the 
     expect worker.stderr()
       .lines()
       .all(line => line.starts_with("journal:") or line.ends_with("accepted"))
+  })
+}
+
+test "a domain with no route goes to its published servers, one after another" {
+  with_relay(() => {
+    Servers.script("greeting", :say("421 busy"))
+    _ = submit("receipt", "Paid", ["ann@published.test"])
+    _ = start_worker()
+    expect becomes_true(1s, () => delivered_to() == ["ann@published.test"])
+    expect Servers.times_heard("greeting") == 2
+  })
+}
+
+test "a domain that can't take mail fails at once, and blocks nobody" {
+  with_relay(() => {
+    for subject in ["First", "Second"] {
+      _ = submit("receipt", subject, ["ann@missing.test", "bo@null.test"])
+      send_everything()
+    }
+
+    expect reports().size == 2
+    for report in reports() {
+      expect report.text.contains("ann@missing.test: there is no such domain")
+      expect report.text.contains("bo@null.test: the domain takes no mail")
+      expect not report.text.contains("blocked")
+    }
+  })
+}
+
+test "mail waits while a lookup fails, or a domain's server has a private address" {
+  with_relay(() => {
+    _ = submit("receipt", "Paid", ["ann@broken.test", "bo@private.test"])
+    worker = start_worker()
+    wait(1m)
+    expect Servers.times_heard("greeting") == 0 and files_in("queue").size == 1
+    expect worker.stderr().contains("DNS lookup failed") and worker.stderr().contains("127.0.0.2")
   })
 }
