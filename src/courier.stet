@@ -1,4 +1,5 @@
 // Takes batches to their domains' servers, one after another.
+import smtp
 import tasks
 import ./answer { Answer }
 import ./config { Config }
@@ -30,8 +31,11 @@ fn deliver(batch: Batch, files: Spool, setup: Config) -> Outcome {
   while Pool.borrow(batch.domain) is some(idle) {
     var reused = take idle
     reused.begin(letter)
-    outcome = send(reused, batch, letter)
-    if outcome is :answered(_) { return outcome }
+    outcome = send(edit reused, batch, letter)
+    if outcome is :answered(_) {
+      pool.keep(batch.domain, reused)
+      return outcome
+    }
   }
 
   match routing.find(batch.domain, setup) {
@@ -59,18 +63,32 @@ fn send_to_first_willing(
   trouble else panic("a route has at least one server")
 }
 
-fn send_to(server: Server, batch: Batch, letter: Letter, hostname: Str) -> Outcome {
-  connection = server.connect() catch e { return :unreachable(e.why) }
-  send(Session.new(connection, hostname, letter), batch, letter)
+// Uses TLS if the server offers it, and goes without if that turns out to be broken.
+fn send_to(
+  server: Server,
+  batch: Batch,
+  letter: Letter,
+  hostname: Str,
+  start_tls: smtp.StartTls = :if_offered,
+) -> Outcome {
+  var fresh = Session.open(server, hostname, start_tls, letter) catch e {
+    return :unreachable(e.why)
+  }
+
+  outcome = send(edit fresh, batch, letter)
+  if fresh.has_failed_at_tls() {
+    fresh.quit()
+    return send_to(server, batch, letter, hostname, :never)
+  }
+
+  pool.keep(batch.domain, fresh)
+  outcome
 }
 
-fn send(take begun: Session, batch: Batch, letter: Letter) -> Outcome {
-  outcome = begun.send(letter, taken => {
+fn send(edit begun: Session, batch: Batch, letter: Letter) -> Outcome {
+  begun.send(letter, taken => {
     Office.hand_over(batch.id, taken.map(index => batch.picks[index].position))
   })
-
-  if begun.is_reusable { Pool.give_back(batch.domain, begun) }
-  outcome
 }
 
 fn same_answer(batch: Batch, answer: Answer) -> Outcome {

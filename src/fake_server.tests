@@ -91,6 +91,8 @@ fn converse(client: net.Conn) {
         receive_message(client, edit lines, from, to)
       }
       "RSET" => if respond(client, "RSET", "250 ok") { (sender, to) = (none, []) }
+      // Its TLS is broken.
+      "STARTTLS" => if respond(client, "STARTTLS", "220 go") { fail HungUp {} }
       "QUIT" => _ = respond(client, "QUIT", "221 bye")
       else => client.add("503 5.5.1 out of order\r\n")
     }

@@ -32,6 +32,11 @@ fn IdleSessions.take_unwanted(edit self, wants_none: Bool) -> Session? {
   @oldest_first.remove(0).session
 }
 
+// Keeps the session if it can carry another message, and otherwise drops it.
+pub fn keep(domain: Str, take used: Session) {
+  if used.is_reusable { Pool.give_back(domain, used) }
+}
+
 // Closes the sessions that have been idle for too long, or that there's no room for.
 pub fn trim() {
   while Pool.take_unwanted(false) is some(unwanted) { unwanted.quit() }

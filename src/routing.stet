@@ -3,6 +3,7 @@ import addr
 import net
 import settings
 import tasks
+import tls
 import ./config { Config }
 import ./dns { Exchanger, MxAnswer }
 
@@ -70,6 +71,17 @@ pub fn Server.connect(self) -> net.Conn {
       connection
     }
   }
+}
+
+// Returns whether the handshake succeeded. As is usual between mail servers (RFC 7435), the
+// certificate isn't checked, since the other choice is to send in the clear.
+pub fn Server.secure(self, connection: net.Conn) -> Bool {
+  handshake = match self {
+    :routed(peer) => Tls.connect(connection, peer.host, [], Tls.any_trust(), none)
+    :published(host) => tls.connect_public(connection, host, [], Tls.any_trust())
+  }
+
+  handshake is :secured
 }
 
 test "the five most preferred servers are tried, or the domain itself if it lists none" (

@@ -6,6 +6,7 @@ import tasks
 import ./address { Address }
 import ./answer { Ending, OwnReply, Reply }
 import ./dispatcher { Outcome }
+import ./routing { Server }
 import ./spool { Stored }
 
 // These are from RFC 5321, 4.5.3.2.
@@ -19,19 +20,27 @@ const reset_timeout = 20s
 pub data Letter { sender: Address?, to: List<Address>, stored: Stored }
 
 pub type Session {
+  server: Server,
   connection: net.Conn,
   client: smtp.Client,
   outgoing: List<u8> = [],
+  is_secured: Bool = false,
   pub readonly is_reusable: Bool = false,
 }
 
 // The connection failed or timed out.
 data Lost { why: Text }
 
-// Begins a session, on a new connection, whose first message is `letter`.
-pub fn Session.new(take connection: net.Conn, hostname: Str, letter: Letter) -> Session {
+// Connects, and begins the first message.
+pub fn Session.open(
+  server: Server,
+  hostname: Str,
+  start_tls: smtp.StartTls,
+  letter: Letter,
+) -> Session {
+  connection = server.connect()
   options = smtp.Options {
-    start_tls: :never,
+    start_tls,
     body_type: :eight_bit_if_offered,
     size: letter.stored.size,
     keep_open: true,
@@ -44,7 +53,11 @@ pub fn Session.new(take connection: net.Conn, hostname: Str, letter: Letter) -> 
     smtp.Client.new_bounce(hostname, to, options)
   }
 
-  Session { connection, client: client else panic("the name is valid, and there's a recipient") }
+  Session {
+    server,
+    connection,
+    client: client else panic("the name is valid, and there's a recipient"),
+  }
 }
 
 // Begins another message on a session that's reusable.
@@ -84,7 +97,8 @@ pub fn Session.send<E>(edit self, letter: Letter, hand_over: fn([Size]) fails E)
 }
 
 fn Session.converse<E>(edit self, letter: Letter, hand_over: fn([Size]) fails E) -> Ending {
-  step = @exchange(reply_timeout)
+  var step = @exchange(reply_timeout)
+  if step is :start_tls { step = @start_tls() }
   if step is not :send_body { return @refusal(step) }
 
   @write_body(letter)
@@ -100,6 +114,19 @@ fn Session.converse<E>(edit self, letter: Letter, hand_over: fn([Size]) fails E)
     hand_over(taken)
     @complete_message()
   })
+}
+
+fn Session.start_tls(edit self) -> smtp.Step {
+  if not @server.secure(@connection) { fail Lost { why: "the TLS handshake failed" } }
+  @is_secured = true
+  _ = @client.confirm_tls(edit @outgoing)
+  @exchange(reply_timeout)
+}
+
+// Whether the server offered TLS, and then couldn't provide it. That may only show in the first
+// exchange after the handshake.
+pub fn Session.has_failed_at_tls(self) -> Bool {
+  @client.stage() is :start_tls or (@is_secured and @client.stage() is :hello)
 }
 
 fn Session.write_body(edit self, letter: Letter) {

@@ -1,4 +1,5 @@
 import fake_net
+import settings
 import system { FakeDisk }
 import ./answer { Answer }
 import ./fake_server { Action, Delivery, FakeServers, Servers, delivered_to }
@@ -16,7 +17,8 @@ fn send_with<E>(to: [Address], hand_over: fn([Size]) fails E) -> Outcome {
   listener = net.listen("127.0.0.1", 2525)
   tasks.cancel_when(
     () => {
-      var session = Session.new(net.connect("127.0.0.1", 2525), "home.test", letter)
+      server = Server.routed(settings.parse_peer("127.0.0.1:2525") else panic("that's a peer"))
+      var session = Session.open(server, "home.test", :if_offered, letter)
       session.send(letter, hand_over)
     },
     () => fake_server.serve(listener),

@@ -245,3 +245,14 @@ test "mail waits while a lookup fails, or a domain's server has a private addres
     expect worker.stderr().contains("DNS lookup failed") and worker.stderr().contains("127.0.0.2")
   })
 }
+
+test "a server whose TLS is broken still gets its mail" {
+  with_relay(() => {
+    for _ in 0..2 { Servers.script("EHLO", :say("250-hello\r\n250 STARTTLS")) }
+    Servers.script("STARTTLS", each(Action.say("454 not now"), Action.say("220 go"), Action.drop))
+    _ = submit("receipt", "Paid", ["ann@a.test"])
+    _ = start_worker()
+    expect becomes_true(30s, () => delivered_to() == ["ann@a.test"])
+    expect Servers.times_heard("STARTTLS") == 1 and Servers.times_heard("greeting") == 2
+  })
+}
