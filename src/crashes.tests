@@ -1,0 +1,70 @@
+// Kills the relay, cuts its power and breaks its disk at every step. Throughout, the fake servers
+// check that nobody gets a message twice.
+import io
+import tasks
+import server/scenarios { main_host, run_command, start_command }
+import ./fake_server { FakeServers, Servers, delivered_to }
+import ./scene { run_worker, send_everything, submit, with_relay }
+
+with scenarios, Servers = FakeServers.new()
+
+// The reports that reached the sender, and those that were kept because that wasn't confirmed.
+fn reports() -> Set<Text> {
+  var texts = Set.of(Servers.deliveries().filter(each => each.sender == "").map(each => each.text))
+  main_host().run_function(() => {
+    for id in io.list_names("spool/undelivered") catch io.Error { reason: :missing, .. } { [] } {
+      file = io.read_text("spool/undelivered/{id}")
+      texts.add(file.lines()[2..].map(line => "{line}\n").join(""))
+    }
+  })
+
+  texts
+}
+
+test "whatever fails, each recipient gets one copy or is named in the one report" {
+  set_time_limit(300s)
+  with_relay(() => {
+    for _ in 0..3 { Servers.script("RCPT cy@a.test", :say("550 5.1.1 unknown")) }
+    Servers.script("RCPT bo@a.test", :say("451 later"))
+    _ = submit("receipt", "Paid", ["ann@a.test", "bo@a.test", "cy@a.test"])
+
+    simulate(() => {
+      worker = start_command("{run_worker} --until-empty")
+      if worker.wait_for_exit(2m) is none { worker.signal(:kill) }
+    })
+
+    send_everything()
+    [report] = reports().keys() else panic("there should be one report: {reports()}")
+    expect report.contains("cy@a.test: ")
+    for to in ["ann@a.test", "bo@a.test"] {
+      expect delivered_to().has(to) or report.contains("{to}: ")
+    }
+
+    expect main_host()
+      .run_function(() => io.list_names("spool/queue").all(name => name.starts_with(".")))
+  })
+}
+
+test "whatever fails, mail that was submitted beside a running worker is sent" {
+  set_time_limit(300s)
+  with_relay(() => {
+    exit_codes = simulate(() => {
+      worker = start_command(run_worker)
+      codes = tasks.map_index(2, number => {
+        command =
+          "--spool spool submit --from shop@home.test --kind receipt --to user{number}@a.test"
+        run_command(command, input: "Subject: Paid\n\n").exit_code
+      })
+
+      _ = worker.wait_for_exit(500ms)
+      worker.signal(:kill)
+      codes
+    })
+
+    send_everything()
+    for number, code in exit_codes {
+      to = "user{number}@a.test"
+      expect code != 0 or delivered_to().has(to) or reports().any(text => text.contains("{to}: "))
+    }
+  })
+}
