@@ -3,6 +3,7 @@ import cli
 import io
 import settings
 import ./config
+import ./status
 import ./submit
 import ./worker
 
@@ -15,6 +16,8 @@ data Relay {
 type Command =
   | submit(submit.Options)  // queue a message, and print its id
   | run(worker.Options)     // send the mail
+  | status                  // show each domain's backlog and pace
+  | blocked                 // list the blocked addresses
 
 Relay is cli.Cli { spool as "--spool FOLDER", command as "COMMAND" }
 
@@ -30,6 +33,8 @@ fn run(relay: Relay) {
   match relay.command {
     :submit(options) => submit.run(folder, options)
     :run(options) => worker.run(folder, load_config(), options.until_empty)
+    :status => status.print_queue(folder)
+    :blocked => status.print_blocked(folder)
   }
 }
 

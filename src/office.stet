@@ -1,4 +1,5 @@
 // The dispatcher, shared by the worker's tasks. Each change is on disk before its caller goes on.
+import backoff
 import bytes
 import error
 import tasks
@@ -34,6 +35,18 @@ pub fn Desk.open(folder: Path) -> Desk {
   var saved = Ledger.new()
   journal = wal.open_blocking(folder, journal_name, record => replay(edit saved, record))
   Desk { dispatcher: Dispatcher.resume(saved, Clock.now()), journal }
+}
+
+// Reads the journal without disturbing a worker. It's only busy while the worker compacts it.
+pub fn read_ledger(folder: Path) -> Ledger {
+  backoff.retry(should_retry: e => e.cause is :busy, max_attempts: 8, attempt: () => {
+    var saved = Ledger.new()
+    wal.read(folder, journal_name, record => replay(edit saved, record)) catch e {
+      if e.cause is not :missing { fail e }  // Otherwise no worker has run yet.
+    }
+
+    saved
+  })
 }
 
 // A record holds all the entries of one change, so a crash keeps all of them or none.

@@ -28,6 +28,14 @@ pub fn Spool.create(top: Path) -> Spool {
   spool
 }
 
+// For looking at a spool. It fails if there's none, so that a wrong path doesn't look like an empty
+// one.
+pub fn Spool.at(top: Path) -> Spool {
+  spool = Spool { top }
+  if not io.exists(spool.inbox()) { fail io.error(spool.inbox(), :missing) }
+  spool
+}
+
 fn Spool.inbox(self) -> Path { "{@top}/inbox" }
 fn Spool.queue(self) -> Path { "{@top}/queue" }
 fn Spool.undelivered(self) -> Path { "{@top}/undelivered" }
@@ -79,6 +87,8 @@ pub fn Spool.sync(self) {
   io.sync(@queue())
   io.sync(@inbox())
 }
+
+pub fn Spool.inbox_size(self) -> Size { list_ids(@inbox()).size }
 
 pub fn Spool.queued_ids(self) -> List<Text> { list_ids(@queue()) }
 
