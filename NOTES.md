@@ -7,8 +7,9 @@
 - **Does every permanent refusal block the address?** Here only one that can mean "no such person"
   does. A refusal of the sender or the message, or one for policy or a full mailbox, fails that
   delivery alone. Otherwise one day on a spam list would block every customer for good.
-- **Does every temporary refusal slow the domain?** Here a full mailbox doesn't, and nor does "too
-  many recipients", since neither is about speed.
+- **Does every temporary refusal slow the domain as much?** Here greylisting and a mailbox's own
+  trouble (4.2.x) only take it off full speed. They'd go on at any speed, so halving it each time
+  would stall a long list. "Too many recipients" (4.5.3) just splits the batch.
 - **Is a receipt "waiting" while it sits out its own retry delay?** Here it isn't, or one stuck
   mailbox would hold up a domain's newsletters for days. It goes first again once it's due.
 - **How does an address leave the blocked list?** SPEC.md gives no way, so there's none.

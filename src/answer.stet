@@ -19,13 +19,13 @@ pub type Ending =
 pub type Answer =
   | accepted
   | try_later(Text)
-  | mailbox_full(Text)  // This is retried too, but says nothing about the domain's pace.
+  | not_ready(Text)  // It's a "try later" that sending more slowly wouldn't have avoided.
   | not_tried
   | no_such_person(Text)
   | refused(Text)  // This is for good, but isn't the address's fault.
   | unconfirmed(Text)
 
-pub fn Answer.is_retried(self) -> Bool { self is :try_later(_) | :mailbox_full(_) | :not_tried }
+pub fn Answer.is_retried(self) -> Bool { self is :try_later(_) | :not_ready(_) | :not_tried }
 
 pub fn decide(own: OwnReply, ending: Ending) -> Answer {
   claim (result is :accepted) == (own is :accepted and ending is :delivered)
@@ -61,11 +61,16 @@ fn own_refusal(reply: Reply, was_delivered: Bool) -> Answer {
     }
   }
 
-  match reply.detail() {
-    "2.2" => :mailbox_full(reply.line())
-    // There were too many recipients. The rest can go at once, as long as some got through.
-    "5.3" if was_delivered => :not_tried
-    else => :try_later(reply.line())
+  // There were too many recipients. The rest can go at once, as long as some got through.
+  if reply.detail() == "5.3" and was_delivered { return :not_tried }
+
+  text = reply.text.lower_ascii()
+  is_greylisted = text.contains("greylist") or text.contains("graylist")
+  is_about_mailbox = reply.detail().starts_with("2.")
+  if is_greylisted or is_about_mailbox {
+    :not_ready(reply.line())
+  } else {
+    :try_later(reply.line())
   }
 }
 

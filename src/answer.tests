@@ -22,7 +22,8 @@ test "a refusal of the sender or the message doesn't blame the address" {
 
 test "temporary refusals are told apart" {
   expect decide(:refused(reply("450 4.7.0 slow")), :delivered) == :try_later("450 4.7.0 slow")
-  expect decide(:refused(reply("452 4.2.2 full")), :delivered) == :mailbox_full("452 4.2.2 full")
+  expect decide(:refused(reply("452 4.2.2 full")), :delivered) == :not_ready("452 4.2.2 full")
+  expect decide(:refused(reply("451 Greylisted")), :delivered) == :not_ready("451 Greylisted")
 
   too_many = reply("452 4.5.3 too many")
   expect decide(:refused(too_many), :delivered) == :not_tried

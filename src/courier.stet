@@ -107,7 +107,7 @@ fn log_outcome(batch: Batch, outcome: Outcome) {
 fn describe(answer: Answer) -> LogLine? {
   match answer {
     :accepted => "accepted"
-    :try_later(why) | :mailbox_full(why) => "deferred: {why}"
+    :try_later(why) | :not_ready(why) => "deferred: {why}"
     :not_tried => none
     :no_such_person(why) => "refused and blocked: {why}"
     :refused(why) => "refused: {why}"

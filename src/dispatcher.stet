@@ -176,7 +176,7 @@ fn Dispatcher.apply_answer(edit self, batch: Batch, pick: Pick, answer: Answer, 
   (id, position) = (batch.id, pick.position)
   match answer {
     :accepted => @set_status(id, position, :accepted)
-    :try_later(why) | :mailbox_full(why) => {
+    :try_later(why) | :not_ready(why) => {
       // Waiting for as long as the message has already waited doubles the delay each time.
       age = now - @ledger.mails[id].queued_at
       @set_status(
@@ -202,6 +202,10 @@ fn learn(edit speed: Pace, sent_at: Gap, outcome: Outcome, now: Moment) {
     speed.gap > sent_at or speed.gap == pace.max_gap
   }
 
+  claim if outcome is :answered(answers) and answers.any(each => each is :not_ready(_)) {
+    speed.gap > 0
+  }
+
   match outcome {
     :answered(answers) => {
       speed.note_reached()
@@ -209,6 +213,7 @@ fn learn(edit speed: Pace, sent_at: Gap, outcome: Outcome, now: Moment) {
         speed.slow_down(sent_at, now)
       } else {
         speed.speed_up(sent_at, answers.count(each => each is :accepted))
+        if answers.any(each => each is :not_ready(_)) { speed.ease_off() }
       }
     }
     :unreachable(_) => speed.note_unreachable(now)

@@ -83,7 +83,7 @@ test "retries get further apart, and end after five days with the last answer" {
     relay.expire(now)
     batch = relay.next_batch(now) else break
     minutes.push((now - start).seconds() / 60)
-    relay.settle(batch, :answered([:mailbox_full("452 full")]), now)
+    relay.settle(batch, :answered([:not_ready("452 full")]), now)
   }
 
   expect minutes.starts_with([0, 1, 2, 4, 8, 16, 32, 64, 124, 184]) and minutes.last() == 7144
@@ -101,4 +101,21 @@ test "a recipient who is being sent to at the deadline expires once that has fai
   relay.settle(batch, :unreachable("down"), start + 121h)
   relay.expire(start + 121h)
   expect relay.statuses("m") == [:failed(:expired, "down")] and relay.lanes.is_empty()
+}
+
+test "a domain that greylists a long list is slowed, but not stalled" {
+  var relay = Dispatcher.resume(Ledger.new(), start), seen = Set<Text>(), now = start
+  relay.submit("m", :newsletter, List.filled_by(2000, number => Address("user{number}@a.test")))
+  while relay.next_time() is some(time) {
+    now = time
+    batch = relay.next_batch(now) else panic("its time has come")
+    answers = batch.picks.map(pick => {
+      if seen.add(pick.address) { Answer.not_ready("451 greylisted") } else { Answer.accepted }
+    })
+
+    relay.settle(batch, :answered(answers), now)
+    if answers.has(:not_ready("451 greylisted")) { expect relay.ledger.gaps.has("a.test") }
+  }
+
+  expect relay.statuses("m").all(status => status is :accepted) and now < start + 2m
 }

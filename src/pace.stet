@@ -46,6 +46,9 @@ pub fn Pace.slow_down(edit self, sent_at: Gap, now: Moment) {
   @wait_until(now + max(Duration.from_ms(@gap), rest_after_refusal))
 }
 
+// Leaves full speed, but slows no further. It's for refusals that would go on at any speed.
+pub fn Pace.ease_off(edit self) { @gap = max(@gap, first_gap) }
+
 // Takes a 32nd off the gap for each recipient who accepted, and at most a 16th for one batch.
 pub fn Pace.speed_up(edit self, sent_at: Gap, accepted: Size) {
   claim @gap <= old @gap
