@@ -2,6 +2,7 @@
 //
 // A file enters queue/ before its message enters the ledger, and leaves before its message does. So
 // after a crash, a file that the ledger doesn't know is one that has never been sent.
+import io
 import ./config { Hostname }
 import ./envelope { Envelope }
 import ./mail { Mail }
@@ -11,6 +12,7 @@ import ./spool { Spool }
 
 // Admits whatever the last run moved to the queue and didn't record, along with any new mail.
 pub fn recover(files: Spool) {
+  files.remove_unfinished()
   files.sync()
   var arrivals = List<Arrival>()
   for left in read_arrivals(files, files.queued_ids().filter(id => not Office.knows(id))) {
@@ -29,8 +31,8 @@ pub fn take_in(files: Spool) {
 fn read_arrivals(files: Spool, ids: [Text]) -> List<Arrival> {
   var arrivals = List<Arrival>()
   for id in ids {
-    envelope = files.open(id).envelope() catch spool.Damaged(_) {
-      Log.line("{id}: the file is damaged, so it was moved to undelivered/")
+    envelope = read_envelope(files, id) else {
+      Log.line("{id}: the file is damaged or can't be read, so it was moved to undelivered/")
       files.set_aside(id)
       continue
     }
@@ -39,6 +41,17 @@ fn read_arrivals(files: Spool, ids: [Text]) -> List<Arrival> {
   }
 
   arrivals
+}
+
+// Returns none if the trouble is this one file's, which mustn't stop everyone else's mail.
+fn read_envelope(files: Spool, id: Str) -> Envelope? {
+  files.open(id).envelope() catch e {
+    if e is io.Error { reason: :denied | :is_folder | :not_file, .. } | spool.Damaged(_) {
+      return none
+    }
+
+    fail e
+  }
 }
 
 // Reports the failures of each message whose recipients are all settled, and then forgets it.

@@ -40,8 +40,7 @@ test "whatever fails, each recipient gets one copy or is named in the one report
       expect delivered_to().has(to) or report.contains("{to}: ")
     }
 
-    expect main_host()
-      .run_function(() => io.list_names("spool/queue").all(name => name.starts_with(".")))
+    expect main_host().run_function(() => io.list_names("spool/queue").is_empty())
   })
 }
 

@@ -7,6 +7,7 @@
 //
 // A message's file is named for its id. It has a line with the size of its envelope, the envelope
 // as JSON, and then the message as it was submitted.
+import file_changes
 import io
 import json
 import uuid
@@ -80,6 +81,12 @@ pub fn Spool.take_in(self) -> List<Text> {
 
   if not ids.is_empty() { @sync() }
   ids
+}
+
+// Removes what was left by saves that were killed halfway.
+pub fn Spool.remove_unfinished(self) {
+  _ = file_changes.remove_temps(@inbox())
+  _ = file_changes.remove_temps(@queue())
 }
 
 // Makes every move and removal so far durable, even one by a run that was killed.

@@ -109,6 +109,16 @@ test "a damaged file is set aside, and the other mail goes on" {
   })
 }
 
+test "something in the inbox that can't be opened is set aside too" {
+  with_relay(() => {
+    _ = submit("receipt", "Paid", ["bo@a.test"])
+    name = "01a40051-0000-7000-8000-000000000000"
+    main_host().run_function(() => io.make_folders("spool/inbox/{name}"))
+    send_everything()
+    expect delivered_to() == ["bo@a.test"] and files_in("undelivered") == [name]
+  })
+}
+
 fn reports() -> List<Delivery> { Servers.deliveries().filter(each => each.sender == "") }
 
 test "the sender gets one report, once the last recipient is settled" {
