@@ -1,11 +1,17 @@
 // The worker's config file.
 import json { Json }
 import settings
+import smtp
 import system
 import ./address { Address }
 
 // What the relay calls itself to other servers, and the domain that its reports come from.
-pub type Hostname = Text where Address.of("postmaster@{it}") is not none, "must be a host name"
+pub type Hostname = Text where is_hostname(it), "must be a host name"
+
+fn is_hostname(name: Str) -> Bool {
+  postmaster = Address.of("postmaster@{name}") else return false
+  smtp.Client.new_bounce(name, [address.for_smtp(postmaster)], smtp.Options {}) is not none
+}
 
 pub data Config {
   hostname: Hostname,

@@ -2,7 +2,7 @@
 import smtp
 import tasks
 import ./answer { Answer }
-import ./config { Config }
+import ./config { Config, Hostname }
 import ./dispatcher { Batch, Outcome }
 import ./office { Office }
 import ./pool { Pool }
@@ -49,7 +49,7 @@ fn send_to_first_willing(
   servers: [Server],
   batch: Batch,
   letter: Letter,
-  hostname: Str,
+  hostname: Hostname,
 ) -> Outcome {
   var trouble: Outcome? = none
   for server in servers {
@@ -68,7 +68,7 @@ fn send_to(
   server: Server,
   batch: Batch,
   letter: Letter,
-  hostname: Str,
+  hostname: Hostname,
   start_tls: smtp.StartTls = :if_offered,
 ) -> Outcome {
   var fresh = Session.open(server, hostname, start_tls, letter) catch e {
@@ -86,6 +86,9 @@ fn send_to(
 }
 
 fn send(edit begun: Session, batch: Batch, letter: Letter) -> Outcome {
+  // The message is only completed once the ledger has been told who is about to get it.
+  claim before smtp.Client.end_data(_, _) { Office.hand_over returned _ }
+
   begun.send(letter, taken => {
     Office.hand_over(batch.id, taken.map(index => batch.picks[index].position))
   })

@@ -61,6 +61,10 @@ fn replay(edit saved: Ledger, record: [u8]) -> Bool {
 }
 
 fn Desk.save(edit self) {
+  claim if succeeds and not (old @dispatcher.unsaved).is_empty() {
+    wal.BlockingLog.append returned _
+  }
+
   claim if succeeds { @dispatcher.unsaved.is_empty() }
 
   if @dispatcher.unsaved.is_empty() { return }

@@ -5,6 +5,7 @@ import smtp
 import tasks
 import ./address { Address }
 import ./answer { Ending, OwnReply, Reply }
+import ./config { Hostname }
 import ./dispatcher { Outcome }
 import ./routing { Server }
 import ./spool { Stored }
@@ -34,7 +35,7 @@ data Lost { why: Text }
 // Connects, and begins the first message.
 pub fn Session.open(
   server: Server,
-  hostname: Str,
+  hostname: Hostname,
   start_tls: smtp.StartTls,
   letter: Letter,
 ) -> Session {
@@ -172,6 +173,9 @@ fn Session.own_reply(self, index: Size) -> OwnReply {
   match @client.recipient_status(index) {
     :no_reply => :missing
     :accepted => :accepted
+    // The client doesn't know every positive code, but the server will deliver to them all the
+    // same.
+    :refused(_, 200..=299) => :accepted
     :refused(_, code) => {
       refusal = @client.refusals.first_where(each => each.index == index) else {
         panic("the client keeps each refusal")

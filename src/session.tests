@@ -10,15 +10,23 @@ with fake_net, Servers = FakeServers.new(), Fs, Disk, FileInfo, FileControl = Fa
 
 data DiskFull {}
 
-fn send_with<E>(to: [Address], hand_over: fn([Size]) fails E) -> Outcome {
+fn letter_to(to: [Address]) -> Letter {
   io.save("mail", "envelope\n{text}")
   stored = Stored { file: io.open("mail"), envelope_start: 0, start: 9, size: text.size }
-  letter = Letter { sender: "shop@home.test", to, stored }
+  Letter { sender: "shop@home.test", to, stored }
+}
+
+fn open_session(letter: Letter, hostname: Hostname = "home.test") -> Session {
+  server = Server.routed(settings.parse_peer("127.0.0.1:2525") else panic("that's a peer"))
+  Session.open(server, hostname, :if_offered, letter)
+}
+
+fn send_with<E>(to: [Address], hand_over: fn([Size]) fails E) -> Outcome {
+  letter = letter_to(to)
   listener = net.listen("127.0.0.1", 2525)
   tasks.cancel_when(
     () => {
-      server = Server.routed(settings.parse_peer("127.0.0.1:2525") else panic("that's a peer"))
-      var session = Session.open(server, "home.test", :if_offered, letter)
+      var session = open_session(letter)
       session.send(letter, hand_over)
     },
     () => fake_server.serve(listener),
@@ -65,7 +73,79 @@ test "without a clear answer to the whole message, the delivery is unconfirmed" 
   expect send_to_ann() is :answered([:unconfirmed(_)])
 }
 
+test "an unusual positive reply to RCPT isn't taken for a refusal" {
+  Servers.script("RCPT bo@a.test", :say("299 fine"))
+  outcome = send_with(["ann@a.test", "bo@a.test"], taken => { expect taken == [0, 1] })
+  expect outcome == :answered([:accepted, :accepted])
+}
+
 test "the message isn't completed unless the handover is saved" {
   expect send_with(["ann@a.test"], _ => fail DiskFull {}) fails DiskFull {}
   expect Servers.times_heard(".") == 0
+}
+
+test "every host name that the config allows can begin a session" {
+  hostname = each("a", "a_b.test", "1a.test", "A-b.test", "x".repeat(63), "a.".repeat(100) + "b")
+  _listener = net.listen("127.0.0.1", 2525)
+  if Hostname.of(hostname) is some(allowed) {
+    expect open_session(letter_to(["ann@a.test"]), allowed) succeeds
+  }
+}
+
+table Point        | key: Str {
+  greeting         | "greeting"
+  hello            | "EHLO"
+  reset            | "RSET"
+  sender           | "MAIL shop@home.test"
+  first_recipient  | "RCPT ann@a.test"
+  second_recipient | "RCPT bo@a.test"
+  next_message     | "RCPT cy@a.test"
+  start_of_data    | "DATA"
+  end_of_data      | "."
+}
+
+table Oddity   | reply: Str {
+  closing      | "421 bye"
+  later        | "451 later"
+  too_many     | "452 4.5.3 too many"
+  full         | "552 full"
+  unknown      | "550 5.1.1 unknown"
+  bare_code    | "550"
+  then_closing | "250 ok\r\n421 bye"
+  then_junk    | "250 ok\r\njunk"
+  unfinished   | "451-more"
+  unusual      | "299 fine"
+  junk         | "what?"
+}
+
+test "whatever a server says, whoever has the message isn't retried" (
+  script: List<(Point, Oddity)>,
+) {
+  for (point, oddity) in script { Servers.script(point.key, :say(oddity.reply)) }
+  listener = net.listen("127.0.0.1", 2525)
+  tasks.cancel_when(
+    () => {
+      (first, second) = (letter_to(["ann@a.test", "bo@a.test"]), letter_to(["cy@a.test"]))
+      var session = open_session(first)
+      check_against_deliveries(first, session.send(first, _ => {}))
+      if not session.is_reusable { return }
+
+      session.begin(second)
+      check_against_deliveries(second, session.send(second, _ => {}))
+      session.quit()
+    },
+    () => fake_server.serve(listener),
+  )
+}
+
+fn check_against_deliveries(letter: Letter, outcome: Outcome) {
+  for index, to in letter.to {
+    has_it = delivered_to().has(to)
+    :answered(answers) = outcome else {
+      expect not has_it
+      continue
+    }
+
+    expect answers[index] is :unconfirmed(_) or (answers[index] is :accepted) == has_it
+  }
 }
