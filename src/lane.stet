@@ -13,7 +13,7 @@ type Line = SortedMap<Slot, Address>
 pub data Pick { position: Size, address: Address }
 
 // Recipients of one message who have left the line. Those in `picks` are now being sent to.
-pub data Group { id: Text, kind: Kind, picks: List<Pick>, blocked: List<Pick> }
+pub data Group { id: Text, picks: List<Pick>, blocked: List<Pick> }
 
 pub type Lane {
   pub pace: Pace,
@@ -80,9 +80,11 @@ pub fn Lane.start(edit self, now: Moment, blocked: Map<Text, Text>) -> Group? {
     every pick in group.picks { not blocked.has(address.mailbox(pick.address)) }
   }
 
-  claim if result is some(group) and group.kind is :newsletter {
-    every receipt in (old @receipts).entries() { receipt.key.0 > now }
-  }
+  // No newsletter leaves its line while a receipt is due.
+  claim identical(@newsletters, old @newsletters)
+    or every receipt in (old @receipts).entries() { receipt.key.0 > now }
+  claim @in_flight
+    == old @in_flight + (if result is some(group) and not group.picks.is_empty() { 1 } else { 0 })
 
   claim if result is not none { now >= (old @pace).next_start }
 
@@ -91,8 +93,8 @@ pub fn Lane.start(edit self, now: Moment, blocked: Map<Text, Text>) -> Group? {
 
   room = @pace.batch_size()
   group = match turn.kind {
-    :receipt => take_group(edit @receipts, edit @busy, :receipt, room, now, blocked)
-    :newsletter => take_group(edit @newsletters, edit @busy, :newsletter, room, now, blocked)
+    :receipt => take_group(edit @receipts, edit @busy, room, now, blocked)
+    :newsletter => take_group(edit @newsletters, edit @busy, room, now, blocked)
   }
 
   if not group.picks.is_empty() {
@@ -107,17 +109,15 @@ pub fn Lane.start(edit self, now: Moment, blocked: Map<Text, Text>) -> Group? {
 fn take_group(
   edit line: Line,
   edit busy: Set<Text>,
-  kind: Kind,
   room: Size,
   now: Moment,
   blocked: Map<Text, Text>,
 ) -> Group {
-  claim result.kind == kind
   claim if (old line).is_valid() { line.is_valid() }
   claim every pick in result.picks { not blocked.has(address.mailbox(pick.address)) }
 
   front = line.first() else panic("a line that has a turn isn't empty")
-  var group = Group { id: front.key.1, kind, picks: [], blocked: [] }
+  var group = Group { id: front.key.1, picks: [], blocked: [] }
   while group.picks.size < room and line.first() is some(next) {
     (due, id, position) = next.key
     mailbox = address.mailbox(next.value)
