@@ -22,3 +22,24 @@
 5. Nobody is blocked unless their own address was refused for good.
 6. A domain that says "try later" is sent to more slowly, and never gets more than a few
    connections. It doesn't slow any other domain.
+
+## Other rules
+- Addresses are ASCII and have a domain name. They're compared without regard to case, and one
+  that's listed twice on a message gets one copy.
+- A message is sent as it was submitted, apart from its line endings. No header is added or removed.
+- A deferred recipient is retried after as long as the message has been queued, but at least a
+  minute and at most an hour. The five days count from when a worker first sees the message. These
+  times follow the date, so setting the clock back delays mail by as much.
+- A slowed domain gets one connection, and between 10 ms and 30 s for each recipient. It rests for
+  at least 5 s after a refusal that halves its speed.
+- A domain that can't be reached is left for 2 s, doubling up to 30 minutes. Its mail keeps its
+  place. A refusal before MAIL, even a 5xx, counts as that and as a "try later".
+- A domain that doesn't exist, or has a null MX, fails its recipients at once and blocks nobody.
+- An address is on one connection at a time, and the mail behind it in its domain's line waits.
+- A batch that has started isn't interrupted for a receipt.
+- At most 100 batches are on their way at once, and 100 more connections may be idle, each for a
+  minute. When all 100 are in use, domains with a receipt get the next turns.
+- A report goes out as a receipt, with an empty sender, and obeys the blocked list too.
+- If the relay is killed between a refusal and the end of that batch, the address isn't on the
+  blocked list yet, and is tried once more.
+- A message whose file is removed from queue/ fails for its remaining recipients, and is reported.
