@@ -42,6 +42,8 @@ fn FakeServers.deliveries(self) -> List<Delivery> { @inboxes }
 // Who has been sent a message, in order.
 pub fn delivered_to() -> List<Text> { Servers.deliveries().map(each => each.to) }
 
+pub fn reports() -> List<Delivery> { Servers.deliveries().filter(each => each.sender == "") }
+
 pub fn serve(listener: net.Conn) {
   tasks.workers(() => listener.next_client(), client => converse(client) catch _ {})
 }

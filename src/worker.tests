@@ -2,7 +2,7 @@ import io
 import server/scenarios {
   becomes_true, main_host, move_clock, read_file, remove_file, run_command, wait, write_file,
 }
-import ./fake_server { Action, Delivery, FakeServers, Servers, delivered_to }
+import ./fake_server { Action, Delivery, FakeServers, Servers, delivered_to, reports }
 import ./scene { run_worker, send_everything, start_worker, submit, with_relay }
 
 with scenarios, Servers = FakeServers.new()
@@ -118,8 +118,6 @@ test "something in the inbox that can't be opened is set aside too" {
     expect delivered_to() == ["bo@a.test"] and files_in("undelivered") == [name]
   })
 }
-
-fn reports() -> List<Delivery> { Servers.deliveries().filter(each => each.sender == "") }
 
 test "the sender gets one report, once the last recipient is settled" {
   with_relay(() => {
