@@ -149,3 +149,91 @@ fn check_against_deliveries(letter: Letter, outcome: Outcome) {
     expect answers[index] is :unconfirmed(_) or (answers[index] is :accepted) == has_it
   }
 }
+
+// The parts that a permanent refusal is drawn from, each with what NOTES.md and README.md say of
+// it.
+table Code    | digits: Str | may_block: Bool {
+  unavailable | "550"       | true
+  not_local   | "551"       | true
+  bad_name    | "553"       | true
+  failed      | "554"       | true
+  needs_tls   | "530"       | false
+  no_room     | "552"       | false
+}
+
+table StatusCode | prefix: Str | may_block: Bool {
+  absent         | ""          | true
+  unknown        | "5.1.1 "    | true
+  address        | "5.1.0 "    | true
+  null_mx        | "5.1.10 "   | true
+  temporary      | "4.1.1 "    | true
+  no_answer      | "5.4.1 "    | true
+  policy         | "5.7.1 "    | false
+}
+
+type Listed =
+  | sender
+  | helo
+  | spf
+  | relay
+  | relaying
+  | spam
+  | rbl
+  | blocked
+  | blacklisted
+  | full
+  | quota
+
+type Word = plain | listed(Listed) | capitals(Listed) | with_prefix(Listed) | with_suffix(Listed)
+
+fn Word.text(self) -> Text {
+  match self {
+    :plain => "unknown"
+    :listed(word) => word.name
+    :capitals(word) => word.name.upper_ascii()
+    :with_prefix(word) => "Un{word.name}"
+    :with_suffix(word) => "{word.name}s"
+  }
+}
+
+table Separator | text: Str {
+  space         | " "
+  bracket       | " <"
+  at            | "@"
+  hyphen        | "-"
+  underscore    | "_"
+  digit         | "1"
+  new_line      | "\n"
+}
+
+// How many lines come before the words. After 40, they're past what the SMTP client keeps.
+table Preamble | lines: Size {
+  brief        | 0
+  long         | 10
+  too_long     | 40
+}
+
+type Wording = List<(Word, Separator)> where it.size <= 4
+
+test "a refusal blocks the address unless its codes or its words blame something else" (
+  code: Code,
+  wording: Wording,
+) {
+  (status, preamble) = (each(StatusCode.all), each(Preamble.all))
+  words = wording.map(((word, separator)) => word.text() + separator.text).join("")
+  lines = "{status.prefix}{"{"x".repeat(70)}\n".repeat(preamble.lines)}{words}".split('\n').list()
+  reply = List.filled_by(lines.size, index => {
+    "{code.digits}{if index == lines.size - 1 { " " } else { "-" }}{lines[index]}"
+  })
+
+  Servers.script("RCPT ann@a.test", :say(reply.join("\r\n")))
+  outcome = send_to_ann()
+
+  has_listed_word = wording.any(((word, _)) => word is :listed(_) | :capitals(_))
+  is_spared_by_wording = status is not :unknown and (has_listed_word or preamble is :too_long)
+  if code.may_block and status.may_block and not is_spared_by_wording {
+    expect outcome is :answered([:no_such_person(_)])
+  } else {
+    expect outcome is :answered([:refused(_)])
+  }
+}
