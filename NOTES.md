@@ -4,9 +4,9 @@
 - **What if a server takes the whole message and its answer never arrives?** Most relays send it
   again, and risk a second copy. SPEC.md says that a retry goes only to those who haven't accepted,
   so this one doesn't. It tells the sender that the delivery is unconfirmed.
-- **Does every permanent refusal block the address?** Here only one that can mean "no such person"
-  does. A refusal of the sender or the message, or one for policy or a full mailbox, fails that
-  delivery alone. Otherwise one day on a spam list would block every customer for good.
+- **What if a refusal is too long to read?** The SMTP client keeps 2,048 bytes of a reply's text,
+  and one of README.md's words could come after those. So a refusal that long blocks nobody unless
+  its status code is 5.1.1, though it may have none of the words.
 - **Does every temporary refusal slow the domain as much?** Here greylisting and a mailbox's own
   trouble (4.2.x) only take it off full speed. They'd go on at any speed, so halving it each time
   would stall a long list. "Too many recipients" (4.5.3) just splits the batch.
@@ -19,13 +19,17 @@
 2. An address on the blocked list is never tried, even for mail that was already queued.
 3. No newsletter starts while a receipt is waiting for the same domain.
 4. No mail vanishes. Each recipient gets the message, or is named in the one report to its sender.
-5. Nobody is blocked unless their own address was refused for good.
+5. Nobody is blocked unless their own address was refused for good. A refusal that README.md's
+   rules put down to the sender, the relay or a full mailbox never blocks an address.
 6. A domain that says "try later" is sent to more slowly, and never gets more than a few
    connections. It doesn't slow any other domain.
 
 ## Other rules
 - Addresses are ASCII and have a domain name. They're compared without regard to case, and one
   that's listed twice on a message gets one copy.
+- A refusal's status code is the first thing on its first line. Its words are runs of ASCII letters.
+- These codes say that a refusal isn't the address's fault: 500, 502 to 504, 521, 530 to 539, 552
+  and 555, and the status codes x.1.7, x.1.8, x.2.2, x.2.3, x.3.x and x.7.x.
 - A message is sent as it was submitted, apart from its line endings. No header is added or removed.
 - A deferred recipient is retried after as long as the message has been queued, but at least a
   minute and at most an hour. The five days count from when a worker first sees the message. These

@@ -39,6 +39,21 @@ If a server may have taken a message but its answer was lost, the message is **n
 the report says so. A report that can't be delivered is kept in spool/undelivered. TLS is used when
 a server offers it, without checking the certificate. NOTES.md has the open questions and details.
 
+## What a refusal means
+
+A permanent refusal of a recipient blocks the address, unless it's put down to something else. Then
+that delivery alone fails, and is reported as refused. That's so if either of these holds:
+
+- Its codes are for the session, the sender, policy or room, as 530, 552 and 5.7.1 are.
+- Its status code isn't 5.1.1, and any line of it has one of these words: sender, helo, spf, relay,
+  relaying, spam, rbl, blocked, blacklisted, full, quota. A word is a whole run of letters, in any
+  case, so "fuller" isn't one.
+
+Wording can't always be read rightly. A server that blames the sender in other words, and with no
+telling code, still gets the address blocked. An unknown address stays off the list if its refusal
+happens to have one of the words, as `550 <full@a.test> No such user` does, or has 2,048 bytes of
+text or more.
+
 ## What's proved
 
 - The ledger never undoes an acceptance or a failure, and never takes an address off the blocked

@@ -3,6 +3,15 @@
 // How much of a reply is kept. It has to fit on one line of a report.
 const max_reply_bytes = 400
 
+// The SMTP client cuts a reply's text off here.
+const max_read_bytes = 2048
+
+// These put a refusal down to the sender, the relay or a full mailbox.
+const sparing_words: List<Text> = [
+  "sender", "helo", "spf", "relay", "relaying", "spam", "rbl", "blocked", "blacklisted", "full",
+  "quota",
+]
+
 pub data Reply { code: Int, text: Text }
 
 // What the server said to this recipient's own RCPT command.
@@ -83,13 +92,24 @@ fn Reply.spares_address(self) -> Bool {
   is_about_sender = detail is "1.7" | "1.8"
   is_about_room = @code == 552 or detail is "2.2" | "2.3" or detail.starts_with("3.")
   is_about_policy = detail.starts_with("7.")
-  is_about_session or is_about_sender or is_about_room or is_about_policy
+  if is_about_session or is_about_sender or is_about_room or is_about_policy { return true }
+
+  // A block is for good, so a reply that was cut off is taken to have such a word.
+  @status() != "5.1.1" and (@has_sparing_word() or @text.size >= max_read_bytes)
 }
 
-// The enhanced status code (RFC 3463) without its class, such as "1.1" for 5.1.1, or else "".
+// A word is a whole run of letters, in any case.
+fn Reply.has_sparing_word(self) -> Bool {
+  runs = @text.bytes.split_where(byte => not byte.is_letter())
+  runs.any(run => sparing_words.any(word => run.equals_no_case_ascii(word)))
+}
+
+// Where the enhanced status code (RFC 3463) stands, if the reply has one.
+fn Reply.status(self) -> Str { @text.words().first() else "" }
+
+// The enhanced status code without its class, such as "1.1" for 5.1.1, or else "".
 fn Reply.detail(self) -> Str {
-  first_word = @text.words().first() else return ""
-  first_word.strip_prefix("4.") else first_word.strip_prefix("5.") else ""
+  @status().strip_prefix("4.") else @status().strip_prefix("5.") else ""
 }
 
 // The reply as one line of printable ASCII, which is safe in a log or a report.
