@@ -8,20 +8,32 @@ pub type Action = say(Text) | drop | accept_and_drop | slowly(Duration)
 
 pub data Delivery { sender: Text, to: Text, text: Text }
 
+// How many recipients a server takes on one message, and what it says to the rest.
+data Limit { count: Size, reply: Text }
+
 pub type FakeServers {
   // The keys are "greeting", ".", and a command's verb and any address, as in "RCPT ann@a.test".
   scripts: Map<Text, Deque<Action>> = Map(),
+  limit: Limit? = none,
   heard: List<Text> = [],
   inboxes: List<Delivery> = [],
 }
 
-pub shared port Servers = FakeServers { script, action_at, times_heard, deliver, deliveries }
+pub shared port Servers = FakeServers { script, limit_recipients, usual_rcpt_reply, action_at, times_heard, deliver, deliveries }
 
 pub fn FakeServers.new() -> FakeServers { FakeServers {} }
 
 // Each call scripts one more time that a server reaches this point.
 fn FakeServers.script(edit self, point: Str, action: Action) {
   @scripts.get_or_insert(point, Deque()).push_back(action)
+}
+
+fn FakeServers.limit_recipients(edit self, count: Size, reply: Str) {
+  @limit = Limit { count, reply }
+}
+
+fn FakeServers.usual_rcpt_reply(self, taken: Size) -> Text {
+  if @limit is some(limit) and taken >= limit.count { limit.reply } else { "250 ok" }
 }
 
 fn FakeServers.action_at(edit self, point: Str) -> Action? {
@@ -86,8 +98,8 @@ fn converse(client: net.Conn) {
     match line.cut(' ').0 {
       "EHLO" => _ = respond(client, "EHLO", "250-hello\r\n250 PIPELINING")
       "MAIL" => if respond(client, "MAIL {address}", "250 ok") { sender = address }
-      "RCPT" if sender is not none => if respond(client, "RCPT {address}", "250 ok") {
-        to.push(address)
+      "RCPT" if sender is not none => {
+        if respond(client, "RCPT {address}", Servers.usual_rcpt_reply(to.size)) { to.push(address) }
       }
       "DATA" if sender is some(from) and not to.is_empty() => if respond(client, "DATA", "354 go") {
         receive_message(client, edit lines, from, to)

@@ -1,7 +1,7 @@
 // What a server's refusal of a recipient leads to, as the relay's users see it.
-import server/scenarios { run_command }
+import server/scenarios { becomes_true, run_command, start_command, wait }
 import ./fake_server { FakeServers, Servers, delivered_to, reports }
-import ./scene { send_everything, submit, with_relay }
+import ./scene { run_worker, send_everything, start_worker, submit, with_relay }
 
 with scenarios, Servers = FakeServers.new()
 
@@ -10,6 +10,11 @@ fn blocked() -> List<Text> {
   expect listing.exit_code == 0
   listing.stdout.lines().map(line => Text(line.cut(' ').0))
 }
+
+fn status() -> Text { run_command("--spool spool status").stdout }
+
+// A domain that's been slowed would have a line of its own.
+const idle_at_full_speed = "messages: 0 new, 0 queued\n"
 
 // The one report, without the line breaks that its encoding added.
 fn only_report() -> Text {
@@ -50,5 +55,36 @@ test "a refusal of the address itself blocks it" {
     _ = submit("newsletter", "News", ["ann@a.test", "bo@a.test", "fuller@a.test", "cy@a.test"])
     send_everything()
     expect blocked() == ["bo@a.test", "cy@a.test", "fuller@a.test"]
+  })
+}
+
+test "a server that takes 50 recipients on a message gets them all at once" {
+  set_time_limit(120s)
+  reply = each(
+    "550 5.5.3 Too many recipients",
+    "452 too many recipients",
+    "552 Too many recipients",
+    "452 4.5.3 limit reached",
+  )
+
+  with_relay(() => {
+    Servers.limit_recipients(50, reply)
+    readers = List.filled_by(2000, number => "user{number}@a.test")
+    _ = submit("newsletter", "News", readers.map(reader => reader[..]))
+    expect start_command("{run_worker} --until-empty").wait_for_exit(4s) == 0
+    expect blocked().is_empty() and status() == idle_at_full_speed
+    expect delivered_to().sorted() == readers.sorted()
+  })
+}
+
+test "too many recipients is a try later, if the message reached nobody" {
+  with_relay(() => {
+    Servers.script("RCPT bo@a.test", :say("550 5.5.3 Too many recipients"))
+    _ = submit("receipt", "Paid", ["bo@a.test"])
+    worker = start_worker()
+    wait(10s)
+    expect blocked().is_empty() and status().contains("one per 10ms")
+    expect worker.stderr().contains(`deferred: "550 5.5.3 Too many recipients"`)
+    expect becomes_true(1m, () => delivered_to() == ["bo@a.test"])
   })
 }
