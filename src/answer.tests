@@ -39,3 +39,25 @@ test "a server's text becomes one short, printable line" (text: Text) {
   line = Reply { code: 550, text: text.repeat(100) }.line()
   expect line.size <= 404 and line.bytes.all(byte => byte is ' '..='~')
 }
+
+type RefusalCode = Int where 400 <= it <= 599
+
+test "too many recipients comes before all that the code or the other words would mean" (
+  code: RefusalCode,
+  ending: Ending,
+) {
+  text = each(
+    each("4.5.3", "5.5.3") + each("", " No such user", " Greylisted", " Over quota"),
+    each("", "5.1.1 ", "4.2.2 ", "5.7.1 Sender has\n")
+      + each("Too many recipients", "TOO MANY\nRECIPIENTS."),
+  )
+
+  refusal = Reply { code, text }
+  expect decide(:refused(refusal), ending)
+    == if ending is :delivered { :not_tried } else { :try_later(refusal.line()) }
+}
+
+test "a refusal that only looks like too many recipients isn't one" {
+  line = each("550 5.5.30 no", "550 5.1.1 see 5.5.3", "550 too many unknown recipients")
+  expect decide(:refused(reply(line)), :delivered) == :no_such_person(line)
+}

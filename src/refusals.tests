@@ -88,3 +88,48 @@ test "too many recipients is a try later, if the message reached nobody" {
     expect becomes_true(1m, () => delivered_to() == ["bo@a.test"])
   })
 }
+
+table TooMany | reply: Str {
+  temporary   | "452 4.5.3 limit reached"
+  permanent   | "550 5.5.3 limit reached"
+  no_room     | "552 5.5.3 limit reached"
+  in_words    | "451 Too Many Recipients"
+  for_policy  | "554-5.7.1 Sorry\r\n554 5.7.1 too many recipients"
+}
+
+type Reader = known | unknown
+type Readers = List<Reader> where 1 <= it.size <= 12
+type Limit = Int where 1 <= it <= 4
+
+// Without pipelining, the client stops offering addresses once it has heard some of these replies.
+fn choose_pipelining(is_offered: Bool) {
+  if not is_offered { Servers.script("EHLO", :say("250 hello")) }
+}
+
+test "however a batch is split, each reader gets one copy or is reported, and none waits" (
+  readers: Readers,
+  limit: Limit,
+  too_many: TooMany,
+  has_pipelining: Bool,
+) {
+  with_relay(() => {
+    choose_pipelining(has_pipelining)
+    Servers.limit_recipients(limit, too_many.reply)
+    to = List.filled_by(readers.size, index => "{readers[index]}{index}@a.test")
+    unknown = to.filter(each => each.starts_with("unknown"))
+    for each in unknown { Servers.script("RCPT {each}", :say("550 5.1.1 who?")) }
+
+    _ = submit("newsletter", "News", to.map(each => each[..]))
+    expect start_command("{run_worker} --until-empty").wait_for_exit(4s) == 0
+    expect blocked() == unknown.sorted() and status() == idle_at_full_speed
+    for each in to {
+      expect delivered_to().count(other => other == each) == if unknown.has(each) { 0 } else { 1 }
+    }
+
+    expect if unknown.is_empty() {
+      reports().is_empty()
+    } else {
+      to.all(each => only_report().contains(" {each}: ") == unknown.has(each))
+    }
+  })
+}
