@@ -9,7 +9,7 @@
   its status code is 5.1.1, though it may have none of the words.
 - **Does every temporary refusal slow the domain as much?** Here greylisting and a mailbox's own
   trouble (4.2.x) only take it off full speed. They'd go on at any speed, so halving it each time
-  would stall a long list. "Too many recipients" (4.5.3) just splits the batch.
+  would stall a long list.
 - **Is a receipt "waiting" while it sits out its own retry delay?** Here it isn't, or one stuck
   mailbox would hold up a domain's newsletters for days. It goes first again once it's due.
 - **How does an address leave the blocked list?** SPEC.md gives no way, so there's none.
@@ -20,14 +20,17 @@
 3. No newsletter starts while a receipt is waiting for the same domain.
 4. No mail vanishes. Each recipient gets the message, or is named in the one report to its sender.
 5. Nobody is blocked unless their own address was refused for good. A refusal that README.md's
-   rules put down to the sender, the relay or a full mailbox never blocks an address.
+   rules put down to the sender, the relay, a full mailbox or the number of recipients never blocks
+   an address.
 6. A domain that says "try later" is sent to more slowly, and never gets more than a few
    connections. It doesn't slow any other domain.
+7. Splitting a batch loses nobody, and gives nobody a second copy.
 
 ## Other rules
 - Addresses are ASCII and have a domain name. They're compared without regard to case, and one
   that's listed twice on a message gets one copy.
 - A refusal's status code is the first thing on its first line. Its words are runs of ASCII letters.
+  "Too many recipients" may have a line break in place of a space.
 - These codes say that a refusal isn't the address's fault: 500, 502 to 504, 521, 530 to 539, 552
   and 555, and the status codes x.1.7, x.1.8, x.2.2, x.2.3, x.3.x and x.7.x.
 - A message is sent as it was submitted, apart from its line endings. No header is added or removed.

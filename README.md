@@ -41,8 +41,12 @@ a server offers it, without checking the certificate. NOTES.md has the open ques
 
 ## What a refusal means
 
-A permanent refusal of a recipient blocks the address, unless it's put down to something else. Then
-that delivery alone fails, and is reported as refused. That's so if either of these holds:
+A refusal of a recipient means "too many" if its status code is 4.5.3 or 5.5.3, or it says "too many
+recipients" in any case, whatever its three-digit code. If the message reached somebody in that
+batch, the rest go at once and the domain isn't slowed. Otherwise it's a "try later".
+
+Any other permanent refusal blocks the address, unless it's put down to something else. Then that
+delivery alone fails, and is reported as refused. That's so if either of these holds:
 
 - Its codes are for the session, the sender, policy or room, as 530, 552 and 5.7.1 are.
 - Its status code isn't 5.1.1, and any line of it has one of these words: sender, helo, spf, relay,

@@ -48,6 +48,9 @@ pub fn decide(own: OwnReply, ending: Ending) -> Answer {
   // Nobody who was asked to try later is given up on.
   claim if own is :refused(reply) and 400 <= reply.code <= 499 { result.is_retried() }
 
+  // Nobody is blocked or given up on for the number of recipients.
+  claim if own is :refused(reply) and reply.means_too_many() { result.is_retried() }
+
   match own {
     :refused(reply) => own_refusal(reply, was_delivered: ending is :delivered)
     :accepted | :missing => match ending {
@@ -62,6 +65,11 @@ pub fn decide(own: OwnReply, ending: Ending) -> Answer {
 }
 
 fn own_refusal(reply: Reply, was_delivered: Bool) -> Answer {
+  // The rest can go at once, as long as some got through.
+  if reply.means_too_many() {
+    return if was_delivered { :not_tried } else { :try_later(reply.line()) }
+  }
+
   if reply.is_permanent() {
     return if reply.spares_address() {
       :refused(reply.line())
@@ -69,9 +77,6 @@ fn own_refusal(reply: Reply, was_delivered: Bool) -> Answer {
       :no_such_person(reply.line())
     }
   }
-
-  // There were too many recipients. The rest can go at once, as long as some got through.
-  if reply.detail() == "5.3" and was_delivered { return :not_tried }
 
   text = reply.text.lower_ascii()
   is_greylisted = text.contains("greylist") or text.contains("graylist")
@@ -84,6 +89,11 @@ fn own_refusal(reply: Reply, was_delivered: Bool) -> Answer {
 }
 
 fn Reply.is_permanent(self) -> Bool { 500 <= @code <= 599 }
+
+// Whether a reply to RCPT says that the message has too many recipients, whatever its code.
+fn Reply.means_too_many(self) -> Bool {
+  @detail() == "5.3" or @text.lower_ascii().replace("\n", " ").contains("too many recipients")
+}
 
 // Whether a permanent reply to RCPT says that the trouble is something other than the address.
 fn Reply.spares_address(self) -> Bool {

@@ -19,7 +19,15 @@ pub type FakeServers {
   inboxes: List<Delivery> = [],
 }
 
-pub shared port Servers = FakeServers { script, limit_recipients, usual_rcpt_reply, action_at, times_heard, deliver, deliveries }
+pub shared port Servers = FakeServers {
+  script,
+  limit_recipients,
+  usual_rcpt_reply,
+  action_at,
+  times_heard,
+  deliver,
+  deliveries,
+}
 
 pub fn FakeServers.new() -> FakeServers { FakeServers {} }
 
