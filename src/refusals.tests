@@ -133,3 +133,19 @@ test "however a batch is split, each reader gets one copy or is reported, and no
     }
   })
 }
+
+test "a 552 fails at once and is quoted as it was sent, wherever the address stands" {
+  reply = each("552 5.2.2 Mailbox full", "552 Mailbox full", "552 5.3.4 Message too big")
+  var to: List<Str> = ["full1@a.test", "full2@a.test"]
+  to.insert(each(0..=2), "ann@a.test")
+  with_relay(() => {
+    for full in ["full1@a.test", "full2@a.test"] { Servers.script("RCPT {full}", :say(reply)) }
+    _ = submit("newsletter", "News", to)
+    worker = start_worker()
+    wait(2s)
+    expect worker.stderr().count("refused: \"{reply}\"") == 2
+    expect only_report().contains("  full1@a.test: {reply}\n  full2@a.test: {reply}\n")
+    expect blocked().is_empty() and status() == idle_at_full_speed
+    expect to.all(each => Servers.times_heard("RCPT {each}") == 1)
+  })
+}
