@@ -237,3 +237,38 @@ test "a refusal blocks the address unless its codes or its words blame something
     expect outcome is :answered([:refused(_)])
   }
 }
+
+// What a server may say to one address, apart from "too many".
+table Said    | reply: Str {
+  yes         | "250 ok"
+  unusual_yes | "299 fine"
+  later       | "450 4.7.0 later"
+  no_storage  | "452 insufficient storage"
+  full_today  | "452 4.2.2 Mailbox full"
+  full        | "552 5.2.2 Mailbox full"
+  plainly     | "552 Mailbox full"
+  too_big     | "552 5.3.4 Message too big"
+  no_sender   | "550 Sender verify failed"
+  unknown     | "550 5.1.1 unknown"
+}
+
+type Sayings = List<Said> where 1 <= it.size <= 6
+
+test "each address is answered by its own reply as it was sent, wherever it stands" (
+  sayings: Sayings,
+  has_pipelining: Bool,
+) {
+  if not has_pipelining { Servers.script("EHLO", :say("250 hello")) }
+  to = List.filled_by(sayings.size, index => Address("user{index}@a.test"))
+  for index, said in sayings { Servers.script("RCPT {to[index]}", :say(said.reply)) }
+
+  expect send_with(to, _ => {}) == :answered(sayings.map(said => match said {
+    :yes => Answer.accepted
+    // The SMTP client only goes on to the message after a usual yes.
+    :unusual_yes => if sayings.has(:yes) { Answer.accepted } else { Answer.try_later(said.reply) }
+    :later | :no_storage => Answer.try_later(said.reply)
+    :full_today => Answer.not_ready(said.reply)
+    :full | :plainly | :too_big | :no_sender => Answer.refused(said.reply)
+    :unknown => Answer.no_such_person(said.reply)
+  }))
+}
