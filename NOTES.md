@@ -25,6 +25,8 @@
 6. A domain that says "try later" is sent to more slowly, and never gets more than a few
    connections. It doesn't slow any other domain.
 7. Splitting a batch loses nobody, and gives nobody a second copy.
+8. Apart from "too many", what a refusal means doesn't depend on where the address stands in the
+   list. The log and the report quote the code that the server sent.
 
 ## Other rules
 - Addresses are ASCII and have a domain name. They're compared without regard to case, and one

@@ -51,6 +51,11 @@ pub fn decide(own: OwnReply, ending: Ending) -> Answer {
   // Nobody is blocked or given up on for the number of recipients.
   claim if own is :refused(reply) and reply.means_too_many() { result.is_retried() }
 
+  // Any other 552 fails that delivery alone.
+  claim if own is :refused(reply) and reply.code == 552 and not reply.means_too_many() {
+    result is :refused(_)
+  }
+
   match own {
     :refused(reply) => own_refusal(reply, was_delivered: ending is :delivered)
     :accepted | :missing => match ending {

@@ -174,9 +174,10 @@ fn Session.own_reply(self, index: Size) -> OwnReply {
     :no_reply => :missing
     :accepted => :accepted
     // The client doesn't know every positive code, but the server will deliver to them all the
-    // same.
-    :refused(_, 200..=299) => :accepted
-    :refused(_, code) => {
+    // same. If it got no further than RCPT, though, the ending is another address's refusal.
+    :refused(200..=299, _) if @client.stage() is not :recipients => :accepted
+    // The first code is the server's. In the second, the client may have turned a 552 into a 452.
+    :refused(code, _) => {
       refusal = @client.refusals.first_where(each => each.index == index) else {
         panic("the client keeps each refusal")
       }
