@@ -206,6 +206,12 @@ fn learn(edit speed: Pace, sent_at: Gap, outcome: Outcome, now: Moment) {
     speed.gap > 0
   }
 
+  // Neither a permanent refusal nor a batch that's split slows the domain.
+  claim if outcome is :answered(answers)
+      and answers.all(each => each is not :try_later(_) | :not_ready(_)) {
+    speed.gap <= old speed.gap
+  }
+
   match outcome {
     :answered(answers) => {
       speed.note_reached()
