@@ -8,10 +8,11 @@ class Server(socketserver.ThreadingTCPServer):
     daemon_threads = True
     request_queue_size = 256
 
-    def __init__(self, answer=lambda address: "250 ok", tls=None):
-        """`answer` gives the reply to each RCPT. `tls` is an SSLContext, to offer STARTTLS."""
+    def __init__(self, answer=lambda address: "250 ok", tls=None, limit=None):
+        """`answer` gives the reply to each RCPT. `tls` is an SSLContext, to offer STARTTLS.
+        `limit` is how many recipients it takes on one message."""
         super().__init__(("127.0.0.1", 0), Conversation)
-        self.answer, self.tls = answer, tls
+        self.answer, self.tls, self.limit = answer, tls, limit
         self.address = f"127.0.0.1:{self.server_address[1]}"
         self.messages = []
         self.connections = 0
@@ -54,6 +55,8 @@ class Conversation(socketserver.StreamRequestHandler):
             elif verb in ("MAIL", "RSET"):
                 sender, to = address, []
                 self.say("250 ok")
+            elif verb == "RCPT" and len(to) == self.server.limit:
+                self.say("550 5.5.3 Too many recipients")
             elif verb == "RCPT":
                 reply = self.server.answer(address)
                 if reply.startswith("2"):
