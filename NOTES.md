@@ -1,18 +1,9 @@
 # Notes
 
 ## Open questions
-- **What if a server takes the whole message and its answer never arrives?** Most relays send it
-  again, and risk a second copy. SPEC.md says that a retry goes only to those who haven't accepted,
-  so this one doesn't. It tells the sender that the delivery is unconfirmed.
 - **What if a refusal is too long to read?** The SMTP client keeps 2,048 bytes of a reply's text,
   and one of README.md's words could come after those. So a refusal that long blocks nobody unless
   its status code is 5.1.1, though it may have none of the words.
-- **Does every temporary refusal slow the domain as much?** Here greylisting and a mailbox's own
-  trouble (4.2.x) only take it off full speed. They'd go on at any speed, so halving it each time
-  would stall a long list.
-- **Is a receipt "waiting" while it sits out its own retry delay?** Here it isn't, or one stuck
-  mailbox would hold up a domain's newsletters for days. It goes first again once it's due.
-- **How does an address leave the blocked list?** SPEC.md gives no way, so there's none.
 
 ## Rules that must always hold
 1. Nobody gets a message twice: a retry goes only to recipients who haven't accepted it.
@@ -41,13 +32,17 @@
   times follow the date, so setting the clock back delays mail by as much.
 - A slowed domain gets one connection, and between 10 ms and 30 s for each recipient. It rests for
   at least 5 s after a refusal that halves its speed.
+- Greylisting and a mailbox's temporary trouble (4.2.x) only take a domain off full speed.
 - A domain that can't be reached is left for 2 s, doubling up to 30 minutes. Its mail keeps its
   place. A refusal before MAIL, even a 5xx, counts as that and as a "try later".
 - A domain that doesn't exist, or has a null MX, fails its recipients at once and blocks nobody.
 - An address is on one connection at a time, and the mail behind it in its domain's line waits.
+- A receipt that's sitting out its retry delay doesn't hold newsletters back. It goes first again
+  once it's due.
 - A batch that has started isn't interrupted for a receipt.
 - At most 100 batches are on their way at once, and 100 more connections may be idle, each for a
   minute. When all 100 are in use, domains with a receipt get the next turns.
+- No address leaves the blocked list, even one that today's rules wouldn't have put there.
 - A report goes out as a receipt, with an empty sender, and obeys the blocked list too.
 - If the relay is killed between a refusal and the end of that batch, the address isn't on the
   blocked list yet, and is tried once more.

@@ -68,8 +68,11 @@ text or more.
   its pace allows, and has at most three batches out.
 - Given the replies that were read, a recipient who was accepted and may have the message is never
   marked for a retry. Only a 5xx to their own address counts as "no such person".
+- A recipient whose refusal is read as "too many" is marked for a retry, and so isn't blocked. Any
+  other 552 is marked as refused, and so is neither retried nor blocked.
 - After a batch with a "try later", the domain's gap between recipients is longer than it was for
-  that batch, unless it's at the limit. After greylisting or a full mailbox, it's more than zero.
+  that batch, unless it's at the limit. After greylisting or a mailbox's temporary trouble, it's
+  more than zero. A batch that's answered with none of those doesn't lengthen it.
 - A message's last line is only sent after a call to record the handover has succeeded.
 
 It's checked on every batch, and not proved, that all of its recipients are still waiting.
@@ -78,11 +81,14 @@ It's checked on every batch, and not proved, that all of its recipients are stil
 
 Everything that joins those rules up: that mail does get sent, comparing addresses, reading the
 replies and acting on them, the reports, the journal, DNS, TLS, the reuse of connections, and how
-close the learned pace comes to a domain's limit.
+close the learned pace comes to a domain's limit. That includes reading a refusal's status code and
+its words, and that its meaning doesn't depend on where the address stands.
 
-- src/rules.tests checks the rules in NOTES.md against generated orders of events.
+- src/rules.tests checks the queue's rules in NOTES.md against generated orders of events.
+- src/session.tests and src/refusals.tests draw refusals, their order, and limits on recipients.
 - src/crashes.tests kills the program, cuts its power and breaks its disk as it works.
 - test/load.py sends to 100,000 recipients over real sockets, with a kill partway.
+- test/refusals.py sends to 20,000 at a domain that takes 50 on a message and has full mailboxes.
 
 By hand, on loopback, one newsletter to a million recipients took 12 s and 300 MB. The relay hasn't
 been tried against a real resolver or a real provider.
