@@ -86,7 +86,15 @@ pub fn Lane.start(edit self, now: Moment, blocked: Map<Text, Text>) -> Group? {
   claim @in_flight
     == old @in_flight + (if result is some(group) and not group.picks.is_empty() { 1 } else { 0 })
 
+  // A batch waits for its turn, and puts the next turn off by the gap for each of its recipients.
   claim if result is not none { now >= (old @pace).next_start }
+  claim @pace.gap == (old @pace).gap
+  claim if result is some(group) and not group.picks.is_empty() {
+    group.picks.size <= pace.max_batch_size
+      and @pace.next_start == now + pace.time_for(group.picks.size, @pace.gap)
+  } else {
+    @pace == old @pace
+  }
 
   turn = try @next_turn(now)
   if turn.at > now { return none }

@@ -2,7 +2,7 @@
 // and each batch that's accepted wins a little back, so it settles near what the domain allows.
 
 pub const max_connections = 3
-const max_batch_size = 100  // Every server has to take this many (RFC 5321, 4.5.3.1.8).
+pub const max_batch_size = 100  // Every server has to take this many (RFC 5321, 4.5.3.1.8).
 
 // The milliseconds to leave for each recipient, or 0 at full speed.
 pub type Gap = Int where 0 <= it <= max_gap
@@ -17,11 +17,14 @@ const first_pause = 2s
 const max_pause = 30m
 
 pub type Pace { pub readonly gap: Gap, pub readonly next_start: Moment, pause: Duration? = none }
+  // Nothing that's learned about a domain cuts a wait short.
+  claim every method except [start_batch] { @next_start >= old @next_start }
 
 pub fn Pace.new(gap: Gap, now: Moment) -> Pace { Pace { gap, next_start: now } }
 
 pub fn Pace.connections(self) -> Size {
   claim 1 <= result <= max_connections
+  claim if @gap > 0 { result == 1 }
 
   if @gap == 0 and @pause is none { max_connections } else { 1 }
 }
@@ -33,7 +36,17 @@ pub fn Pace.batch_size(self) -> Size {
 }
 
 pub fn Pace.start_batch(edit self, recipients: Size, now: Moment) {
+  claim @gap == old @gap and @next_start == now + time_for(recipients, @gap)
+
   @next_start = now + Duration.from_ms(@gap) * recipients
+}
+
+// How much of a domain's time a batch uses up.
+pub spec fn time_for(recipients: Size, gap: Gap) -> Duration { 1ms * gap * recipients }
+
+pub proof fn larger_gap_is_slower(recipients: Size, smaller: Gap, larger: Gap) {
+  require 1 <= recipients <= max_batch_size, smaller < larger
+  claim time_for(recipients, smaller) < time_for(recipients, larger)
 }
 
 // `sent_at` is the gap when the batch began. Batches that were out together are often refused
