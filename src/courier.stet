@@ -89,9 +89,7 @@ fn send(edit begun: Session, batch: Batch, letter: Letter) -> Outcome {
   // The message is only completed once the ledger has been told who is about to get it.
   claim before smtp.Client.end_data(_, _) { Office.hand_over returned _ }
 
-  begun.send(letter, taken => {
-    Office.hand_over(batch.id, taken.map(index => batch.picks[index].position))
-  })
+  begun.send(letter, taken => Office.hand_over(batch, taken))
 }
 
 fn same_answer(batch: Batch, answer: Answer) -> Outcome {

@@ -1,15 +1,17 @@
 // Decides what to send, and what each answer leads to. It does no I/O, and is told the time.
 //
 // The ledger is the only state that's saved. The rest is rebuilt from it.
+part dispatcher_terms
+
 import bytes
 import sorted { SortedSet }
 import ./address { Address }
 import ./agenda { Agenda }
 import ./answer { Answer }
-import ./envelope { Envelope }
-import ./lane { Lane, Pick }
+import ./envelope { Envelope, Kind }
+import ./lane { Delivery, Group, Lane, Pick, Slot }
 import ./ledger { Entry, Ledger }
-import ./mail { Mail, Status }
+import ./mail { Mail, Recipient, Status }
 import ./pace { Gap, Pace }
 
 const min_retry_delay = 1m
@@ -24,6 +26,13 @@ pub type Outcome =
   | unreachable(why: Text)  // No server was offered the message.
   | turned_away(why: Text)  // The same, but because one refused the connection.
 
+pub fn Outcome.answer_to(self, index: Size) -> Answer {
+  match self {
+    :answered(answers) => answers[index]
+    :unreachable(_) | :turned_away(_) => :not_tried
+  }
+}
+
 pub type Dispatcher {
   pub readonly ledger: Ledger,
   pub readonly unsaved: List<u8> = [],  // the ledger's latest entries, encoded
@@ -32,22 +41,63 @@ pub type Dispatcher {
   deadlines: SortedSet<(Moment, Text)> = SortedSet.new(),  // when to give up on each message
   settled: Set<Text> = Set(),  // the messages that `take_settled` hasn't returned yet
 }
+  // Whoever stands in a line is waiting for that message, and isn't being sent it already.
+  claim every domain: Text, kind: Kind, slot: Slot {
+    if @in_line(domain, kind, slot) is some(to) {
+      @recipient(slot.1, slot.2) is some(each)
+        and each.address == to
+        and each.status is :waiting(due, _)
+        and due == slot.0
+        and @ledger.mails[slot.1].kind == kind
+        and address.domain(to) == domain
+        and not @is_out(slot.1, slot.2)
+    }
+  }
+  // A mailbox is only busy with a message that it's still owed.
+  claim every domain: Text, mailbox: Text {
+    if @busy_with(domain, mailbox) is some((id, position)) {
+      @recipient(id, position) is some(each)
+        and not each.status.is_settled()
+        and address.mailbox(each.address) == mailbox
+        and address.domain(each.address) == domain
+    }
+  }
 
 pub fn Dispatcher.resume(take saved: Ledger, now: Moment) -> Dispatcher {
   var dispatcher = Dispatcher { ledger: saved }
-  for id in dispatcher.ledger.mails.keys() { dispatcher.line_up(id, now) }
+  ids = dispatcher.ledger.mails.keys()
+  for done, id in ids {
+    invariant every other: Text, position: Size {
+      not dispatcher.is_out(other, position)
+        and (ids[..done].has(other) or not dispatcher.is_lined_up(other, position))
+    }
+
+    dispatcher.line_up(id, now)
+  }
+
   dispatcher
 }
 
 pub fn Dispatcher.mark_saved(edit self) { @unsaved = [] }
 
-fn Dispatcher.record(edit self, take entry: Entry) {
-  bytes.encode_to(entry, edit @unsaved)
-  if not @ledger.apply(entry) { panic("the dispatcher broke a rule of the ledger") }
+fn record(edit saved: Ledger, edit unsaved: List<u8>, take entry: Entry) {
+  bytes.encode_to(entry, edit unsaved)
+  if not saved.apply(entry) { panic("the dispatcher broke a rule of the ledger") }
 }
 
 fn Dispatcher.set_status(edit self, id: Str, position: Size, take status: Status) {
-  @record(:updated(id, position, status))
+  proved require not @is_lined_up(id, position)
+  proved require not (status.is_settled() and @is_out(id, position))
+  claim identical(@lanes, old @lanes) and identical(@ledger.blocked, old @ledger.blocked)
+  claim (old self).recipient(id, position) is some(was)
+    and @recipient(id, position) == Recipient { address: was.address, status }
+  claim every other: Text, at: Size {
+    (other == id and at == position) or @recipient(other, at) == (old self).recipient(other, at)
+  }
+
+  claim every other, was in old @ledger.mails { @ledger.mails.get(other)?.kind == was.kind }
+
+  record(edit @ledger, edit @unsaved, :updated(id, position, status))
   @note_progress(id)
 }
 
@@ -62,21 +112,36 @@ fn Dispatcher.note_progress(edit self, id: Str) {
 // Does nothing if it already has a message with this id.
 pub fn Dispatcher.admit(edit self, id: Str, envelope: Envelope, now: Moment) {
   if @ledger.mails.has(id) { return }
-  @record(:queued(id, Mail.new(envelope, now)))
+  record(edit @ledger, edit @unsaved, :queued(id, Mail.new(envelope, now)))
   @line_up(id, now)
 }
 
 // Puts each recipient who still needs the message in their domain's lane.
 fn Dispatcher.line_up(edit self, id: Str, now: Moment) {
+  proved require every position: Size {
+    not @is_lined_up(id, position) and not @is_out(id, position)
+  }
+
+  claim every other: Text, at: Size {
+    @is_out(other, at) == (old self).is_out(other, at)
+      and (other == id or @is_lined_up(other, at) == (old self).is_lined_up(other, at))
+  }
+
   var domains = Set<Text>()
   for position in 0..@ledger.mails[id].recipients.size {
+    invariant every other: Text, at: Size {
+      @is_out(other, at) == (old self).is_out(other, at)
+        and ((other == id and at < position)
+          or @is_lined_up(other, at) == (old self).is_lined_up(other, at))
+    }
+
     recipient = copy @ledger.mails[id].recipients[position]
-    pick = Pick { position, address: recipient.address }
     match recipient.status {
-      :waiting(_, _) if @ledger.block_on(pick.address) is not none => @fail_blocked(id, pick)
+      :waiting(_, _) if @ledger.block_on(recipient.address) is not none =>
+        @fail_blocked(id, position)
       :waiting(_, _) => {
-        domain = address.domain(pick.address)
-        @put_in_lane(domain, id, pick, now)
+        domain = address.domain(recipient.address)
+        @put_in_lane(domain, id, position, now)
         domains.add(domain)
       }
       // The last run ended while it was waiting for the answer, so they may well have the message.
@@ -91,27 +156,44 @@ fn Dispatcher.line_up(edit self, id: Str, now: Moment) {
   @note_progress(id)
 }
 
-fn Dispatcher.put_in_lane(edit self, domain: Str, id: Str, pick: Pick, now: Moment) {
-  message = @ledger.mails[id]
-  :waiting(due, _) = message.recipients[pick.position].status else {
-    panic("only a waiting recipient is put in a lane")
+fn Dispatcher.put_in_lane(edit self, domain: Str, id: Str, position: Size, now: Moment) {
+  proved require @recipient(id, position) is some(each) and address.domain(each.address) == domain
+  proved require not @is_out(id, position)
+  claim identical(@ledger, old @ledger)
+  claim every other: Text, at: Size {
+    @is_out(other, at) == (old self).is_out(other, at)
+      and @is_lined_up(other, at)
+        == ((other == id and at == position) or (old self).is_lined_up(other, at))
   }
+
+  message = @ledger.mails[id]
+  recipient = message.recipients[position]
+  :waiting(due, _) = recipient.status else panic("only a waiting recipient is put in a lane")
 
   gap = @ledger.gaps.get(domain) else 0
   edit queue = @lanes.get_or_insert_by(domain, () => Lane.new(Pace.new(gap, now)))
-  queue.add(message.kind, (due, id, pick.position), pick.address)
+  queue.add(message.kind, (due, id, position), recipient.address)
 
   // This is set each time, since it may have passed while the recipient was being sent to.
   _ = @deadlines.add((message.queued_at + lifetime, id))
 }
 
-fn Dispatcher.fail_blocked(edit self, id: Str, pick: Pick) {
-  refusal = @ledger.block_on(pick.address) else panic("the address is blocked")
-  @set_status(id, pick.position, :failed(:blocked, refusal))
+fn Dispatcher.fail_blocked(edit self, id: Str, position: Size) {
+  proved require not @is_lined_up(id, position) and not @is_out(id, position)
+
+  to = @ledger.mails[id].recipients[position].address
+  refusal = @ledger.block_on(to) else panic("the address is blocked")
+  @set_status(id, position, :failed(:blocked, refusal))
 }
 
 // This has to follow every change to a lane.
 fn Dispatcher.reschedule(edit self, domain: Str, now: Moment) {
+  claim identical(@ledger, old @ledger)
+  claim every other: Text, at: Size {
+    @is_out(other, at) == (old self).is_out(other, at)
+      and @is_lined_up(other, at) == (old self).is_lined_up(other, at)
+  }
+
   queue = @lanes[domain]
   @agenda.set(domain, queue.next_turn(now), now)
 
@@ -128,52 +210,137 @@ pub fn Dispatcher.next_batch(edit self, now: Moment) -> Batch? {
     every pick in batch.picks { not @ledger.blocked.has(address.mailbox(pick.address)) }
   }
 
+  // Everyone in the batch is at its domain, is waiting for the message, and is in no other batch.
+  claim if result is some(batch) {
+    every pick in batch.picks {
+      @is_waiting_at(batch.domain, batch.id, pick)
+        and @is_out(batch.id, pick.position)
+        and not (old self).is_out(batch.id, pick.position)
+    }
+  }
+
   while @agenda.pop_due(now) is some(domain) {
+    invariant every id: Text, at: Size { @is_out(id, at) == (old self).is_out(id, at) }
+
     gap = @lanes[domain].pace.gap
-    started = @lanes[domain].start(now, @ledger.blocked)
+    started = @start_group(domain, now)
     @reschedule(domain, now)
 
     group = started else continue
-    for pick in group.blocked { @fail_blocked(group.id, pick) }
+    @fail_all_blocked(group)
     if group.picks.is_empty() { continue }
 
-    message = @ledger.mails[group.id]
-    if not group.picks.all(pick => message.is_waiting(pick.position, pick.address)) {
-      panic("only a waiting recipient is sent to")
-    }
-
-    return Batch { domain, id: group.id, sender: message.sender, picks: group.picks, gap }
+    sender = @ledger.mails[group.id].sender
+    return Batch { domain, id: group.id, sender, picks: group.picks, gap }
   }
 
   none
 }
 
-// Notes who is about to be given the whole message. Once that's saved, a restart won't retry them.
-pub fn Dispatcher.hand_over(edit self, id: Str, positions: [Size]) {
-  for position in positions { @set_status(id, position, :handed_over) }
-}
-
-pub fn Dispatcher.settle(edit self, batch: Batch, outcome: Outcome, now: Moment) {
-  match outcome {
-    :answered(answers) => for index, pick in batch.picks {
-      @apply_answer(batch, pick, answers[index], now)
-    }
-    :unreachable(_) | :turned_away(_) => for pick in batch.picks {
-      @put_in_lane(batch.domain, batch.id, pick, now)
+fn Dispatcher.start_group(edit self, domain: Str, now: Moment) -> Group? {
+  claim identical(@ledger, old @ledger)
+  claim if result is some(group) {
+    every pick in group.picks {
+      @is_waiting_at(domain, group.id, pick)
+        and @is_out(group.id, pick.position)
+        and not (old self).is_out(group.id, pick.position)
+        and not @ledger.blocked.has(address.mailbox(pick.address))
     }
   }
 
+  claim if result is some(group) {
+    every pick in group.blocked {
+      not @is_lined_up(group.id, pick.position) and not @is_out(group.id, pick.position)
+    }
+  }
+
+  claim (result is some(group) and not group.picks.is_empty())
+    or every id: Text, at: Size { @is_out(id, at) == (old self).is_out(id, at) }
+
+  group = try @lanes[domain].start(now, @ledger.blocked)
+  spec after = @lanes[domain]
+  prove every pick in group.picks {
+    (old self).in_line(domain, group.kind, (pick.due, group.id, pick.position)) == pick.address
+  }
+
+  prove every pick in group.blocked {
+    (old self).in_line(domain, group.kind, (pick.due, group.id, pick.position)) == pick.address
+  }
+
+  prove every kind: Kind, slot: Slot {
+    if after.at(kind, slot) is some(to) { (old self).in_line(domain, kind, slot) == to }
+  }
+
+  prove every kind: Kind, slot: Slot {
+    if after.at(kind, slot) is some(to) { after.busy.get(address.mailbox(to)) != (slot.1, slot.2) }
+  }
+
+  prove every pick in group.blocked {
+    (old self).recipient(group.id, pick.position) is some(each)
+      and each.address == pick.address
+      and each.status is :waiting(due, _)
+      and due == pick.due
+      and @ledger.mails[group.id].kind == group.kind
+      and address.domain(pick.address) == domain
+  }
+
+  group
+}
+
+fn Dispatcher.fail_all_blocked(edit self, group: Group) {
+  proved require every pick in group.blocked {
+    not @is_lined_up(group.id, pick.position) and not @is_out(group.id, pick.position)
+  }
+
+  claim identical(@lanes, old @lanes) and identical(@ledger.blocked, old @ledger.blocked)
+  claim every id: Text, at: Size {
+    @is_out(id, at) == (old self).is_out(id, at)
+      and @is_lined_up(id, at) == (old self).is_lined_up(id, at)
+      and (not @is_out(id, at) or @recipient(id, at) == (old self).recipient(id, at))
+  }
+
+  for pick in group.blocked {
+    invariant identical(@lanes, old @lanes) and identical(@ledger.blocked, old @ledger.blocked)
+    invariant every id: Text, at: Size {
+      @is_out(id, at) == (old self).is_out(id, at)
+        and @is_lined_up(id, at) == (old self).is_lined_up(id, at)
+        and (not @is_out(id, at) or @recipient(id, at) == (old self).recipient(id, at))
+    }
+
+    @fail_blocked(group.id, pick.position)
+  }
+}
+
+// Notes who is about to be given the whole message. Once that's saved, a restart won't retry them.
+pub fn Dispatcher.hand_over(edit self, batch: Batch, indexes: [Size]) {
+  for index in indexes {
+    pick = batch.picks[index]
+    if not @lanes[batch.domain].is_sending(batch.id, pick) {
+      panic("only a recipient who is being sent to is handed the message")
+    }
+
+    @set_status(batch.id, pick.position, :handed_over)
+  }
+}
+
+pub fn Dispatcher.settle(edit self, batch: Batch, outcome: Outcome, now: Moment) {
+  for index, pick in batch.picks { @apply_answer(batch, pick, outcome.answer_to(index), now) }
+
   edit queue = @lanes[batch.domain]
-  queue.finish(batch.picks)
+  queue.finish()
   queue.trouble = if outcome is :unreachable(why) | :turned_away(why) { why } else { none }
   learn(edit queue.pace, batch.gap, outcome, now)
   gap = queue.pace.gap
-  if gap != (@ledger.gaps.get(batch.domain) else 0) { @record(:paced(batch.domain, gap)) }
+  if gap != (@ledger.gaps.get(batch.domain) else 0) {
+    record(edit @ledger, edit @unsaved, :paced(batch.domain, gap))
+  }
+
   @reschedule(batch.domain, now)
 }
 
 fn Dispatcher.apply_answer(edit self, batch: Batch, pick: Pick, answer: Answer, now: Moment) {
   (id, position) = (batch.id, pick.position)
+  @release(batch.domain, id, pick)
   match answer {
     :accepted => @set_status(id, position, :accepted)
     :try_later(why) | :not_ready(why) => {
@@ -187,14 +354,29 @@ fn Dispatcher.apply_answer(edit self, batch: Batch, pick: Pick, answer: Answer, 
     }
     :not_tried => {}
     :no_such_person(why) => {
-      @record(:blocked(address.mailbox(pick.address), why))
+      record(edit @ledger, edit @unsaved, :blocked(address.mailbox(pick.address), why))
       @set_status(id, position, :failed(:no_such_person, why))
     }
     :refused(why) => @set_status(id, position, :failed(:refused, why))
     :unconfirmed(why) => @set_status(id, position, :failed(:unconfirmed, why))
   }
 
-  if answer.is_retried() { @put_in_lane(batch.domain, id, pick, now) }
+  if answer.is_retried() { @put_in_lane(batch.domain, id, position, now) }
+}
+
+fn Dispatcher.release(edit self, domain: Str, id: Str, pick: Pick) {
+  claim identical(@ledger, old @ledger)
+  claim (old self).is_out(id, pick.position) and not @is_lined_up(id, pick.position)
+  claim @recipient(id, pick.position) is some(each)
+    and address.domain(each.address) == domain
+    and address.mailbox(each.address) == address.mailbox(pick.address)
+  claim every other: Text, at: Size {
+    @is_lined_up(other, at) == (old self).is_lined_up(other, at)
+      and @is_out(other, at)
+        == ((old self).is_out(other, at) and not (other == id and at == pick.position))
+  }
+
+  @lanes[domain].release(id, pick)
 }
 
 fn learn(edit speed: Pace, sent_at: Gap, outcome: Outcome, now: Moment) {
@@ -253,10 +435,10 @@ fn Dispatcher.expire_recipient(edit self, id: Str, position: Size, now: Moment) 
 // Returns the messages whose last recipient has been settled since the previous call.
 pub fn Dispatcher.take_settled(edit self) -> List<Text> { replace(edit @settled, Set()).keys() }
 
-pub fn Dispatcher.remove(edit self, id: Str) { @record(:removed(id)) }
+pub fn Dispatcher.remove(edit self, id: Str) { record(edit @ledger, edit @unsaved, :removed(id)) }
 
 // Queues a report and notes that its message has one. They're saved together, so there's only one.
 pub fn Dispatcher.admit_report(edit self, about: Str, id: Str, envelope: Envelope, now: Moment) {
-  @record(:reported(about))
+  record(edit @ledger, edit @unsaved, :reported(about))
   @admit(id, envelope, now)
 }

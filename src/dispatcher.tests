@@ -67,7 +67,7 @@ test "a restart keeps the pace, and retries nobody who was handed the message" {
   var relay = Dispatcher.resume(Ledger.new(), start)
   relay.submit("m", :receipt, ["ann@a.test", "bo@a.test", "di@b.test"])
   batch = relay.expect_batch(["ann@a.test", "bo@a.test"])
-  relay.hand_over("m", [0])
+  relay.hand_over(batch, [0])
   relay.settle(relay.expect_batch(["di@b.test"]), :answered([:try_later("450")]), start)
 
   var again = Dispatcher.resume(relay.ledger, start)

@@ -8,12 +8,15 @@ import ./pace { Pace }
 // So one message's recipients stand together, and go out in one batch.
 pub type Slot = (Moment, Text, Size)
 
+// A message's id, and a recipient's position in that message.
+pub type Delivery = (Text, Size)
+
 type Line = SortedMap<Slot, Address>
 
-pub data Pick { position: Size, address: Address }
+pub data Pick { due: Moment, position: Size, address: Address }
 
 // Recipients of one message who have left the line. Those in `picks` are now being sent to.
-pub data Group { id: Text, picks: List<Pick>, blocked: List<Pick> }
+pub data Group { kind: Kind, id: Text, picks: List<Pick>, blocked: List<Pick> }
 
 pub type Lane {
   pub pace: Pace,
@@ -21,14 +24,27 @@ pub type Lane {
   pub readonly in_flight: Size = 0,  // batches, each on its own connection
   receipts: Line = SortedMap.new(),
   newsletters: Line = SortedMap.new(),
-  // The mailboxes in those batches. Each is on one connection at a time, or one could be trying it
-  // just as another learned that it has to be blocked.
-  busy: Set<Text> = Set(),
+  // The mailboxes in those batches, and what each is being sent. Each is on one connection at a
+  // time, or one could be trying it just as another learned that it has to be blocked.
+  pub readonly busy: Map<Text, Delivery> = Map(),
 }
   claim @in_flight <= pace.max_connections
-  claim @receipts.is_valid()
+  claim @receipts.is_valid() and @newsletters.is_valid()
 
-pub fn Lane.new(take speed: Pace) -> Lane { Lane { pace: speed } }
+// Who stands at this place in line, if anybody does.
+pub spec fn Lane.at(self, kind: Kind, slot: Slot) -> Address? {
+  match kind {
+    :receipt => @receipts.get(slot)
+    :newsletter => @newsletters.get(slot)
+  }
+}
+
+pub fn Lane.new(take speed: Pace) -> Lane {
+  claim every kind: Kind, slot: Slot { result.at(kind, slot) is none }
+  claim result.busy.is_empty() and result.pace == speed and result.in_flight == 0
+
+  Lane { pace: speed }
+}
 
 fn Lane.line(self, kind: Kind) -> edit Line {
   match kind {
@@ -38,16 +54,30 @@ fn Lane.line(self, kind: Kind) -> edit Line {
 }
 
 pub fn Lane.add(edit self, kind: Kind, take slot: Slot, take to: Address) {
+  claim every line: Kind, other: Slot {
+    @at(line, other) == if line == kind and other == slot { to } else { (old self).at(line, other) }
+  }
+
   _ = @line(kind).put(slot, to)
 }
 
 // Returns false if the slot isn't in line, as when it's being sent.
 pub fn Lane.remove(edit self, kind: Kind, slot: Slot) -> Bool {
+  claim result == ((old self).at(kind, slot) is not none)
+  claim every line: Kind, other: Slot {
+    @at(line, other)
+      == if line == kind and other == slot { none } else { (old self).at(line, other) }
+  }
+
   @line(kind).remove(slot) is not none
 }
 
 pub fn Lane.is_empty(self) -> Bool {
-  @in_flight == 0 and @receipts.is_empty() and @newsletters.is_empty()
+  claim if result {
+    every kind: Kind, slot: Slot { @at(kind, slot) is none }
+  }
+
+  @in_flight == 0 and @busy.is_empty() and @receipts.is_empty() and @newsletters.is_empty()
 }
 
 pub data Turn { kind: Kind, at: Moment }
@@ -73,11 +103,35 @@ fn Lane.has_receipt_due(self, time: Moment) -> Bool {
 
 fn Lane.is_busy(self, to: Address) -> Bool { @busy.has(address.mailbox(to)) }
 
-// Takes the next group, if its turn has come. Unless it has no picks, call `finish` after it's
-// sent.
+// Takes the next group, if its turn has come. After it's sent, call `release` for each pick and
+// then `finish`, unless it has no picks.
 pub fn Lane.start(edit self, now: Moment, blocked: Map<Text, Text>) -> Group? {
   claim if result is some(group) {
     every pick in group.picks { not blocked.has(address.mailbox(pick.address)) }
+  }
+
+  // The group has left its line, and its picks' mailboxes are the only ones that became busy.
+  claim if result is some(group) {
+    every pick in group.picks {
+      @has_lost(old self, group, pick) and @is_sending(group.id, pick)
+    }
+  }
+
+  claim if result is some(group) {
+    every pick in group.blocked {
+      @has_lost(old self, group, pick) and blocked.has(address.mailbox(pick.address))
+    }
+  }
+
+  claim every kind: Kind, slot: Slot {
+    if @at(kind, slot) is some(to) { (old self).at(kind, slot) == to }
+  }
+
+  claim every mailbox: Text {
+    @busy.get(mailbox) == (old @busy).get(mailbox)
+      or (not (old @busy).has(mailbox)
+        and result is some(group)
+        and any pick in group.picks { address.mailbox(pick.address) == mailbox })
   }
 
   // No newsletter leaves its line while a receipt is due.
@@ -101,8 +155,8 @@ pub fn Lane.start(edit self, now: Moment, blocked: Map<Text, Text>) -> Group? {
 
   room = @pace.batch_size()
   group = match turn.kind {
-    :receipt => take_group(edit @receipts, edit @busy, room, now, blocked)
-    :newsletter => take_group(edit @newsletters, edit @busy, room, now, blocked)
+    :receipt => take_group(:receipt, edit @receipts, edit @busy, room, now, blocked)
+    :newsletter => take_group(:newsletter, edit @newsletters, edit @busy, room, now, blocked)
   }
 
   if not group.picks.is_empty() {
@@ -113,30 +167,41 @@ pub fn Lane.start(edit self, now: Moment, blocked: Map<Text, Text>) -> Group? {
   group
 }
 
+pub spec fn Lane.has_lost(self, before: Lane, group: Group, pick: Pick) -> Bool {
+  slot = (pick.due, group.id, pick.position)
+  before.at(group.kind, slot) == pick.address and @at(group.kind, slot) is none
+}
+
 // Takes from the front of the line for as long as the recipients can share a batch.
 fn take_group(
+  kind: Kind,
   edit line: Line,
-  edit busy: Set<Text>,
+  edit busy: Map<Text, Delivery>,
   room: Size,
   now: Moment,
   blocked: Map<Text, Text>,
 ) -> Group {
-  claim if (old line).is_valid() { line.is_valid() }
+  proved require line.is_valid()
+  claim line.is_valid() and result.kind == kind and result.picks.size <= room
+  claim is_taken(result, old line, line, old busy, busy, blocked)
   claim every pick in result.picks { not blocked.has(address.mailbox(pick.address)) }
 
   front = line.first() else panic("a line that has a turn isn't empty")
-  var group = Group { id: front.key.1, picks: [], blocked: [] }
+  var group = Group { kind, id: front.key.1, picks: [], blocked: [] }
   while group.picks.size < room and line.first() is some(next) {
+    invariant line.is_valid() and group.kind == kind and group.picks.size <= room
+    invariant is_taken(group, old line, line, old busy, busy, blocked)
+
     (due, id, position) = next.key
     mailbox = address.mailbox(next.value)
     if due > now or id != group.id or busy.has(mailbox) { break }
 
-    pick = Pick { position, address: next.value }
+    pick = Pick { due, position, address: next.value }
     _ = line.pop_first()
     if blocked.has(mailbox) {
       group.blocked.push(pick)
     } else {
-      busy.add(mailbox)
+      busy[mailbox] = (group.id, position)
       group.picks.push(pick)
     }
   }
@@ -144,9 +209,61 @@ fn take_group(
   group
 }
 
-pub fn Lane.finish(edit self, picks: [Pick]) {
+// How taking a group changes its line, and the busy mailboxes.
+spec fn is_taken(
+  group: Group,
+  before: Line,
+  after: Line,
+  was_busy: Map<Text, Delivery>,
+  busy: Map<Text, Delivery>,
+  blocked: Map<Text, Text>,
+) -> Bool {
+  (every slot: Slot {
+    after.get(slot) is none or after.get(slot) == before.get(slot)
+  })
+    and (every mailbox, sent in was_busy { busy.get(mailbox) == sent })
+    and (every mailbox, sent in busy {
+      was_busy.has(mailbox)
+        or (sent.0 == group.id and any pick in group.picks {
+          pick.position == sent.1 and address.mailbox(pick.address) == mailbox
+        })
+    })
+    and (every pick in group.picks {
+      has_left(group.id, pick, before, after)
+        and busy.get(address.mailbox(pick.address)) == (group.id, pick.position)
+        and not was_busy.has(address.mailbox(pick.address))
+        and not blocked.has(address.mailbox(pick.address))
+    })
+    and (every pick in group.blocked {
+      has_left(group.id, pick, before, after) and blocked.has(address.mailbox(pick.address))
+    })
+    and (every slot: Slot {
+      if before.get(slot) is some(to) and after.get(slot) is none {
+        slot.1 == group.id
+          and (busy.get(address.mailbox(to)) == (slot.1, slot.2)
+            or any pick in group.blocked { pick.position == slot.2 })
+      }
+    })
+}
+
+spec fn has_left(id: Text, pick: Pick, before: Line, after: Line) -> Bool {
+  slot = (pick.due, id, pick.position)
+  before.get(slot) == pick.address and after.get(slot) is none
+}
+
+pub fn Lane.is_sending(self, id: Str, pick: Pick) -> Bool {
+  @busy.get(address.mailbox(pick.address)) == (id, pick.position)
+}
+
+// Frees a mailbox for other mail, once its answer is in.
+pub fn Lane.release(edit self, id: Str, pick: Pick) {
+  sent = @busy.swap_remove(address.mailbox(pick.address))
+  if sent != (id, pick.position) { panic("only a recipient who is being sent to is answered") }
+}
+
+// Frees a batch's connection.
+pub fn Lane.finish(edit self) {
   require @in_flight > 0
 
   @in_flight -= 1
-  for pick in picks { @busy.swap_remove(address.mailbox(pick.address)) }
 }

@@ -12,6 +12,11 @@ fn Lane.start_next(edit self, now: Moment = start) -> Text? {
   "{group.id}: {group.picks.map(pick => pick.address.cut('@').0).join(" ")}"
 }
 
+fn Lane.finish_group(edit self, group: Group) {
+  for pick in group.picks { @release(group.id, pick) }
+  @finish()
+}
+
 test "a receipt goes ahead of a newsletter that has waited longer" {
   var lane = new_lane()
   lane.add_mail("news", :newsletter, ["ann", "bo"])
@@ -36,7 +41,7 @@ test "an address is on one connection at a time, and newsletters wait behind its
   group = lane.start(start, Map()) else panic("the first receipt is due")
   expect lane.start_next() is none
 
-  lane.finish(group.picks)
+  lane.finish_group(group)
   expect lane.start_next() == "second: ANN" and lane.start_next() == "news: bo"
 }
 
@@ -54,9 +59,9 @@ test "blocked addresses are set aside, and use none of a slow domain's time" {
   var lane = Lane.new(Pace.new(2000, start))
   lane.add_mail("m", :receipt, ["Ann", "bo", "cy"])
   group = lane.start(start, Map.of_pairs([("ann@a.test", "550")])) else panic("the receipt is due")
-  expect group.blocked == [Pick { position: 0, address: "Ann@a.test" }]
-  expect group.picks == [Pick { position: 1, address: "bo@a.test" }]
+  expect group.blocked == [Pick { due: start, position: 0, address: "Ann@a.test" }]
+  expect group.picks == [Pick { due: start, position: 1, address: "bo@a.test" }]
 
-  lane.finish(group.picks)
+  lane.finish_group(group)
   expect lane.start_next(start + 1999ms) is none and lane.start_next(start + 2s) == "m: cy"
 }

@@ -63,10 +63,6 @@ pub spec fn Mail.follows(self, earlier: Mail) -> Bool {
     }
 }
 
-pub fn Mail.is_waiting(self, position: Size, to: Address) -> Bool {
-  @recipients.get(position) is some(each) and each.address == to and each.status is :waiting(_, _)
-}
-
 pub fn Mail.is_settled(self) -> Bool {
   claim result == every each in @recipients { each.status is :accepted | :failed(_, _) }
 

@@ -90,8 +90,8 @@ fn Desk.admit(edit self, arrivals: [Arrival]) fails error.Error {
 // This needn't be saved. After a crash, the batch's recipients are simply waiting again.
 fn Desk.next_batch(edit self) -> Batch? { @dispatcher.next_batch(Clock.now()) }
 
-fn Desk.hand_over(edit self, id: Str, positions: [Size]) fails error.Error {
-  @dispatcher.hand_over(id, positions)
+fn Desk.hand_over(edit self, batch: Batch, indexes: [Size]) fails error.Error {
+  @dispatcher.hand_over(batch, indexes)
   @save()
 }
 

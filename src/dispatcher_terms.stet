@@ -1,0 +1,38 @@
+// The terms that the dispatcher's claims are written in. None of this runs.
+part of dispatcher
+
+pub spec fn Dispatcher.recipient(self, id: Text, position: Size) -> Recipient? {
+  message = try @ledger.mails.get(id)
+  message.recipients.get(position)
+}
+
+pub spec fn Dispatcher.is_waiting_at(self, domain: Text, id: Text, pick: Pick) -> Bool {
+  @recipient(id, pick.position) is some(each)
+    and each.status is :waiting(_, _)
+    and each.address == pick.address
+    and address.domain(each.address) == domain
+}
+
+spec fn Dispatcher.in_line(self, domain: Text, kind: Kind, slot: Slot) -> Address? {
+  queue = try @lanes.get(domain)
+  queue.at(kind, slot)
+}
+
+spec fn Dispatcher.busy_with(self, domain: Text, mailbox: Text) -> Delivery? {
+  queue = try @lanes.get(domain)
+  queue.busy.get(mailbox)
+}
+
+// Whether the recipient stands in their domain's line.
+spec fn Dispatcher.is_lined_up(self, id: Text, position: Size) -> Bool {
+  @recipient(id, position) is some(each)
+    and each.status is :waiting(due, _)
+    and @in_line(address.domain(each.address), @ledger.mails[id].kind, (due, id, position))
+      is not none
+}
+
+// Whether the recipient is in a batch that has been handed out, and hasn't been settled.
+pub spec fn Dispatcher.is_out(self, id: Text, position: Size) -> Bool {
+  @recipient(id, position) is some(each)
+    and @busy_with(address.domain(each.address), address.mailbox(each.address)) == (id, position)
+}
