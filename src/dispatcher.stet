@@ -62,14 +62,24 @@ pub type Dispatcher {
         and address.domain(each.address) == domain
     }
   }
+  // Everyone who is owed a message is in line for it, or is being sent it.
+  claim every pub method {
+    if (old self).has_lost_nobody() { @has_lost_nobody() }
+  }
 
 pub fn Dispatcher.resume(take saved: Ledger, now: Moment) -> Dispatcher {
+  claim result.has_lost_nobody()
+
   var dispatcher = Dispatcher { ledger: saved }
   ids = dispatcher.ledger.mails.keys()
   for done, id in ids {
     invariant every other: Text, position: Size {
       not dispatcher.is_out(other, position)
         and (ids[..done].has(other) or not dispatcher.is_lined_up(other, position))
+    }
+
+    invariant every other: Text, position: Size {
+      ids[done..].has(other) or dispatcher.is_placed(other, position)
     }
 
     dispatcher.line_up(id, now)
@@ -127,6 +137,8 @@ fn Dispatcher.line_up(edit self, id: Str, now: Moment) {
       and (other == id or @is_lined_up(other, at) == (old self).is_lined_up(other, at))
   }
 
+  claim @keeps_places(old self) and every position: Size { @is_placed(id, position) }
+
   var domains = Set<Text>()
   for position in 0..@ledger.mails[id].recipients.size {
     invariant every other: Text, at: Size {
@@ -134,6 +146,10 @@ fn Dispatcher.line_up(edit self, id: Str, now: Moment) {
         and ((other == id and at < position)
           or @is_lined_up(other, at) == (old self).is_lined_up(other, at))
     }
+
+    invariant @keeps_places(old self) and every at in 0..position { @is_placed(id, at) }
+    invariant @ledger.mails.has(id)
+      and @ledger.mails[id].recipients.size == (old @ledger).mails[id].recipients.size
 
     recipient = copy @ledger.mails[id].recipients[position]
     match recipient.status {
@@ -152,7 +168,12 @@ fn Dispatcher.line_up(edit self, id: Str, now: Moment) {
     }
   }
 
-  for domain in domains { @reschedule(domain, now) }
+  for domain in domains {
+    invariant @keeps_places(old self) and every at: Size { @is_placed(id, at) }
+
+    @reschedule(domain, now)
+  }
+
   @note_progress(id)
 }
 
@@ -222,6 +243,8 @@ pub fn Dispatcher.next_batch(edit self, now: Moment) -> Batch? {
   while @agenda.pop_due(now) is some(domain) {
     invariant every id: Text, at: Size { @is_out(id, at) == (old self).is_out(id, at) }
 
+    invariant @keeps_places(old self)
+
     gap = @lanes[domain].pace.gap
     started = @start_group(domain, now)
     @reschedule(domain, now)
@@ -256,6 +279,12 @@ fn Dispatcher.start_group(edit self, domain: Str, now: Moment) -> Group? {
 
   claim (result is some(group) and not group.picks.is_empty())
     or every id: Text, at: Size { @is_out(id, at) == (old self).is_out(id, at) }
+
+  claim every id: Text, at: Size {
+    if (old self).is_placed(id, at) and not @is_placed(id, at) {
+      result is some(group) and id == group.id and any pick in group.blocked { pick.position == at }
+    }
+  }
 
   group = try @lanes[domain].start(now, @ledger.blocked)
   spec after = @lanes[domain]
@@ -299,7 +328,12 @@ fn Dispatcher.fail_all_blocked(edit self, group: Group) {
       and (not @is_out(id, at) or @recipient(id, at) == (old self).recipient(id, at))
   }
 
-  for pick in group.blocked {
+  claim @keeps_places(old self)
+    and every pick in group.blocked { @is_placed(group.id, pick.position) }
+
+  for done, pick in group.blocked {
+    invariant @keeps_places(old self)
+      and every each in group.blocked[..done] { @is_placed(group.id, each.position) }
     invariant identical(@lanes, old @lanes) and identical(@ledger.blocked, old @ledger.blocked)
     invariant every id: Text, at: Size {
       @is_out(id, at) == (old self).is_out(id, at)
@@ -314,6 +348,8 @@ fn Dispatcher.fail_all_blocked(edit self, group: Group) {
 // Notes who is about to be given the whole message. Once that's saved, a restart won't retry them.
 pub fn Dispatcher.hand_over(edit self, batch: Batch, indexes: [Size]) {
   for index in indexes {
+    invariant @keeps_places(old self)
+
     pick = batch.picks[index]
     if not @lanes[batch.domain].is_sending(batch.id, pick) {
       panic("only a recipient who is being sent to is handed the message")
@@ -324,7 +360,11 @@ pub fn Dispatcher.hand_over(edit self, batch: Batch, indexes: [Size]) {
 }
 
 pub fn Dispatcher.settle(edit self, batch: Batch, outcome: Outcome, now: Moment) {
-  for index, pick in batch.picks { @apply_answer(batch, pick, outcome.answer_to(index), now) }
+  for index, pick in batch.picks {
+    invariant @keeps_places(old self)
+
+    @apply_answer(batch, pick, outcome.answer_to(index), now)
+  }
 
   edit queue = @lanes[batch.domain]
   queue.finish()
@@ -339,6 +379,8 @@ pub fn Dispatcher.settle(edit self, batch: Batch, outcome: Outcome, now: Moment)
 }
 
 fn Dispatcher.apply_answer(edit self, batch: Batch, pick: Pick, answer: Answer, now: Moment) {
+  claim @keeps_places(old self)
+
   (id, position) = (batch.id, pick.position)
   @release(batch.domain, id, pick)
   match answer {
@@ -415,12 +457,20 @@ fn learn(edit speed: Pace, sent_at: Gap, outcome: Outcome, now: Moment) {
 // Gives up on the waiting recipients of each message that has been queued for too long.
 pub fn Dispatcher.expire(edit self, now: Moment) {
   while @deadlines.first() is some((deadline, _)) and deadline <= now {
+    invariant @keeps_places(old self)
+
     (_, id) = @deadlines.pop_first() else panic("there's a first deadline")
-    for position in 0..@ledger.mails[id].recipients.size { @expire_recipient(id, position, now) }
+    for position in 0..@ledger.mails[id].recipients.size {
+      invariant @keeps_places(old self)
+
+      @expire_recipient(id, position, now)
+    }
   }
 }
 
 fn Dispatcher.expire_recipient(edit self, id: Str, position: Size, now: Moment) {
+  claim @keeps_places(old self)
+
   message = @ledger.mails[id]
   :waiting(due, last_answer) = message.recipients[position].status else return
   domain = address.domain(message.recipients[position].address)

@@ -36,3 +36,20 @@ pub spec fn Dispatcher.is_out(self, id: Text, position: Size) -> Bool {
   @recipient(id, position) is some(each)
     and @busy_with(address.domain(each.address), address.mailbox(each.address)) == (id, position)
 }
+
+// Whether the recipient is settled, in line or in a batch. Anyone else would wait for ever.
+spec fn Dispatcher.is_placed(self, id: Text, position: Size) -> Bool {
+  each = @recipient(id, position) else return true
+  each.status.is_settled() or @is_lined_up(id, position) or @is_out(id, position)
+}
+
+pub spec fn Dispatcher.has_lost_nobody(self) -> Bool {
+  every id: Text, position: Size { @is_placed(id, position) }
+}
+
+// Whether everyone who was placed before still is.
+spec fn Dispatcher.keeps_places(self, before: Dispatcher) -> Bool {
+  every id: Text, position: Size {
+    if before.is_placed(id, position) { @is_placed(id, position) }
+  }
+}

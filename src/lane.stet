@@ -134,6 +134,16 @@ pub fn Lane.start(edit self, now: Moment, blocked: Map<Text, Text>) -> Group? {
         and any pick in group.picks { address.mailbox(pick.address) == mailbox })
   }
 
+  // Nobody leaves a line without being in the group.
+  claim every kind: Kind, slot: Slot {
+    if (old self).at(kind, slot) is some(to) and @at(kind, slot) is none {
+      result is some(group)
+        and slot.1 == group.id
+        and (@busy.get(address.mailbox(to)) == (slot.1, slot.2)
+          or any pick in group.blocked { pick.position == slot.2 })
+    }
+  }
+
   // No newsletter leaves its line while a receipt is due.
   claim identical(@newsletters, old @newsletters)
     or every receipt in (old @receipts).entries() { receipt.key.0 > now }

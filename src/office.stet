@@ -15,6 +15,7 @@ const changed = tasks.Notify.new()
 pub data Arrival { id: Text, envelope: Envelope }
 
 pub type Desk { dispatcher: Dispatcher, journal: wal.BlockingLog }
+  claim @dispatcher.has_lost_nobody()
 
 pub shared port Office = Desk {
   knows,
