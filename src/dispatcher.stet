@@ -215,6 +215,10 @@ fn Dispatcher.reschedule(edit self, domain: Str, now: Moment) {
       and @is_lined_up(other, at) == (old self).is_lined_up(other, at)
   }
 
+  claim every other: Text, kind: Kind, slot: Slot {
+    @in_line(other, kind, slot) == (old self).in_line(other, kind, slot)
+  }
+
   queue = @lanes[domain]
   @agenda.set(domain, queue.next_turn(now), now)
 
@@ -227,6 +231,7 @@ pub fn Dispatcher.next_time(self) -> Moment? { @agenda.next_time() }
 
 // Every batch has to be passed to `settle` afterward.
 pub fn Dispatcher.next_batch(edit self, now: Moment) -> Batch? {
+  proved require @has_lost_nobody()
   claim if result is some(batch) {
     every pick in batch.picks { not @ledger.blocked.has(address.mailbox(pick.address)) }
   }
@@ -238,6 +243,17 @@ pub fn Dispatcher.next_batch(edit self, now: Moment) -> Batch? {
         and @is_out(batch.id, pick.position)
         and not (old self).is_out(batch.id, pick.position)
     }
+  }
+
+  // A newsletter only starts if each receipt that's due at its domain is already on its way.
+  claim if result is some(batch) and @ledger.mails[batch.id].kind is :newsletter {
+    every id: Text, position: Size {
+      if @is_receipt_due(batch.domain, id, position, now) { @is_out(id, position) }
+    }
+  }
+
+  claim if result is some(batch) {
+    not batch.picks.is_empty() and batch.sender == @ledger.mails[batch.id].sender
   }
 
   while @agenda.pop_due(now) is some(domain) {
@@ -254,6 +270,9 @@ pub fn Dispatcher.next_batch(edit self, now: Moment) -> Batch? {
     if group.picks.is_empty() { continue }
 
     sender = @ledger.mails[group.id].sender
+    prove @is_waiting_at(domain, group.id, group.picks[0])
+    prove if @ledger.mails[group.id].kind is :newsletter { @has_no_receipt_in_line(domain, now) }
+    prove @has_lost_nobody()
     return Batch { domain, id: group.id, sender, picks: group.picks, gap }
   }
 
@@ -284,6 +303,11 @@ fn Dispatcher.start_group(edit self, domain: Str, now: Moment) -> Group? {
     if (old self).is_placed(id, at) and not @is_placed(id, at) {
       result is some(group) and id == group.id and any pick in group.blocked { pick.position == at }
     }
+  }
+
+  claim if result is some(group) and not group.picks.is_empty() {
+    @ledger.mails.get(group.id)?.kind == group.kind
+      and (group.kind is :receipt or @has_no_receipt_in_line(domain, now))
   }
 
   group = try @lanes[domain].start(now, @ledger.blocked)
@@ -331,7 +355,10 @@ fn Dispatcher.fail_all_blocked(edit self, group: Group) {
   claim @keeps_places(old self)
     and every pick in group.blocked { @is_placed(group.id, pick.position) }
 
+  claim every id, was in old @ledger.mails { @ledger.mails.get(id)?.kind == was.kind }
+
   for done, pick in group.blocked {
+    invariant every id, was in old @ledger.mails { @ledger.mails.get(id)?.kind == was.kind }
     invariant @keeps_places(old self)
       and every each in group.blocked[..done] { @is_placed(group.id, each.position) }
     invariant identical(@lanes, old @lanes) and identical(@ledger.blocked, old @ledger.blocked)

@@ -53,3 +53,23 @@ spec fn Dispatcher.keeps_places(self, before: Dispatcher) -> Bool {
     if before.is_placed(id, position) { @is_placed(id, position) }
   }
 }
+
+// Whether the ledger has a receipt that's due for this recipient at this domain.
+pub spec fn Dispatcher.is_receipt_due(
+  self,
+  domain: Text,
+  id: Text,
+  position: Size,
+  now: Moment,
+) -> Bool {
+  @recipient(id, position) is some(each)
+    and @ledger.mails[id].kind is :receipt
+    and address.domain(each.address) == domain
+    and each.status is :waiting(due, _)
+    and due <= now
+}
+
+// Whether the domain's line has no receipt that's due.
+spec fn Dispatcher.has_no_receipt_in_line(self, domain: Text, now: Moment) -> Bool {
+  every slot: Slot { @in_line(domain, :receipt, slot) is none or slot.0 > now }
+}

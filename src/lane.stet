@@ -147,6 +147,10 @@ pub fn Lane.start(edit self, now: Moment, blocked: Map<Text, Text>) -> Group? {
   // No newsletter leaves its line while a receipt is due.
   claim identical(@newsletters, old @newsletters)
     or every receipt in (old @receipts).entries() { receipt.key.0 > now }
+  claim if result is some(group) and group.kind is :newsletter {
+    every slot: Slot { @at(:receipt, slot) is none or slot.0 > now }
+  }
+
   claim @in_flight
     == old @in_flight + (if result is some(group) and not group.picks.is_empty() { 1 } else { 0 })
 
