@@ -18,6 +18,11 @@ pub fn domain(address: Address) -> Text {
   host.lower_ascii()
 }
 
+pub proof fn mailbox_has_one_domain(a: Address, b: Address) {
+  require mailbox(a) == mailbox(b)
+  claim domain(a) == domain(b)
+}
+
 pub fn for_smtp(address: Address) -> smtp.Address {
   smtp.Address.parse(address) else panic("an Address is one that smtp accepts")
 }

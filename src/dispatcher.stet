@@ -53,22 +53,28 @@ pub type Dispatcher {
         and not @is_out(slot.1, slot.2)
     }
   }
-  // A mailbox is only busy with a message that it's still owed.
+  // A mailbox is only busy with a message that it's still owed, and isn't blocked while it's busy.
   claim every domain: Text, mailbox: Text {
     if @busy_with(domain, mailbox) is some((id, position)) {
       @recipient(id, position) is some(each)
         and not each.status.is_settled()
         and address.mailbox(each.address) == mailbox
         and address.domain(each.address) == domain
+        and not @ledger.blocked.has(mailbox)
     }
   }
   // Everyone who is owed a message is in line for it, or is being sent it.
   claim every pub method {
     if (old self).has_lost_nobody() { @has_lost_nobody() }
   }
+  // Only an answer changes the blocked list.
+  claim every method except [settle, apply_answer] {
+    identical(@ledger.blocked, old @ledger.blocked)
+  }
 
 pub fn Dispatcher.resume(take saved: Ledger, now: Moment) -> Dispatcher {
   claim result.has_lost_nobody()
+  claim identical(result.ledger.blocked, saved.blocked)
 
   var dispatcher = Dispatcher { ledger: saved }
   ids = dispatcher.ledger.mails.keys()
@@ -98,14 +104,8 @@ fn record(edit saved: Ledger, edit unsaved: List<u8>, take entry: Entry) {
 fn Dispatcher.set_status(edit self, id: Str, position: Size, take status: Status) {
   proved require not @is_lined_up(id, position)
   proved require not (status.is_settled() and @is_out(id, position))
-  claim identical(@lanes, old @lanes) and identical(@ledger.blocked, old @ledger.blocked)
-  claim (old self).recipient(id, position) is some(was)
-    and @recipient(id, position) == Recipient { address: was.address, status }
-  claim every other: Text, at: Size {
-    (other == id and at == position) or @recipient(other, at) == (old self).recipient(other, at)
-  }
-
-  claim every other, was in old @ledger.mails { @ledger.mails.get(other)?.kind == was.kind }
+  claim identical(@lanes, old @lanes)
+  claim @changes_only(old self, id, position) and @recipient(id, position)?.status == status
 
   record(edit @ledger, edit @unsaved, :updated(id, position, status))
   @note_progress(id)
@@ -148,6 +148,7 @@ fn Dispatcher.line_up(edit self, id: Str, now: Moment) {
     }
 
     invariant @keeps_places(old self) and every at in 0..position { @is_placed(id, at) }
+    invariant identical(@ledger.blocked, old @ledger.blocked)
     invariant @ledger.mails.has(id)
       and @ledger.mails[id].recipients.size == (old @ledger).mails[id].recipients.size
 
@@ -201,6 +202,13 @@ fn Dispatcher.put_in_lane(edit self, domain: Str, id: Str, position: Size, now: 
 
 fn Dispatcher.fail_blocked(edit self, id: Str, position: Size) {
   proved require not @is_lined_up(id, position) and not @is_out(id, position)
+  claim identical(@lanes, old @lanes) and @keeps_places(old self) and @is_placed(id, position)
+  claim @changes_only(old self, id, position)
+    and @recipient(id, position)?.status is some(:failed(_, _))
+  claim every other: Text, at: Size {
+    @is_out(other, at) == (old self).is_out(other, at)
+      and @is_lined_up(other, at) == (old self).is_lined_up(other, at)
+  }
 
   to = @ledger.mails[id].recipients[position].address
   refusal = @ledger.block_on(to) else panic("the address is blocked")
@@ -345,7 +353,7 @@ fn Dispatcher.fail_all_blocked(edit self, group: Group) {
     not @is_lined_up(group.id, pick.position) and not @is_out(group.id, pick.position)
   }
 
-  claim identical(@lanes, old @lanes) and identical(@ledger.blocked, old @ledger.blocked)
+  claim identical(@lanes, old @lanes)
   claim every id: Text, at: Size {
     @is_out(id, at) == (old self).is_out(id, at)
       and @is_lined_up(id, at) == (old self).is_lined_up(id, at)
@@ -387,7 +395,19 @@ pub fn Dispatcher.hand_over(edit self, batch: Batch, indexes: [Size]) {
 }
 
 pub fn Dispatcher.settle(edit self, batch: Batch, outcome: Outcome, now: Moment) {
+  // It blocks each address that was answered with "no such person", and no other.
+  claim every mailbox: Text {
+    @ledger.blocked.has(mailbox)
+      == ((old @ledger).blocked.has(mailbox)
+        or is_unknown_in(mailbox, batch, outcome, batch.picks.size))
+  }
+
   for index, pick in batch.picks {
+    invariant every mailbox: Text {
+      @ledger.blocked.has(mailbox)
+        == ((old @ledger).blocked.has(mailbox) or is_unknown_in(mailbox, batch, outcome, index))
+    }
+
     invariant @keeps_places(old self)
 
     @apply_answer(batch, pick, outcome.answer_to(index), now)
@@ -407,6 +427,11 @@ pub fn Dispatcher.settle(edit self, batch: Batch, outcome: Outcome, now: Moment)
 
 fn Dispatcher.apply_answer(edit self, batch: Batch, pick: Pick, answer: Answer, now: Moment) {
   claim @keeps_places(old self)
+  claim every mailbox: Text {
+    @ledger.blocked.has(mailbox)
+      == ((old @ledger).blocked.has(mailbox)
+        or (answer is :no_such_person(_) and mailbox == address.mailbox(pick.address)))
+  }
 
   (id, position) = (batch.id, pick.position)
   @release(batch.domain, id, pick)
@@ -445,7 +470,19 @@ fn Dispatcher.release(edit self, domain: Str, id: Str, pick: Pick) {
         == ((old self).is_out(other, at) and not (other == id and at == pick.position))
   }
 
+  claim every other: Text { @busy_with(other, address.mailbox(pick.address)) is none }
+
   @lanes[domain].release(id, pick)
+  prove every other: Text {
+    (old self).busy_with(other, address.mailbox(pick.address)) is none or other == domain
+  } by {
+    if (old self).busy_with(other, address.mailbox(pick.address)) is some((its_id, at)) {
+      address.mailbox_has_one_domain(
+        @ledger.mails[its_id].recipients[at].address,
+        @ledger.mails[id].recipients[pick.position].address,
+      )
+    }
+  }
 }
 
 fn learn(edit speed: Pace, sent_at: Gap, outcome: Outcome, now: Moment) {

@@ -73,3 +73,26 @@ pub spec fn Dispatcher.is_receipt_due(
 spec fn Dispatcher.has_no_receipt_in_line(self, domain: Text, now: Moment) -> Bool {
   every slot: Slot { @in_line(domain, :receipt, slot) is none or slot.0 > now }
 }
+
+// Whether one of the batch's first `count` picks is this mailbox, and was said not to exist.
+pub spec fn is_unknown_in(mailbox: Text, batch: Batch, outcome: Outcome, count: Int) -> Bool {
+  outcome is :answered(answers) and any index, pick in batch.picks {
+    index < count
+      and answers.get(index) is some(:no_such_person(_))
+      and address.mailbox(pick.address) == mailbox
+  }
+}
+
+// Whether this recipient's status is all that differs among the messages.
+spec fn Dispatcher.changes_only(self, before: Dispatcher, id: Text, position: Size) -> Bool {
+  before.recipient(id, position) is some(was)
+    and @recipient(id, position)?.address == was.address
+    and (every other: Text, at: Size {
+      (other == id and at == position) or @recipient(other, at) == before.recipient(other, at)
+    })
+    and every other, message in before.ledger.mails {
+      @ledger.mails.get(other) is some(now)
+        and now.kind == message.kind
+        and now.recipients.size == message.recipients.size
+    }
+}

@@ -42,6 +42,11 @@ pub fn Ledger.new() -> Ledger { Ledger {} }
 
 // Returns false, and changes nothing, if the entry would break a rule.
 pub fn Ledger.apply(edit self, take entry: Entry) -> Bool {
+  claim every mailbox: Text {
+    @blocked.has(mailbox)
+      == ((old @blocked).has(mailbox) or (entry is :blocked(named, _) and named == mailbox))
+  }
+
   match take entry {
     :queued(id, message) => {
       if @mails.has(id) { return false }

@@ -16,6 +16,9 @@ pub data Arrival { id: Text, envelope: Envelope }
 
 pub type Desk { dispatcher: Dispatcher, journal: wal.BlockingLog }
   claim @dispatcher.has_lost_nobody()
+  claim every method except [settle] {
+    identical(@dispatcher.ledger.blocked, old @dispatcher.ledger.blocked)
+  }
 
 pub shared port Office = Desk {
   knows,
@@ -97,6 +100,12 @@ fn Desk.hand_over(edit self, batch: Batch, indexes: [Size]) fails error.Error {
 }
 
 fn Desk.settle(edit self, batch: Batch, outcome: Outcome) fails error.Error {
+  claim every mailbox: Text {
+    @dispatcher.ledger.blocked.has(mailbox)
+      == ((old @dispatcher).ledger.blocked.has(mailbox)
+        or dispatcher.is_unknown_in(mailbox, batch, outcome, batch.picks.size))
+  }
+
   @dispatcher.settle(batch, outcome, Clock.now())
   @save()
   changed.wake_all()
