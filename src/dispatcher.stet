@@ -71,14 +71,26 @@ pub type Dispatcher {
   claim every method except [settle, apply_answer] {
     identical(@ledger.blocked, old @ledger.blocked)
   }
+  // Only a batch's own handover and answer can mark somebody as accepted, or as due for a retry.
+  claim every pub method except [hand_over, settle, remove] { @has_only_given_up(old self) }
 
 pub fn Dispatcher.resume(take saved: Ledger, now: Moment) -> Dispatcher {
   claim result.has_lost_nobody()
   claim identical(result.ledger.blocked, saved.blocked)
 
+  // Nobody is retried who was handed the message, and the rest are as they were or have failed.
+  claim every id: Text, position: Size {
+    if recipient_in(saved, id, position) is some(was) {
+      result.recipient(id, position) is some(each)
+        and (each.status is :failed(_, _) or (each == was and was.status is not :handed_over))
+    }
+  }
+
   var dispatcher = Dispatcher { ledger: saved }
+  spec at_first = dispatcher
   ids = dispatcher.ledger.mails.keys()
   for done, id in ids {
+    invariant dispatcher.has_only_given_up(at_first)
     invariant every other: Text, position: Size {
       not dispatcher.is_out(other, position)
         and (ids[..done].has(other) or not dispatcher.is_lined_up(other, position))
@@ -139,8 +151,11 @@ fn Dispatcher.line_up(edit self, id: Str, now: Moment) {
 
   claim @keeps_places(old self) and every position: Size { @is_placed(id, position) }
 
+  claim @has_only_given_up(old self)
+
   var domains = Set<Text>()
   for position in 0..@ledger.mails[id].recipients.size {
+    invariant @has_only_given_up(old self)
     invariant every other: Text, at: Size {
       @is_out(other, at) == (old self).is_out(other, at)
         and ((other == id and at < position)
@@ -170,6 +185,7 @@ fn Dispatcher.line_up(edit self, id: Str, now: Moment) {
   }
 
   for domain in domains {
+    invariant @has_only_given_up(old self)
     invariant @keeps_places(old self) and every at: Size { @is_placed(id, at) }
 
     @reschedule(domain, now)
@@ -181,7 +197,7 @@ fn Dispatcher.line_up(edit self, id: Str, now: Moment) {
 fn Dispatcher.put_in_lane(edit self, domain: Str, id: Str, position: Size, now: Moment) {
   proved require @recipient(id, position) is some(each) and address.domain(each.address) == domain
   proved require not @is_out(id, position)
-  claim identical(@ledger, old @ledger)
+  claim identical(@ledger, old @ledger) and @recipient(id, position)?.status is some(:waiting(_, _))
   claim every other: Text, at: Size {
     @is_out(other, at) == (old self).is_out(other, at)
       and @is_lined_up(other, at)
@@ -266,8 +282,7 @@ pub fn Dispatcher.next_batch(edit self, now: Moment) -> Batch? {
 
   while @agenda.pop_due(now) is some(domain) {
     invariant every id: Text, at: Size { @is_out(id, at) == (old self).is_out(id, at) }
-
-    invariant @keeps_places(old self)
+    invariant @keeps_places(old self) and @has_only_given_up(old self)
 
     gap = @lanes[domain].pace.gap
     started = @start_group(domain, now)
@@ -353,7 +368,7 @@ fn Dispatcher.fail_all_blocked(edit self, group: Group) {
     not @is_lined_up(group.id, pick.position) and not @is_out(group.id, pick.position)
   }
 
-  claim identical(@lanes, old @lanes)
+  claim identical(@lanes, old @lanes) and @has_only_given_up(old self)
   claim every id: Text, at: Size {
     @is_out(id, at) == (old self).is_out(id, at)
       and @is_lined_up(id, at) == (old self).is_lined_up(id, at)
@@ -366,6 +381,7 @@ fn Dispatcher.fail_all_blocked(edit self, group: Group) {
   claim every id, was in old @ledger.mails { @ledger.mails.get(id)?.kind == was.kind }
 
   for done, pick in group.blocked {
+    invariant @has_only_given_up(old self)
     invariant every id, was in old @ledger.mails { @ledger.mails.get(id)?.kind == was.kind }
     invariant @keeps_places(old self)
       and every each in group.blocked[..done] { @is_placed(group.id, each.position) }
@@ -382,8 +398,19 @@ fn Dispatcher.fail_all_blocked(edit self, group: Group) {
 
 // Notes who is about to be given the whole message. Once that's saved, a restart won't retry them.
 pub fn Dispatcher.hand_over(edit self, batch: Batch, indexes: [Size]) {
-  for index in indexes {
+  claim every index in indexes { @is_handed_over(batch, index) }
+  claim every id: Text, position: Size {
+    @recipient(id, position) == (old self).recipient(id, position)
+      or (@is_out(id, position) and @recipient(id, position)?.status is some(:handed_over))
+  }
+
+  for done, index in indexes {
     invariant @keeps_places(old self)
+      and every each in indexes[..done] { @is_handed_over(batch, each) }
+    invariant every id: Text, position: Size {
+      @recipient(id, position) == (old self).recipient(id, position)
+        or (@is_out(id, position) and @recipient(id, position)?.status is some(:handed_over))
+    }
 
     pick = batch.picks[index]
     if not @lanes[batch.domain].is_sending(batch.id, pick) {
@@ -402,7 +429,13 @@ pub fn Dispatcher.settle(edit self, batch: Batch, outcome: Outcome, now: Moment)
         or is_unknown_in(mailbox, batch, outcome, batch.picks.size))
   }
 
+  // Each recipient gets their own answer, and nobody else is affected.
+  claim every index in 0..batch.picks.size { @has_recorded(batch, outcome, index) }
+  claim @changes_only_picks(old self, batch, batch.picks.size)
+
   for index, pick in batch.picks {
+    invariant every done in 0..index { @has_recorded(batch, outcome, done) }
+    invariant @changes_only_picks(old self, batch, index)
     invariant every mailbox: Text {
       @ledger.blocked.has(mailbox)
         == ((old @ledger).blocked.has(mailbox) or is_unknown_in(mailbox, batch, outcome, index))
@@ -426,7 +459,13 @@ pub fn Dispatcher.settle(edit self, batch: Batch, outcome: Outcome, now: Moment)
 }
 
 fn Dispatcher.apply_answer(edit self, batch: Batch, pick: Pick, answer: Answer, now: Moment) {
-  claim @keeps_places(old self)
+  claim @keeps_places(old self) and @changes_only(old self, batch.id, pick.position)
+  claim @recipient(batch.id, pick.position) is some(each) and is_status_for(each.status, answer)
+  claim (old self).is_out(batch.id, pick.position)
+  claim every id: Text, at: Size {
+    @is_out(id, at) == ((old self).is_out(id, at) and not (id == batch.id and at == pick.position))
+  }
+
   claim every mailbox: Text {
     @ledger.blocked.has(mailbox)
       == ((old @ledger).blocked.has(mailbox)
@@ -521,11 +560,11 @@ fn learn(edit speed: Pace, sent_at: Gap, outcome: Outcome, now: Moment) {
 // Gives up on the waiting recipients of each message that has been queued for too long.
 pub fn Dispatcher.expire(edit self, now: Moment) {
   while @deadlines.first() is some((deadline, _)) and deadline <= now {
-    invariant @keeps_places(old self)
+    invariant @keeps_places(old self) and @has_only_given_up(old self)
 
     (_, id) = @deadlines.pop_first() else panic("there's a first deadline")
     for position in 0..@ledger.mails[id].recipients.size {
-      invariant @keeps_places(old self)
+      invariant @keeps_places(old self) and @has_only_given_up(old self)
 
       @expire_recipient(id, position, now)
     }
@@ -533,7 +572,7 @@ pub fn Dispatcher.expire(edit self, now: Moment) {
 }
 
 fn Dispatcher.expire_recipient(edit self, id: Str, position: Size, now: Moment) {
-  claim @keeps_places(old self)
+  claim @keeps_places(old self) and @has_only_given_up(old self)
 
   message = @ledger.mails[id]
   :waiting(due, last_answer) = message.recipients[position].status else return

@@ -2,7 +2,11 @@
 part of dispatcher
 
 pub spec fn Dispatcher.recipient(self, id: Text, position: Size) -> Recipient? {
-  message = try @ledger.mails.get(id)
+  recipient_in(@ledger, id, position)
+}
+
+pub spec fn recipient_in(saved: Ledger, id: Text, position: Size) -> Recipient? {
+  message = try saved.mails.get(id)
   message.recipients.get(position)
 }
 
@@ -95,4 +99,53 @@ spec fn Dispatcher.changes_only(self, before: Dispatcher, id: Text, position: Si
         and now.kind == message.kind
         and now.recipients.size == message.recipients.size
     }
+}
+
+pub spec fn Dispatcher.is_handed_over(self, batch: Batch, index: Size) -> Bool {
+  batch.picks.get(index) is some(pick)
+    and @recipient(batch.id, pick.position)?.status is some(:handed_over)
+}
+
+// Where an answer has to leave its recipient.
+pub spec fn is_status_for(status: Status, answer: Answer) -> Bool {
+  match answer {
+    :accepted => status is :accepted
+    :try_later(_) | :not_ready(_) | :not_tried => status is :waiting(_, _)
+    :no_such_person(why) => status == :failed(:no_such_person, why)
+    :refused(why) => status == :failed(:refused, why)
+    :unconfirmed(why) => status == :failed(:unconfirmed, why)
+  }
+}
+
+// Whether the ledger has this pick's answer, and no batch has the pick any more.
+pub spec fn Dispatcher.has_recorded(self, batch: Batch, outcome: Outcome, index: Int) -> Bool {
+  pick = batch.picks.get(index) else return false
+  each = @recipient(batch.id, pick.position) else return false
+  not @is_out(batch.id, pick.position) and match outcome {
+    :answered(answers) => answers.get(index) is some(answer) and is_status_for(each.status, answer)
+    :unreachable(_) | :turned_away(_) => each.status is :waiting(_, _)
+  }
+}
+
+// Whether each earlier recipient is unchanged, apart from those of the first `count` picks.
+pub spec fn Dispatcher.changes_only_picks(
+  self,
+  before: Dispatcher,
+  batch: Batch,
+  count: Int,
+) -> Bool {
+  every id: Text, position: Size {
+    @recipient(id, position) == before.recipient(id, position)
+      or (id == batch.id
+        and any index, pick in batch.picks { index < count and pick.position == position })
+  }
+}
+
+// Whether all that has happened to the earlier recipients is that some have failed.
+pub spec fn Dispatcher.has_only_given_up(self, before: Dispatcher) -> Bool {
+  every id: Text, position: Size {
+    if before.recipient(id, position) is some(was) {
+      @recipient(id, position) is some(each) and (each == was or each.status is :failed(_, _))
+    }
+  }
 }
