@@ -73,10 +73,16 @@ pub type Dispatcher {
   }
   // Only a batch's own handover and answer can mark somebody as accepted, or as due for a retry.
   claim every pub method except [hand_over, settle, remove] { @has_only_given_up(old self) }
+  // Each lane goes at the pace that's saved, and only its own batches change that.
+  claim every domain, queue in @lanes { queue.pace.gap == @gap_at(domain) }
+  claim every method except [next_batch, start_group, settle, finish_batch] {
+    @keeps_paces(old self)
+  }
 
 pub fn Dispatcher.resume(take saved: Ledger, now: Moment) -> Dispatcher {
   claim result.has_lost_nobody()
   claim identical(result.ledger.blocked, saved.blocked)
+  claim every domain: Text { result.gap_at(domain) == (saved.gaps.get(domain) else 0) }
 
   // Nobody is retried who was handed the message, and the rest are as they were or have failed.
   claim every id: Text, position: Size {
@@ -90,7 +96,7 @@ pub fn Dispatcher.resume(take saved: Ledger, now: Moment) -> Dispatcher {
   spec at_first = dispatcher
   ids = dispatcher.ledger.mails.keys()
   for done, id in ids {
-    invariant dispatcher.has_only_given_up(at_first)
+    invariant dispatcher.has_only_given_up(at_first) and dispatcher.keeps_paces(at_first)
     invariant every other: Text, position: Size {
       not dispatcher.is_out(other, position)
         and (ids[..done].has(other) or not dispatcher.is_lined_up(other, position))
@@ -155,7 +161,7 @@ fn Dispatcher.line_up(edit self, id: Str, now: Moment) {
 
   var domains = Set<Text>()
   for position in 0..@ledger.mails[id].recipients.size {
-    invariant @has_only_given_up(old self)
+    invariant @has_only_given_up(old self) and @keeps_paces(old self)
     invariant every other: Text, at: Size {
       @is_out(other, at) == (old self).is_out(other, at)
         and ((other == id and at < position)
@@ -185,7 +191,7 @@ fn Dispatcher.line_up(edit self, id: Str, now: Moment) {
   }
 
   for domain in domains {
-    invariant @has_only_given_up(old self)
+    invariant @has_only_given_up(old self) and @keeps_paces(old self)
     invariant @keeps_places(old self) and every at: Size { @is_placed(id, at) }
 
     @reschedule(domain, now)
@@ -239,6 +245,7 @@ fn Dispatcher.reschedule(edit self, domain: Str, now: Moment) {
       and @is_lined_up(other, at) == (old self).is_lined_up(other, at)
   }
 
+  claim if @batches_out(domain) > 0 { identical(@lanes, old @lanes) }
   claim every other: Text, kind: Kind, slot: Slot {
     @in_line(other, kind, slot) == (old self).in_line(other, kind, slot)
   }
@@ -280,7 +287,15 @@ pub fn Dispatcher.next_batch(edit self, now: Moment) -> Batch? {
     not batch.picks.is_empty() and batch.sender == @ledger.mails[batch.id].sender
   }
 
+  claim if result is some(batch) {
+    @has_started(old self, batch.domain, batch.picks.size, now)
+      and batch.gap == @gap_at(batch.domain)
+  } else {
+    @keeps_paces(old self)
+  }
+
   while @agenda.pop_due(now) is some(domain) {
+    invariant @keeps_paces(old self)
     invariant every id: Text, at: Size { @is_out(id, at) == (old self).is_out(id, at) }
     invariant @keeps_places(old self) and @has_only_given_up(old self)
 
@@ -333,6 +348,12 @@ fn Dispatcher.start_group(edit self, domain: Str, now: Moment) -> Group? {
       and (group.kind is :receipt or @has_no_receipt_in_line(domain, now))
   }
 
+  claim if result is some(group) and not group.picks.is_empty() {
+    @has_started(old self, domain, group.picks.size, now)
+  } else {
+    @keeps_paces(old self)
+  }
+
   group = try @lanes[domain].start(now, @ledger.blocked)
   spec after = @lanes[domain]
   prove every pick in group.picks {
@@ -381,7 +402,7 @@ fn Dispatcher.fail_all_blocked(edit self, group: Group) {
   claim every id, was in old @ledger.mails { @ledger.mails.get(id)?.kind == was.kind }
 
   for done, pick in group.blocked {
-    invariant @has_only_given_up(old self)
+    invariant @has_only_given_up(old self) and @keeps_paces(old self)
     invariant every id, was in old @ledger.mails { @ledger.mails.get(id)?.kind == was.kind }
     invariant @keeps_places(old self)
       and every each in group.blocked[..done] { @is_placed(group.id, each.position) }
@@ -405,6 +426,7 @@ pub fn Dispatcher.hand_over(edit self, batch: Batch, indexes: [Size]) {
   }
 
   for done, index in indexes {
+    invariant @keeps_paces(old self)
     invariant @keeps_places(old self)
       and every each in indexes[..done] { @is_handed_over(batch, each) }
     invariant every id: Text, position: Size {
@@ -433,7 +455,10 @@ pub fn Dispatcher.settle(edit self, batch: Batch, outcome: Outcome, now: Moment)
   claim every index in 0..batch.picks.size { @has_recorded(batch, outcome, index) }
   claim @changes_only_picks(old self, batch, batch.picks.size)
 
+  claim @has_finished(old self, batch, outcome)
+
   for index, pick in batch.picks {
+    invariant @keeps_paces(old self)
     invariant every done in 0..index { @has_recorded(batch, outcome, done) }
     invariant @changes_only_picks(old self, batch, index)
     invariant every mailbox: Text {
@@ -445,6 +470,15 @@ pub fn Dispatcher.settle(edit self, batch: Batch, outcome: Outcome, now: Moment)
 
     @apply_answer(batch, pick, outcome.answer_to(index), now)
   }
+
+  @finish_batch(batch, outcome, now)
+}
+
+// Frees the batch's connection, and learns from how the batch went.
+fn Dispatcher.finish_batch(edit self, batch: Batch, outcome: Outcome, now: Moment) {
+  claim @has_finished(old self, batch, outcome)
+  claim identical(@ledger.mails, old @ledger.mails) and @keeps_places(old self)
+  claim every id: Text, at: Size { @is_out(id, at) == (old self).is_out(id, at) }
 
   edit queue = @lanes[batch.domain]
   queue.finish()
@@ -525,19 +559,8 @@ fn Dispatcher.release(edit self, domain: Str, id: Str, pick: Pick) {
 }
 
 fn learn(edit speed: Pace, sent_at: Gap, outcome: Outcome, now: Moment) {
-  claim if outcome is :answered(answers) and answers.any(each => each is :try_later(_)) {
-    speed.gap > sent_at or speed.gap == pace.max_gap
-  }
-
-  claim if outcome is :answered(answers) and answers.any(each => each is :not_ready(_)) {
-    speed.gap > 0
-  }
-
-  // Neither a permanent refusal nor a batch that's split slows the domain.
-  claim if outcome is :answered(answers)
-      and answers.all(each => each is not :try_later(_) | :not_ready(_)) {
-    speed.gap <= old speed.gap
-  }
+  claim is_gap_after(outcome, sent_at, old speed.gap, speed.gap)
+  claim speed.next_start >= old speed.next_start
 
   match outcome {
     :answered(answers) => {
@@ -560,10 +583,12 @@ fn learn(edit speed: Pace, sent_at: Gap, outcome: Outcome, now: Moment) {
 // Gives up on the waiting recipients of each message that has been queued for too long.
 pub fn Dispatcher.expire(edit self, now: Moment) {
   while @deadlines.first() is some((deadline, _)) and deadline <= now {
+    invariant @keeps_paces(old self)
     invariant @keeps_places(old self) and @has_only_given_up(old self)
 
     (_, id) = @deadlines.pop_first() else panic("there's a first deadline")
     for position in 0..@ledger.mails[id].recipients.size {
+      invariant @keeps_paces(old self)
       invariant @keeps_places(old self) and @has_only_given_up(old self)
 
       @expire_recipient(id, position, now)

@@ -149,3 +149,75 @@ pub spec fn Dispatcher.has_only_given_up(self, before: Dispatcher) -> Bool {
     }
   }
 }
+
+// The domain's gap as it's saved, and as the status command shows it.
+pub spec fn Dispatcher.gap_at(self, domain: Text) -> Gap { @ledger.gaps.get(domain) else 0 }
+
+// When the domain's next batch may start. It's none if the domain has no lane.
+pub spec fn Dispatcher.next_start(self, domain: Text) -> Moment? {
+  @lanes.get(domain)?.pace.next_start
+}
+
+pub spec fn Dispatcher.batches_out(self, domain: Text) -> Size {
+  @lanes.get(domain)?.in_flight else 0
+}
+
+// Whether the domain has the same gap and as many batches out, and any wait that it's owed.
+pub spec fn Dispatcher.keeps_pace(self, before: Dispatcher, domain: Text) -> Bool {
+  @gap_at(domain) == before.gap_at(domain)
+    and @batches_out(domain) == before.batches_out(domain)
+    and if @gap_at(domain) > 0 and before.next_start(domain) is some(time) {
+      @next_start(domain) == time
+    }
+}
+
+pub spec fn Dispatcher.keeps_paces(self, before: Dispatcher) -> Bool {
+  every domain: Text { @keeps_pace(before, domain) }
+}
+
+// Whether a batch of this size has started at `now`, in its turn, and has put off the next one.
+pub spec fn Dispatcher.has_started(
+  self,
+  before: Dispatcher,
+  domain: Text,
+  size: Size,
+  now: Moment,
+) -> Bool {
+  gap = before.gap_at(domain)
+  (if gap > 0 and before.next_start(domain) is some(time) { now >= time })
+    and @next_start(domain) == now + pace.time_for(size, gap)
+    and 1 <= size <= pace.max_batch_size
+    and @gap_at(domain) == gap
+    and @batches_out(domain) == before.batches_out(domain) + 1
+    and @batches_out(domain) <= (if gap > 0 { 1 } else { 3 })
+    and every other: Text { other == domain or @keeps_pace(before, other) }
+}
+
+// Whether the batch's domain has learned from it, with no wait cut short and no other affected.
+pub spec fn Dispatcher.has_finished(
+  self,
+  before: Dispatcher,
+  batch: Batch,
+  outcome: Outcome,
+) -> Bool {
+  (was, gap) = (before.gap_at(batch.domain), @gap_at(batch.domain))
+  is_gap_after(outcome, batch.gap, was, gap)
+    and (if was > 0 and gap > 0 and before.next_start(batch.domain) is some(owed) {
+      @next_start(batch.domain) is some(time) and time >= owed
+    })
+    and @batches_out(batch.domain) == before.batches_out(batch.domain) - 1
+    and every other: Text { other == batch.domain or @keeps_pace(before, other) }
+}
+
+// Whether a domain's gap may go from `was` to `gap` for a batch that began at the gap `sent_at`.
+pub spec fn is_gap_after(outcome: Outcome, sent_at: Gap, was: Gap, gap: Gap) -> Bool {
+  is_slower = gap >= was and (gap > sent_at or gap == pace.max_gap)
+  match outcome {
+    :answered(answers) if answers.any(each => each is :try_later(_)) => is_slower
+    :answered(answers) if answers.any(each => each is :not_ready(_)) => gap > 0
+    // Neither a permanent refusal nor a batch that's split slows the domain.
+    :answered(_) => gap <= was
+    :turned_away(_) => is_slower
+    :unreachable(_) => gap == was
+  }
+}

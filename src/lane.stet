@@ -156,6 +156,7 @@ pub fn Lane.start(edit self, now: Moment, blocked: Map<Text, Text>) -> Group? {
 
   // A batch waits for its turn, and puts the next turn off by the gap for each of its recipients.
   claim if result is not none { now >= (old @pace).next_start }
+  claim if result is not none and @pace.gap > 0 { old @in_flight == 0 }
   claim @pace.gap == (old @pace).gap
   claim if result is some(group) and not group.picks.is_empty() {
     group.picks.size <= pace.max_batch_size
