@@ -129,8 +129,12 @@ fn Reply.detail(self) -> Str {
 
 // The reply as one line of printable ASCII, which is safe in a log or a report.
 pub fn Reply.line(self) -> Text {
+  claim result.starts_with("{@code} ") and every byte in result.bytes { ' ' <= byte <= '~' }
+
   var line = "{@code} "
   for char in @text.first_bytes(max_reply_bytes).chars {
+    invariant line.starts_with("{@code} ") and every byte in line.bytes { ' ' <= byte <= '~' }
+
     line.push_char(if char is ' '..='~' { char } else if char.is_space() { ' ' } else { '?' })
   }
 

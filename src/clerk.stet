@@ -56,6 +56,8 @@ fn read_envelope(files: Spool, id: Str) -> Envelope? {
 
 // Reports the failures of each message whose recipients are all settled, and then forgets it.
 pub fn clear_settled(files: Spool, hostname: Hostname) {
+  claim before queue_report(_, id, message, _) { last Office.settled_mail(id) returned message }
+
   ids = Office.collect_settled()
   if ids.is_empty() { return }
 
@@ -75,6 +77,16 @@ pub fn clear_settled(files: Spool, hostname: Hostname) {
 }
 
 fn queue_report(files: Spool, id: Str, message: Mail, hostname: Hostname) {
+  // A message only counts as reported once its own report is in the queue, addressed to its sender.
+  claim before Office.admit_report(about, arrival) {
+    about == id
+      and arrival.envelope.sender is none
+      and message.sender is some(sender)
+      and arrival.envelope.recipients == [sender]
+      and last report.write(id, message) returned written
+      and last Spool.enqueue(_, arrival.envelope, written) returned arrival.id
+  }
+
   sender = message.sender else panic("a report is only due to a sender")
   headers = files.open(id).headers() catch spool.Damaged(_) { [] }
   envelope = Envelope { sender: none, kind: :receipt, recipients: [sender] }

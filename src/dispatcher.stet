@@ -78,6 +78,8 @@ pub type Dispatcher {
   claim every method except [next_batch, start_group, settle, finish_batch] {
     @keeps_paces(old self)
   }
+  // A message is only marked as reported along with the queueing of its report.
+  claim every method except [admit_report, mark_reported, remove] { @keeps_messages(old self) }
 
 pub fn Dispatcher.resume(take saved: Ledger, now: Moment) -> Dispatcher {
   claim result.has_lost_nobody()
@@ -139,6 +141,8 @@ fn Dispatcher.note_progress(edit self, id: Str) {
 
 // Does nothing if it already has a message with this id.
 pub fn Dispatcher.admit(edit self, id: Str, envelope: Envelope, now: Moment) {
+  claim @ledger.mails.has(id)
+
   if @ledger.mails.has(id) { return }
   record(edit @ledger, edit @unsaved, :queued(id, Mail.new(envelope, now)))
   @line_up(id, now)
@@ -161,7 +165,7 @@ fn Dispatcher.line_up(edit self, id: Str, now: Moment) {
 
   var domains = Set<Text>()
   for position in 0..@ledger.mails[id].recipients.size {
-    invariant @has_only_given_up(old self) and @keeps_paces(old self)
+    invariant @has_only_given_up(old self) and @keeps_paces(old self) and @keeps_messages(old self)
     invariant every other: Text, at: Size {
       @is_out(other, at) == (old self).is_out(other, at)
         and ((other == id and at < position)
@@ -170,8 +174,6 @@ fn Dispatcher.line_up(edit self, id: Str, now: Moment) {
 
     invariant @keeps_places(old self) and every at in 0..position { @is_placed(id, at) }
     invariant identical(@ledger.blocked, old @ledger.blocked)
-    invariant @ledger.mails.has(id)
-      and @ledger.mails[id].recipients.size == (old @ledger).mails[id].recipients.size
 
     recipient = copy @ledger.mails[id].recipients[position]
     match recipient.status {
@@ -191,7 +193,7 @@ fn Dispatcher.line_up(edit self, id: Str, now: Moment) {
   }
 
   for domain in domains {
-    invariant @has_only_given_up(old self) and @keeps_paces(old self)
+    invariant @has_only_given_up(old self) and @keeps_paces(old self) and @keeps_messages(old self)
     invariant @keeps_places(old self) and every at: Size { @is_placed(id, at) }
 
     @reschedule(domain, now)
@@ -295,7 +297,7 @@ pub fn Dispatcher.next_batch(edit self, now: Moment) -> Batch? {
   }
 
   while @agenda.pop_due(now) is some(domain) {
-    invariant @keeps_paces(old self)
+    invariant @keeps_paces(old self) and @keeps_messages(old self)
     invariant every id: Text, at: Size { @is_out(id, at) == (old self).is_out(id, at) }
     invariant @keeps_places(old self) and @has_only_given_up(old self)
 
@@ -399,11 +401,8 @@ fn Dispatcher.fail_all_blocked(edit self, group: Group) {
   claim @keeps_places(old self)
     and every pick in group.blocked { @is_placed(group.id, pick.position) }
 
-  claim every id, was in old @ledger.mails { @ledger.mails.get(id)?.kind == was.kind }
-
   for done, pick in group.blocked {
-    invariant @has_only_given_up(old self) and @keeps_paces(old self)
-    invariant every id, was in old @ledger.mails { @ledger.mails.get(id)?.kind == was.kind }
+    invariant @has_only_given_up(old self) and @keeps_paces(old self) and @keeps_messages(old self)
     invariant @keeps_places(old self)
       and every each in group.blocked[..done] { @is_placed(group.id, each.position) }
     invariant identical(@lanes, old @lanes) and identical(@ledger.blocked, old @ledger.blocked)
@@ -426,7 +425,7 @@ pub fn Dispatcher.hand_over(edit self, batch: Batch, indexes: [Size]) {
   }
 
   for done, index in indexes {
-    invariant @keeps_paces(old self)
+    invariant @keeps_paces(old self) and @keeps_messages(old self)
     invariant @keeps_places(old self)
       and every each in indexes[..done] { @is_handed_over(batch, each) }
     invariant every id: Text, position: Size {
@@ -458,7 +457,7 @@ pub fn Dispatcher.settle(edit self, batch: Batch, outcome: Outcome, now: Moment)
   claim @has_finished(old self, batch, outcome)
 
   for index, pick in batch.picks {
-    invariant @keeps_paces(old self)
+    invariant @keeps_paces(old self) and @keeps_messages(old self)
     invariant every done in 0..index { @has_recorded(batch, outcome, done) }
     invariant @changes_only_picks(old self, batch, index)
     invariant every mailbox: Text {
@@ -583,12 +582,12 @@ fn learn(edit speed: Pace, sent_at: Gap, outcome: Outcome, now: Moment) {
 // Gives up on the waiting recipients of each message that has been queued for too long.
 pub fn Dispatcher.expire(edit self, now: Moment) {
   while @deadlines.first() is some((deadline, _)) and deadline <= now {
-    invariant @keeps_paces(old self)
+    invariant @keeps_paces(old self) and @keeps_messages(old self)
     invariant @keeps_places(old self) and @has_only_given_up(old self)
 
     (_, id) = @deadlines.pop_first() else panic("there's a first deadline")
     for position in 0..@ledger.mails[id].recipients.size {
-      invariant @keeps_paces(old self)
+      invariant @keeps_paces(old self) and @keeps_messages(old self)
       invariant @keeps_places(old self) and @has_only_given_up(old self)
 
       @expire_recipient(id, position, now)
@@ -617,6 +616,17 @@ pub fn Dispatcher.remove(edit self, id: Str) { record(edit @ledger, edit @unsave
 
 // Queues a report and notes that its message has one. They're saved together, so there's only one.
 pub fn Dispatcher.admit_report(edit self, about: Str, id: Str, envelope: Envelope, now: Moment) {
-  record(edit @ledger, edit @unsaved, :reported(about))
+  claim (old @ledger).mails.get(about) is some(was) and was.is_settled() and not was.is_reported
+  claim @ledger.mails.get(about)?.is_reported == true and @ledger.mails.has(id)
+
+  @mark_reported(about)
   @admit(id, envelope, now)
+}
+
+fn Dispatcher.mark_reported(edit self, id: Str) {
+  claim (old @ledger).mails.get(id) is some(was) and was.is_settled() and not was.is_reported
+  claim @ledger.mails.get(id)?.is_reported == true
+  claim @keeps_places(old self) and @has_only_given_up(old self)
+
+  record(edit @ledger, edit @unsaved, :reported(id))
 }

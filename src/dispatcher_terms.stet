@@ -94,11 +94,18 @@ spec fn Dispatcher.changes_only(self, before: Dispatcher, id: Text, position: Si
     and (every other: Text, at: Size {
       (other == id and at == position) or @recipient(other, at) == before.recipient(other, at)
     })
-    and every other, message in before.ledger.mails {
-      @ledger.mails.get(other) is some(now)
-        and now.kind == message.kind
-        and now.recipients.size == message.recipients.size
-    }
+    and @keeps_messages(before)
+}
+
+// Whether each earlier message is still there, and nothing but its statuses has changed.
+pub spec fn Dispatcher.keeps_messages(self, before: Dispatcher) -> Bool {
+  every id, was in before.ledger.mails {
+    @ledger.mails.get(id) is some(now)
+      and now.kind == was.kind
+      and now.sender == was.sender
+      and now.is_reported == was.is_reported
+      and now.recipients.size == was.recipients.size
+  }
 }
 
 pub spec fn Dispatcher.is_handed_over(self, batch: Batch, index: Size) -> Bool {

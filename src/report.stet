@@ -2,7 +2,7 @@
 import smtp
 import ./address
 import ./config { Hostname }
-import ./mail { Failure, Mail }
+import ./mail { Failure, Mail, Recipient }
 
 table heading(failure: Failure) -> Str {
   :no_such_person => "There is no such person. These addresses are now blocked:"
@@ -14,6 +14,23 @@ table heading(failure: Failure) -> Str {
 
 // `headers` are those of the message, as far as they could be read.
 pub fn text(id: Str, message: Mail, headers: [u8]) -> Text {
+  claim result
+    == summary(id, message, headers) + Failure.all.flat_map(failure => section(message, failure))
+
+  var lines = summary(id, message, headers)
+  for done, failure in Failure.all {
+    invariant lines
+      == summary(id, message, headers)
+        + Failure.all[..done].flat_map(each => section(message, each))
+
+    list = list_failures(message, failure)
+    if not list.is_empty() { lines.add("\n{heading(failure)}\n{list}") }
+  }
+
+  lines
+}
+
+fn summary(id: Str, message: Mail, headers: [u8]) -> Text {
   total = message.recipients.size
   accepted = message.recipients.count(each => each.status is :accepted)
   var lines =
@@ -23,22 +40,49 @@ pub fn text(id: Str, message: Mail, headers: [u8]) -> Text {
   }
 
   lines.add("Queued: {message.queued_at}\nId: {id}\n")
-  for failure in Failure.all {
-    var list = ""
-    for each in message.recipients {
-      if each.status is :failed(cause, detail) and cause == failure {
-        list.add("  {each.address}: {detail}\n")
-      }
-    }
+  lines
+}
 
-    if not list.is_empty() { lines.add("\n{heading(failure)}\n{list}") }
+fn list_failures(message: Mail, failure: Failure) -> Text {
+  claim result == named_under(message.recipients, failure).flat_map(line_for)
+
+  var list = ""
+  for done, each in message.recipients {
+    invariant list == named_under(message.recipients[..done], failure).flat_map(line_for)
+
+    if each.status is :failed(cause, detail) and cause == failure {
+      list.add("  {each.address}: {detail}\n")
+    }
   }
 
-  lines
+  list
+}
+
+// Who is named under one heading.
+spec fn named_under(recipients: [Recipient], failure: Failure) -> [Recipient] {
+  recipients.filter(each => each.status is :failed(cause, _) and cause == failure)
+}
+
+spec fn line_for(each: Recipient) -> [u8] {
+  :failed(_, detail) = each.status else return []
+  "  ".bytes + each.address.bytes + ": ".bytes + detail.bytes + "\n".bytes
+}
+
+spec fn section(message: Mail, failure: Failure) -> [u8] {
+  list = named_under(message.recipients, failure).flat_map(line_for)
+  if list.size == 0 { [] } else { "\n".bytes + heading(failure).bytes + "\n".bytes + list }
+}
+
+// Over all of its sections, the report names each recipient who failed once, and nobody else.
+pub proof fn names_each_failure_once(message: Mail, who: Recipient) {
+  claim Failure.all.sum(failure => named_under(message.recipients, failure).count_of(who))
+    == if who.status is :failed(_, _) { message.recipients.count_of(who) } else { 0 }
 }
 
 // Returns the whole report, ready to send.
 pub fn write(id: Str, message: Mail, headers: [u8], hostname: Hostname, now: Moment) -> Text {
+  claim before smtp.Mail.write(report) { report.text == text(id, message, headers) }
+
   sender = message.sender else panic("a report is only due to a sender")
   report = smtp.Mail {
     sender: smtp.Mailbox { name: "Mail relay", address: address.for_smtp("postmaster@{hostname}") },
