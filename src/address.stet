@@ -13,6 +13,11 @@ fn is_address(text: Str) -> Bool {
 // The name that an address is compared by. Case is ignored, or Ann@ would get past a block on ann@.
 pub fn mailbox(address: Str) -> Text { address.lower_ascii() }
 
+pub proof fn only_case_is_ignored(a: Str, b: Str) {
+  claim (mailbox(a) == mailbox(b))
+    == (a.size == b.size and every at in 0..a.size { a[at].lower_ascii() == b[at].lower_ascii() })
+}
+
 pub fn domain(address: Address) -> Text {
   (_, some(host)) = address.cut_last('@') else panic("an Address has an @")
   host.lower_ascii()
@@ -29,12 +34,30 @@ pub fn for_smtp(address: Address) -> smtp.Address {
 
 // Keeps the first spelling of each mailbox.
 pub fn without_repeats(addresses: [Address]) -> List<Address> {
+  claim lists_each_once(result, addresses)
+
   var seen = Set<Text>(), firsts = List<Address>()
-  for address in addresses {
+  for done, address in addresses {
+    invariant lists_each_once(firsts, addresses[..done])
+    invariant every name: Text {
+      seen.has(name) == any first in firsts { mailbox(first) == name }
+    }
+
     if seen.add(mailbox(address)) { firsts.push(address) }
   }
 
   firsts
+}
+
+// Whether `listed` has one of the given addresses for each of their mailboxes, and no others.
+pub spec fn lists_each_once(listed: [Address], given: [Address]) -> Bool {
+  (every each in listed { given.has(each) })
+    and (every each in given {
+      any other in listed { mailbox(other) == mailbox(each) }
+    })
+    and every i in 0..listed.size {
+      every j in 0..i { mailbox(listed[j]) != mailbox(listed[i]) }
+    }
 }
 
 test "an address needs a domain name, and can't carry a command" {

@@ -141,7 +141,8 @@ fn Dispatcher.note_progress(edit self, id: Str) {
 
 // Does nothing if it already has a message with this id.
 pub fn Dispatcher.admit(edit self, id: Str, envelope: Envelope, now: Moment) {
-  claim @ledger.mails.has(id)
+  claim @ledger.mails.get(id) is some(message)
+    and ((old @ledger).mails.has(id) or message.is_for(envelope))
 
   if @ledger.mails.has(id) { return }
   record(edit @ledger, edit @unsaved, :queued(id, Mail.new(envelope, now)))
@@ -617,7 +618,9 @@ pub fn Dispatcher.remove(edit self, id: Str) { record(edit @ledger, edit @unsave
 // Queues a report and notes that its message has one. They're saved together, so there's only one.
 pub fn Dispatcher.admit_report(edit self, about: Str, id: Str, envelope: Envelope, now: Moment) {
   claim (old @ledger).mails.get(about) is some(was) and was.is_settled() and not was.is_reported
-  claim @ledger.mails.get(about)?.is_reported == true and @ledger.mails.has(id)
+  claim @ledger.mails.get(about)?.is_reported == true
+  claim @ledger.mails.get(id) is some(report)
+    and ((old @ledger).mails.has(id) or report.is_for(envelope))
 
   @mark_reported(about)
   @admit(id, envelope, now)
@@ -626,6 +629,7 @@ pub fn Dispatcher.admit_report(edit self, about: Str, id: Str, envelope: Envelop
 fn Dispatcher.mark_reported(edit self, id: Str) {
   claim (old @ledger).mails.get(id) is some(was) and was.is_settled() and not was.is_reported
   claim @ledger.mails.get(id)?.is_reported == true
+  claim every other: Text { @ledger.mails.has(other) == (old @ledger).mails.has(other) }
   claim @keeps_places(old self) and @has_only_given_up(old self)
 
   record(edit @ledger, edit @unsaved, :reported(id))

@@ -104,7 +104,7 @@ pub spec fn Dispatcher.keeps_messages(self, before: Dispatcher) -> Bool {
       and now.kind == was.kind
       and now.sender == was.sender
       and now.is_reported == was.is_reported
-      and now.recipients.size == was.recipients.size
+      and now.recipients.map(each => each.address) == was.recipients.map(each => each.address)
   }
 }
 

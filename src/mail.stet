@@ -28,6 +28,9 @@ pub type Mail {
 pub Mail is Bytes
 
 pub fn Mail.new(envelope: Envelope, now: Moment) -> Mail {
+  claim result.is_for(envelope) and not result.is_reported
+  claim every each in result.recipients { each.status == :waiting(now, "") }
+
   recipients = address.without_repeats(envelope.recipients)
     .map(to => { Recipient { address: to, status: :waiting(now, "") } })
 
@@ -38,6 +41,13 @@ pub fn Mail.new(envelope: Envelope, now: Moment) -> Mail {
     unsettled: recipients.size,
     recipients,
   }
+}
+
+// Whether it has the envelope's sender and kind, and each of its mailboxes once.
+pub spec fn Mail.is_for(self, envelope: Envelope) -> Bool {
+  @sender == envelope.sender
+    and @kind == envelope.kind
+    and address.lists_each_once(@recipients.map(each => each.address), envelope.recipients)
 }
 
 // Returns false, and changes nothing, if there's no such recipient or they're already settled.
