@@ -45,6 +45,16 @@ pub fn decide(own: OwnReply, ending: Ending) -> Answer {
   // Nobody is blocked unless their own address was refused for good.
   claim if result is :no_such_person(_) { own is :refused(reply) and 500 <= reply.code <= 599 }
 
+  // Any refusal for good does block them, unless it's put down to something else.
+  claim if own is :refused(reply) and 500 <= reply.code <= 599 and not reply.means_too_many() {
+    if reply.spares_address() { result is :refused(_) } else { result is :no_such_person(_) }
+  }
+
+  // A plain "unknown user" isn't put down to something else, whatever words it has.
+  claim if own is :refused(reply) and reply.code == 550 and reply.status() == "5.1.1" {
+    reply.means_too_many() or result is :no_such_person(_)
+  }
+
   // Nobody who was asked to try later is given up on.
   claim if own is :refused(reply) and 400 <= reply.code <= 499 { result.is_retried() }
 

@@ -12,6 +12,8 @@ import ./spool { Spool }
 
 // Runs until the task is canceled. It fails if the spool can't be read or written.
 pub fn run(files: Spool, setup: Config) {
+  claim before Office.settle(batch, outcome) { last deliver(batch) returned outcome }
+
   while office.wait_for_batch() is some(batch) {
     outcome = deliver(batch, files, setup)
     tasks.uncanceled(forever, () => Office.settle(batch, outcome))
@@ -21,6 +23,9 @@ pub fn run(files: Spool, setup: Config) {
 }
 
 fn deliver(batch: Batch, files: Spool, setup: Config) -> Outcome {
+  // A missing file, a missing domain or a lost connection can't block anybody.
+  claim if succeeds and blocks_somebody(result) { Session.send returned result }
+
   stored = files.open(batch.id) catch spool.Damaged(_) {
     return same_answer(batch, :refused("the relay's copy of the message was removed or damaged"))
   }
@@ -51,6 +56,8 @@ fn send_to_first_willing(
   letter: Letter,
   hostname: Hostname,
 ) -> Outcome {
+  claim if succeeds and blocks_somebody(result) { Session.send returned result }
+
   var trouble: Outcome? = none
   for server in servers {
     outcome = send_to(server, batch, letter, hostname)
@@ -71,6 +78,8 @@ fn send_to(
   hostname: Hostname,
   start_tls: smtp.StartTls = :if_offered,
 ) -> Outcome {
+  claim if succeeds and blocks_somebody(result) { Session.send returned result }
+
   var fresh = Session.open(server, hostname, start_tls, letter) catch e {
     return :unreachable(e.why)
   }
@@ -90,6 +99,10 @@ fn send(edit begun: Session, batch: Batch, letter: Letter) -> Outcome {
   claim before smtp.Client.end_data(_, _) { Office.hand_over returned _ }
 
   begun.send(letter, taken => Office.hand_over(batch, taken))
+}
+
+spec fn blocks_somebody(outcome: Outcome) -> Bool {
+  outcome is :answered(answers) and any each in answers { each is :no_such_person(_) }
 }
 
 fn same_answer(batch: Batch, answer: Answer) -> Outcome {

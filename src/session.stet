@@ -79,6 +79,14 @@ pub fn Session.quit(take self) {
 // it calls `hand_over` with the indexes of the recipients who will get it. If that fails, or the
 // file can't be read, nobody gets the message.
 pub fn Session.send<E>(edit self, letter: Letter, hand_over: fn([Size]) fails E) -> Outcome {
+  claim if succeeds and result is :answered(answers) {
+    answers.size == letter.to.size and every index, said in answers {
+      if said is :no_such_person(_) {
+        @own_reply(index) is :refused(reply) and 500 <= reply.code <= 599
+      }
+    }
+  }
+
   ending = @converse(letter, hand_over) catch Lost(lost) {
     if tasks.is_canceled() { Ending.interrupted } else { Ending.broken(lost.why) }
   }
