@@ -58,6 +58,10 @@ fn read_envelope(files: Spool, id: Str) -> Envelope? {
 pub fn clear_settled(files: Spool, hostname: Hostname) {
   claim before queue_report(_, id, message, _) { last Office.settled_mail(id) returned message }
 
+  // A file that came back after a power cut would be sent again, if the ledger had forgotten it.
+  claim before Spool.remove(_, _) { not Spool.sync called }
+  claim before Office.remove(_) { Spool.sync returned _ }
+
   ids = Office.collect_settled()
   if ids.is_empty() { return }
 

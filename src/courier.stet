@@ -96,7 +96,7 @@ fn send_to(
 
 fn send(edit begun: Session, batch: Batch, letter: Letter) -> Outcome {
   // The message is only completed once the ledger has been told who is about to get it.
-  claim before smtp.Client.end_data(_, _) { Office.hand_over returned _ }
+  claim before smtp.Client.end_data(_, _) { Office.hand_over(batch) returned _ }
 
   begun.send(letter, taken => Office.hand_over(batch, taken))
 }

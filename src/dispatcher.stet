@@ -117,6 +117,8 @@ pub fn Dispatcher.resume(take saved: Ledger, now: Moment) -> Dispatcher {
 pub fn Dispatcher.mark_saved(edit self) { @unsaved = [] }
 
 fn record(edit saved: Ledger, edit unsaved: List<u8>, take entry: Entry) {
+  claim unsaved == old unsaved + bytes.encode(entry)
+
   bytes.encode_to(entry, edit unsaved)
   if not saved.apply(entry) { panic("the dispatcher broke a rule of the ledger") }
 }

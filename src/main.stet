@@ -2,10 +2,22 @@
 import cli
 import io
 import settings
+import smtp
 import ./config
+import ./courier
+import ./dispatcher
+import ./ledger
+import ./office
 import ./status
 import ./submit
 import ./worker
+
+// A message is only completed in the one place that saves its handover first.
+claim never uses smtp.Client.end_data except [courier.send]
+
+// The ledger only changes by entries that are bound for the journal, or that came from it.
+claim never uses ledger.Ledger.apply except [dispatcher.record, office.replay]
+claim never uses dispatcher.Dispatcher.mark_saved except [office.Desk.save]
 
 // Sends a company's outgoing mail, at a pace that each receiving domain accepts.
 data Relay {

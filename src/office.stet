@@ -19,6 +19,10 @@ pub type Desk { dispatcher: Dispatcher, journal: wal.BlockingLog }
   claim every method except [settle] {
     identical(@dispatcher.ledger.blocked, old @dispatcher.ledger.blocked)
   }
+  // Each change is saved before its caller goes on.
+  claim every method except [next_batch] {
+    if succeeds { @dispatcher.unsaved.is_empty() }
+  }
 
 pub shared port Office = Desk {
   knows,
@@ -69,7 +73,8 @@ fn Desk.save(edit self) {
     wal.BlockingLog.append returned _
   }
 
-  claim if succeeds { @dispatcher.unsaved.is_empty() }
+  claim before wal.BlockingLog.append(_, record) { record == old @dispatcher.unsaved }
+  claim before Dispatcher.mark_saved(_) { wal.BlockingLog.append returned _ }
 
   if @dispatcher.unsaved.is_empty() { return }
   @journal.append(@dispatcher.unsaved)
@@ -95,6 +100,8 @@ fn Desk.admit(edit self, arrivals: [Arrival]) fails error.Error {
 fn Desk.next_batch(edit self) -> Batch? { @dispatcher.next_batch(Clock.now()) }
 
 fn Desk.hand_over(edit self, batch: Batch, indexes: [Size]) fails error.Error {
+  claim every index in indexes { @dispatcher.is_handed_over(batch, index) }
+
   @dispatcher.hand_over(batch, indexes)
   @save()
 }
