@@ -6,29 +6,36 @@ import ./answer { Answer }
 import ./dispatcher { Batch, Dispatcher }
 import ./envelope { Envelope, Kind }
 import ./ledger { Entry, Ledger }
+import ./mail { Mail }
 
-table Person | address: Address | mailbox: Str | domain: Str {
-  ann        | "ann@a.test"     | "ann@a.test" | "a.test"
-  ann_caps   | "ANN@A.test"     | "ann@a.test" | "a.test"
-  bo         | "bo@a.test"      | "bo@a.test"  | "a.test"
-  cy         | "cy@a.test"      | "cy@a.test"  | "a.test"
-  di         | "di@a.test"      | "di@a.test"  | "a.test"
-  ed         | "ed@b.test"      | "ed@b.test"  | "b.test"
+table Person | address: Address | mailbox: Str     | domain: Str {
+  ann        | "ann@a.test"     | "ann@a.test"     | "a.test"
+  ann_caps   | "ANN@A.test"     | "ann@a.test"     | "a.test"
+  bo         | "bo@a.test"      | "bo@a.test"      | "a.test"
+  cy         | "cy@a.test"      | "cy@a.test"      | "a.test"
+  di         | "di@a.test"      | "di@a.test"      | "a.test"
+  ed         | "ed@b.test"      | "ed@b.test"      | "b.test"
+  shop       | "shop@home.test" | "shop@home.test" | "home.test"
 }
 
-type Said = yes | later | no_such_person | refused | not_tried
+type Said = yes | later | no_such_person | refused | not_tried | greylisted | unconfirmed
 
 type Step =
   | submit(Kind, Person, List<Person>)
   | start_batch
   | answer(batch: u8, Said, Said)  // The first is for even picks, and the second for odd ones.
-  | fail_to_connect(batch: u8)
+  | hand_over(batch: u8)           // The server has accepted the even picks.
+  | fail_to_connect(batch: u8, is_turned_away: Bool)
   | wait(seconds: u8)
+  | wait_days(Days)
+  | clear_settled
   | restart
 
+type Days = Int where 1 <= it <= 5
+
 // One copy of a message that somebody is owed.
-data Owed { id: Text, kind: Kind, person: Person, fate: Fate = :fresh }
-type Fate = fresh | deferred(at: Moment) | sending | accepted | failed
+data Owed { id: Text, kind: Kind, person: Person, since: Moment, fate: Fate = :fresh }
+type Fate = fresh | deferred(at: Moment) | sending | handed_over | accepted | failed
 
 type World {
   relay: Dispatcher = Dispatcher.resume(Ledger.new(), Moment.epoch()),
@@ -37,6 +44,7 @@ type World {
   blocked: Set<Text> = Set(),
   in_flight: List<Batch> = [],
   journal: List<u8> = [],
+  cleared: Map<Text, Mail> = Map(),  // each message as it was when it left the ledger
 }
 
 fn World.copy_for(self, id: Str, to: Str) -> edit Owed {
@@ -48,7 +56,7 @@ fn World.submit(edit self, kind: Kind, people: [Person]) {
   id = "m{@owed.size}"
   for person in people {
     if not @owed.any(each => each.id == id and each.person.mailbox == person.mailbox) {
-      @owed.push(Owed { id, kind, person })
+      @owed.push(Owed { id, kind, person, since: @now })
     }
   }
 
@@ -67,7 +75,9 @@ fn World.has_waiting_receipt(self, domain: Str) -> Bool {
 }
 
 fn World.start_batch(edit self) -> Bool {
+  planned = @relay.next_time()
   batch = @relay.next_batch(@now) else return false
+  expect planned is some(time) and time <= @now  // Otherwise the couriers would have slept on.
   expect @in_flight.count(other => other.domain == batch.domain) < 3
   for pick in batch.picks {
     owed = copy @copy_for(batch.id, pick.address)
@@ -87,12 +97,18 @@ fn World.answer(edit self, batch: Batch, even: Said, odd: Said) {
     // Nobody was blocked while this batch was on its way to them.
     expect not @blocked.has(pick.address.lower_ascii())
 
-    (answer, fate): (Answer, Fate) = match if index % 2 == 0 { even } else { odd } {
+    // A server that was handed the message answers for the message, and not for the address.
+    said = if index % 2 == 0 { even } else { odd }
+    is_handed_over = @copy_for(batch.id, pick.address).fate is :handed_over
+    (answer, fate): (Answer, Fate) = match said {
+      :no_such_person | :not_tried if is_handed_over => (:accepted, :accepted)
       :yes => (:accepted, :accepted)
       :later => (:try_later("450"), :deferred(@now))
       :no_such_person => (:no_such_person("550"), :failed)
       :refused => (:refused("554"), :failed)
       :not_tried => (:not_tried, :fresh)
+      :greylisted => (:not_ready("451"), :deferred(@now))
+      :unconfirmed => (:unconfirmed("lost"), :failed)
     }
 
     if answer is :no_such_person(_) { @blocked.add(pick.address.lower_ascii()) }
@@ -103,8 +119,56 @@ fn World.answer(edit self, batch: Batch, even: Said, odd: Said) {
   @relay.settle(batch, :answered(answers), @now)
 }
 
+fn World.hand_over(edit self, batch: Batch) {
+  var taken = List<Size>()
+  for index in 0..batch.picks.size by 2 {
+    taken.push(index)
+    @copy_for(batch.id, batch.picks[index].address).fate = :handed_over
+  }
+
+  @relay.hand_over(batch, taken)
+}
+
+fn World.is_handed_over(self, batch: Batch) -> Bool {
+  @copy_for(batch.id, batch.picks[0].address).fate is :handed_over
+}
+
+// Whoever was handed the message may have it, so they're never tried again.
 fn World.put_back(edit self, batch: Batch) {
-  for pick in batch.picks { @copy_for(batch.id, pick.address).fate = :fresh }
+  for pick in batch.picks {
+    edit owed = @copy_for(batch.id, pick.address)
+    owed.fate = if owed.fate is :handed_over { :failed } else { :fresh }
+  }
+}
+
+// Does what the clerk does: expires old mail, reports failures, and forgets what's settled.
+fn World.clear_settled(edit self) {
+  @relay.expire(@now)
+  for edit owed in @owed {
+    if owed.fate is :fresh | :deferred(_) and @now >= owed.since + 120h { owed.fate = :failed }
+  }
+
+  for id in @relay.take_settled() {
+    message = copy @relay.ledger.mails[id]
+    expect not @cleared.has(id) and message.is_settled()
+    @cleared[id] = message
+    if message.is_report_due() {
+      report = Envelope { sender: none, kind: :receipt, recipients: [Person.shop.address] }
+      @owed.push(Owed { id: "about {id}", kind: :receipt, person: :shop, since: @now })
+      @relay.admit_report(id, "about {id}", report, @now)
+    }
+
+    @relay.remove(id)
+  }
+
+  // Nobody waits past the five days.
+  for owed in @owed {
+    if owed.fate is :failed and @relay.ledger.mails.get(owed.id) is some(message) {
+      expect message.recipients.any(each => {
+        each.address.lower_ascii() == owed.person.mailbox and each.status is :failed(_, _)
+      })
+    }
+  }
 }
 
 // Starts again from just the entries that were recorded.
@@ -124,6 +188,17 @@ fn World.take_in_flight(edit self, choice: u8) -> Batch? {
   if @in_flight.is_empty() { none } else { @in_flight.remove(Int(choice) % @in_flight.size) }
 }
 
+fn World.accept_everything(edit self) {
+  loop {
+    while @start_batch() {}
+    if @take_in_flight(0) is some(batch) {
+      @answer(batch, :yes, :yes)
+    } else {
+      @now = max(@now, @relay.next_time() else break)
+    }
+  }
+}
+
 test "the rules hold in any order of events, and everyone is settled in the end" (
   steps: List<Step>,
 ) {
@@ -134,29 +209,46 @@ test "the rules hold in any order of events, and everyone is settled in the end"
       :start_batch => _ = world.start_batch()
       :answer(choice, even, odd) =>
         world.answer(world.take_in_flight(choice) else continue, even, odd)
-      :fail_to_connect(choice) => {
+      :hand_over(choice) => {
         batch = world.take_in_flight(choice) else continue
-        world.put_back(batch)
-        world.relay.settle(batch, :unreachable("down"), world.now)
+        world.hand_over(batch)
+        world.in_flight.push(batch)
       }
+      :fail_to_connect(choice, is_turned_away) => {
+        batch = world.take_in_flight(choice) else continue
+        if world.is_handed_over(batch) {
+          world.answer(batch, :unconfirmed, :later)
+        } else {
+          world.put_back(batch)
+          world.relay.settle(
+            batch,
+            if is_turned_away { :turned_away("421") } else { :unreachable("down") },
+            world.now,
+          )
+        }
+      }
+      :wait_days(days) => world.now += 24h * days
+      :clear_settled => world.clear_settled()
       :wait(seconds) => world.now += 1s * Int(seconds)
       :restart => world.restart()
     }
   }
 
   // From here on, every server accepts.
-  loop {
-    while world.start_batch() {}
-    if world.take_in_flight(0) is some(batch) {
-      world.answer(batch, :yes, :yes)
-    } else {
-      world.now = max(world.now, world.relay.next_time() else break)
-    }
+  world.accept_everything()
+  expect world.relay.ledger.blocked.keys().sorted() == world.blocked.keys().sorted()
+
+  // The first round queues the last reports, and the second clears those.
+  for _ in 0..2 {
+    world.clear_settled()
+    world.accept_everything()
   }
 
-  expect world.relay.ledger.blocked.keys().sorted() == world.blocked.keys().sorted()
-  expect world.relay.take_settled().sorted() == world.relay.ledger.mails.keys().sorted()
-  for id, message in world.relay.ledger.mails {
+  expect world.relay.ledger.mails.is_empty()
+  expect world.owed.all(owed => world.cleared.has(owed.id))
+  for id, message in world.cleared {
+    has_failures = world.owed.any(owed => owed.id == id and owed.fate is not :accepted)
+    expect world.cleared.has("about {id}") == (has_failures and not id.starts_with("about"))
     for recipient in message.recipients {
       owed = world.copy_for(id, recipient.address)
       expect (recipient.status is :accepted) == (owed.fate is :accepted)
