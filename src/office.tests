@@ -1,0 +1,78 @@
+// The journal is only compacted after 4 MiB, which no other test writes. These do it far sooner.
+import sim
+import system { FakeDisk }
+import ./address { Address }
+import ./answer { Answer }
+
+with Fs, Disk, FileInfo, FileControl = FakeDisk.new()
+
+fn open_desk() -> Desk {
+  var desk = Desk.open("journal")
+  desk.journal.set_checkpoint_size(1)
+  desk
+}
+
+// Takes a message through each kind of entry, and calls `saved` after each change.
+fn Desk.send_one(edit self, id: Str, saved: fn(Ledger)) {
+  recipients = ["ann", "bo", "cy"].map(name => Address("{name}@{id}.test"))
+  envelope = Envelope { sender: "shop@home.test", kind: :receipt, recipients }
+  @admit([Arrival { id, envelope }])
+  saved(@dispatcher.ledger)
+
+  batch = @next_batch() else return  // It waits if the clock has been set back.
+  @hand_over(batch, [0])
+  saved(@dispatcher.ledger)
+
+  @settle(batch, :answered([Answer.accepted, :no_such_person("550"), :try_later("450")]))
+  saved(@dispatcher.ledger)
+}
+
+test "the journal reads back as the ledger, however often it's compacted" {
+  var desk = open_desk()
+  for number in 0..20 {
+    desk.send_one("m{number}", ledger => { expect read_ledger("journal") == ledger })
+  }
+}
+
+// Returns the ledger as it was after the last change that was saved.
+fn work_until_failure() -> Ledger {
+  var latest = Ledger.new()
+  {
+    var desk = open_desk()
+    for id in ["a", "b"] {
+      desk.send_one(id, ledger => { latest = ledger })
+    }
+  } catch _ {}
+
+  latest
+}
+
+test "a disk that fails as the journal is compacted loses no change that was saved" {
+  latest = simulate(() => work_until_failure())
+  Disk.restart(Sim.below(9))
+  expect_journal_has(latest)
+}
+
+test "a power cut as the journal is compacted loses no change that was saved" {
+  last_cut = 100
+  cut = each(0..=last_cut)
+  Disk.power_loss_after = cut
+  latest = work_until_failure()
+  expect cut < last_cut or latest.blocked.size == 2  // So the cuts have covered all of the work.
+  Disk.restart(each(0..4))
+  expect_journal_has(latest)
+}
+
+fn expect_journal_has(latest: Ledger) {
+  // The change that failed may have been saved too, so the journal can be one ahead.
+  found = read_ledger("journal")
+  expect latest.blocked.all((mailbox, _) => found.blocked.has(mailbox))
+  expect latest.gaps.all((domain, gap) => found.gaps.get(domain) == gap)
+  for id, message in latest.mails {
+    for position, was in message.recipients {
+      now = found.mails[id].recipients[position]
+      expect now == was or not was.status.is_settled()
+      expect was.status is not :handed_over or now.status is :handed_over | :accepted
+    }
+  }
+}
