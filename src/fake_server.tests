@@ -12,7 +12,8 @@ pub data Delivery { sender: Text, to: Text, text: Text }
 data Limit { count: Size, reply: Text }
 
 pub type FakeServers {
-  // The keys are "greeting", ".", and a command's verb and any address, as in "RCPT ann@a.test".
+  // The keys are "greeting", "body", ".", and a command's verb and any address, as in
+  // "RCPT ann@a.test".
   scripts: Map<Text, Deque<Action>> = Map(),
   limit: Limit? = none,
   heard: List<Text> = [],
@@ -126,6 +127,10 @@ fn receive_message(client: net.Conn, edit lines: streams.LineReader, sender: Str
   loop {
     line = read_line(client, edit lines)
     if line == "." { break }
+    if text.is_empty() and Servers.action_at("body") is some(:say(early)) {
+      client.add("{early}\r\n")
+    }
+
     text.add("{line.trim_prefix(".")}\n")
   }
 

@@ -10,9 +10,9 @@ with fake_net, Servers = FakeServers.new(), Fs, Disk, FileInfo, FileControl = Fa
 
 data DiskFull {}
 
-fn letter_to(to: [Address]) -> Letter {
-  io.save("mail", "envelope\n{text}")
-  stored = Stored { file: io.open("mail"), envelope_start: 0, start: 9, size: text.size }
+fn letter_to(to: [Address], message: Str = text) -> Letter {
+  io.save("mail", "envelope\n{message}")
+  stored = Stored { file: io.open("mail"), envelope_start: 0, start: 9, size: message.size }
   Letter { sender: "shop@home.test", to, stored }
 }
 
@@ -22,7 +22,10 @@ fn open_session(letter: Letter, hostname: Hostname = "home.test") -> Session {
 }
 
 fn send_with<E>(to: [Address], hand_over: fn([Size]) fails E) -> Outcome {
-  letter = letter_to(to)
+  send_letter(letter_to(to), hand_over)
+}
+
+fn send_letter<E>(letter: Letter, hand_over: fn([Size]) fails E) -> Outcome {
   listener = net.listen("127.0.0.1", 2525)
   tasks.cancel_when(
     () => {
@@ -84,6 +87,18 @@ test "the message isn't completed unless the handover is saved" {
   expect Servers.times_heard(".") == 0
 }
 
+test "a server that gives up during the body isn't sent the end of the message" {
+  (reply, expected) = each(
+    ("451 out of room", Answer.try_later("451 out of room")),
+    ("552 too big", Answer.refused("552 too big")),
+  )
+
+  Servers.script("body", :say(reply))
+  large = letter_to(["ann@a.test"], "{"x".repeat(999)}\n".repeat(1000))
+  expect send_letter(large, _ => fail DiskFull {}) == :answered([expected])
+  expect Servers.times_heard(".") == 0
+}
+
 test "every host name that the config allows can begin a session" {
   hostname = each("a", "a_b.test", "1a.test", "A-b.test", "x".repeat(63), "a.".repeat(100) + "b")
   _listener = net.listen("127.0.0.1", 2525)
@@ -127,20 +142,31 @@ test "whatever a server says, whoever has the message isn't retried" (
     () => {
       (first, second) = (letter_to(["ann@a.test", "bo@a.test"]), letter_to(["cy@a.test"]))
       var session = open_session(first)
-      check_against_deliveries(first, session.send(first, _ => {}))
+      send_and_check(edit session, first)
       if not session.is_reusable { return }
 
       session.begin(second)
-      check_against_deliveries(second, session.send(second, _ => {}))
+      send_and_check(edit session, second)
       session.quit()
     },
     () => fake_server.serve(listener),
   )
 }
 
-fn check_against_deliveries(letter: Letter, outcome: Outcome) {
+fn send_and_check(edit session: Session, letter: Letter) {
+  var handed_over = List<Size>()
+  outcome = session.send(letter, taken => handed_over.extend(taken))
   for index, to in letter.to {
     has_it = delivered_to().has(to)
+
+    // Otherwise a kill at that moment would have led to a second copy.
+    expect handed_over.has(index) or not has_it
+
+    // The dispatcher can't put somebody back in line, or block them, once they've been handed over.
+    if handed_over.has(index) {
+      expect outcome is :answered(said) and said[index] is not :not_tried | :no_such_person(_)
+    }
+
     :answered(answers) = outcome else {
       expect not has_it
       continue
