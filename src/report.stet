@@ -2,6 +2,7 @@
 import smtp
 import ./address
 import ./config { Hostname }
+import ./envelope { Envelope }
 import ./mail { Failure, Mail, Recipient }
 
 table heading(failure: Failure) -> Str {
@@ -73,10 +74,36 @@ spec fn section(message: Mail, failure: Failure) -> [u8] {
   if list.size == 0 { [] } else { "\n".bytes + heading(failure).bytes + "\n".bytes + list }
 }
 
-// Over all of its sections, the report names each recipient who failed once, and nobody else.
-pub proof fn names_each_failure_once(message: Mail, who: Recipient) {
-  claim Failure.all.sum(failure => named_under(message.recipients, failure).count_of(who))
-    == if who.status is :failed(_, _) { message.recipients.count_of(who) } else { 0 }
+// Over all of its sections, the report names a mailbox once if it failed, and otherwise not at all.
+pub proof fn names_each_failure_once(message: Mail, envelope: Envelope, position: Size) {
+  require message.is_for(envelope), position < message.recipients.size
+  claim Failure.all.sum(failure => {
+    named_under(message.recipients, failure)
+      .count(each => is_same_mailbox(each, message.recipients[position]))
+  }) == if message.recipients[position].status is :failed(_, _) { 1 } else { 0 }
+
+  who = message.recipients[position]
+  prove every at, each in message.recipients { is_same_mailbox(each, who) == (at == position) }
+  prove every failure: Failure {
+    named_under(message.recipients, failure).count(each => is_same_mailbox(each, who))
+      == if who.status is :failed(cause, _) and cause == failure { 1 } else { 0 }
+  } by {
+    counts_only(message.recipients, position, failure)
+  }
+}
+
+proof fn counts_only(recipients: [Recipient], position: Size, failure: Failure) {
+  require position < recipients.size
+  require every at, each in recipients {
+    is_same_mailbox(each, recipients[position]) == (at == position)
+  }
+
+  claim named_under(recipients, failure).count(each => is_same_mailbox(each, recipients[position]))
+    == if recipients[position].status is :failed(cause, _) and cause == failure { 1 } else { 0 }
+}
+
+spec fn is_same_mailbox(a: Recipient, b: Recipient) -> Bool {
+  address.mailbox(a.address) == address.mailbox(b.address)
 }
 
 // Returns the whole report, ready to send.

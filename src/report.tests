@@ -1,5 +1,3 @@
-import ./envelope { Envelope }
-
 const id = "01a40051-6a99-7ea5-b1de-599a83c39bc3"
 
 fn settled_mail() -> Mail {
