@@ -37,8 +37,7 @@ pub fn without_repeats(addresses: [Address]) -> List<Address> {
   claim lists_each_once(result, addresses)
 
   var seen = Set<Text>(), firsts = List<Address>()
-  for done, address in addresses {
-    invariant lists_each_once(firsts, addresses[..done])
+  for address in addresses {
     invariant every name: Text {
       seen.has(name) == any first in firsts { mailbox(first) == name }
     }

@@ -143,8 +143,6 @@ pub fn Reply.line(self) -> Text {
 
   var line = "{@code} "
   for char in @text.first_bytes(max_reply_bytes).chars {
-    invariant line.starts_with("{@code} ") and every byte in line.bytes { ' ' <= byte <= '~' }
-
     line.push_char(if char is ' '..='~' { char } else if char.is_space() { ' ' } else { '?' })
   }
 

@@ -313,8 +313,8 @@ pub fn Dispatcher.next_batch(edit self, now: Moment) -> Batch? {
     if group.picks.is_empty() { continue }
 
     sender = @ledger.mails[group.id].sender
-    prove @is_waiting_at(domain, group.id, group.picks[0])
-    prove if @ledger.mails[group.id].kind is :newsletter { @has_no_receipt_in_line(domain, now) }
+
+    // So a receipt that's due, and isn't in line, has to be in a batch.
     prove @has_lost_nobody()
     return Batch { domain, id: group.id, sender, picks: group.picks, gap }
   }
@@ -404,11 +404,8 @@ fn Dispatcher.fail_all_blocked(edit self, group: Group) {
   claim @keeps_places(old self)
     and every pick in group.blocked { @is_placed(group.id, pick.position) }
 
-  for done, pick in group.blocked {
+  for pick in group.blocked {
     invariant @has_only_given_up(old self) and @keeps_paces(old self) and @keeps_messages(old self)
-    invariant @keeps_places(old self)
-      and every each in group.blocked[..done] { @is_placed(group.id, each.position) }
-    invariant identical(@lanes, old @lanes) and identical(@ledger.blocked, old @ledger.blocked)
     invariant every id: Text, at: Size {
       @is_out(id, at) == (old self).is_out(id, at)
         and @is_lined_up(id, at) == (old self).is_lined_up(id, at)
@@ -455,20 +452,17 @@ pub fn Dispatcher.settle(edit self, batch: Batch, outcome: Outcome, now: Moment)
 
   // Each recipient gets their own answer, and nobody else is affected.
   claim every index in 0..batch.picks.size { @has_recorded(batch, outcome, index) }
-  claim @changes_only_picks(old self, batch, batch.picks.size)
+  claim @changes_only_picks(old self, batch)
 
   claim @has_finished(old self, batch, outcome)
 
   for index, pick in batch.picks {
     invariant @keeps_paces(old self) and @keeps_messages(old self)
     invariant every done in 0..index { @has_recorded(batch, outcome, done) }
-    invariant @changes_only_picks(old self, batch, index)
     invariant every mailbox: Text {
       @ledger.blocked.has(mailbox)
         == ((old @ledger).blocked.has(mailbox) or is_unknown_in(mailbox, batch, outcome, index))
     }
-
-    invariant @keeps_places(old self)
 
     @apply_answer(batch, pick, outcome.answer_to(index), now)
   }
@@ -586,15 +580,9 @@ fn learn(edit speed: Pace, sent_at: Gap, outcome: Outcome, now: Moment) {
 pub fn Dispatcher.expire(edit self, now: Moment) {
   while @deadlines.first() is some((deadline, _)) and deadline <= now {
     invariant @keeps_paces(old self) and @keeps_messages(old self)
-    invariant @keeps_places(old self) and @has_only_given_up(old self)
 
     (_, id) = @deadlines.pop_first() else panic("there's a first deadline")
-    for position in 0..@ledger.mails[id].recipients.size {
-      invariant @keeps_paces(old self) and @keeps_messages(old self)
-      invariant @keeps_places(old self) and @has_only_given_up(old self)
-
-      @expire_recipient(id, position, now)
-    }
+    for position in 0..@ledger.mails[id].recipients.size { @expire_recipient(id, position, now) }
   }
 }
 

@@ -134,17 +134,11 @@ pub spec fn Dispatcher.has_recorded(self, batch: Batch, outcome: Outcome, index:
   }
 }
 
-// Whether each earlier recipient is unchanged, apart from those of the first `count` picks.
-pub spec fn Dispatcher.changes_only_picks(
-  self,
-  before: Dispatcher,
-  batch: Batch,
-  count: Int,
-) -> Bool {
+// Whether each earlier recipient is unchanged, apart from the batch's.
+pub spec fn Dispatcher.changes_only_picks(self, before: Dispatcher, batch: Batch) -> Bool {
   every id: Text, position: Size {
     @recipient(id, position) == before.recipient(id, position)
-      or (id == batch.id
-        and any index, pick in batch.picks { index < count and pick.position == position })
+      or (id == batch.id and any pick in batch.picks { pick.position == position })
   }
 }
 

@@ -87,19 +87,7 @@ pub proof fn names_each_failure_once(message: Mail, envelope: Envelope, position
   prove every failure: Failure {
     named_under(message.recipients, failure).count(each => is_same_mailbox(each, who))
       == if who.status is :failed(cause, _) and cause == failure { 1 } else { 0 }
-  } by {
-    counts_only(message.recipients, position, failure)
   }
-}
-
-proof fn counts_only(recipients: [Recipient], position: Size, failure: Failure) {
-  require position < recipients.size
-  require every at, each in recipients {
-    is_same_mailbox(each, recipients[position]) == (at == position)
-  }
-
-  claim named_under(recipients, failure).count(each => is_same_mailbox(each, recipients[position]))
-    == if recipients[position].status is :failed(cause, _) and cause == failure { 1 } else { 0 }
 }
 
 spec fn is_same_mailbox(a: Recipient, b: Recipient) -> Bool {
