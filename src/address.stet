@@ -19,6 +19,8 @@ pub proof fn only_case_is_ignored(a: Str, b: Str) {
 }
 
 pub fn domain(address: Address) -> Text {
+  claim mailbox(address).ends_with("@{result}") and not result.has('@')
+
   (_, some(host)) = address.cut_last('@') else panic("an Address has an @")
   host.lower_ascii()
 }

@@ -83,12 +83,19 @@ pub fn Mail.has_failures(self) -> Bool { @recipients.any(each => each.status is 
 
 // The report waits until every recipient is settled, so that one report covers them all.
 pub fn Mail.is_report_due(self) -> Bool {
+  claim result
+    == (not @is_reported
+      and @sender is not none
+      and (every each in @recipients { each.status is :accepted | :failed(_, _) })
+      and any each in @recipients { each.status is not :accepted })
+
   @is_settled() and not @is_reported and @sender is not none and @has_failures()
 }
 
 // Returns false if no report is due.
 pub fn Mail.mark_reported(edit self) -> Bool {
   claim @follows(old self)
+  claim result == (old self).is_report_due()
   claim if result { @is_reported and not old @is_reported and @is_settled() }
 
   if not @is_report_due() { return false }

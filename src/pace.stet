@@ -54,6 +54,7 @@ pub proof fn larger_gap_is_slower(recipients: Size, smaller: Gap, larger: Gap) {
 pub fn Pace.slow_down(edit self, sent_at: Gap, now: Moment) {
   claim @gap > sent_at or @gap == max_gap
   claim @gap >= old @gap and @next_start >= old @next_start
+  claim @gap >= min(2 * sent_at, 30_000) and @next_start >= now + 5s
 
   @gap = max(@gap, (sent_at * 2).clamp(first_gap, max_gap))
   @wait_until(now + max(Duration.from_ms(@gap), rest_after_refusal))
