@@ -30,8 +30,10 @@
 - A deferred recipient is retried after as long as the message has been queued, but at least a
   minute and at most an hour. The five days count from when a worker first sees the message. These
   times follow the date, so setting the clock back delays mail by as much.
-- A slowed domain gets one connection, and between 10 ms and 30 s for each recipient. It rests for
-  at least 5 s after a refusal that halves its speed.
+- A slowed domain gets one connection. A refusal leaves it between 10 ms and 30 s for each
+  recipient, and accepted mail brings that back down to nothing. It rests for at least 5 s after a
+  refusal that halves its speed.
+- A restart keeps a domain's pace, but not the wait that it was in, so its first batch goes at once.
 - Greylisting and a mailbox's temporary trouble (4.2.x) only take a domain off full speed.
 - A domain that can't be reached is left for 2 s, doubling up to 30 minutes. Its mail keeps its
   place. A refusal before MAIL, even a 5xx, counts as that and as a "try later".

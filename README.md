@@ -60,33 +60,74 @@ text or more.
 
 ## What's proved
 
-- The ledger never undoes an acceptance or a failure, and never takes an address off the blocked
-  list. It forgets a message only when everyone has accepted it, or has failed and it's marked as
-  reported. A report itself needs no report.
-- No batch has an address that's on the blocked list when the batch is made.
-- A domain's queue starts no newsletter while it holds a receipt that's due, starts nothing before
-  its pace allows, and has at most three batches out.
-- Given the replies that were read, a recipient who was accepted and may have the message is never
-  marked for a retry. Only a 5xx to their own address counts as "no such person".
+The proofs are about the ledger, which is the relay's record of each recipient, and the batches that
+it hands out for sending. They say what can't go wrong there, and not that mail does get sent.
+
+**Nobody gets a message twice.**
+- A queued message has each address of its envelope once, ignoring case and nothing else.
+- Everyone in a batch is at that batch's domain, is still waiting for the message, and isn't being
+  sent it in another batch. The ledger never undoes an acceptance or a failure.
+- Each answer is recorded for its own recipient, and changes nobody else's status. Given the replies
+  that were read, a recipient who was accepted and may have the message is never marked for a retry.
+- A message's last line is only sent after a handover has been recorded, and a restart retries
+  nobody who's recorded as handed over. That the handover lists the right people is only tested.
+
+**The blocked list.**
+- No batch has a blocked address, and no address is blocked while it's on its way in another batch.
+- Recording a batch's answers blocks each address whose answer is "no such person", and no other.
+  Nothing else changes the list, and no address leaves it.
+- "No such person" only comes from a 5xx that was read as the reply to that address. Every such
+  reply leads to it, unless it's read as "too many" or as something else's fault. A 550 with the
+  status code 5.1.1 is never put down to something else. Otherwise, reading the codes and words
+  under "What a refusal means" is only tested.
 - A recipient whose refusal is read as "too many" is marked for a retry, and so isn't blocked. Any
   other 552 is marked as refused, and so is neither retried nor blocked.
-- After a batch with a "try later", the domain's gap between recipients is longer than it was for
-  that batch, unless it's at the limit. After greylisting or a mailbox's temporary trouble, it's
-  more than zero. A batch that's answered with none of those doesn't lengthen it.
-- A message's last line is only sent after a call to record the handover has succeeded.
 
-It's checked on every batch, and not proved, that all of its recipients are still waiting.
+**Receipts first.** When a newsletter's batch is handed out, every receipt in the ledger that's due
+at that domain is already on its way. Mail that's still in the inbox isn't in the ledger yet.
+
+**Pace.**
+- A batch puts its domain's next start off by the gap for each recipient, which is longer for a
+  larger gap. While a domain is slowed and the worker runs, nothing cuts that wait short.
+- A domain has at most three batches out, and a slowed one only starts a batch when it has none.
+- After a batch with a "try later", or that's turned away, the domain's gap is longer than it was
+  for that batch, unless it's at the limit. After greylisting or a mailbox's temporary trouble, it's
+  more than zero. No other batch lengthens it, and no batch changes another domain's gap.
+
+**No mail vanishes.**
+- Everyone who hasn't accepted or failed is in their domain's line, or in a batch.
+- The ledger forgets a message only when everyone has accepted it, or has failed and it's marked as
+  reported. A report itself needs no report.
+- A message is marked as reported at most once, when everyone is settled, and after its own report
+  has been put in the queue for its sender.
+- The report's text has one line for each recipient who failed, under the heading for the cause, and
+  none for anyone else. Encoding that text as a mail is only tested.
+
+**Saving.** Each change to the ledger is appended to the journal before the task that made it goes
+on. The exceptions are failures that are found at a restart or as a batch is made, which are saved
+with the next change. Reading the journal back is only tested.
+
+## What's checked as it runs
+
+A slip in these would stop the relay, and wouldn't send a second copy:
+
+- A batch is only handed over or answered while it's out, and each of its recipients is answered
+  once.
+- Somebody who was handed the message only goes back in line after a "try later".
+- Each entry keeps the ledger's rules.
 
 ## What's only tested
 
-Everything that joins those rules up: that mail does get sent, comparing addresses, reading the
-replies and acting on them, the reports, the journal, DNS, TLS, the reuse of connections, and how
-close the learned pace comes to a domain's limit. That includes reading a refusal's status code and
-its words, and that its meaning doesn't depend on where the address stands.
+That mail does get sent, and when: the turns of the domains, the retry delays, and that the relay
+only gives up on somebody for one of the reasons above. Also reading replies and matching them to
+addresses, the spool's files, DNS, TLS, the reuse of connections, and how close the learned pace
+comes to a domain's limit.
 
-- src/rules.tests checks the queue's rules in NOTES.md against generated orders of events.
+- src/rules.tests checks the queue's rules in NOTES.md against generated orders of events, with
+  handovers, restarts, expiry and reports.
 - src/session.tests and src/refusals.tests draw refusals, their order, and limits on recipients.
 - src/crashes.tests kills the program, cuts its power and breaks its disk as it works.
+- src/office.tests cuts the power and breaks the disk while the journal is being compacted.
 - test/load.py sends to 100,000 recipients over real sockets, with a kill partway.
 - test/refusals.py sends to 20,000 at a domain that takes 50 on a message and has full mailboxes.
 
@@ -99,6 +140,7 @@ been tried against a real resolver or a real provider.
 |-|-|
 | mail, ledger | Where each recipient stands, and the blocked list |
 | answer, pace, lane, agenda, dispatcher | What a reply means, and what goes next. These do no I/O |
+| dispatcher_terms | The terms that the dispatcher's claims are written in |
 | office, spool, clerk, report | The journal, the files and the reports |
 | courier, session, pool, routing, dns | The sending |
 | main, submit, worker, status, config | The commands |
