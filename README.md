@@ -78,8 +78,8 @@ it hands out for sending. They say what can't go wrong there, and not that mail 
   Nothing else changes the list, and no address leaves it.
 - "No such person" only comes from a 5xx that was read as the reply to that address. Every such
   reply leads to it, unless it's read as "too many" or as something else's fault. A 550 with the
-  status code 5.1.1 is never put down to something else. Otherwise, reading the codes and words
-  under "What a refusal means" is only tested.
+  status code 5.1.1 is never put down to something else. Reading the other codes and the words
+  under "What a refusal means" is only tested, and so is that a session's answers do get recorded.
 - A recipient whose refusal is read as "too many" is marked for a retry, and so isn't blocked. Any
   other 552 is marked as refused, and so is neither retried nor blocked.
 

@@ -3,6 +3,7 @@ import cli
 import io
 import settings
 import smtp
+import ./clerk
 import ./config
 import ./courier
 import ./dispatcher
@@ -14,6 +15,10 @@ import ./worker
 
 // A message is only completed in the one place that saves its handover first.
 claim never uses smtp.Client.end_data except [courier.send]
+
+// Answers and reports are only recorded by the functions that have claims about them.
+claim never uses office.Office.settle except [courier.run]
+claim never uses office.Office.admit_report except [clerk.queue_report]
 
 // The ledger only changes by entries that are bound for the journal, or that came from it.
 claim never uses ledger.Ledger.apply except [dispatcher.record, office.replay]

@@ -87,6 +87,14 @@ pub fn Session.send<E>(edit self, letter: Letter, hand_over: fn([Size]) fails E)
     }
   }
 
+  // However the message ends, each refusal of an address leads to a block if it should.
+  claim if succeeds and result is :answered(answers) {
+    every index, said in answers {
+      (said is :no_such_person(_))
+        == (answer.decide(@own_reply(index), :delivered) is :no_such_person(_))
+    }
+  }
+
   ending = @converse(letter, hand_over) catch Lost(lost) {
     if tasks.is_canceled() { Ending.interrupted } else { Ending.broken(lost.why) }
   }
