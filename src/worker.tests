@@ -264,3 +264,14 @@ test "a server whose TLS is broken still gets its mail" {
     expect Servers.times_heard("STARTTLS") == 1 and Servers.times_heard("greeting") == 2
   })
 }
+
+test "a server that insists on TLS gets its mail once its TLS works again" {
+  with_relay(() => {
+    Servers.script("EHLO", :say("250-hello\r\n250 STARTTLS"))
+    Servers.script("STARTTLS", :drop)
+    Servers.script("MAIL shop@home.test", :say("530 5.7.0 Must issue a STARTTLS command first"))
+    _ = submit("receipt", "Paid", ["ann@a.test"])
+    send_everything()
+    expect delivered_to() == ["ann@a.test"]
+  })
+}
