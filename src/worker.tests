@@ -275,3 +275,23 @@ test "a server that insists on TLS gets its mail once its TLS works again" {
     expect delivered_to() == ["ann@a.test"]
   })
 }
+
+test "when TLS fails, only a demand for TLS is retried, and a refusal makes the next batch try TLS" {
+  trouble = each(Action.say("454 not now"), Action.say("220 go"), Action.drop)
+  point = each("MAIL shop@home.test", "RCPT ann@a.test", "DATA", ".")
+  (reply, is_retried) = each(("530 5.7.0 Use TLS", true), ("554 5.7.1 No", false))
+  with_relay(() => {
+    Servers.script("EHLO", :say("250-hello\r\n250 STARTTLS"))
+    Servers.script("STARTTLS", trouble)
+    Servers.script(point, :say(reply))
+    _ = submit("receipt", "Paid", ["ann@a.test"])
+    _ = start_worker()
+    wait(10s)
+
+    Servers.script("EHLO", :say("250-hello\r\n250 STARTTLS"))
+    _ = submit("receipt", "Paid", ["bo@a.test"])
+    wait(2m)
+    expect Servers.times_heard("STARTTLS") == 2 and delivered_to().has("bo@a.test")
+    expect delivered_to().has("ann@a.test") == is_retried and reports().is_empty() == is_retried
+  })
+}
