@@ -4,7 +4,7 @@ import net
 import smtp
 import tasks
 import ./address { Address }
-import ./answer { Ending, OwnReply, Reply }
+import ./answer { Answer, Ending, OwnReply, Reply }
 import ./config { Hostname }
 import ./dispatcher { Outcome }
 import ./routing { Server }
@@ -24,6 +24,7 @@ pub type Session {
   server: Server,
   connection: net.Conn,
   client: smtp.Client,
+  has_given_up_tls: Bool,  // The server offered it, but it failed on the previous connection.
   outgoing: List<u8> = [],
   is_secured: Bool = false,
   pub readonly is_reusable: Bool = false,
@@ -58,6 +59,7 @@ pub fn Session.open(
     server,
     connection,
     client: client else panic("the name is valid, and there's a recipient"),
+    has_given_up_tls: start_tls is :never,
   }
 }
 
@@ -99,7 +101,9 @@ pub fn Session.send<E>(edit self, letter: Letter, hand_over: fn([Size]) fails E)
     if tasks.is_canceled() { Ending.interrupted } else { Ending.broken(lost.why) }
   }
 
-  @is_reusable = ending is :delivered or (ending is :refused(_) and @client.can_send_again())
+  // A refusal may be for the lack of TLS, which a new connection would try again.
+  @is_reusable = ending is :delivered
+    or (ending is :refused(_) and @client.can_send_again() and not @has_given_up_tls)
 
   // Whatever happens before MAIL says nothing about the message, even with a 5xx code.
   if not @client.has_sent_mail_command {
@@ -110,7 +114,18 @@ pub fn Session.send<E>(edit self, letter: Letter, hand_over: fn([Size]) fails E)
     }
   }
 
-  :answered(List.filled_by(letter.to.size, index => answer.decide(@own_reply(index), ending)))
+  :answered(List.filled_by(letter.to.size, index => @answer_to(index, ending)))
+}
+
+fn Session.answer_to(self, index: Size, ending: Ending) -> Answer {
+  said = answer.decide(@own_reply(index), ending)
+
+  // A 530 asks for TLS (RFC 3207, 4), and the server's may be working again by the next try.
+  if @has_given_up_tls and said is :refused(why) and why.starts_with("530 ") {
+    return :try_later(why)
+  }
+
+  said
 }
 
 fn Session.converse<E>(edit self, letter: Letter, hand_over: fn([Size]) fails E) -> Ending {

@@ -1,7 +1,6 @@
 import fake_net
 import settings
 import system { FakeDisk }
-import ./answer { Answer }
 import ./fake_server { Action, Delivery, FakeServers, Servers, delivered_to }
 
 const text = "Subject: Hello\n\n.\n.A dot doesn't end it.\n"
