@@ -149,3 +149,17 @@ test "a 552 fails at once and is quoted as it was sent, wherever the address sta
     expect to.all(each => Servers.times_heard("RCPT {each}") == 1)
   })
 }
+
+test "a domain that greylists after the message is slowed, but not stalled" {
+  with_relay(() => {
+    for _ in 0..12 { Servers.script(".", :say("451 4.7.1 Greylisted")) }
+    for number in 0..12 {
+      _ = submit("receipt", "Order {number}", ["user{number}@a.test"])
+    }
+
+    _ = start_worker()
+    wait(55s)
+    expect status().contains("one per 10ms")
+    expect becomes_true(10s, () => delivered_to().size == 12)
+  })
+}
