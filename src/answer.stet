@@ -79,6 +79,12 @@ pub fn decide(own: OwnReply, ending: Ending) -> Answer {
   }
 }
 
+// A server may put off its "try later" until it has seen the message, and that means the same.
+proof fn late_deferral_means_the_same(reply: Reply) {
+  require 400 <= reply.code <= 499, not reply.means_too_many()
+  claim decide(:accepted, :refused(reply)) == decide(:refused(reply), :refused(reply))
+}
+
 fn own_refusal(reply: Reply, was_delivered: Bool) -> Answer {
   // The rest can go at once, as long as some got through.
   if reply.means_too_many() {

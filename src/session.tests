@@ -56,6 +56,20 @@ test "a refusal of the sender or the message isn't held against the address" {
   expect send_to_ann() == :answered([:refused("550 no")])
 }
 
+test "greylisting is recognized from MAIL on, and a mailbox's trouble once one has been named" {
+  point = each("MAIL shop@home.test", "RCPT ann@a.test", "DATA", ".")
+  (reply, is_about_speed) = each(
+    ("451 4.7.1 Greylisted", false),
+    ("450 Graylisting in action", false),
+    ("452 4.2.2 Over quota", point.starts_with("MAIL")),
+    ("451 4.7.0 Slow down", true),
+  )
+
+  Servers.script(point, :say(reply))
+  expect send_to_ann()
+    == :answered([if is_about_speed { :try_later(reply) } else { :not_ready(reply) }])
+}
+
 test "a server that turns the relay away hasn't refused the message" {
   reply = each("421 busy", "554 go away")
   Servers.script("greeting", :say(reply))
