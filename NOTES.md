@@ -34,7 +34,8 @@
   recipient, and accepted mail brings that back down to nothing. It rests for at least 5 s after a
   refusal that halves its speed.
 - A restart keeps a domain's pace, but not the wait that it was in, so its first batch goes at once.
-- Greylisting and a mailbox's temporary trouble (4.2.x) only take a domain off full speed.
+- Greylisting and a mailbox's temporary trouble (4.2.x) only take a domain off full speed, whether
+  the reply is to the address or to the message. A 4.2.x to MAIL isn't a mailbox's trouble.
 - A domain that can't be reached is left for 2 s, doubling up to 30 minutes. Its mail keeps its
   place. A refusal before MAIL, even a 5xx, counts as that and as a "try later".
 - If a server offers TLS and it fails, the batch goes in the clear on a new connection. A 530 there

@@ -71,7 +71,7 @@ pub fn decide(own: OwnReply, ending: Ending) -> Answer {
     :accepted | :missing => match ending {
       :delivered => if own is :accepted { :accepted } else { :not_tried }
       :refused(reply) if reply.is_permanent() => :refused(reply.line())
-      :refused(reply) => :try_later(reply.line())
+      :refused(reply) => deferral(reply, knows_mailbox: own is :accepted)
       :broken(why) => :try_later(why)
       :unanswered(why) => if own is :accepted { :unconfirmed(why) } else { :try_later(why) }
       :interrupted => :not_tried
@@ -80,7 +80,7 @@ pub fn decide(own: OwnReply, ending: Ending) -> Answer {
 }
 
 // A server may put off its "try later" until it has seen the message, and that means the same.
-proof fn late_deferral_means_the_same(reply: Reply) {
+pub proof fn late_deferral_means_the_same(reply: Reply) {
   require 400 <= reply.code <= 499, not reply.means_too_many()
   claim decide(:accepted, :refused(reply)) == decide(:refused(reply), :refused(reply))
 }
@@ -99,9 +99,14 @@ fn own_refusal(reply: Reply, was_delivered: Bool) -> Answer {
     }
   }
 
+  deferral(reply, knows_mailbox: true)
+}
+
+// A server that hasn't heard the address yet can't mean its mailbox, whatever the status code.
+fn deferral(reply: Reply, knows_mailbox: Bool) -> Answer {
   text = reply.text.lower_ascii()
   is_greylisted = text.contains("greylist") or text.contains("graylist")
-  is_about_mailbox = reply.detail().starts_with("2.")
+  is_about_mailbox = knows_mailbox and reply.detail().starts_with("2.")
   if is_greylisted or is_about_mailbox {
     :not_ready(reply.line())
   } else {
