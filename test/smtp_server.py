@@ -8,11 +8,12 @@ class Server(socketserver.ThreadingTCPServer):
     daemon_threads = True
     request_queue_size = 256
 
-    def __init__(self, answer=lambda address: "250 ok", tls=None, limit=None):
+    def __init__(self, answer=lambda address: "250 ok", tls=None, limit=None, refuse=None):
         """`answer` gives the reply to each RCPT. `tls` is an SSLContext, to offer STARTTLS.
-        `limit` is how many recipients it takes on one message."""
+        `limit` is how many recipients it takes on one message. `refuse` is given each command's
+        verb and whether TLS is on, and may return a reply to turn it down with."""
         super().__init__(("127.0.0.1", 0), Conversation)
-        self.answer, self.tls, self.limit = answer, tls, limit
+        self.answer, self.tls, self.limit, self.refuse = answer, tls, limit, refuse
         self.address = f"127.0.0.1:{self.server_address[1]}"
         self.messages = []
         self.connections = 0
@@ -44,7 +45,9 @@ class Conversation(socketserver.StreamRequestHandler):
         self.say("220 ready")
         while line := self.rfile.readline().decode():
             verb, address = line.split()[0], line.partition("<")[2].partition(">")[0]
-            if verb == "EHLO":
+            if self.server.refuse and (refusal := self.server.refuse(verb, is_secured)):
+                self.say(refusal)
+            elif verb == "EHLO":
                 offer = "250-STARTTLS\r\n" if self.server.tls and not is_secured else ""
                 self.say(f"250-hello\r\n{offer}250 PIPELINING")
             elif verb == "STARTTLS":

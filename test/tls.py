@@ -30,3 +30,11 @@ relay.send_everything()
 assert [message.is_secured for message in secure.messages] == [True] * 10
 assert secure.connections <= 3
 assert [message.is_secured for message in broken.messages] == [False] * 10
+
+# A server that's busy for a moment has nothing wrong with its TLS.
+too_busy = iter(["421 4.7.0 Too busy"])
+busy = Server(tls=context, refuse=lambda verb, is_secured: is_secured and next(too_busy, None))
+relay.configure({"busy.test": busy.address})
+relay.submit("receipt", ["ann@busy.test"])
+relay.send_everything()
+assert [message.is_secured for message in busy.messages] == [True]
