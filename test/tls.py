@@ -31,10 +31,23 @@ assert [message.is_secured for message in secure.messages] == [True] * 10
 assert secure.connections <= 3
 assert [message.is_secured for message in broken.messages] == [False] * 10
 
-# A server that's busy for a moment has nothing wrong with its TLS.
-too_busy = iter(["421 4.7.0 Too busy"])
-busy = Server(tls=context, refuse=lambda verb, is_secured: is_secured and next(too_busy, None))
-relay.configure({"busy.test": busy.address})
-relay.submit("receipt", ["ann@busy.test"])
+
+def refuses_once(step, reply):
+    replies = iter([reply])
+    return Server(tls=context, refuse=lambda *heard: heard == step and next(replies, None))
+
+
+# A refusal before MAIL doesn't cost the mail its TLS, unless it's TLS that was refused.
+steps = [("EHLO", False), ("STARTTLS", False), ("EHLO", True)]
+replies = ["421 4.7.0 Too busy", "454 4.7.0 Not now"]
+servers = {(step, reply): refuses_once(step, reply) for step in steps for reply in replies}
+routes = {f"d{number}.test": server.address for number, server in enumerate(servers.values())}
+relay.configure(routes)
+relay.submit("receipt", [f"ann@{domain}" for domain in routes])
 relay.send_everything()
-assert [message.is_secured for message in busy.messages] == [True]
+
+for ((verb, _), reply), server in servers.items():
+    refused_tls = verb == "STARTTLS" and not reply.startswith("421")
+    assert [message.is_secured for message in server.messages] == [not refused_tls], (verb, reply)
+with open("log") as log:
+    assert log.read().count("unavailable") == len(servers) - 1
