@@ -39,7 +39,8 @@
 - A domain that can't be reached is left for 2 s, doubling up to 30 minutes. Its mail keeps its
   place. A refusal before MAIL, even a 5xx, counts as that and as a "try later".
 - If a server offers TLS and it fails, the batch goes in the clear on a new connection. A 530 there
-  is a "try later", and that connection is only reused while it delivers mail.
+  is a "try later", and that connection is only reused while it delivers mail. A 421 to STARTTLS, or
+  a refusal that comes over TLS, isn't a failure of TLS.
 - A domain that doesn't exist, or has a null MX, fails its recipients at once and blocks nobody.
 - An address is on one connection at a time, and the mail behind it in its domain's line waits.
 - A receipt that's sitting out its retry delay doesn't hold newsletters back. It goes first again

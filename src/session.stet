@@ -156,9 +156,14 @@ fn Session.start_tls(edit self) -> smtp.Step {
 }
 
 // Whether the server offered TLS, and then couldn't provide it. That may only show in the first
-// exchange after the handshake.
+// exchange after the handshake. A 421, or any refusal that came over TLS, just turns the relay
+// away.
 pub fn Session.has_failed_at_tls(self) -> Bool {
-  @client.stage() is :start_tls or (@is_secured and @client.stage() is :hello)
+  match @client.stage() {
+    :start_tls => @client.code != 421
+    :hello => @is_secured and @client.code < 400
+    else => false
+  }
 }
 
 fn Session.write_body(edit self, letter: Letter) {
