@@ -13,7 +13,7 @@ data Limit { count: Size, reply: Text }
 
 pub type FakeServers {
   // The keys are "greeting", "body", ".", and a command's verb and any address, as in
-  // "RCPT ann@a.test".
+  // "RCPT ann@a.test". After a reply at "body", a server can drop or stall at "rest of body".
   scripts: Map<Text, Deque<Action>> = Map(),
   limit: Limit? = none,
   heard: List<Text> = [],
@@ -129,6 +129,7 @@ fn receive_message(client: net.Conn, edit lines: streams.LineReader, sender: Str
     if line == "." { break }
     if text.is_empty() and Servers.action_at("body") is some(:say(early)) {
       client.add("{early}\r\n")
+      _ = reply_at("rest of body", "")
     }
 
     text.add("{line.trim_prefix(".")}\n")

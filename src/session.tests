@@ -112,6 +112,13 @@ test "a server that gives up during the body isn't sent the end of the message" 
   expect Servers.times_heard(".") == 0
 }
 
+test "a refusal during the body counts, even if the server then hangs up" {
+  Servers.script("body", :say("552 too big"))
+  Servers.script("rest of body", :drop)
+  large = letter_to(["ann@a.test"], "{"x".repeat(999)}\n".repeat(1000))
+  expect send_letter(large, _ => {}) == :answered([:refused("552 too big")])
+}
+
 test "every host name that the config allows can begin a session" {
   hostname = each("a", "a_b.test", "1a.test", "A-b.test", "x".repeat(63), "a.".repeat(100) + "b")
   _listener = net.listen("127.0.0.1", 2525)
