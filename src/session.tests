@@ -112,11 +112,18 @@ test "a server that gives up during the body isn't sent the end of the message" 
   expect Servers.times_heard(".") == 0
 }
 
-test "a refusal during the body counts, even if the server then hangs up" {
-  Servers.script("body", :say("552 too big"))
-  Servers.script("rest of body", :drop)
-  large = letter_to(["ann@a.test"], "{"x".repeat(999)}\n".repeat(1000))
-  expect send_letter(large, _ => {}) == :answered([:refused("552 too big")])
+test "a refusal during the body counts, whichever write finds that the server has gone" {
+  (reply, expected) = each(
+    ("421 closing", Answer.try_later("421 closing")),
+    ("552 too big", Answer.refused("552 too big")),
+  )
+
+  Servers.script("body", :say(reply))
+  Servers.script("rest of body", each(Action.drop, Action.slowly(1h)))
+  letter = letter_to(["ann@a.test"], "{"x".repeat(999)}\n".repeat(each(1, 100, 1000)))
+
+  // A short message is refused while its handover is being saved.
+  expect send_letter(letter, _ => { _ = tasks.sleep(1s) }) == :answered([expected])
 }
 
 test "every host name that the config allows can begin a session" {
