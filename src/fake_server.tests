@@ -13,7 +13,7 @@ data Limit { count: Size, reply: Text }
 
 pub type FakeServers {
   // The keys are "greeting", "body", ".", and a command's verb and any address, as in
-  // "RCPT ann@a.test". After a reply at "body", a server can drop or stall at "rest of body".
+  // "RCPT ann@a.test". After a reply at "body", a server can stall at "rest of body".
   scripts: Map<Text, Deque<Action>> = Map(),
   limit: Limit? = none,
   heard: List<Text> = [],

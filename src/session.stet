@@ -133,7 +133,7 @@ fn Session.converse<E>(edit self, letter: Letter, hand_over: fn([Size]) fails E)
   if step is :start_tls { step = @start_tls() }
   if step is not :send_body { return @refusal(step) }
 
-  @write_body(letter)
+  @write_body(letter) catch Lost(lost) { return @parting_refusal() else fail lost }
   if @early_reply() is some(early) { return @refusal(early) }
 
   // From here on a shutdown waits, since giving up would leave the delivery unconfirmed.
@@ -186,8 +186,19 @@ fn Session.early_reply(edit self) -> smtp.Step? {
   if step is :need_input { @exchange(reply_timeout) } else { step }
 }
 
+// A server that stopped taking the message may have said why first.
+fn Session.parting_refusal(edit self) -> Ending? {
+  step = tasks.limit_waits(1s, () => @read_replies()) catch Lost(_) { return none }
+  if step is :failed(:refused) and 400 <= @client.code <= 599 {
+    :refused(@last_reply())
+  } else {
+    none
+  }
+}
+
 fn Session.complete_message(edit self) -> Ending {
   _ = @client.end_data(edit @outgoing)
+  @flush() catch lost { return @parting_refusal() else :unanswered(lost.why) }
   match @exchange(final_reply_timeout) catch lost { return :unanswered(lost.why) } {
     :sent | :partly_sent => :delivered
     :failed(:refused) if 400 <= @client.code <= 599 => :refused(@last_reply())

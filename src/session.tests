@@ -112,14 +112,15 @@ test "a server that gives up during the body isn't sent the end of the message" 
   expect Servers.times_heard(".") == 0
 }
 
-test "a refusal during the body counts, whichever write finds that the server has gone" {
+// The simulated network loses a reply that's followed by a hang-up, so test/hang_up.py tries that.
+test "a refusal during the body counts, even if the server then stops reading" {
   (reply, expected) = each(
     ("421 closing", Answer.try_later("421 closing")),
     ("552 too big", Answer.refused("552 too big")),
   )
 
   Servers.script("body", :say(reply))
-  Servers.script("rest of body", each(Action.drop, Action.slowly(1h)))
+  Servers.script("rest of body", :slowly(1h))
   letter = letter_to(["ann@a.test"], "{"x".repeat(999)}\n".repeat(each(1, 100, 1000)))
 
   // A short message is refused while its handover is being saved.

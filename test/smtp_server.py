@@ -11,7 +11,8 @@ class Server(socketserver.ThreadingTCPServer):
     def __init__(self, answer=lambda address: "250 ok", tls=None, limit=None, refuse=None):
         """`answer` gives the reply to each RCPT. `tls` is an SSLContext, to offer STARTTLS.
         `limit` is how many recipients it takes on one message. `refuse` is given each command's
-        verb and whether TLS is on, and may return a reply to turn it down with."""
+        verb and whether TLS is on, and may return a reply to turn it down with. For "body",
+        that comes partway through the message, and the server then hangs up."""
         super().__init__(("127.0.0.1", 0), Conversation)
         self.answer, self.tls, self.limit, self.refuse = answer, tls, limit, refuse
         self.address = f"127.0.0.1:{self.server_address[1]}"
@@ -67,6 +68,9 @@ class Conversation(socketserver.StreamRequestHandler):
                 self.say(reply)
             elif verb == "DATA" and to:
                 self.say("354 go")
+                if self.server.refuse and (refusal := self.server.refuse("body", is_secured)):
+                    self.rfile.readline()
+                    return self.say(refusal)
                 text = self.read_message()
                 self.server.messages.append(Message(sender, to, text, is_secured))
                 self.say("250 queued")

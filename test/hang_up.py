@@ -1,0 +1,21 @@
+#!/usr/bin/env python3
+"""A server refuses each message partway through and hangs up, and the sender is told why."""
+import subprocess
+import sys
+
+sys.dont_write_bytecode = True
+import relay
+from smtp_server import Server
+
+world, home = Server(refuse=lambda verb, _: verb == "body" and "552 5.3.4 Too big"), Server()
+relay.configure({"a.test": world.address, "home.test": home.address})
+
+# The size decides which write fails: none, the final dot, or part of the body.
+line_counts = [1, 100, 2000, 200_000]
+for count in line_counts:
+    relay.submit("receipt", ["ann@a.test"], b"Subject: Large\r\n\r\n" + (b"x" * 70 + b"\r\n") * count)
+relay.send_everything()
+
+assert len(home.messages) == len(line_counts) == world.connections
+assert all(b"ann@a.test: 552 5.3.4 Too big" in report.text for report in home.messages)
+assert subprocess.check_output(relay.COMMAND + ["status"]) == b"messages: 0 new, 0 queued\n"
