@@ -63,6 +63,14 @@ test "a receipt stays in front while its domain can't be reached" {
   _ = relay.expect_batch(["ann@a.test"], start + 5s)
 }
 
+test "a domain that can't be reached is left for 2 s, however many batches found that out" {
+  var relay = Dispatcher.resume(Ledger.new(), start)
+  for name in ["ann", "bo", "cy"] { relay.submit(name, :receipt, ["{name}@a.test"]) }
+  batches = ["ann", "bo", "cy"].map(name => relay.expect_batch(["{name}@a.test"]))
+  for batch in batches { relay.settle(batch, :unreachable("down"), start) }
+  expect relay.next_time() == start + 2s
+}
+
 test "a restart keeps the pace, and retries nobody who was handed the message" {
   var relay = Dispatcher.resume(Ledger.new(), start)
   relay.submit("m", :receipt, ["ann@a.test", "bo@a.test", "di@b.test"])
