@@ -63,12 +63,20 @@ test "a receipt stays in front while its domain can't be reached" {
   _ = relay.expect_batch(["ann@a.test"], start + 5s)
 }
 
-test "a domain that can't be reached is left for 2 s, however many batches found that out" {
-  var relay = Dispatcher.resume(Ledger.new(), start)
-  for name in ["ann", "bo", "cy"] { relay.submit(name, :receipt, ["{name}@a.test"]) }
-  batches = ["ann", "bo", "cy"].map(name => relay.expect_batch(["{name}@a.test"]))
-  for batch in batches { relay.settle(batch, :unreachable("down"), start) }
-  expect relay.next_time() == start + 2s
+test "an outage's pause starts at 2 s and doubles with each try, however many batches were out" {
+  names: List<Str> = ["ann", "bo", "cy"]
+  to = names.first_items(each(1..=3))
+  (outcome, rest) = each((Outcome.unreachable("down"), 0s), (Outcome.turned_away("421"), 5s))
+  var relay = Dispatcher.resume(Ledger.new(), start), now = start
+  for name in to { relay.submit(name, :receipt, ["{name}@a.test"]) }
+
+  var batches = to.map(name => relay.expect_batch(["{name}@a.test"]))
+  for pause in [2s, 4s, 8s, 16s, 32s] {
+    for batch in batches { relay.settle(batch, outcome, now) }
+    now += max(pause, rest)
+    expect relay.next_time() == now
+    batches = [relay.expect_batch(["ann@a.test"], now)]
+  }
 }
 
 test "a restart keeps the pace, and retries nobody who was handed the message" {
