@@ -16,7 +16,9 @@ const rest_after_refusal = 5s
 const first_pause = 2s
 const max_pause = 30m
 
-pub type Pace { pub readonly gap: Gap, pub readonly next_start: Moment, pause: Duration? = none }
+data Pause { since: Moment, length: Duration }
+
+pub type Pace { pub readonly gap: Gap, pub readonly next_start: Moment, pause: Pause? = none }
   // Nothing that's learned about a domain cuts a wait short.
   claim every method except [start_batch] { @next_start >= old @next_start }
 
@@ -75,9 +77,12 @@ pub fn Pace.speed_up(edit self, sent_at: Gap, accepted: Size) {
 }
 
 pub fn Pace.note_unreachable(edit self, now: Moment) {
-  pause = if @pause is some(last) { min(last * 2, max_pause) } else { first_pause }
-  @pause = pause
-  @wait_until(now + pause)
+  // A batch that fails during a pause began before it, so that try has already been counted.
+  if @pause is some(last) and now < last.since + last.length { return }
+
+  length = if @pause is some(last) { min(last.length * 2, max_pause) } else { first_pause }
+  @pause = Pause { since: now, length }
+  @wait_until(now + length)
 }
 
 pub fn Pace.note_reached(edit self) { @pause = none }
