@@ -118,6 +118,14 @@ pub fn Session.send<E>(edit self, letter: Letter, hand_over: fn([Size]) fails E)
 }
 
 fn Session.answer_to(self, index: Size, ending: Ending) -> Answer {
+  // All that's proved of `decide` holds here too, except that a 530 may be retried.
+  claim result == answer.decide(@own_reply(index), ending)
+    or (@has_given_up_tls
+      and result is :try_later(_)
+      and answer.decide(@own_reply(index), ending) is :refused(_)
+      and (@own_reply(index) is :refused(Reply { code: 530, .. })
+        or ending is :refused(Reply { code: 530, .. })))
+
   said = answer.decide(@own_reply(index), ending)
 
   // A 530 asks for TLS (RFC 3207, 4), and the server's may be working again by the next try.
