@@ -3,7 +3,19 @@
 ## Open questions
 - **What if a refusal is too long to read?** The SMTP client keeps 2,048 bytes of a reply's text,
   and one of README.md's words could come after those. So a refusal that long blocks nobody unless
-  its status code is 5.1.1, though it may have none of the words.
+  its status code is 5.1.1, though it may have none of the words. One with a single line that long,
+  or with hundreds of lines, can't be read at all, and is a "try later" for its whole batch.
+- **Should more refusals spare the address?** `550 5.5.1 Protocol error` and `553 sorry, that domain
+  isn't in my list of allowed rcpthosts (#5.7.1)` block it for good, though neither is its fault.
+  Sparing x.5.x, and reading a status code anywhere in the text, would cover both.
+- **Should some connections be kept for receipts?** A newsletter to 34 domains that hang can take
+  all 100, and a receipt for a healthy domain then waits for a timeout, which is 5 minutes or more.
+- **Should a receipt pass one whose address is busy?** Today all of a domain's receipts wait while
+  the first one's address is in a slow batch, even if a connection is free.
+- **Should "too many recipients" split a batch when it's the reply to DATA?** Today it only does as
+  the reply to an address. With a 5xx to DATA, everyone in the batch fails and is reported.
+- **Should a message's file record its length?** If something else cuts a file short after its
+  envelope, what's left is sent as if it were whole.
 
 ## Rules that must always hold
 1. Nobody gets a message twice: a retry goes only to recipients who haven't accepted it.
@@ -26,6 +38,8 @@
   "Too many recipients" may have a line break in place of a space.
 - These codes say that a refusal isn't the address's fault: 500, 502 to 504, 521, 530 to 539, 552
   and 555, and the status codes x.1.7, x.1.8, x.2.2, x.2.3, x.3.x and x.7.x.
+- Two replies in a log or a report are the relay's own, for what it didn't offer: a 552 5.3.4 for a
+  message over the server's SIZE limit, and a 452 4.5.3 for addresses after a "too many".
 - A message is sent as it was submitted, apart from its line endings. No header is added or removed.
 - A deferred recipient is retried after as long as the message has been queued, but at least a
   minute and at most an hour. The five days count from when a worker first sees the message. These
@@ -53,3 +67,4 @@
 - If the relay is killed between a refusal and the end of that batch, the address isn't on the
   blocked list yet, and is tried once more.
 - A message whose file is removed from queue/ fails for its remaining recipients, and is reported.
+  If the file is there but can't be read, the worker names it and exits with 1.

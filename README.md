@@ -37,7 +37,8 @@ to its MX servers, which are looked up at `resolver` over TCP and have to have p
 
 If a server may have taken a message but its answer was lost, the message is **not** sent again, and
 the report says so. A report that can't be delivered is kept in spool/undelivered. TLS is used when
-a server offers it, without checking the certificate. NOTES.md has the open questions and details.
+a server offers it, without checking the certificate, and if it fails the mail goes in the clear.
+NOTES.md has the open questions and details.
 
 ## What a refusal means
 
@@ -48,7 +49,8 @@ batch, the rest go at once and the domain isn't slowed. Otherwise it's a "try la
 Any other permanent refusal blocks the address, unless it's put down to something else. Then that
 delivery alone fails, and is reported as refused. That's so if either of these holds:
 
-- Its codes are for the session, the sender, policy or room, as 530, 552 and 5.7.1 are.
+- Its codes are for the session, the sender, policy or room, as 530, 552 and 5.7.1 are. (A 530 is
+  retried, though, if the relay went without TLS because the server's had failed.)
 - Its status code isn't 5.1.1, and any line of it has one of these words: sender, helo, spf, relay,
   relaying, spam, rbl, blocked, blacklisted, full, quota. A word is a whole run of letters, in any
   case, so "fuller" isn't one.
@@ -93,6 +95,8 @@ at that domain is already on its way. Mail that's still in the inbox isn't in th
 - After a batch with a "try later", or that's turned away, the domain's gap is longer than it was
   for that batch, unless it's at the limit. After greylisting or a mailbox's temporary trouble, it's
   more than zero. No other batch lengthens it, and no batch changes another domain's gap.
+- Apart from "too many", a temporary refusal of the message counts the same as one of the address.
+  Telling greylisting and a mailbox's trouble from a "try later" is only tested.
 
 **No mail vanishes.**
 - Everyone who hasn't accepted or failed is in their domain's line, or in a batch.
@@ -130,6 +134,7 @@ comes to a domain's limit.
 - src/office.tests cuts the power and breaks the disk while the journal is being compacted.
 - test/load.py sends to 100,000 recipients over real sockets, with a kill partway.
 - test/refusals.py sends to 20,000 at a domain that takes 50 on a message and has full mailboxes.
+- test/tls.py and test/hang_up.py have servers that refuse around the handshake and during the body.
 
 By hand, on loopback, one newsletter to a million recipients took 12 s and 300 MB. The relay hasn't
 been tried against a real resolver or a real provider.
