@@ -69,6 +69,44 @@ test "a domain that hangs or is down holds up no other" {
   })
 }
 
+// Returns an address at each of 150 more domains, whose servers take a minute to greet.
+fn hanging_readers() -> List<Text> {
+  domains = List.filled_by(150, number => "d{number}.test")
+  routes = domains.map(domain => "\"{domain}\": \"127.0.0.1:2525\", ").join("")
+  config = read_file("relay.json") else panic("the scene has a config")
+  write_file("relay.json", config.replace(`"a.test"`, routes + `"a.test"`))
+  for _ in domains { Servers.script("greeting", :slowly(1m)) }
+  domains.map(domain => "reader@{domain}")
+}
+
+test "a newsletter to domains that hang leaves connections for a receipt" {
+  with_relay(() => {
+    Servers.script("greeting", :say("220 ready"))  // This is for a.test, which connects first.
+    readers = hanging_readers()
+    _ = submit("receipt", "Paid", ["ann@a.test"])
+    _ = start_worker()
+    wait(1s)
+    _ = submit("newsletter", "News", readers.map(each => each[..]))
+    wait(5s)
+    _ = submit("receipt", "Paid", ["bo@a.test"])
+    expect becomes_true(1s, () => delivered_to() == ["ann@a.test", "bo@a.test"])
+    expect Servers.times_heard("greeting") == 1 + 80
+
+    wait(2m)
+    expect delivered_to()[2..].sorted() == readers.sorted()
+  })
+}
+
+test "a receipt may use all 100 connections" {
+  with_relay(() => {
+    readers = hanging_readers()
+    _ = submit("receipt", "Paid", readers.map(each => each[..]))
+    _ = start_worker()
+    wait(5s)
+    expect Servers.times_heard("greeting") == 100
+  })
+}
+
 test "SIGTERM waits for the answer to a finished message, and leaves the rest for the next run" {
   with_relay(() => {
     Servers.script(".", :slowly(10s))
