@@ -3,7 +3,7 @@
 import bytes
 import ./address { Address }
 import ./answer { Answer }
-import ./dispatcher { Batch, Dispatcher }
+import ./dispatcher { Batch, Dispatcher, Outcome }
 import ./envelope { Envelope, Kind }
 import ./ledger { Entry, Ledger }
 import ./mail { Mail }
@@ -23,6 +23,8 @@ type Said = yes | later | no_such_person | refused | not_tried | greylisted | un
 type Step =
   | submit(Kind, Person, List<Person>)
   | start_batch
+  | start_all
+  | free_crowd_connection
   | answer(batch: u8, Said, Said)  // The first is for even picks, and the second for odd ones.
   | hand_over(batch: u8)           // The server has accepted the even picks.
   | fail_to_connect(batch: u8, is_turned_away: Bool)
@@ -32,6 +34,14 @@ type Step =
   | restart
 
 type Days = Int where 1 <= it <= 5
+
+// A newsletter that goes first, to this many other domains. Its batches hang until they're freed.
+table Crowd   | domains: Size {
+  absent      | 0
+  below_limit | 79
+  at_limit    | 80
+  over_limit  | 82
+}
 
 // One copy of a message that somebody is owed.
 data Owed { id: Text, kind: Kind, person: Person, since: Moment, fate: Fate = :fresh }
@@ -43,6 +53,8 @@ type World {
   owed: List<Owed> = [],
   blocked: Set<Text> = Set(),
   in_flight: List<Batch> = [],
+  crowd: List<Batch> = [],
+  troubled: Map<Text, Moment> = Map(),  // when each domain that may be slowed last ended a batch
   journal: List<u8> = [],
   cleared: Map<Text, Mail> = Map(),  // each message as it was when it left the ledger
 }
@@ -64,20 +76,68 @@ fn World.submit(edit self, kind: Kind, people: [Person]) {
   @relay.admit(id, Envelope { sender: "shop@home.test", kind, recipients }, @now)
 }
 
+fn World.start_crowd(edit self, crowd: Crowd) {
+  recipients = List.filled_by(crowd.domains, number => Address("reader@d{number}.test"))
+  @relay.admit("crowd", Envelope { sender: "shop@home.test", kind: :newsletter, recipients }, @now)
+  while @start_batch() {}
+}
+
+fn World.is_waiting(self, owed: Owed) -> Bool {
+  is_due = owed.fate is :fresh or (owed.fate is :deferred(at) and @now >= at + 1h)
+  is_due and not @blocked.has(owed.person.mailbox)
+}
+
 fn World.has_waiting_receipt(self, domain: Str) -> Bool {
-  @owed.any(each => {
-    is_due = each.fate is :fresh or (each.fate is :deferred(at) and @now >= at + 1h)
-    is_due
-      and each.kind is :receipt
-      and each.person.domain == domain
-      and not @blocked.has(each.person.mailbox)
-  })
+  @owed.any(each => @is_waiting(each) and each.kind is :receipt and each.person.domain == domain)
+}
+
+fn World.newsletters_out(self) -> Int {
+  @crowd.size
+    + @in_flight.count(batch => @copy_for(batch.id, batch.picks[0].address).kind is :newsletter)
+}
+
+fn World.is_busy(self, person: Person) -> Bool {
+  @owed.any(each => each.person.mailbox == person.mailbox and each.fate is :sending | :handed_over)
+}
+
+// Whether some rule may be holding this copy back.
+fn World.has_reason_to_wait(self, owed: Owed) -> Bool {
+  domain = owed.person.domain
+  batches = @in_flight.count(batch => batch.domain == domain)
+  if batches == 3 { return true }
+  if @troubled.get(domain) is some(last) and (batches > 0 or @now < last + 30m) { return true }
+
+  line = @owed.filter(each => each.person.domain == domain and each.fate is :fresh | :deferred(_))
+  if line.any(each => each.kind == owed.kind and @is_busy(each.person)) { return true }
+  owed.kind is :newsletter and (@newsletters_out() == 80 or line.any(each => each.kind is :receipt))
+}
+
+fn World.settle(edit self, batch: Batch, outcome: Outcome) {
+  is_smooth =
+    outcome is :answered(answers) and answers.all(each => each is not :try_later(_) | :not_ready(_))
+  if not is_smooth or @troubled.has(batch.domain) { @troubled[batch.domain] = @now }
+  @relay.settle(batch, outcome, @now)
+}
+
+fn World.free_crowd_connection(edit self) {
+  if @crowd.pop() is some(batch) { @settle(batch, :answered([:accepted])) }
 }
 
 fn World.start_batch(edit self) -> Bool {
   planned = @relay.next_time()
-  batch = @relay.next_batch(@now) else return false
+  batch = @relay.next_batch(@now) else {
+    expect @owed.filter(each => @is_waiting(each) and not @has_reason_to_wait(each)) == []
+    expect not (@relay.next_time() is some(next) and next <= @now)  // The couriers would spin.
+    return false
+  }
+
   expect planned is some(time) and time <= @now  // Otherwise the couriers would have slept on.
+  expect @relay.ledger.mails[batch.id].kind is :receipt or @newsletters_out() < 80
+  if batch.id == "crowd" {
+    @crowd.push(batch)
+    return true
+  }
+
   expect @in_flight.count(other => other.domain == batch.domain) < 3
   for pick in batch.picks {
     owed = copy @copy_for(batch.id, pick.address)
@@ -116,7 +176,7 @@ fn World.answer(edit self, batch: Batch, even: Said, odd: Said) {
     answers.push(answer)
   }
 
-  @relay.settle(batch, :answered(answers), @now)
+  @settle(batch, :answered(answers))
 }
 
 fn World.hand_over(edit self, batch: Batch) {
@@ -174,6 +234,7 @@ fn World.clear_settled(edit self) {
 // Starts again from just the entries that were recorded.
 fn World.restart(edit self) {
   for batch in replace(edit @in_flight, []) { @put_back(batch) }
+  @crowd = []
   @journal += @relay.unsaved
   var saved = Ledger.new(), at = 0
   while at < @journal.size {
@@ -193,6 +254,8 @@ fn World.accept_everything(edit self) {
     while @start_batch() {}
     if @take_in_flight(0) is some(batch) {
       @answer(batch, :yes, :yes)
+    } else if not @crowd.is_empty() {
+      @free_crowd_connection()
     } else {
       @now = max(@now, @relay.next_time() else break)
     }
@@ -200,13 +263,17 @@ fn World.accept_everything(edit self) {
 }
 
 test "the rules hold in any order of events, and everyone is settled in the end" (
+  crowd: Crowd,
   steps: List<Step>,
 ) {
   var world = World {}
+  if crowd is not :absent { world.start_crowd(crowd) }
   for step in steps {
     match step {
       :submit(kind, first, rest) => world.submit(kind, [first] + rest)
       :start_batch => _ = world.start_batch()
+      :start_all => while world.start_batch() {}
+      :free_crowd_connection => world.free_crowd_connection()
       :answer(choice, even, odd) =>
         world.answer(world.take_in_flight(choice) else continue, even, odd)
       :hand_over(choice) => {
@@ -220,10 +287,9 @@ test "the rules hold in any order of events, and everyone is settled in the end"
           world.answer(batch, :unconfirmed, :later)
         } else {
           world.put_back(batch)
-          world.relay.settle(
+          world.settle(
             batch,
             if is_turned_away { :turned_away("421") } else { :unreachable("down") },
-            world.now,
           )
         }
       }
@@ -247,6 +313,7 @@ test "the rules hold in any order of events, and everyone is settled in the end"
   expect world.relay.ledger.mails.is_empty()
   expect world.owed.all(owed => world.cleared.has(owed.id))
   for id, message in world.cleared {
+    if id == "crowd" { continue }
     has_failures = world.owed.any(owed => owed.id == id and owed.fate is not :accepted)
     expect world.cleared.has("about {id}") == (has_failures and not id.starts_with("about"))
     for recipient in message.recipients {
