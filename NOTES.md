@@ -8,8 +8,6 @@
 - **Should more refusals spare the address?** `550 5.5.1 Protocol error` and `553 sorry, that domain
   isn't in my list of allowed rcpthosts (#5.7.1)` block it for good, though neither is its fault.
   Sparing x.5.x, and reading a status code anywhere in the text, would cover both.
-- **Should some connections be kept for receipts?** A newsletter to 34 domains that hang can take
-  all 100, and a receipt for a healthy domain then waits for a timeout, which is 5 minutes or more.
 - **Should a receipt pass one whose address is busy?** Today all of a domain's receipts wait while
   the first one's address is in a slow batch, even if a connection is free.
 - **Should "too many recipients" split a batch when it's the reply to DATA?** Today it only does as
@@ -30,6 +28,8 @@
 7. Splitting a batch loses nobody, and gives nobody a second copy.
 8. Apart from "too many", what a refusal means doesn't depend on where the address stands in the
    list. The log and the report quote the code that the server sent.
+9. Newsletters never have more than 80 batches out, so they alone can't hold up a receipt for
+   another domain.
 
 ## Other rules
 - Addresses are ASCII and have a domain name. They're compared without regard to case, and one
@@ -61,7 +61,8 @@
   once it's due.
 - A batch that has started isn't interrupted for a receipt.
 - At most 100 batches are on their way at once, and 100 more connections may be idle, each for a
-  minute. When all 100 are in use, domains with a receipt get the next turns.
+  minute. When all 100 are in use, domains with a receipt get the next turns. A newsletter that's
+  held back by the limit of 80 goes as soon as there's room.
 - No address leaves the blocked list, even one that today's rules wouldn't have put there.
 - A report goes out as a receipt, with an empty sender, and obeys the blocked list too.
 - If the relay is killed between a refusal and the end of that batch, the address isn't on the

@@ -18,8 +18,11 @@ const min_retry_delay = 1m
 const max_retry_delay = 1h
 const lifetime = 120h  // RFC 5321, 4.5.4.1, asks for four or five days.
 
+// How many batches may be newsletters. The rest of the worker's couriers are kept for receipts.
+const max_newsletters_out = 80
+
 // One message, for some of its recipients at one domain.
-pub data Batch { domain: Text, id: Text, sender: Address?, picks: List<Pick>, gap: Gap }
+pub data Batch { domain: Text, id: Text, kind: Kind, sender: Address?, picks: List<Pick>, gap: Gap }
 
 pub type Outcome =
   | answered(List<Answer>)  // one for each pick
@@ -35,7 +38,8 @@ pub fn Outcome.answer_to(self, index: Size) -> Answer {
 
 pub type Dispatcher {
   pub readonly ledger: Ledger,
-  pub readonly unsaved: List<u8> = [],  // the ledger's latest entries, encoded
+  pub readonly unsaved: List<u8> = [],     // the ledger's latest entries, encoded
+  pub readonly newsletters_out: Size = 0,  // batches, over all domains
   lanes: Map<Text, Lane> = Map(),
   agenda: Agenda = Agenda.new(),
   deadlines: SortedSet<(Moment, Text)> = SortedSet.new(),  // when to give up on each message
@@ -78,6 +82,9 @@ pub type Dispatcher {
   claim every method except [next_batch, start_group, settle, finish_batch] {
     @keeps_paces(old self)
   }
+  // Newsletters never have more than 80 batches out. Each counts until it's settled.
+  claim @newsletters_out <= 80
+  claim every method except [next_batch, settle] { @newsletters_out == old @newsletters_out }
   // A message is only marked as reported along with the queueing of its report.
   claim every method except [admit_report, mark_reported, remove] { @keeps_messages(old self) }
 
@@ -256,14 +263,19 @@ fn Dispatcher.reschedule(edit self, domain: Str, now: Moment) {
   }
 
   queue = @lanes[domain]
-  @agenda.set(domain, queue.next_turn(now), now)
+  for kind in Kind.all { @agenda.set(domain, kind, queue.next_turn(kind, now), now) }
 
   // A slowed domain keeps its empty lane, so that its next message waits for its turn too.
   if queue.is_empty() and queue.pace.gap == 0 { _ = @lanes.swap_remove(domain) }
 }
 
+// The kinds of mail that may start another batch, in the order that they get their turns.
+fn Dispatcher.kinds_with_room(self) -> List<Kind> {
+  if @newsletters_out < max_newsletters_out { [:receipt, :newsletter] } else { [:receipt] }
+}
+
 // When `next_batch` may next have something, if nothing else happens first.
-pub fn Dispatcher.next_time(self) -> Moment? { @agenda.next_time() }
+pub fn Dispatcher.next_time(self) -> Moment? { @agenda.next_time(@kinds_with_room()) }
 
 // Every batch has to be passed to `settle` afterward.
 pub fn Dispatcher.next_batch(edit self, now: Moment) -> Batch? {
@@ -292,6 +304,9 @@ pub fn Dispatcher.next_batch(edit self, now: Moment) -> Batch? {
     not batch.picks.is_empty() and batch.sender == @ledger.mails[batch.id].sender
   }
 
+  claim if result is some(batch) { batch.kind == @ledger.mails[batch.id].kind }
+  claim @newsletters_out == old @newsletters_out + (if result?.kind == :newsletter { 1 } else { 0 })
+
   claim if result is some(batch) {
     @has_started(old self, batch.domain, batch.picks.size, now)
       and batch.gap == @gap_at(batch.domain)
@@ -299,31 +314,33 @@ pub fn Dispatcher.next_batch(edit self, now: Moment) -> Batch? {
     @keeps_paces(old self)
   }
 
-  while @agenda.pop_due(now) is some(domain) {
+  while @agenda.pop_due(@kinds_with_room(), now) is some((domain, kind)) {
     invariant @keeps_paces(old self) and @keeps_messages(old self)
     invariant every id: Text, at: Size { @is_out(id, at) == (old self).is_out(id, at) }
     invariant @keeps_places(old self) and @has_only_given_up(old self)
 
     gap = @lanes[domain].pace.gap
-    started = @start_group(domain, now)
+    started = @start_group(domain, kind, now)
     @reschedule(domain, now)
 
     group = started else continue
     @fail_all_blocked(group)
     if group.picks.is_empty() { continue }
 
+    if kind is :newsletter { @newsletters_out += 1 }
     sender = @ledger.mails[group.id].sender
 
     // So a receipt that's due, and isn't in line, has to be in a batch.
     prove @has_lost_nobody()
-    return Batch { domain, id: group.id, sender, picks: group.picks, gap }
+    return Batch { domain, id: group.id, kind, sender, picks: group.picks, gap }
   }
 
   none
 }
 
-fn Dispatcher.start_group(edit self, domain: Str, now: Moment) -> Group? {
+fn Dispatcher.start_group(edit self, domain: Str, wanted: Kind, now: Moment) -> Group? {
   claim identical(@ledger, old @ledger)
+  claim if result is some(group) { group.kind == wanted }
   claim if result is some(group) {
     every pick in group.picks {
       @is_waiting_at(domain, group.id, pick)
@@ -359,7 +376,7 @@ fn Dispatcher.start_group(edit self, domain: Str, now: Moment) -> Group? {
     @keeps_paces(old self)
   }
 
-  group = try @lanes[domain].start(now, @ledger.blocked)
+  group = try @lanes[domain].start(wanted, now, @ledger.blocked)
   spec after = @lanes[domain]
   prove every pick in group.picks {
     (old self).in_line(domain, group.kind, (pick.due, group.id, pick.position)) == pick.address
@@ -455,6 +472,7 @@ pub fn Dispatcher.settle(edit self, batch: Batch, outcome: Outcome, now: Moment)
   claim @changes_only_picks(old self, batch)
 
   claim @has_finished(old self, batch, outcome)
+  claim @newsletters_out == old @newsletters_out - (if batch.kind is :newsletter { 1 } else { 0 })
 
   for index, pick in batch.picks {
     invariant @keeps_paces(old self) and @keeps_messages(old self)
@@ -468,6 +486,7 @@ pub fn Dispatcher.settle(edit self, batch: Batch, outcome: Outcome, now: Moment)
   }
 
   @finish_batch(batch, outcome, now)
+  if batch.kind is :newsletter { @newsletters_out -= 1 }
 }
 
 // Frees the batch's connection, and learns from how the batch went.

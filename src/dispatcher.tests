@@ -135,3 +135,19 @@ test "a domain that greylists a long list is slowed, but not stalled" {
 
   expect relay.statuses("m").all(status => status is :accepted) and now < start + 2m
 }
+
+test "a newsletter that there's no room for goes once there is, and holds up no receipt's retry" {
+  var relay = Dispatcher.resume(Ledger.new(), start)
+  relay.submit("paid", :receipt, ["ann@a.test"])
+  relay.settle(relay.expect_batch(["ann@a.test"]), :answered([:try_later("450")]), start)
+  relay.submit("crowd", :newsletter, List.filled_by(80, number => Address("cy@d{number}.test")))
+  hanging = List.filled_by(80, _ => relay.next_batch(start) else panic("there's room for 80"))
+  relay.submit("news", :newsletter, ["bo@a.test"])
+  expect relay.next_batch(start + 59s) is none and relay.next_time() == start + 1m
+
+  relay.settle(relay.expect_batch(["ann@a.test"], start + 1m), :answered([:accepted]), start + 1m)
+  now = start + 2m
+  expect relay.next_batch(now) is none
+  relay.settle(hanging[0], each(Outcome.answered([:accepted]), Outcome.unreachable("down")), now)
+  _ = relay.expect_batch(["bo@a.test"], now)
+}

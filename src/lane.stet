@@ -80,21 +80,15 @@ pub fn Lane.is_empty(self) -> Bool {
   @in_flight == 0 and @busy.is_empty() and @receipts.is_empty() and @newsletters.is_empty()
 }
 
-pub data Turn { kind: Kind, at: Moment }
-
-// Which kind of mail goes next, and when. It's none until mail is added or a batch ends.
-pub fn Lane.next_turn(self, now: Moment) -> Turn? {
+// When mail of this kind may go next. It's none until something else changes the lane.
+pub fn Lane.next_turn(self, kind: Kind, now: Moment) -> Moment? {
   if @in_flight >= @pace.connections() { return none }
 
-  earliest = max(now, @pace.next_start)
-  if @newsletters.first() is some(first) and not @is_busy(first.value) {
-    at = max(earliest, first.key.0)
-    if not @has_receipt_due(at) { return Turn { kind: :newsletter, at } }
-  }
+  first = try @line(kind).first()
+  if @is_busy(first.value) { return none }
 
-  receipt = try @receipts.first()
-  if @is_busy(receipt.value) { return none }
-  Turn { kind: :receipt, at: max(earliest, receipt.key.0) }
+  at = max(max(now, @pace.next_start), first.key.0)
+  if kind is :newsletter and @has_receipt_due(at) { none } else { at }
 }
 
 fn Lane.has_receipt_due(self, time: Moment) -> Bool {
@@ -103,9 +97,10 @@ fn Lane.has_receipt_due(self, time: Moment) -> Bool {
 
 fn Lane.is_busy(self, to: Address) -> Bool { @busy.has(address.mailbox(to)) }
 
-// Takes the next group, if its turn has come. After it's sent, call `release` for each pick and
-// then `finish`, unless it has no picks.
-pub fn Lane.start(edit self, now: Moment, blocked: Map<Text, Text>) -> Group? {
+// Takes the next group of the wanted kind, if its turn has come. After it's sent, call `release`
+// for each pick and then `finish`, unless it has no picks.
+pub fn Lane.start(edit self, wanted: Kind, now: Moment, blocked: Map<Text, Text>) -> Group? {
+  claim if result is some(group) { group.kind == wanted }
   claim if result is some(group) {
     every pick in group.picks { not blocked.has(address.mailbox(pick.address)) }
   }
@@ -165,11 +160,11 @@ pub fn Lane.start(edit self, now: Moment, blocked: Map<Text, Text>) -> Group? {
     @pace == old @pace
   }
 
-  turn = try @next_turn(now)
-  if turn.at > now { return none }
+  turn = try @next_turn(wanted, now)
+  if turn > now { return none }
 
   room = @pace.batch_size()
-  group = match turn.kind {
+  group = match wanted {
     :receipt => take_group(:receipt, edit @receipts, edit @busy, room, now, blocked)
     :newsletter => take_group(:newsletter, edit @newsletters, edit @busy, room, now, blocked)
   }

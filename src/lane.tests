@@ -6,9 +6,10 @@ fn Lane.add_mail(edit self, id: Str, kind: Kind, names: [Str], due: Moment = sta
   for position, name in names { @add(kind, (due, id, position), "{name}@a.test") }
 }
 
-// Starts the next group, and describes it as in "m: ann bo".
+// Starts the next group, and describes it as in "m: ann bo". It asks for a newsletter first, so
+// it's up to the lane to hold that back.
 fn Lane.start_next(edit self, now: Moment = start) -> Text? {
-  group = try @start(now, Map())
+  group = try (@start(:newsletter, now, Map()) else @start(:receipt, now, Map()))
   "{group.id}: {group.picks.map(pick => pick.address.cut('@').0).join(" ")}"
 }
 
@@ -30,7 +31,7 @@ test "a receipt that isn't due for its retry holds nothing up" {
   lane.add_mail("paid", :receipt, ["cy"], start + 1m)
   lane.add_mail("news", :newsletter, ["ann"])
   expect lane.start_next() == "news: ann" and lane.start_next() is none
-  expect lane.next_turn(start) == Turn { kind: :receipt, at: start + 1m }
+  expect lane.next_turn(:receipt, start) == start + 1m
 }
 
 test "an address is on one connection at a time, and newsletters wait behind its receipt" {
@@ -38,7 +39,7 @@ test "an address is on one connection at a time, and newsletters wait behind its
   lane.add_mail("first", :receipt, ["ann"])
   lane.add_mail("second", :receipt, ["ANN"])
   lane.add_mail("news", :newsletter, ["bo"])
-  group = lane.start(start, Map()) else panic("the first receipt is due")
+  group = lane.start(:receipt, start, Map()) else panic("the first receipt is due")
   expect lane.start_next() is none
 
   lane.finish_group(group)
@@ -51,14 +52,18 @@ test "a long list goes out a hundred at a time, on three connections" {
     lane.add(:newsletter, (start, "m", position), "u{position}@a.test")
   }
 
-  for _ in 0..3 { expect lane.start(start, Map())?.picks.size == 100 }
-  expect lane.next_turn(start) is none
+  for _ in 0..3 {
+    expect lane.start(:newsletter, start, Map())?.picks.size == 100
+  }
+
+  expect lane.next_turn(:newsletter, start) is none
 }
 
 test "blocked addresses are set aside, and use none of a slow domain's time" {
   var lane = Lane.new(Pace.new(2000, start))
   lane.add_mail("m", :receipt, ["Ann", "bo", "cy"])
-  group = lane.start(start, Map.of_pairs([("ann@a.test", "550")])) else panic("the receipt is due")
+  group = lane.start(:receipt, start, Map.of_pairs([("ann@a.test", "550")]))
+    else panic("the receipt is due")
   expect group.blocked == [Pick { due: start, position: 0, address: "Ann@a.test" }]
   expect group.picks == [Pick { due: start, position: 1, address: "bo@a.test" }]
 
