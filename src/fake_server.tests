@@ -16,6 +16,7 @@ pub type FakeServers {
   // "RCPT ann@a.test". After a reply at "body", a server can stall at "rest of body".
   scripts: Map<Text, Deque<Action>> = Map(),
   limit: Limit? = none,
+  late_limits: Map<Text, Limit> = Map(),  // At "DATA" or ".", these refuse the whole message.
   heard: List<Text> = [],
   inboxes: List<Delivery> = [],
 }
@@ -24,6 +25,8 @@ pub shared port Servers = FakeServers {
   script,
   limit_recipients,
   usual_rcpt_reply,
+  limit_recipients_at,
+  late_refusal,
   action_at,
   times_heard,
   deliver,
@@ -43,6 +46,17 @@ fn FakeServers.limit_recipients(edit self, count: Size, reply: Str) {
 
 fn FakeServers.usual_rcpt_reply(self, taken: Size) -> Text {
   if @limit is some(limit) and taken >= limit.count { limit.reply } else { "250 ok" }
+}
+
+fn FakeServers.limit_recipients_at(edit self, point: Str, count: Size, reply: Str) {
+  @late_limits[point] = Limit { count, reply }
+}
+
+fn FakeServers.late_refusal(edit self, point: Str, taken: Size) -> Text? {
+  limit = try @late_limits.get(point)
+  if taken <= limit.count { return none }
+  @heard.push("too many")
+  limit.reply
 }
 
 fn FakeServers.action_at(edit self, point: Str) -> Action? {
@@ -110,8 +124,9 @@ fn converse(client: net.Conn) {
       "RCPT" if sender is not none => {
         if respond(client, "RCPT {address}", Servers.usual_rcpt_reply(to.size)) { to.push(address) }
       }
-      "DATA" if sender is some(from) and not to.is_empty() => if respond(client, "DATA", "354 go") {
-        receive_message(client, edit lines, from, to)
+      "DATA" if sender is some(from) and not to.is_empty() => {
+        usual = Servers.late_refusal("DATA", to.size) else "354 go"
+        if respond(client, "DATA", usual) { receive_message(client, edit lines, from, to) }
       }
       "RSET" => if respond(client, "RSET", "250 ok") { (sender, to) = (none, []) }
       // Its TLS is broken.
@@ -135,7 +150,7 @@ fn receive_message(client: net.Conn, edit lines: streams.LineReader, sender: Str
     text.add("{line.trim_prefix(".")}\n")
   }
 
-  reply = reply_at(".", "250 queued")
+  reply = reply_at(".", Servers.late_refusal(".", to.size) else "250 queued")
   if (reply else "250").starts_with("2") {
     for each in to { Servers.deliver(Delivery { sender, to: each, text }) }
   }

@@ -89,6 +89,45 @@ test "too many recipients is a try later, if the message reached nobody" {
   })
 }
 
+test "a server that refuses any message for more than 20 gets them all at once" {
+  set_time_limit(120s)
+  reply = each("550 5.5.3 Too many recipients", "452 4.5.3 Try fewer", "554 too many recipients")
+  point = each(".", "DATA")
+  with_relay(() => {
+    Servers.limit_recipients_at(point, 20, reply)
+    readers = List.filled_by(2000, number => "user{number}@a.test")
+    _ = submit("newsletter", "News", readers.map(reader => reader[..]))
+    expect start_command("{run_worker} --until-empty").wait_for_exit(4s) == 0
+    expect blocked().is_empty() and status() == idle_at_full_speed and reports().is_empty()
+    expect delivered_to().sorted() == readers.sorted()
+    expect Servers.times_heard("too many") < 20
+  })
+}
+
+test "an unknown address keeps its own answer when the rest are too many" {
+  with_relay(() => {
+    Servers.script("RCPT gone@a.test", :say("550 5.1.1 No such user"))
+    Servers.limit_recipients_at(each(".", "DATA"), 1, "550 5.5.3 Too many recipients")
+    _ = submit("receipt", "Paid", ["ann@a.test", "bo@a.test", "gone@a.test"])
+    expect start_command("{run_worker} --until-empty").wait_for_exit(4s) == 0
+    expect delivered_to().sorted() == ["ann@a.test", "bo@a.test", "shop@home.test"]
+    expect Servers.times_heard("RCPT gone@a.test") == 1 and blocked() == ["gone@a.test"]
+    expect only_report().count("@a.test") == 1 and only_report().contains("gone@a.test: 550 5.1.1")
+  })
+}
+
+test "too many recipients is a try later, if the server had accepted only one" {
+  with_relay(() => {
+    Servers.script(each(".", "DATA"), :say("550 5.5.3 Too many recipients"))
+    _ = submit("receipt", "Paid", ["bo@a.test"])
+    worker = start_worker()
+    wait(10s)
+    expect blocked().is_empty() and status().contains("one per 10ms")
+    expect worker.stderr().contains(`deferred: "550 5.5.3 Too many recipients"`)
+    expect becomes_true(1m, () => delivered_to() == ["bo@a.test"])
+  })
+}
+
 table TooMany | reply: Str {
   temporary   | "452 4.5.3 limit reached"
   permanent   | "550 5.5.3 limit reached"
