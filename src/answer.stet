@@ -60,6 +60,9 @@ pub fn decide(own: OwnReply, ending: Ending) -> Answer {
 
   // Nobody is blocked or given up on for the number of recipients.
   claim if own is :refused(reply) and reply.means_too_many() { result.is_retried() }
+  claim if own is :accepted and ending is :refused(reply) and reply.means_too_many() {
+    result.is_retried()
+  }
 
   // Any other 552 fails that delivery alone.
   claim if own is :refused(reply) and reply.code == 552 and not reply.means_too_many() {

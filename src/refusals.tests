@@ -140,6 +140,11 @@ type Reader = known | unknown
 type Readers = List<Reader> where 1 <= it.size <= 12
 type Limit = Int where 1 <= it <= 4
 
+table LateStep  | point: Str {
+  start_of_data | "DATA"
+  end_of_data   | "."
+}
+
 // Without pipelining, the client stops offering addresses once it has heard some of these replies.
 fn choose_pipelining(is_offered: Bool) {
   if not is_offered { Servers.script("EHLO", :say("250 hello")) }
@@ -147,13 +152,18 @@ fn choose_pipelining(is_offered: Bool) {
 
 test "however a batch is split, each reader gets one copy or is reported, and none waits" (
   readers: Readers,
-  limit: Limit,
+  limit: Limit?,
+  late_limits: List<(LateStep, Limit)>,
   too_many: TooMany,
   has_pipelining: Bool,
 ) {
   with_relay(() => {
     choose_pipelining(has_pipelining)
-    Servers.limit_recipients(limit, too_many.reply)
+    if limit is some(count) { Servers.limit_recipients(count, too_many.reply) }
+    for (step, count) in late_limits {
+      Servers.limit_recipients_at(step.point, count, too_many.reply)
+    }
+
     to = List.filled_by(readers.size, index => "{readers[index]}{index}@a.test")
     unknown = to.filter(each => each.starts_with("unknown"))
     for each in unknown { Servers.script("RCPT {each}", :say("550 5.1.1 who?")) }
