@@ -10,8 +10,6 @@
   Sparing x.5.x, and reading a status code anywhere in the text, would cover both.
 - **Should a receipt pass one whose address is busy?** Today all of a domain's receipts wait while
   the first one's address is in a slow batch, even if a connection is free.
-- **Should "too many recipients" split a batch when it's the reply to DATA?** Today it only does as
-  the reply to an address. With a 5xx to DATA, everyone in the batch fails and is reported.
 - **Should a message's file record its length?** If something else cuts a file short after its
   envelope, what's left is sent as if it were whole.
 
@@ -25,7 +23,8 @@
    an address.
 6. A domain that says "try later" is sent to more slowly, and never gets more than a few
    connections. It doesn't slow any other domain.
-7. Splitting a batch loses nobody, and gives nobody a second copy.
+7. Splitting a batch, at whatever step it was refused, loses nobody, blocks nobody and gives nobody
+   a second copy.
 8. Apart from "too many", what a refusal means doesn't depend on where the address stands in the
    list. The log and the report quote the code that the server sent.
 9. Newsletters never have more than 80 batches out, so they alone can't hold up a receipt for
@@ -40,6 +39,8 @@
   and 555, and the status codes x.1.7, x.1.8, x.2.2, x.2.3, x.3.x and x.7.x.
 - Two replies in a log or a report are the relay's own, for what it didn't offer: a 552 5.3.4 for a
   message over the server's SIZE limit, and a 452 4.5.3 for addresses after a "too many".
+- "Too many" in reply to MAIL is a refusal like any other. A split isn't logged. At a domain that's
+  slowed, even by another address in that batch, those who go again wait for its pace.
 - A message is sent as it was submitted, apart from its line endings. No header is added or removed.
 - A deferred recipient is retried after as long as the message has been queued, but at least a
   minute and at most an hour. The five days count from when a worker first sees the message. These

@@ -46,8 +46,14 @@ A refusal of a recipient means "too many" if its status code is 4.5.3 or 5.5.3, 
 recipients" in any case, whatever its three-digit code. If the message reached somebody in that
 batch, the rest go at once and the domain isn't slowed. Otherwise it's a "try later".
 
-Any other permanent refusal blocks the address, unless it's put down to something else. Then that
-delivery alone fails, and is reported as refused. That's so if either of these holds:
+A refusal of DATA, or of the message, means "too many" by the same test. If the server had accepted
+two or more addresses, the batch is split: they go again at once, with any that were put off as "too
+many", and the domain isn't slowed. Its batches then have at most half as many addresses as were
+accepted, until it has no mail left or the worker restarts. If it had accepted only one, it's a "try
+later". An address that was refused for another reason keeps its own answer.
+
+Any other permanent refusal of an address blocks it, unless it's put down to something else. Then
+that delivery alone fails, and is reported as refused. That's so if either of these holds:
 
 - Its codes are for the session, the sender, policy or room, as 530, 552 and 5.7.1 are. (A 530 is
   retried, though, if the relay went without TLS because the server's had failed.)

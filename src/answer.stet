@@ -30,13 +30,17 @@ pub type Answer =
   | try_later(Text)
   | not_ready(Text)  // It's a "try later" that sending more slowly wouldn't have avoided.
   | not_tried
+  | split(Text)  // The message was refused for having too many recipients, and can go to fewer.
   | no_such_person(Text)
   | refused(Text)  // This is for good, but isn't the address's fault.
   | unconfirmed(Text)
 
-pub fn Answer.is_retried(self) -> Bool { self is :try_later(_) | :not_ready(_) | :not_tried }
+pub fn Answer.is_retried(self) -> Bool {
+  self is :try_later(_) | :not_ready(_) | :not_tried | :split(_)
+}
 
-pub fn decide(own: OwnReply, ending: Ending) -> Answer {
+// `taken` is how many addresses the server had accepted at DATA, or 0 if it never got that far.
+pub fn decide(own: OwnReply, ending: Ending, taken: Size = 0) -> Answer {
   claim (result is :accepted) == (own is :accepted and ending is :delivered)
 
   // Nobody who may have the message is retried.
@@ -64,15 +68,25 @@ pub fn decide(own: OwnReply, ending: Ending) -> Answer {
     result.is_retried()
   }
 
+  // A batch is split just when that could help.
+  claim (result is :split(_))
+    == (own is :accepted and taken >= 2 and ending is :refused(reply) and reply.means_too_many())
+
   // Any other 552 fails that delivery alone.
   claim if own is :refused(reply) and reply.code == 552 and not reply.means_too_many() {
     result is :refused(_)
   }
 
+  is_split = taken >= 2 and ending is :refused(refusal) and refusal.means_too_many()
   match own {
-    :refused(reply) => own_refusal(reply, was_delivered: ending is :delivered)
+    :refused(reply) => own_refusal(reply, can_go_at_once: ending is :delivered or is_split)
     :accepted | :missing => match ending {
       :delivered => if own is :accepted { :accepted } else { :not_tried }
+      :refused(reply) if own is :accepted and reply.means_too_many() => if is_split {
+        :split(reply.line())
+      } else {
+        :try_later(reply.line())
+      }
       :refused(reply) if reply.is_permanent() => :refused(reply.line())
       :refused(reply) => deferral(reply, knows_mailbox: own is :accepted)
       :broken(why) => :try_later(why)
@@ -83,15 +97,15 @@ pub fn decide(own: OwnReply, ending: Ending) -> Answer {
 }
 
 // A server may put off its "try later" until it has seen the message, and that means the same.
-pub proof fn late_deferral_means_the_same(reply: Reply) {
+pub proof fn late_deferral_means_the_same(reply: Reply, taken: Size) {
   require 400 <= reply.code <= 499, not reply.means_too_many()
-  claim decide(:accepted, :refused(reply)) == decide(:refused(reply), :refused(reply))
+  claim decide(:accepted, :refused(reply), taken) == decide(:refused(reply), :refused(reply))
 }
 
-fn own_refusal(reply: Reply, was_delivered: Bool) -> Answer {
-  // The rest can go at once, as long as some got through.
+fn own_refusal(reply: Reply, can_go_at_once: Bool) -> Answer {
+  // The rest can go at once, as long as some got through or the next batch will be smaller.
   if reply.means_too_many() {
-    return if was_delivered { :not_tried } else { :try_later(reply.line()) }
+    return if can_go_at_once { :not_tried } else { :try_later(reply.line()) }
   }
 
   if reply.is_permanent() {
@@ -119,7 +133,7 @@ fn deferral(reply: Reply, knows_mailbox: Bool) -> Answer {
 
 fn Reply.is_permanent(self) -> Bool { 500 <= @code <= 599 }
 
-// Whether a reply to RCPT says that the message has too many recipients, whatever its code.
+// Whether a refusal says that the message has too many recipients, whatever its code.
 fn Reply.means_too_many(self) -> Bool {
   @detail() == "5.3" or @text.lower_ascii().replace("\n", " ").contains("too many recipients")
 }

@@ -122,7 +122,7 @@ fn describe(answer: Answer) -> LogLine? {
   match answer {
     :accepted => "accepted"
     :try_later(why) | :not_ready(why) => "deferred: {why}"
-    :not_tried => none
+    :not_tried | :split(_) => none
     :no_such_person(why) => "refused and blocked: {why}"
     :refused(why) => "refused: {why}"
     :unconfirmed(why) => "unconfirmed: {why}"

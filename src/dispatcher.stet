@@ -262,11 +262,12 @@ fn Dispatcher.reschedule(edit self, domain: Str, now: Moment) {
     @in_line(other, kind, slot) == (old self).in_line(other, kind, slot)
   }
 
-  queue = @lanes[domain]
+  edit queue = @lanes[domain]
   for kind in Kind.all { @agenda.set(domain, kind, queue.next_turn(kind, now), now) }
+  if not queue.is_empty() { return }
 
   // A slowed domain keeps its empty lane, so that its next message waits for its turn too.
-  if queue.is_empty() and queue.pace.gap == 0 { _ = @lanes.swap_remove(domain) }
+  if queue.pace.gap > 0 { queue.pace.forget_batch_limit() } else { _ = @lanes.swap_remove(domain) }
 }
 
 // The kinds of mail that may start another batch, in the order that they get their turns.
@@ -535,6 +536,8 @@ fn Dispatcher.apply_answer(edit self, batch: Batch, pick: Pick, answer: Answer, 
       )
     }
     :not_tried => {}
+    // They keep their place in line. This also undoes a handover, since the message was refused.
+    :split(why) => @set_status(id, position, :waiting(pick.due, why))
     :no_such_person(why) => {
       record(edit @ledger, edit @unsaved, :blocked(address.mailbox(pick.address), why))
       @set_status(id, position, :failed(:no_such_person, why))
@@ -577,9 +580,18 @@ fn learn(edit speed: Pace, sent_at: Gap, outcome: Outcome, now: Moment) {
   claim is_gap_after(outcome, sent_at, old speed.gap, speed.gap)
   claim speed.next_start >= old speed.next_start
 
+  // Later batches are at most half the size of one that was split, so the splitting comes to an
+  // end.
+  claim speed.batch_limit <= old speed.batch_limit
+  claim if outcome is :answered(answers) and answers.count(each => each is :split(_)) >= 2 {
+    2 * speed.batch_limit <= answers.count(each => each is :split(_))
+  }
+
   match outcome {
     :answered(answers) => {
       speed.note_reached()
+      split = answers.count(each => each is :split(_))
+      if split >= 2 { speed.note_too_many(split) }
       if answers.any(each => each is :try_later(_)) {
         speed.slow_down(sent_at, now)
       } else {

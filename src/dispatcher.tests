@@ -151,3 +151,44 @@ test "a newsletter that there's no room for goes once there is, and holds up no 
   relay.settle(hanging[0], each(Outcome.answered([:accepted]), Outcome.unreachable("down")), now)
   _ = relay.expect_batch(["bo@a.test"], now)
 }
+
+fn readers(count: Size) -> List<Address> {
+  List.filled_by(count, number => Address("user{number}@a.test"))
+}
+
+fn Dispatcher.answer_all(edit self, batch: Batch, answer: Answer, now: Moment = start) {
+  @settle(batch, :answered(List.filled(batch.picks.size, answer)), now)
+}
+
+test "each split halves the batches, and one that ends late doesn't undo that" {
+  var relay = Dispatcher.resume(Ledger.new(), start)
+  relay.submit("m", :newsletter, readers(200))
+  var batch = relay.expect_batch(readers(100))
+  late = relay.expect_batch(readers(200)[100..])
+  for size in [50, 25, 12, 6, 3, 1] {
+    relay.hand_over(batch, List.filled_by(batch.picks.size, index => index))
+    relay.answer_all(batch, :split("550"))
+    if size == 12 { relay.answer_all(late, :split("550")) }
+    batch = relay.expect_batch(readers(size))
+    expect batch.gap == 0
+  }
+
+  var again = Dispatcher.resume(relay.ledger, start)
+  _ = again.expect_batch(readers(100))
+}
+
+test "a limit on batches is forgotten once the domain has no mail left, even if it's slowed" {
+  var saved = Ledger.new()
+  expect saved.apply(:paced("a.test", each(0, 20)))
+  var relay = Dispatcher.resume(saved, start), now = start
+  relay.submit("first", :receipt, readers(3))
+  batch = relay.expect_batch(readers(3))
+  relay.settle(batch, :answered([:split("550"), :split("550"), :refused("554")]), now)
+  for to in readers(2) {
+    now += 1s
+    relay.answer_all(relay.expect_batch([to], now), :accepted, now)
+  }
+
+  relay.submit("second", :receipt, readers(100), now)
+  _ = relay.expect_batch(readers(100), now + 1s)
+}

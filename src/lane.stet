@@ -154,7 +154,7 @@ pub fn Lane.start(edit self, wanted: Kind, now: Moment, blocked: Map<Text, Text>
   claim if result is not none and @pace.gap > 0 { old @in_flight == 0 }
   claim @pace.gap == (old @pace).gap
   claim if result is some(group) and not group.picks.is_empty() {
-    group.picks.size <= pace.max_batch_size
+    group.picks.size <= (old @pace).batch_limit <= pace.max_batch_size
       and @pace.next_start == now + pace.time_for(group.picks.size, @pace.gap)
   } else {
     @pace == old @pace

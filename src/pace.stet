@@ -4,6 +4,8 @@
 pub const max_connections = 3
 pub const max_batch_size = 100  // Every server has to take this many (RFC 5321, 4.5.3.1.8).
 
+pub type BatchSize = Int where 1 <= it <= max_batch_size
+
 // The milliseconds to leave for each recipient, or 0 at full speed.
 pub type Gap = Int where 0 <= it <= max_gap
 
@@ -18,7 +20,12 @@ const max_pause = 30m
 
 data Pause { since: Moment, length: Duration }
 
-pub type Pace { pub readonly gap: Gap, pub readonly next_start: Moment, pause: Pause? = none }
+pub type Pace {
+  pub readonly gap: Gap,
+  pub readonly next_start: Moment,
+  pub readonly batch_limit: BatchSize = max_batch_size,
+  pause: Pause? = none,
+}
   // Nothing that's learned about a domain cuts a wait short.
   claim every method except [start_batch] { @next_start >= old @next_start }
 
@@ -32,10 +39,20 @@ pub fn Pace.connections(self) -> Size {
 }
 
 pub fn Pace.batch_size(self) -> Size {
-  claim 1 <= result <= max_batch_size
+  claim 1 <= result <= @batch_limit <= max_batch_size
 
-  if @gap == 0 { max_batch_size } else { (max_burst_ms / @gap).clamp(1, max_batch_size) }
+  if @gap == 0 { @batch_limit } else { (max_burst_ms / @gap).clamp(1, @batch_limit) }
 }
+
+// Learns that a message for this many addresses was too much for the domain. Batches that were out
+// together only halve the limit once, and one that ends late can't raise it.
+pub fn Pace.note_too_many(edit self, taken: Size) {
+  require taken >= 2
+
+  @batch_limit = min(@batch_limit, taken / 2)
+}
+
+pub fn Pace.forget_batch_limit(edit self) { @batch_limit = max_batch_size }
 
 pub fn Pace.start_batch(edit self, recipients: Size, now: Moment) {
   claim @gap == old @gap and @next_start == now + time_for(recipients, @gap)

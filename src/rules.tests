@@ -18,7 +18,7 @@ table Person | address: Address | mailbox: Str     | domain: Str {
   shop       | "shop@home.test" | "shop@home.test" | "home.test"
 }
 
-type Said = yes | later | no_such_person | refused | not_tried | greylisted | unconfirmed
+type Said = yes | later | no_such_person | refused | not_tried | greylisted | unconfirmed | split
 
 type Step =
   | submit(Kind, Person, List<Person>)
@@ -167,6 +167,7 @@ fn World.answer(edit self, batch: Batch, even: Said, odd: Said) {
       :no_such_person => (:no_such_person("550"), :failed)
       :refused => (:refused("554"), :failed)
       :not_tried => (:not_tried, :fresh)
+      :split => (:split("550"), :fresh)
       :greylisted => (:not_ready("451"), :deferred(@now))
       :unconfirmed => (:unconfirmed("lost"), :failed)
     }

@@ -114,19 +114,21 @@ pub fn Session.send<E>(edit self, letter: Letter, hand_over: fn([Size]) fails E)
     }
   }
 
-  :answered(List.filled_by(letter.to.size, index => @answer_to(index, ending)))
+  has_reached_data = @client.stage() is :data | :body | :end_of_data | :closed
+  taken = if has_reached_data { @accepted_indexes(letter).size } else { 0 }
+  :answered(List.filled_by(letter.to.size, index => @answer_to(index, ending, taken)))
 }
 
-fn Session.answer_to(self, index: Size, ending: Ending) -> Answer {
+fn Session.answer_to(self, index: Size, ending: Ending, taken: Size) -> Answer {
   // All that's proved of `decide` holds here too, except that a 530 may be retried.
-  claim result == answer.decide(@own_reply(index), ending)
+  claim result == answer.decide(@own_reply(index), ending, taken)
     or (@has_given_up_tls
       and result is :try_later(_)
-      and answer.decide(@own_reply(index), ending) is :refused(_)
+      and answer.decide(@own_reply(index), ending, taken) is :refused(_)
       and (@own_reply(index) is :refused(Reply { code: 530, .. })
         or ending is :refused(Reply { code: 530, .. })))
 
-  said = answer.decide(@own_reply(index), ending)
+  said = answer.decide(@own_reply(index), ending, taken)
 
   // A 530 asks for TLS (RFC 3207, 4), and the server's may be working again by the next try.
   if @has_given_up_tls and said is :refused(why) and why.starts_with("530 ") {
@@ -146,12 +148,7 @@ fn Session.converse<E>(edit self, letter: Letter, hand_over: fn([Size]) fails E)
 
   // From here on a shutdown waits, since giving up would leave the delivery unconfirmed.
   tasks.uncanceled(forever, () => {
-    var taken = List<Size>()
-    for index in 0..letter.to.size {
-      if @own_reply(index) is :accepted { taken.push(index) }
-    }
-
-    hand_over(taken)
+    hand_over(@accepted_indexes(letter))
     @complete_message()
   })
 }
@@ -223,6 +220,15 @@ fn Session.refusal(self, step: smtp.Step) -> Ending {
 }
 
 fn Session.last_reply(self) -> Reply { Reply { code: @client.code, text: @client.last_reply_text } }
+
+fn Session.accepted_indexes(self, letter: Letter) -> List<Size> {
+  var indexes = List<Size>()
+  for index in 0..letter.to.size {
+    if @own_reply(index) is :accepted { indexes.push(index) }
+  }
+
+  indexes
+}
 
 fn Session.own_reply(self, index: Size) -> OwnReply {
   match @client.recipient_status(index) {

@@ -326,3 +326,49 @@ test "each address is answered by its own reply as it was sent, wherever it stan
     :unknown => Answer.no_such_person(said.reply)
   }))
 }
+
+test "a late too many splits the batch if two were accepted, and other refusals stand" (
+  sayings: Sayings,
+  has_pipelining: Bool,
+) {
+  reply = each("421 4.5.3 Bye", "451 4.5.3 Greylisted", "530 Too many recipients", "552 5.5.3 No")
+  Servers.script(each("DATA", "."), :say(reply))
+  if not has_pipelining { Servers.script("EHLO", :say("250 hello")) }
+  others = List.filled_by(sayings.size, index => Address("user{index}@a.test"))
+  for index, said in sayings { Servers.script("RCPT {others[index]}", :say(said.reply)) }
+  Servers.script("RCPT last@a.test", :say("452 4.5.3 enough"))
+
+  is_split = sayings.any(said => said is :yes | :unusual_yes)
+  taken = if is_split { Answer.split(reply) } else { Answer.try_later(reply) }
+  put_off = if is_split { Answer.not_tried } else { Answer.try_later("452 4.5.3 enough") }
+  answers = sayings.map(said => match said {
+    :yes | :unusual_yes => taken
+    :later | :no_storage => Answer.try_later(said.reply)
+    :full_today => Answer.not_ready(said.reply)
+    :full | :plainly | :too_big | :no_sender => Answer.refused(said.reply)
+    :unknown => Answer.no_such_person(said.reply)
+  })
+
+  to = [Address("first@a.test")] + others + [Address("last@a.test")]
+  expect send_with(to, _ => {}) == :answered([taken] + answers + [put_off])
+}
+
+test "too many during the body splits the batch too" {
+  reply = "550 5.5.3 Too many recipients"
+  Servers.script("body", :say(reply))
+  if each(false, true) { Servers.script("rest of body", :slowly(1h)) }
+  large = letter_to(["ann@a.test", "bo@a.test"], "{"x".repeat(999)}\n".repeat(1000))
+  expect send_letter(large, _ => fail DiskFull {}) == :answered([:split(reply), :split(reply)])
+}
+
+test "too many doesn't split a batch that it ends before DATA" {
+  (point, reply, expected) = each(
+    ("MAIL shop@home.test", "550 5.5.3 No", Answer.refused("550 5.5.3 No")),
+    ("RCPT cy@a.test", "421 4.5.3 Bye", Answer.try_later("421 4.5.3 Bye")),
+  )
+
+  if each(false, true) { Servers.script("EHLO", :say("250 hello")) }
+  Servers.script(point, :say(reply))
+  expect send_with(["ann@a.test", "bo@a.test", "cy@a.test"], _ => {})
+    == :answered(List.filled(3, expected))
+}
