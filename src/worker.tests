@@ -107,6 +107,33 @@ test "a receipt may use all 100 connections" {
   })
 }
 
+test "receipts pass one whose address is in a stuck batch, and a newsletter doesn't" {
+  with_relay(() => {
+    is_unknown = each(false, true)
+    Servers.script("MAIL shop@home.test", :slowly(15s))
+    if is_unknown { Servers.script("RCPT ann@a.test", :say("550 5.1.1 unknown")) }
+    _ = submit(each("receipt", "newsletter"), "Stuck", ["ann@a.test"])
+    _ = start_worker()
+    wait(1s)
+    _ = submit("receipt", "Paid", ["ann@a.test", "bo@a.test"])
+    _ = submit("newsletter", "News", ["cy@a.test"])
+    _ = submit("receipt", "Paid", ["di@a.test"])
+    expect becomes_true(1s, () => delivered_to().sorted() == ["bo@a.test", "di@a.test"])
+    wait(10s)
+    expect ["ann", "cy"].all(name => Servers.times_heard("RCPT {name}@a.test") == 0)
+
+    wait(5s)
+    expect delivered_to().has("cy@a.test")
+    if is_unknown {
+      expect Servers.times_heard("RCPT ann@a.test") == 1
+      expect reports()
+        .any(each => each.text.contains("Subject: Paid") and each.text.contains("ann@a.test: 550"))
+    } else {
+      expect delivered_to().count(to => to == "ann@a.test") == 2
+    }
+  })
+}
+
 test "SIGTERM waits for the answer to a finished message, and leaves the rest for the next run" {
   with_relay(() => {
     Servers.script(".", :slowly(10s))
