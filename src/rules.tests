@@ -44,7 +44,15 @@ table Crowd   | domains: Size {
 }
 
 // One copy of a message that somebody is owed.
-data Owed { id: Text, kind: Kind, person: Person, since: Moment, fate: Fate = :fresh }
+data Owed {
+  id: Text,
+  kind: Kind,
+  person: Person,
+  since: Moment,
+  fate: Fate = :fresh,
+  was_deferred: Bool = false,
+}
+
 type Fate = fresh | deferred(at: Moment) | sending | handed_over | accepted | failed
 
 type World {
@@ -107,9 +115,21 @@ fn World.has_reason_to_wait(self, owed: Owed) -> Bool {
   if batches == 3 { return true }
   if @troubled.get(domain) is some(last) and (batches > 0 or @now < last + 30m) { return true }
 
+  if owed.kind is :receipt { return @is_busy(owed.person) }
+
   line = @owed.filter(each => each.person.domain == domain and each.fate is :fresh | :deferred(_))
-  if line.any(each => each.kind == owed.kind and @is_busy(each.person)) { return true }
-  owed.kind is :newsletter and (@newsletters_out() == 80 or line.any(each => each.kind is :receipt))
+  @newsletters_out() == 80 or line.any(each => each.kind is :receipt or @is_busy(each.person))
+}
+
+// Whether an earlier receipt for the same person is in line, and has never been put off.
+fn World.is_out_of_turn(self, owed: Owed) -> Bool {
+  @owed.any(each => {
+    each.person.mailbox == owed.person.mailbox
+      and each.kind is :receipt
+      and each.fate is :fresh
+      and not each.was_deferred
+      and (each.since, each.id) < (owed.since, owed.id)
+  })
 }
 
 fn World.settle(edit self, batch: Batch, outcome: Outcome) {
@@ -143,6 +163,7 @@ fn World.start_batch(edit self) -> Bool {
     owed = copy @copy_for(batch.id, pick.address)
     expect owed.fate is :fresh | :deferred(_) and owed.person.domain == batch.domain
     expect not @blocked.has(owed.person.mailbox)
+    expect not @is_busy(owed.person) and not @is_out_of_turn(owed)
     expect owed.kind is :receipt or not @has_waiting_receipt(batch.domain)
     @copy_for(batch.id, pick.address).fate = :sending
   }
@@ -174,6 +195,7 @@ fn World.answer(edit self, batch: Batch, even: Said, odd: Said) {
 
     if answer is :no_such_person(_) { @blocked.add(pick.address.lower_ascii()) }
     @copy_for(batch.id, pick.address).fate = fate
+    if fate is :deferred(_) { @copy_for(batch.id, pick.address).was_deferred = true }
     answers.push(answer)
   }
 
