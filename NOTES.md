@@ -8,15 +8,14 @@
 - **Should more refusals spare the address?** `550 5.5.1 Protocol error` and `553 sorry, that domain
   isn't in my list of allowed rcpthosts (#5.7.1)` block it for good, though neither is its fault.
   Sparing x.5.x, and reading a status code anywhere in the text, would cover both.
-- **Should a receipt pass one whose address is busy?** Today all of a domain's receipts wait while
-  the first one's address is in a slow batch, even if a connection is free.
 - **Should a message's file record its length?** If something else cuts a file short after its
   envelope, what's left is sent as if it were whole.
 
 ## Rules that must always hold
 1. Nobody gets a message twice: a retry goes only to recipients who haven't accepted it.
 2. An address on the blocked list is never tried, even for mail that was already queued.
-3. No newsletter starts while a receipt is waiting for the same domain.
+3. An address is on one connection at a time, and no newsletter starts while a receipt is waiting for
+   the same domain.
 4. No mail vanishes. Each recipient gets the message, or is named in the one report to its sender.
 5. Nobody is blocked unless their own address was refused for good. A refusal that README.md's
    rules put down to the sender, the relay, a full mailbox or the number of recipients never blocks
@@ -57,7 +56,9 @@
   is a "try later", and that connection is only reused while it delivers mail. A 421 to STARTTLS, or
   a refusal that comes over TLS, isn't a failure of TLS.
 - A domain that doesn't exist, or has a null MX, fails its recipients at once and blocks nobody.
-- An address is on one connection at a time, and the mail behind it in its domain's line waits.
+- A receipt whose address is in a batch waits for it, keeps its place, and holds the domain's
+  newsletters back. Receipts for other addresses pass it, even on the same message. A newsletter
+  whose address is in a batch holds up the newsletters behind it.
 - A receipt that's sitting out its retry delay doesn't hold newsletters back. It goes first again
   once it's due.
 - A batch that has started isn't interrupted for a receipt.

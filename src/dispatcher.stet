@@ -9,8 +9,9 @@ import ./address { Address }
 import ./agenda { Agenda }
 import ./answer { Answer }
 import ./envelope { Envelope, Kind }
-import ./lane { Delivery, Group, Lane, Pick, Slot }
+import ./lane { Delivery, Group, Lane, Pick }
 import ./ledger { Entry, Ledger }
+import ./line { Slot }
 import ./mail { Mail, Recipient, Status }
 import ./pace { Gap, Pace }
 

@@ -192,3 +192,13 @@ test "a limit on batches is forgotten once the domain has no mail left, even if 
   relay.submit("second", :receipt, readers(100), now)
   _ = relay.expect_batch(readers(100), now + 1s)
 }
+
+test "thousands of receipts for one address go in order" {
+  var relay = Dispatcher.resume(Ledger.new(), start)
+  for number in 0..5000 { relay.submit(number.zero_pad(4), :receipt, ["ann@a.test"]) }
+  for number in 0..5000 {
+    batch = relay.expect_batch(["ann@a.test"])
+    expect batch.id == number.zero_pad(4) and relay.next_batch(start) is none
+    relay.answer_all(batch, :accepted)
+  }
+}

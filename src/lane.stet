@@ -1,17 +1,11 @@
 // One domain's queue. It decides which recipients go next, and when.
-import sorted { SortedMap }
 import ./address { Address }
 import ./envelope { Kind }
+import ./line { Line, Slot }
 import ./pace { Pace }
-
-// A place in line: when it's due, the message's id, and the recipient's position in that message.
-// So one message's recipients stand together, and go out in one batch.
-pub type Slot = (Moment, Text, Size)
 
 // A message's id, and a recipient's position in that message.
 pub type Delivery = (Text, Size)
-
-type Line = SortedMap<Slot, Address>
 
 pub data Pick { due: Moment, position: Size, address: Address }
 
@@ -22,14 +16,13 @@ pub type Lane {
   pub pace: Pace,
   pub trouble: Text? = none,         // why the latest batch reached no server
   pub readonly in_flight: Size = 0,  // batches, each on its own connection
-  receipts: Line = SortedMap.new(),
-  newsletters: Line = SortedMap.new(),
+  receipts: Line = Line.new(),
+  newsletters: Line = Line.new(),
   // The mailboxes in those batches, and what each is being sent. Each is on one connection at a
   // time, or one could be trying it just as another learned that it has to be blocked.
   pub readonly busy: Map<Text, Delivery> = Map(),
 }
   claim @in_flight <= pace.max_connections
-  claim @receipts.is_valid() and @newsletters.is_valid()
 
 // Who stands at this place in line, if anybody does.
 pub spec fn Lane.at(self, kind: Kind, slot: Slot) -> Address? {
@@ -58,7 +51,7 @@ pub fn Lane.add(edit self, kind: Kind, take slot: Slot, take to: Address) {
     @at(line, other) == if line == kind and other == slot { to } else { (old self).at(line, other) }
   }
 
-  _ = @line(kind).put(slot, to)
+  @line(kind).add(slot, to)
 }
 
 // Returns false if the slot isn't in line, as when it's being sent.
@@ -69,7 +62,7 @@ pub fn Lane.remove(edit self, kind: Kind, slot: Slot) -> Bool {
       == if line == kind and other == slot { none } else { (old self).at(line, other) }
   }
 
-  @line(kind).remove(slot) is not none
+  @line(kind).remove(slot)
 }
 
 pub fn Lane.is_empty(self) -> Bool {
@@ -84,15 +77,12 @@ pub fn Lane.is_empty(self) -> Bool {
 pub fn Lane.next_turn(self, kind: Kind, now: Moment) -> Moment? {
   if @in_flight >= @pace.connections() { return none }
 
-  first = try @line(kind).first()
-  if @is_busy(first.value) { return none }
-
+  first = try @line(kind).front()
   at = max(max(now, @pace.next_start), first.key.0)
-  if kind is :newsletter and @has_receipt_due(at) { none } else { at }
-}
-
-fn Lane.has_receipt_due(self, time: Moment) -> Bool {
-  @receipts.first() is some(first) and first.key.0 <= time
+  match kind {
+    :receipt => at  // If this one's mailbox is busy, `start` looks for another.
+    :newsletter => if @is_busy(first.value) or @receipts.has_due(at) { none } else { at }
+  }
 }
 
 fn Lane.is_busy(self, to: Address) -> Bool { @busy.has(address.mailbox(to)) }
@@ -141,7 +131,7 @@ pub fn Lane.start(edit self, wanted: Kind, now: Moment, blocked: Map<Text, Text>
 
   // No newsletter leaves its line while a receipt is due.
   claim identical(@newsletters, old @newsletters)
-    or every receipt in (old @receipts).entries() { receipt.key.0 > now }
+    or every slot: Slot { (old self).at(:receipt, slot) is none or slot.0 > now }
   claim if result is some(group) and group.kind is :newsletter {
     every slot: Slot { @at(:receipt, slot) is none or slot.0 > now }
   }
@@ -160,6 +150,7 @@ pub fn Lane.start(edit self, wanted: Kind, now: Moment, blocked: Map<Text, Text>
     @pace == old @pace
   }
 
+  @receipts.pass_busy(@busy)
   turn = try @next_turn(wanted, now)
   if turn > now { return none }
 
@@ -182,7 +173,8 @@ pub spec fn Lane.has_lost(self, before: Lane, group: Group, pick: Pick) -> Bool 
   before.at(group.kind, slot) == pick.address and @at(group.kind, slot) is none
 }
 
-// Takes from the front of the line for as long as the recipients can share a batch.
+// Takes from the front of the line for as long as the recipients can share a batch. A busy
+// mailbox ends a newsletter's batch, but a receipt's passes it.
 fn take_group(
   kind: Kind,
   edit line: Line,
@@ -191,15 +183,14 @@ fn take_group(
   now: Moment,
   blocked: Map<Text, Text>,
 ) -> Group {
-  proved require line.is_valid()
-  claim line.is_valid() and result.kind == kind and result.picks.size <= room
+  claim result.kind == kind and result.picks.size <= room
   claim is_taken(result, old line, line, old busy, busy, blocked)
   claim every pick in result.picks { not blocked.has(address.mailbox(pick.address)) }
 
-  front = line.first() else panic("a line that has a turn isn't empty")
+  front = line.front() else panic("a line that has a turn isn't empty")
   var group = Group { kind, id: front.key.1, picks: [], blocked: [] }
-  while group.picks.size < room and line.first() is some(next) {
-    invariant line.is_valid() and group.kind == kind and group.picks.size <= room
+  while group.picks.size < room and line.front() is some(next) {
+    invariant group.kind == kind and group.picks.size <= room
     invariant is_taken(group, old line, line, old busy, busy, blocked)
 
     (due, id, position) = next.key
@@ -207,13 +198,15 @@ fn take_group(
     if due > now or id != group.id or busy.has(mailbox) { break }
 
     pick = Pick { due, position, address: next.value }
-    _ = line.pop_first()
+    _ = line.remove((due, group.id, position))
     if blocked.has(mailbox) {
       group.blocked.push(pick)
     } else {
       busy[mailbox] = (group.id, position)
       group.picks.push(pick)
     }
+
+    if kind is :receipt { line.pass_busy(busy) }
   }
 
   group
@@ -267,8 +260,11 @@ pub fn Lane.is_sending(self, id: Str, pick: Pick) -> Bool {
 
 // Frees a mailbox for other mail, once its answer is in.
 pub fn Lane.release(edit self, id: Str, pick: Pick) {
+  claim every kind: Kind, slot: Slot { @at(kind, slot) == (old self).at(kind, slot) }
+
   sent = @busy.swap_remove(address.mailbox(pick.address))
   if sent != (id, pick.position) { panic("only a recipient who is being sent to is answered") }
+  @receipts.call_back(pick.address)
 }
 
 // Frees a batch's connection.

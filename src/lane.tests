@@ -70,3 +70,38 @@ test "blocked addresses are set aside, and use none of a slow domain's time" {
   lane.finish_group(group)
   expect lane.start_next(start + 1999ms) is none and lane.start_next(start + 2s) == "m: cy"
 }
+
+test "receipts pass a busy address, even on its message, and it keeps its place" {
+  var lane = new_lane()
+  lane.add_mail("1", :receipt, ["ann"])
+  stuck = lane.start(:receipt, start, Map()) else panic("the first receipt is due")
+  lane.add_mail("2", :receipt, ["Ann"])
+  lane.add_mail("3", :receipt, ["bo", "ANN", "cy"])
+  lane.add_mail("4", :newsletter, ["di"])
+  expect lane.start_next() == "3: bo cy" and lane.start_next() is none
+  expect Kind.all.all(kind => lane.next_turn(kind, start) is none)
+
+  lane.add_mail("5", :receipt, ["ed"])
+  lane.finish_group(stuck)
+  expect lane.start_next() == "2: Ann" and lane.start_next() == "5: ed"
+}
+
+test "a receipt that expires while its address is busy strands none of the others" {
+  var lane = new_lane(), ids: List<Str> = ["2", "3", "4"]
+  lane.add_mail("1", :receipt, ["ann"])
+  for id in ids { lane.add_mail(id, :receipt, ["ann"]) }
+  stuck = lane.start(:receipt, start, Map()) else panic("the first receipt is due")
+  expect lane.start_next() is none
+
+  is_freed_first = each(false, true)
+  if is_freed_first { lane.finish_group(stuck) }
+  expect lane.remove(:receipt, (start, ids.remove(each(0..3)), 0))
+  if not is_freed_first { lane.finish_group(stuck) }
+  for id in ids {
+    group = lane.start(:receipt, start, Map()) else panic("the next receipt is due")
+    expect group.id == id
+    lane.finish_group(group)
+  }
+
+  expect lane.is_empty()
+}
