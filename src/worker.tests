@@ -210,6 +210,15 @@ test "the sender gets one report, once the last recipient is settled" {
   })
 }
 
+test "the report quotes all of a subject that's folded" {
+  with_relay(() => {
+    Servers.script("RCPT ann@a.test", :say("550 5.1.1 unknown"))
+    _ = submit("receipt", "Your receipt for\n order 1234\nX-Other: no\n more", ["ann@a.test"])
+    send_everything()
+    expect reports()[0].text.contains("\n\nSubject: Your receipt for order 1234\nQueued: ")
+  })
+}
+
 test "a delivery that's never confirmed is reported, and isn't repeated" {
   with_relay(() => {
     Servers.script(".", :accept_and_drop)
