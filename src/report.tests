@@ -33,3 +33,37 @@ test "a report can be written whatever the message's headers hold" (rest: List<u
   written = write(id, settled_mail(), concat(["Subject:", rest]), "relay.test", Moment.epoch())
   expect written.is_ascii() and written.contains("To: shop@home.test\r\n")
 }
+
+table Header   | first_line: Str           | is_subject: Bool {
+  subject      | "Subject: Your  receipt " | true
+  bare_subject | "SUBJECT:"                | true
+  other        | "X-Other: no"             | false
+  similar      | "Subject-Id: 7"           | false
+}
+
+table Fold      | line: Str {
+  space         | " order 1234"
+  tab           | "\tcafé "
+  blank         | "  "
+  like_a_header | " Subject: more"
+}
+
+test "the subject is quoted whole and unchanged, however it and the other headers are folded" (
+  headers: List<(Header, List<Fold>)>,
+) {
+  line_break = each("\n", "\r\n")
+  var written = "", quoted = ""
+  for (header, folds) in headers {
+    lines = [header.first_line] + folds.map(fold => fold.line)
+    written.add(lines.join(line_break) + line_break)
+    if header.is_subject { quoted.add(lines.join("") + "\n") }
+  }
+
+  expect text(id, settled_mail(), written).contains("recipients.\n\n{quoted}Queued: ")
+}
+
+test "a subject that unfolds to a long line still makes a valid mail" {
+  headers = "Subject: Orders\r\n" + " 1234567890\r\n".repeat(4000)
+  written = write(id, settled_mail(), headers, "relay.test", Moment.epoch())
+  expect written.lines().all(line => line.size <= 998)
+}
