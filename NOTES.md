@@ -67,6 +67,8 @@
   held back by the limit of 80 goes as soon as there's room.
 - No address leaves the blocked list, even one that today's rules wouldn't have put there.
 - A report goes out as a receipt, with an empty sender, and obeys the blocked list too.
+- A report quotes the Subject header on one line, with only its line breaks removed. It reads
+  headers from the message's first 64 KiB.
 - If the relay is killed between a refusal and the end of that batch, the address isn't on the
   blocked list yet, and is tried once more.
 - A message whose file is removed from queue/ fails for its remaining recipients, and is reported.

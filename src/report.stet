@@ -36,12 +36,27 @@ fn summary(id: Str, message: Mail, headers: [u8]) -> Text {
   accepted = message.recipients.count(each => each.status is :accepted)
   var lines =
     "Your message reached {accepted} of its {total.with_noun("recipient", "recipients")}.\n\n"
-  for header in headers.utf8_lossy().lines() {
+  for header in unfold(headers) {
     if header.lower_ascii().starts_with("subject:") { lines.add("{header}\n") }
   }
 
   lines.add("Queued: {message.queued_at}\nId: {id}\n")
   lines
+}
+
+// Puts each header on one line. A line that begins with a space or a tab continues the one before
+// (RFC 5322, 2.2.3).
+fn unfold(headers: [u8]) -> List<Text> {
+  var unfolded = List<Text>()
+  for line in headers.utf8_lossy().lines() {
+    if line.get(0) is some(' ' | '\t') and edit unfolded.last() is some(header) {
+      header.add(line)
+    } else {
+      unfolded.push(line)
+    }
+  }
+
+  unfolded
 }
 
 fn list_failures(message: Mail, failure: Failure) -> Text {
