@@ -37,6 +37,8 @@ pub fn Agenda.set(edit self, domain: Str, kind: Kind, turn: Moment?, now: Moment
 
 // Removes and returns a turn that has come, for the first of these kinds that has one.
 pub fn Agenda.pop_due(edit self, kinds: [Kind], now: Moment) -> (Text, Kind)? {
+  claim if result is some((_, kind)) { kinds.has(kind) }
+
   for kind in kinds {
     if @turns(kind).in_order.first() is some((at, domain)) and at <= now {
       due = copy domain

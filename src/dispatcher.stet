@@ -525,29 +525,33 @@ fn Dispatcher.apply_answer(edit self, batch: Batch, pick: Pick, answer: Answer, 
 
   (id, position) = (batch.id, pick.position)
   @release(batch.domain, id, pick)
-  match answer {
-    :accepted => @set_status(id, position, :accepted)
-    :try_later(why) | :not_ready(why) => {
-      // Waiting for as long as the message has already waited doubles the delay each time.
-      age = now - @ledger.mails[id].queued_at
-      @set_status(
-        id,
-        position,
-        :waiting(now + min(max(age, min_retry_delay), max_retry_delay), why),
-      )
-    }
-    :not_tried => {}
-    // They keep their place in line. This also undoes a handover, since the message was refused.
-    :split(why) => @set_status(id, position, :waiting(pick.due, why))
-    :no_such_person(why) => {
-      record(edit @ledger, edit @unsaved, :blocked(address.mailbox(pick.address), why))
-      @set_status(id, position, :failed(:no_such_person, why))
-    }
-    :refused(why) => @set_status(id, position, :failed(:refused, why))
-    :unconfirmed(why) => @set_status(id, position, :failed(:unconfirmed, why))
+  if answer is :no_such_person(why) {
+    record(edit @ledger, edit @unsaved, :blocked(address.mailbox(pick.address), why))
+  }
+
+  if status_after(answer, pick, @ledger.mails[id].queued_at, now) is some(status) {
+    @set_status(id, position, status)
   }
 
   if answer.is_retried() { @put_in_lane(batch.domain, id, position, now) }
+}
+
+// Returns none if the recipient's status stays as it is.
+fn status_after(answer: Answer, pick: Pick, queued_at: Moment, now: Moment) -> Status? {
+  claim if result is some(status) { is_status_for(status, answer) } else { answer is :not_tried }
+
+  match answer {
+    :accepted => :accepted
+    // Waiting for as long as the message has already waited doubles the delay each time.
+    :try_later(why) | :not_ready(why) =>
+      :waiting(now + min(max(now - queued_at, min_retry_delay), max_retry_delay), why)
+    :not_tried => none
+    // They keep their place in line. This also undoes a handover, since the message was refused.
+    :split(why) => :waiting(pick.due, why)
+    :no_such_person(why) => :failed(:no_such_person, why)
+    :refused(why) => :failed(:refused, why)
+    :unconfirmed(why) => :failed(:unconfirmed, why)
+  }
 }
 
 fn Dispatcher.release(edit self, domain: Str, id: Str, pick: Pick) {
