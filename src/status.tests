@@ -43,6 +43,26 @@ test "a spool stays empty after a run with no mail, and a submission that's refu
   })
 }
 
+test "a spool stays empty after a submission with no recipients, or no message" {
+  with_relay(() => {
+    write_file(
+      "relay.json",
+      `{"hostname": "relay.home.test", "resolver": "127.0.0.1:1", "routes": {"a.test": "127.0.0.1:1"}}`,
+    )
+    expect run_command("{run_worker} --until-empty")
+      is CommandResult { exit_code: 0, stdout: "", .. }
+
+    write_file("list", "\n\n")
+    command = "--spool spool submit --kind newsletter --from news@home.test"
+    expect run_command("{command} --to-file list", input: "Subject: News for\n January\n\nHi.\n")
+      == CommandResult { exit_code: 1, stderr: "relay: there are no recipients\n" }
+    expect run_command("{command} --to ann@a.test")
+      == CommandResult { exit_code: 1, stderr: "relay: the message is empty\n" }
+    expect run_command("--spool spool status")
+      == CommandResult { stdout: "messages: 0 new, 0 queued\n" }
+  })
+}
+
 test "a wrong path isn't shown as an empty spool" {
   with_relay(() => {
     expect run_command("--spool typo {each("status", "blocked")}").exit_code == 1

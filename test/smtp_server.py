@@ -8,13 +8,16 @@ class Server(socketserver.ThreadingTCPServer):
     daemon_threads = True
     request_queue_size = 256
 
-    def __init__(self, answer=lambda address: "250 ok", tls=None, limit=None, refuse=None):
+    def __init__(self, answer=lambda address: "250 ok", tls=None, limit=None, refuse=None,
+                 late_limit=None):
         """`answer` gives the reply to each RCPT. `tls` is an SSLContext, to offer STARTTLS.
         `limit` is how many recipients it takes on one message. `refuse` is given each command's
         verb and whether TLS is on, and may return a reply to turn it down with. For "body",
-        that comes partway through the message, and the server then hangs up."""
+        that comes partway through the message, and the server then hangs up. A message for more than
+        `late_limit` recipients is refused once it has been read."""
         super().__init__(("127.0.0.1", 0), Conversation)
         self.answer, self.tls, self.limit, self.refuse = answer, tls, limit, refuse
+        self.late_limit, self.late_refusals = late_limit, []
         self.address = f"127.0.0.1:{self.server_address[1]}"
         self.messages = []
         self.connections = 0
@@ -72,6 +75,10 @@ class Conversation(socketserver.StreamRequestHandler):
                     self.rfile.readline()
                     return self.say(refusal)
                 text = self.read_message()
+                if self.server.late_limit and len(to) > self.server.late_limit:
+                    self.server.late_refusals.append(len(to))
+                    self.say("550 5.5.3 Too many recipients")
+                    continue
                 self.server.messages.append(Message(sender, to, text, is_secured))
                 self.say("250 queued")
             elif verb == "QUIT":
