@@ -1,15 +1,7 @@
 # Notes
 
 ## Open questions
-- **What if a refusal is too long to read?** The SMTP client keeps 2,048 bytes of a reply's text,
-  and one of README.md's words could come after those. So a refusal that long blocks nobody unless
-  its status code is 5.1.1, though it may have none of the words. One with a single line that long,
-  or with hundreds of lines, can't be read at all, and is a "try later" for its whole batch.
-- **Should more refusals spare the address?** `550 5.5.1 Protocol error` and `553 sorry, that domain
-  isn't in my list of allowed rcpthosts (#5.7.1)` block it for good, though neither is its fault.
-  Sparing x.5.x, and reading a status code anywhere in the text, would cover both.
-- **Should a message's file record its length?** If something else cuts a file short after its
-  envelope, what's left is sent as if it were whole.
+None.
 
 ## Rules that must always hold
 1. Nobody gets a message twice: a retry goes only to recipients who haven't accepted it.

@@ -38,7 +38,14 @@ to its MX servers, which are looked up at `resolver` over TCP and have to have p
 If a server may have taken a message but its answer was lost, the message is **not** sent again, and
 the report says so. A report that can't be delivered is kept in spool/undelivered. TLS is used when
 a server offers it, without checking the certificate, and if it fails the mail goes in the clear.
-NOTES.md has the open questions and details.
+NOTES.md has the details.
+
+Up to 100 batches are on their way at once. At most 80 may be newsletters, and receipts, which
+include reports, may use all 100. An address is on one connection at a time, and receipts for other
+addresses pass one that's waiting for it.
+
+Nothing but the relay may change the contents of the spool's files. A message's file doesn't record
+its length, so if something cuts it short after its envelope, the rest is sent as if it were whole.
 
 ## What a refusal means
 
@@ -62,9 +69,15 @@ that delivery alone fails, and is reported as refused. That's so if either of th
   case, so "fuller" isn't one.
 
 Wording can't always be read rightly. A server that blames the sender in other words, and with no
-telling code, still gets the address blocked. An unknown address stays off the list if its refusal
-happens to have one of the words, as `550 <full@a.test> No such user` does, or has 2,048 bytes of
-text or more.
+telling code, still gets the address blocked. So do `550 5.5.1 Protocol error` and qmail's
+`553 sorry, that domain isn't in my list of allowed rcpthosts (#5.7.1)`, whose status code doesn't
+come first. An unknown address stays off the list if its refusal happens to have one of the words,
+as `550 <full@a.test> No such user` does.
+
+Only 2,048 bytes of a reply's text are kept, so a refusal that long blocks nobody unless its status
+code is 5.1.1. One with a single line that long, or with hundreds of lines, can't be read at all.
+That's a "try later" for its whole batch, or if it answers the finished message, is reported as
+unconfirmed.
 
 ## What's proved
 
@@ -88,11 +101,15 @@ it hands out for sending. They say what can't go wrong there, and not that mail 
   reply leads to it, unless it's read as "too many" or as something else's fault. A 550 with the
   status code 5.1.1 is never put down to something else. Reading the other codes and the words
   under "What a refusal means" is only tested, and so is that a session's answers do get recorded.
-- A recipient whose refusal is read as "too many" is marked for a retry, and so isn't blocked. Any
-  other 552 is marked as refused, and so is neither retried nor blocked.
+- A recipient whose refusal is read as "too many" is marked for a retry, and so isn't blocked. So is
+  one who was accepted, if the message is then refused that way. Any other 552 to an address is
+  marked as refused, and so is neither retried nor blocked.
 
-**Receipts first.** When a newsletter's batch is handed out, every receipt in the ledger that's due
-at that domain is already on its way. Mail that's still in the inbox isn't in the ledger yet.
+**Receipts first.**
+- When a newsletter's batch is handed out, every receipt in the ledger that's due at that domain is
+  already on its way. Mail that's still in the inbox isn't in the ledger yet.
+- At most 80 batches of newsletters have been handed out and not yet answered. That a receipt gets
+  one of the other connections is only tested.
 
 **Pace.**
 - A batch puts its domain's next start off by the gap for each recipient, which is longer for a
@@ -103,15 +120,17 @@ at that domain is already on its way. Mail that's still in the inbox isn't in th
   more than zero. No other batch lengthens it, and no batch changes another domain's gap.
 - Apart from "too many", a temporary refusal of the message counts the same as one of the address.
   Telling greylisting and a mailbox's trouble from a "try later" is only tested.
-
+- A split leaves the domain's limit on a batch at no more than half of those who were split. Counting
+  the accepted addresses, and how long the limit is kept, are only tested.
 **No mail vanishes.**
-- Everyone who hasn't accepted or failed is in their domain's line, or in a batch.
+- Everyone who hasn't accepted or failed is in their domain's line, or in a batch. That a receipt
+  which was passed keeps its place, and goes once its address is free, is only tested.
 - The ledger forgets a message only when everyone has accepted it, or has failed and it's marked as
   reported. A report itself needs no report.
 - A message is marked as reported at most once, when everyone is settled, and after its own report
   has been put in the queue for its sender.
 - The report's text has one line for each recipient who failed, under the heading for the cause, and
-  none for anyone else. Encoding that text as a mail is only tested.
+  none for anyone else. Quoting the subject, and encoding the text as a mail, are only tested.
 
 **Saving.** Each change to the ledger is appended to the journal before the task that made it goes
 on. The exceptions are failures that are found at a restart or as a batch is made, which are saved
@@ -123,7 +142,7 @@ A slip in these would stop the relay, and wouldn't send a second copy:
 
 - A batch is only handed over or answered while it's out, and each of its recipients is answered
   once.
-- Somebody who was handed the message only goes back in line after a "try later".
+- Somebody who was handed the message only goes back in line after a "try later" or a split.
 - Each entry keeps the ledger's rules.
 
 ## What's only tested
@@ -134,15 +153,16 @@ addresses, the spool's files, DNS, TLS, the reuse of connections, and how close 
 comes to a domain's limit.
 
 - src/rules.tests checks the queue's rules in NOTES.md against generated orders of events, with
-  handovers, restarts, expiry and reports.
+  handovers, restarts, expiry, reports and hanging domains. No mail may wait there without a reason.
 - src/session.tests and src/refusals.tests draw refusals, their order, and limits on recipients.
 - src/crashes.tests kills the program, cuts its power and breaks its disk as it works.
 - src/office.tests cuts the power and breaks the disk while the journal is being compacted.
 - test/load.py sends to 100,000 recipients over real sockets, with a kill partway.
-- test/refusals.py sends to 20,000 at a domain that takes 50 on a message and has full mailboxes.
+- test/refusals.py sends to 20,000 at a domain that takes 50 on a message and has full mailboxes,
+  and again when it also refuses any finished message for more than 20.
 - test/tls.py and test/hang_up.py have servers that refuse around the handshake and during the body.
 
-By hand, on loopback, one newsletter to a million recipients took 12 s and 300 MB. The relay hasn't
+By hand, on loopback, one newsletter to a million recipients took 13 s and 360 MB. The relay hasn't
 been tried against a real resolver or a real provider.
 
 ## The code
@@ -150,7 +170,7 @@ been tried against a real resolver or a real provider.
 | Files in src/ | What they have |
 |-|-|
 | mail, ledger | Where each recipient stands, and the blocked list |
-| answer, pace, lane, agenda, dispatcher | What a reply means, and what goes next. These do no I/O |
+| answer, pace, line, lane, agenda, dispatcher | What a reply means, and what goes next. These do no I/O |
 | dispatcher_terms | The terms that the dispatcher's claims are written in |
 | office, spool, clerk, report | The journal, the files and the reports |
 | courier, session, pool, routing, dns | The sending |
