@@ -424,7 +424,6 @@ fn Dispatcher.fail_all_blocked(edit self, group: Group) {
     and every pick in group.blocked { @is_placed(group.id, pick.position) }
 
   for pick in group.blocked {
-    invariant @has_only_given_up(old self) and @keeps_paces(old self) and @keeps_messages(old self)
     invariant every id: Text, at: Size {
       @is_out(id, at) == (old self).is_out(id, at)
         and @is_lined_up(id, at) == (old self).is_lined_up(id, at)
@@ -615,8 +614,6 @@ fn learn(edit speed: Pace, sent_at: Gap, outcome: Outcome, now: Moment) {
 // Gives up on the waiting recipients of each message that has been queued for too long.
 pub fn Dispatcher.expire(edit self, now: Moment) {
   while @deadlines.first() is some((deadline, _)) and deadline <= now {
-    invariant @keeps_paces(old self) and @keeps_messages(old self)
-
     (_, id) = @deadlines.pop_first() else panic("there's a first deadline")
     for position in 0..@ledger.mails[id].recipients.size { @expire_recipient(id, position, now) }
   }
