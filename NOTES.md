@@ -6,8 +6,8 @@ None.
 ## Rules that must always hold
 1. Nobody gets a message twice: a retry goes only to recipients who haven't accepted it.
 2. An address on the blocked list is never tried, even for mail that was already queued.
-3. An address is on one connection at a time, and no newsletter starts while a receipt is waiting for
-   the same domain.
+3. An address is on one connection at a time, and no newsletter starts while a receipt is waiting
+   for the same domain.
 4. No mail vanishes. Each recipient gets the message, or is named in the one report to its sender.
 5. Nobody is blocked unless their own address was refused for good. A refusal that README.md's
    rules put down to the sender, the relay, a full mailbox or the number of recipients never blocks

@@ -120,8 +120,8 @@ it hands out for sending. They say what can't go wrong there, and not that mail 
   more than zero. No other batch lengthens it, and no batch changes another domain's gap.
 - Apart from "too many", a temporary refusal of the message counts the same as one of the address.
   Telling greylisting and a mailbox's trouble from a "try later" is only tested.
-- A split leaves the domain's limit on a batch at no more than half of those who were split. Counting
-  the accepted addresses, and how long the limit is kept, are only tested.
+- A split leaves the domain's limit on a batch at no more than half of those who were split.
+  Counting the accepted addresses, and how long the limit is kept, are only tested.
 **No mail vanishes.**
 - Everyone who hasn't accepted or failed is in their domain's line, or in a batch. That a receipt
   which was passed keeps its place, and goes once its address is free, is only tested.
