@@ -5,13 +5,15 @@ None.
 
 ## Rules that must always hold
 1. Nobody gets a message twice: a retry goes only to recipients who haven't accepted it.
-2. An address on the blocked list is never tried, even for mail that was already queued.
+2. No batch starts with an address that's on the blocked list, even for mail that was already
+   queued. The same goes for the unsubscribed list and newsletters. Unsubscribing never stops a
+   receipt or a report.
 3. An address is on one connection at a time, and no newsletter starts while a receipt is waiting
    for the same domain.
 4. No mail vanishes. Each recipient gets the message, or is named in the one report to its sender.
-5. Nobody is blocked unless their own address was refused for good. A refusal that README.md's
-   rules put down to the sender, the relay, a full mailbox or the number of recipients never blocks
-   an address.
+5. Nobody is blocked except by `block`, or because their own address was refused for good. A refusal
+   that README.md's rules put down to the sender, the relay, a full mailbox or the number of
+   recipients never blocks an address.
 6. A domain that says "try later" is sent to more slowly, and never gets more than a few
    connections. It doesn't slow any other domain.
 7. Splitting a batch, at whatever step it was refused, loses nobody, blocks nobody and gives nobody
@@ -20,6 +22,12 @@ None.
    list. The log and the report quote the code that the server sent.
 9. Newsletters never have more than 80 batches out, so they alone can't hold up a receipt for
    another domain.
+10. Only `unblock` takes an address off the blocked list, and only `unsubscribe` and `resubscribe`
+    change the unsubscribed list. An address keeps its reason for as long as it's on a list.
+11. On each list, the latest change to an address stands, whatever the clock says. A refusal counts
+    as made when its batch ends. A command takes effect whole or not at all, and once it has exited
+    with 0, no crash or restart loses its change or applies it again.
+12. A change to a list interrupts no batch, and revives no delivery that has failed.
 
 ## Other rules
 - Addresses are ASCII and have a domain name. They're compared without regard to case, and one
@@ -57,7 +65,17 @@ None.
 - At most 100 batches are on their way at once, and 100 more connections may be idle, each for a
   minute. When all 100 are in use, domains with a receipt get the next turns. A newsletter that's
   held back by the limit of 80 goes as soon as there's room.
-- No address leaves the blocked list, even one that today's rules wouldn't have put there.
+- An address stays blocked until it's unblocked, even one that today's rules wouldn't have blocked.
+- A waiting recipient is checked against the lists when a worker first sees the message, at a
+  restart, at their turn and when their five days run out. Somebody who is put on a list and taken
+  off between two of those still gets the message. The report gives the list and the reason as they
+  were when the delivery failed.
+- A batch starts before its connection is made, and it's still the same batch if it moves on to
+  another connection or server before any has answered for its recipients.
+- `--file` may be given more than once. `unblock` and `resubscribe` name an address that wasn't on
+  their list once, in lower case.
+- If a file in changes/ is damaged or can't be read, the worker and the commands that read the lists
+  name it and exit with 1. Removing it drops that change, unless a worker has already applied it.
 - A report goes out as a receipt, with an empty sender, and obeys the blocked list too.
 - A report quotes the Subject header on one line, with only its line breaks removed. It reads
   headers from the message's first 64 KiB.
