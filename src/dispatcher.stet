@@ -65,7 +65,7 @@ pub type Dispatcher {
         and not each.status.is_settled()
         and address.mailbox(each.address) == mailbox
         and address.domain(each.address) == domain
-        and not @ledger.blocked.has(mailbox)
+        and not @ledger.lists.blocked.has(mailbox)
     }
   }
   // Everyone who is owed a message is in line for it, or is being sent it.
@@ -74,7 +74,7 @@ pub type Dispatcher {
   }
   // Only an answer changes the blocked list.
   claim every method except [settle, apply_answer] {
-    identical(@ledger.blocked, old @ledger.blocked)
+    identical(@ledger.lists.blocked, old @ledger.lists.blocked)
   }
   // Only a batch's own handover and answer can mark somebody as accepted, or as due for a retry.
   claim every pub method except [hand_over, settle, remove] { @has_only_given_up(old self) }
@@ -91,7 +91,7 @@ pub type Dispatcher {
 
 pub fn Dispatcher.resume(take saved: Ledger, now: Moment) -> Dispatcher {
   claim result.has_lost_nobody()
-  claim identical(result.ledger.blocked, saved.blocked)
+  claim identical(result.ledger.lists.blocked, saved.lists.blocked)
   claim every domain: Text { result.gap_at(domain) == (saved.gaps.get(domain) else 0) }
 
   // Nobody is retried who was handed the message, and the rest are as they were or have failed.
@@ -184,7 +184,7 @@ fn Dispatcher.line_up(edit self, id: Str, now: Moment) {
     }
 
     invariant @keeps_places(old self) and every at in 0..position { @is_placed(id, at) }
-    invariant identical(@ledger.blocked, old @ledger.blocked)
+    invariant identical(@ledger.lists.blocked, old @ledger.lists.blocked)
 
     recipient = copy @ledger.mails[id].recipients[position]
     match recipient.status {
@@ -283,7 +283,7 @@ pub fn Dispatcher.next_time(self) -> Moment? { @agenda.next_time(@kinds_with_roo
 pub fn Dispatcher.next_batch(edit self, now: Moment) -> Batch? {
   proved require @has_lost_nobody()
   claim if result is some(batch) {
-    every pick in batch.picks { not @ledger.blocked.has(address.mailbox(pick.address)) }
+    every pick in batch.picks { not @ledger.lists.blocked.has(address.mailbox(pick.address)) }
   }
 
   // Everyone in the batch is at its domain, is waiting for the message, and is in no other batch.
@@ -348,7 +348,7 @@ fn Dispatcher.start_group(edit self, domain: Str, wanted: Kind, now: Moment) -> 
       @is_waiting_at(domain, group.id, pick)
         and @is_out(group.id, pick.position)
         and not (old self).is_out(group.id, pick.position)
-        and not @ledger.blocked.has(address.mailbox(pick.address))
+        and not @ledger.lists.blocked.has(address.mailbox(pick.address))
     }
   }
 
@@ -378,7 +378,7 @@ fn Dispatcher.start_group(edit self, domain: Str, wanted: Kind, now: Moment) -> 
     @keeps_paces(old self)
   }
 
-  group = try @lanes[domain].start(wanted, now, @ledger.blocked)
+  group = try @lanes[domain].start(wanted, now, @ledger.lists.blocked)
   spec after = @lanes[domain]
   prove every pick in group.picks {
     (old self).in_line(domain, group.kind, (pick.due, group.id, pick.position)) == pick.address
@@ -463,8 +463,8 @@ pub fn Dispatcher.hand_over(edit self, batch: Batch, indexes: [Size]) {
 pub fn Dispatcher.settle(edit self, batch: Batch, outcome: Outcome, now: Moment) {
   // It blocks each address that was answered with "no such person", and no other.
   claim every mailbox: Text {
-    @ledger.blocked.has(mailbox)
-      == ((old @ledger).blocked.has(mailbox)
+    @ledger.lists.blocked.has(mailbox)
+      == ((old @ledger).lists.blocked.has(mailbox)
         or is_unknown_in(mailbox, batch, outcome, batch.picks.size))
   }
 
@@ -479,8 +479,9 @@ pub fn Dispatcher.settle(edit self, batch: Batch, outcome: Outcome, now: Moment)
     invariant @keeps_paces(old self) and @keeps_messages(old self)
     invariant every done in 0..index { @has_recorded(batch, outcome, done) }
     invariant every mailbox: Text {
-      @ledger.blocked.has(mailbox)
-        == ((old @ledger).blocked.has(mailbox) or is_unknown_in(mailbox, batch, outcome, index))
+      @ledger.lists.blocked.has(mailbox)
+        == ((old @ledger).lists.blocked.has(mailbox)
+          or is_unknown_in(mailbox, batch, outcome, index))
     }
 
     @apply_answer(batch, pick, outcome.answer_to(index), now)
@@ -517,8 +518,8 @@ fn Dispatcher.apply_answer(edit self, batch: Batch, pick: Pick, answer: Answer, 
   }
 
   claim every mailbox: Text {
-    @ledger.blocked.has(mailbox)
-      == ((old @ledger).blocked.has(mailbox)
+    @ledger.lists.blocked.has(mailbox)
+      == ((old @ledger).lists.blocked.has(mailbox)
         or (answer is :no_such_person(_) and mailbox == address.mailbox(pick.address)))
   }
 

@@ -1,18 +1,18 @@
 // All that the relay has to remember. It changes only by entries, which can be saved and replayed.
 import bytes { Bytes }
 import ./address
+import ./lists { Change, Lists }
 import ./mail { Mail, Status }
 import ./pace { Gap }
 
 pub type Ledger {
-  pub readonly mails: Map<Text, Mail> = Map(),    // by id
-  pub readonly blocked: Map<Text, Text> = Map(),  // the refusal that blocked each mailbox
-  pub readonly gaps: Map<Text, Gap> = Map(),      // the pace of each domain that's been slowed
+  pub readonly mails: Map<Text, Mail> = Map(),  // by id
+  pub readonly gaps: Map<Text, Gap> = Map(),    // the pace of each domain that's been slowed
+  pub readonly lists: Lists = Lists.new(),
+  pub readonly last_change: Size = 0,  // the number of the latest change that the lists have
 }
-  // An address stays blocked.
-  claim every method {
-    every mailbox, _ in old @blocked { @blocked.has(mailbox) }
-  }
+  // A change that has been applied never looks new again.
+  claim every method { @last_change >= old @last_change }
   // What's settled stays settled, and a message is only forgotten once it's accounted for.
   claim every method {
     every id, was in old @mails {
@@ -35,6 +35,10 @@ pub type Entry =
   | paced(domain: Text, Gap)
   | reported(id: Text)
   | removed(id: Text)
+  | changed(Change)
+  // These two stand for the earlier changes, in a journal that has been compacted.
+  | unsubscribed(mailbox: Text, reason: Text)
+  | caught_up(last_change: Size)
 
 pub Entry is Bytes { is_saved = true }
 
@@ -42,9 +46,10 @@ pub fn Ledger.new() -> Ledger { Ledger {} }
 
 // Returns false, and changes nothing, if the entry would break a rule.
 pub fn Ledger.apply(edit self, take entry: Entry) -> Bool {
-  claim every mailbox: Text {
-    @blocked.has(mailbox)
-      == ((old @blocked).has(mailbox) or (entry is :blocked(named, _) and named == mailbox))
+  // An address stays blocked, unless a command changes that.
+  claim entry is :changed(_) or every mailbox: Text {
+    @lists.blocked.has(mailbox)
+      == ((old @lists).blocked.has(mailbox) or (entry is :blocked(named, _) and named == mailbox))
   }
 
   match take entry {
@@ -56,7 +61,17 @@ pub fn Ledger.apply(edit self, take entry: Entry) -> Bool {
       edit message = @mails.get(id) else return false
       return message.set_status(position, status)
     }
-    :blocked(mailbox, refusal) => @blocked[mailbox] = refusal
+    :blocked(mailbox, reason) => @lists.add(:blocked, mailbox, reason)
+    :unsubscribed(mailbox, reason) => @lists.add(:unsubscribed, mailbox, reason)
+    :changed(change) => {
+      if change.number <= @last_change { return false }
+      @lists.apply(change)
+      @last_change = change.number
+    }
+    :caught_up(number) => {
+      if number < @last_change { return false }
+      @last_change = number
+    }
     :paced(domain, 0) => _ = @gaps.swap_remove(domain)
     :paced(domain, gap) => @gaps[domain] = gap
     :reported(id) => {
@@ -76,9 +91,11 @@ pub fn Ledger.apply(edit self, take entry: Entry) -> Bool {
 // Passes on the entries that would rebuild this ledger from an empty one.
 pub fn Ledger.each_entry(self, visit: fn(take Entry)) {
   for id, message in @mails { visit(:queued(id, message)) }
-  for mailbox, refusal in @blocked { visit(:blocked(mailbox, refusal)) }
+  for mailbox, reason in @lists.blocked { visit(:blocked(mailbox, reason)) }
+  for mailbox, reason in @lists.unsubscribed { visit(:unsubscribed(mailbox, reason)) }
+  if @last_change > 0 { visit(:caught_up(@last_change)) }
   for domain, gap in @gaps { visit(:paced(domain, gap)) }
 }
 
 // Returns the refusal that put the address on the blocked list, if it's there.
-pub fn Ledger.block_on(self, to: Str) -> read Text? { @blocked.get(address.mailbox(to)) }
+pub fn Ledger.block_on(self, to: Str) -> read Text? { @lists.blocked.get(address.mailbox(to)) }

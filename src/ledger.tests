@@ -36,11 +36,36 @@ test "a block covers every spelling of the address" {
   expect ledger.block_on("Ann@A.test") == "550 unknown" and ledger.block_on("bo@a.test") is none
 }
 
+// Applies the next change.
+fn Ledger.change(edit self, list: lists.ListName, action: lists.Action, mailboxes: List<Text>) {
+  expect @apply(:changed(Change { number: @last_change + 1, list, action, mailboxes }))
+}
+
+test "an address keeps its reason until it leaves that list, and the other list is left alone" {
+  var ledger = Ledger {}
+  ledger.change(:unsubscribed, :add("link"), ["ann@a.test"])
+  ledger.change(:blocked, :add("first"), ["ann@a.test", "bo@a.test"])
+  ledger.change(:blocked, :remove, ["ann@a.test", "cy@a.test"])
+  ledger.change(:blocked, :add("second"), ["ann@a.test", "bo@a.test"])
+  expect ledger.apply(:blocked("bo@a.test", "550 unknown"))
+
+  expect ledger.lists.blocked == Map.of_pairs([("ann@a.test", "second"), ("bo@a.test", "first")])
+  expect ledger.lists.unsubscribed == Map.of_pairs([("ann@a.test", "link")])
+}
+
+test "an old change isn't applied again" {
+  var ledger = Ledger {}
+  unblock = Change { number: 1, list: :blocked, action: :remove, mailboxes: ["ann@a.test"] }
+  expect ledger.apply(:changed(unblock)) and ledger.apply(:blocked("ann@a.test", "550 unknown"))
+  expect not ledger.apply(:changed(unblock)) and ledger.lists.blocked.has("ann@a.test")
+}
+
 test "a ledger can be rebuilt from its saved entries" {
   var ledger = ledger_with_one_message(), rebuilt = Ledger {}
   expect ledger.apply(:updated("m", 1, :failed(:no_such_person, "550 unknown")))
   expect ledger.apply(:blocked("bo@a.test", "550 unknown"))
   expect ledger.apply(:paced("a.test", 80))
+  ledger.change(each(lists.ListName.all), :add("by hand"), ["cy@a.test"])
   ledger.each_entry(entry => {
     expect bytes.try_decode<Entry>(bytes.encode(entry)) is some(saved) and rebuilt.apply(saved)
   })

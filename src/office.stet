@@ -17,7 +17,7 @@ pub data Arrival { id: Text, envelope: Envelope }
 pub type Desk { dispatcher: Dispatcher, journal: wal.BlockingLog }
   claim @dispatcher.has_lost_nobody()
   claim every method except [settle] {
-    identical(@dispatcher.ledger.blocked, old @dispatcher.ledger.blocked)
+    identical(@dispatcher.ledger.lists.blocked, old @dispatcher.ledger.lists.blocked)
   }
   // Each change is saved before its caller goes on.
   claim every method except [next_batch] {
@@ -108,8 +108,8 @@ fn Desk.hand_over(edit self, batch: Batch, indexes: [Size]) fails error.Error {
 
 fn Desk.settle(edit self, batch: Batch, outcome: Outcome) fails error.Error {
   claim every mailbox: Text {
-    @dispatcher.ledger.blocked.has(mailbox)
-      == ((old @dispatcher).ledger.blocked.has(mailbox)
+    @dispatcher.ledger.lists.blocked.has(mailbox)
+      == ((old @dispatcher).ledger.lists.blocked.has(mailbox)
         or dispatcher.is_unknown_in(mailbox, batch, outcome, batch.picks.size))
   }
 

@@ -58,7 +58,9 @@ test "a power cut as the journal is compacted loses no change that was saved" {
   cut = each(0..=last_cut)
   Disk.power_loss_after = cut
   latest = work_until_failure()
-  expect cut < last_cut or latest.blocked.size == 2  // So the cuts have covered all of the work.
+
+  // So the cuts have covered all of the work.
+  expect cut < last_cut or latest.lists.blocked.size == 2
   Disk.restart(each(0..4))
   expect_journal_has(latest)
 }
@@ -66,7 +68,7 @@ test "a power cut as the journal is compacted loses no change that was saved" {
 fn expect_journal_has(latest: Ledger) {
   // The change that failed may have been saved too, so the journal can be one ahead.
   found = read_ledger("journal")
-  expect latest.blocked.all((mailbox, _) => found.blocked.has(mailbox))
+  expect latest.lists.blocked.all((mailbox, _) => found.lists.blocked.has(mailbox))
   expect latest.gaps.all((domain, gap) => found.gaps.get(domain) == gap)
   for id, message in latest.mails {
     for position, was in message.recipients {

@@ -325,7 +325,7 @@ test "the rules hold in any order of events, and everyone is settled in the end"
 
   // From here on, every server accepts.
   world.accept_everything()
-  expect world.relay.ledger.blocked.keys().sorted() == world.blocked.keys().sorted()
+  expect world.relay.ledger.lists.blocked.keys().sorted() == world.blocked.keys().sorted()
 
   // The first round queues the last reports, and the second clears those.
   for _ in 0..2 {

@@ -50,7 +50,7 @@ pub fn print_queue(folder: Path) {
 
 pub fn print_blocked(folder: Path) {
   saved = office.read_ledger(Spool.at(folder).journal())
-  for mailbox in saved.blocked.keys().sorted() {
-    Console.print("{mailbox} {saved.blocked[mailbox]}")
+  for mailbox in saved.lists.blocked.keys().sorted() {
+    Console.print("{mailbox} {saved.lists.blocked[mailbox]}")
   }
 }

@@ -1,0 +1,50 @@
+// The two lists of mailboxes that mail is kept from, and the changes that commands make to them.
+import bytes { Bytes }
+
+pub type ListName = blocked | unsubscribed
+
+pub type Action = add(reason: Text) | remove
+
+// What one command did. Changes are numbered in the order that they were made, from 1.
+pub data Change { number: Size, list: ListName, action: Action, mailboxes: List<Text> }
+
+pub Change is Bytes { is_saved = true }
+
+// Each list has the reason that each of its mailboxes is there.
+pub type Lists {
+  pub readonly blocked: Map<Text, Text> = Map(),
+  pub readonly unsubscribed: Map<Text, Text> = Map(),
+}
+
+pub fn Lists.new() -> Lists { Lists {} }
+
+pub fn Lists.named(self, list: ListName) -> read Map<Text, Text> {
+  match list {
+    :blocked => @blocked
+    :unsubscribed => @unsubscribed
+  }
+}
+
+// A mailbox that's already on the list keeps its reason.
+pub fn Lists.add(edit self, list: ListName, mailbox: Str, reason: Str) {
+  match list {
+    :blocked => _ = @blocked.get_or_insert(mailbox, reason)
+    :unsubscribed => _ = @unsubscribed.get_or_insert(mailbox, reason)
+  }
+}
+
+fn Lists.remove(edit self, list: ListName, mailbox: Str) {
+  match list {
+    :blocked => _ = @blocked.swap_remove(mailbox)
+    :unsubscribed => _ = @unsubscribed.swap_remove(mailbox)
+  }
+}
+
+pub fn Lists.apply(edit self, change: Change) {
+  for mailbox in change.mailboxes {
+    match change.action {
+      :add(reason) => @add(change.list, mailbox, reason)
+      :remove => @remove(change.list, mailbox)
+    }
+  }
+}
