@@ -12,6 +12,7 @@ import ./envelope { Envelope, Kind }
 import ./lane { Delivery, Group, Lane, Pick }
 import ./ledger { Entry, Ledger }
 import ./line { Slot }
+import ./lists { Change }
 import ./mail { Mail, Recipient, Status }
 import ./pace { Gap, Pace }
 
@@ -58,23 +59,22 @@ pub type Dispatcher {
         and not @is_out(slot.1, slot.2)
     }
   }
-  // A mailbox is only busy with a message that it's still owed, and isn't blocked while it's busy.
+  // A mailbox is only busy with a message that it's still owed.
   claim every domain: Text, mailbox: Text {
     if @busy_with(domain, mailbox) is some((id, position)) {
       @recipient(id, position) is some(each)
         and not each.status.is_settled()
         and address.mailbox(each.address) == mailbox
         and address.domain(each.address) == domain
-        and not @ledger.lists.blocked.has(mailbox)
     }
   }
   // Everyone who is owed a message is in line for it, or is being sent it.
   claim every pub method {
     if (old self).has_lost_nobody() { @has_lost_nobody() }
   }
-  // Only an answer changes the blocked list.
-  claim every method except [settle, apply_answer] {
-    identical(@ledger.lists.blocked, old @ledger.lists.blocked)
+  // Only an answer or a command changes the lists.
+  claim every method except [settle, apply_answer, change_lists] {
+    identical(@ledger.lists, old @ledger.lists)
   }
   // Only a batch's own handover and answer can mark somebody as accepted, or as due for a retry.
   claim every pub method except [hand_over, settle, remove] { @has_only_given_up(old self) }
@@ -91,7 +91,7 @@ pub type Dispatcher {
 
 pub fn Dispatcher.resume(take saved: Ledger, now: Moment) -> Dispatcher {
   claim result.has_lost_nobody()
-  claim identical(result.ledger.lists.blocked, saved.lists.blocked)
+  claim identical(result.ledger.lists, saved.lists)
   claim every domain: Text { result.gap_at(domain) == (saved.gaps.get(domain) else 0) }
 
   // Nobody is retried who was handed the message, and the rest are as they were or have failed.
@@ -149,6 +149,11 @@ fn Dispatcher.note_progress(edit self, id: Str) {
   }
 }
 
+// Those who are in line stay there, and fail at their turn if a list rules them out then.
+pub fn Dispatcher.change_lists(edit self, take change: Change) {
+  record(edit @ledger, edit @unsaved, :changed(change))
+}
+
 // Does nothing if it already has a message with this id.
 pub fn Dispatcher.admit(edit self, id: Str, envelope: Envelope, now: Moment) {
   claim @ledger.mails.get(id) is some(message)
@@ -174,6 +179,7 @@ fn Dispatcher.line_up(edit self, id: Str, now: Moment) {
 
   claim @has_only_given_up(old self)
 
+  kind = @ledger.mails[id].kind
   var domains = Set<Text>()
   for position in 0..@ledger.mails[id].recipients.size {
     invariant @has_only_given_up(old self) and @keeps_paces(old self) and @keeps_messages(old self)
@@ -184,12 +190,12 @@ fn Dispatcher.line_up(edit self, id: Str, now: Moment) {
     }
 
     invariant @keeps_places(old self) and every at in 0..position { @is_placed(id, at) }
-    invariant identical(@ledger.lists.blocked, old @ledger.lists.blocked)
+    invariant identical(@ledger.lists, old @ledger.lists)
 
     recipient = copy @ledger.mails[id].recipients[position]
     match recipient.status {
-      :waiting(_, _) if @ledger.block_on(recipient.address) is not none =>
-        @fail_blocked(id, position)
+      :waiting(_, _) if @ledger.lists.rules_out(kind, address.mailbox(recipient.address)) =>
+        @fail_ruled_out(id, position)
       :waiting(_, _) => {
         domain = address.domain(recipient.address)
         @put_in_lane(domain, id, position, now)
@@ -235,7 +241,7 @@ fn Dispatcher.put_in_lane(edit self, domain: Str, id: Str, position: Size, now: 
   _ = @deadlines.add((message.queued_at + lifetime, id))
 }
 
-fn Dispatcher.fail_blocked(edit self, id: Str, position: Size) {
+fn Dispatcher.fail_ruled_out(edit self, id: Str, position: Size) {
   proved require not @is_lined_up(id, position) and not @is_out(id, position)
   claim identical(@lanes, old @lanes) and @keeps_places(old self) and @is_placed(id, position)
   claim @changes_only(old self, id, position)
@@ -245,9 +251,9 @@ fn Dispatcher.fail_blocked(edit self, id: Str, position: Size) {
       and @is_lined_up(other, at) == (old self).is_lined_up(other, at)
   }
 
-  to = @ledger.mails[id].recipients[position].address
-  refusal = @ledger.block_on(to) else panic("the address is blocked")
-  @set_status(id, position, :failed(:blocked, refusal))
+  message = @ledger.mails[id]
+  failure = @ledger.lists.failure(message.kind, message.recipients[position].address)
+  @set_status(id, position, failure else panic("a list rules the address out"))
 }
 
 // This has to follow every change to a lane.
@@ -284,6 +290,12 @@ pub fn Dispatcher.next_batch(edit self, now: Moment) -> Batch? {
   proved require @has_lost_nobody()
   claim if result is some(batch) {
     every pick in batch.picks { not @ledger.lists.blocked.has(address.mailbox(pick.address)) }
+  }
+
+  claim if result is some(batch) and @ledger.mails[batch.id].kind is :newsletter {
+    every pick in batch.picks {
+      not @ledger.lists.unsubscribed.has(address.mailbox(pick.address))
+    }
   }
 
   // Everyone in the batch is at its domain, is waiting for the message, and is in no other batch.
@@ -326,7 +338,7 @@ pub fn Dispatcher.next_batch(edit self, now: Moment) -> Batch? {
     @reschedule(domain, now)
 
     group = started else continue
-    @fail_all_blocked(group)
+    @fail_all_ruled_out(group)
     if group.picks.is_empty() { continue }
 
     if kind is :newsletter { @newsletters_out += 1 }
@@ -348,12 +360,12 @@ fn Dispatcher.start_group(edit self, domain: Str, wanted: Kind, now: Moment) -> 
       @is_waiting_at(domain, group.id, pick)
         and @is_out(group.id, pick.position)
         and not (old self).is_out(group.id, pick.position)
-        and not @ledger.lists.blocked.has(address.mailbox(pick.address))
+        and not @ledger.lists.rules_out(wanted, address.mailbox(pick.address))
     }
   }
 
   claim if result is some(group) {
-    every pick in group.blocked {
+    every pick in group.ruled_out {
       not @is_lined_up(group.id, pick.position) and not @is_out(group.id, pick.position)
     }
   }
@@ -363,7 +375,9 @@ fn Dispatcher.start_group(edit self, domain: Str, wanted: Kind, now: Moment) -> 
 
   claim every id: Text, at: Size {
     if (old self).is_placed(id, at) and not @is_placed(id, at) {
-      result is some(group) and id == group.id and any pick in group.blocked { pick.position == at }
+      result is some(group)
+        and id == group.id
+        and any pick in group.ruled_out { pick.position == at }
     }
   }
 
@@ -378,13 +392,13 @@ fn Dispatcher.start_group(edit self, domain: Str, wanted: Kind, now: Moment) -> 
     @keeps_paces(old self)
   }
 
-  group = try @lanes[domain].start(wanted, now, @ledger.lists.blocked)
+  group = try @lanes[domain].start(wanted, now, @ledger.lists)
   spec after = @lanes[domain]
   prove every pick in group.picks {
     (old self).in_line(domain, group.kind, (pick.due, group.id, pick.position)) == pick.address
   }
 
-  prove every pick in group.blocked {
+  prove every pick in group.ruled_out {
     (old self).in_line(domain, group.kind, (pick.due, group.id, pick.position)) == pick.address
   }
 
@@ -396,7 +410,7 @@ fn Dispatcher.start_group(edit self, domain: Str, wanted: Kind, now: Moment) -> 
     if after.at(kind, slot) is some(to) { after.busy.get(address.mailbox(to)) != (slot.1, slot.2) }
   }
 
-  prove every pick in group.blocked {
+  prove every pick in group.ruled_out {
     (old self).recipient(group.id, pick.position) is some(each)
       and each.address == pick.address
       and each.status is :waiting(due, _)
@@ -408,8 +422,8 @@ fn Dispatcher.start_group(edit self, domain: Str, wanted: Kind, now: Moment) -> 
   group
 }
 
-fn Dispatcher.fail_all_blocked(edit self, group: Group) {
-  proved require every pick in group.blocked {
+fn Dispatcher.fail_all_ruled_out(edit self, group: Group) {
+  proved require every pick in group.ruled_out {
     not @is_lined_up(group.id, pick.position) and not @is_out(group.id, pick.position)
   }
 
@@ -421,16 +435,16 @@ fn Dispatcher.fail_all_blocked(edit self, group: Group) {
   }
 
   claim @keeps_places(old self)
-    and every pick in group.blocked { @is_placed(group.id, pick.position) }
+    and every pick in group.ruled_out { @is_placed(group.id, pick.position) }
 
-  for pick in group.blocked {
+  for pick in group.ruled_out {
     invariant every id: Text, at: Size {
       @is_out(id, at) == (old self).is_out(id, at)
         and @is_lined_up(id, at) == (old self).is_lined_up(id, at)
         and (not @is_out(id, at) or @recipient(id, at) == (old self).recipient(id, at))
     }
 
-    @fail_blocked(group.id, pick.position)
+    @fail_ruled_out(group.id, pick.position)
   }
 }
 
@@ -630,7 +644,8 @@ fn Dispatcher.expire_recipient(edit self, id: Str, position: Size, now: Moment) 
   if not queue.remove(message.kind, (due, id, position)) { return }  // It's being sent right now.
 
   why = queue.trouble else if last_answer.is_empty() { "its turn never came" } else { last_answer }
-  @set_status(id, position, :failed(:expired, why))
+  failure = @ledger.lists.failure(message.kind, message.recipients[position].address)
+  @set_status(id, position, failure else :failed(:expired, why))
   @reschedule(domain, now)
 }
 

@@ -202,3 +202,35 @@ test "thousands of receipts for one address go in order" {
     relay.answer_all(batch, :accepted)
   }
 }
+
+fn Dispatcher.list_by_hand(edit self, list: lists.ListName, mailboxes: List<Text>) {
+  @change_lists(Change {
+    number: @ledger.last_change + 1,
+    list,
+    action: :add("by hand"),
+    mailboxes,
+  })
+}
+
+test "a batch isn't interrupted for a change, but its retry obeys it, even after a split" {
+  var relay = Dispatcher.resume(Ledger.new(), start)
+  relay.submit("m", :newsletter, ["Ann@a.test", "bo@a.test", "cy@a.test", "di@a.test"])
+  batch = relay.next_batch(start) else panic("a batch is due")
+  relay.list_by_hand(:unsubscribed, ["ann@a.test", "bo@a.test", "cy@a.test"])
+  relay.list_by_hand(:blocked, ["bo@a.test", "cy@a.test"])
+
+  again = each(Answer.split("550"), Answer.try_later("450"), Answer.not_tried)
+  relay.settle(batch, :answered([again, again, :accepted, again]), start)
+  _ = relay.expect_batch(["di@a.test"], start + 1m)
+  expect relay.statuses("m")[..3]
+    == [:failed(:unsubscribed, "by hand"), :failed(:blocked, "by hand"), :accepted]
+}
+
+test "somebody who unsubscribed is named for that, even if their turn never comes" {
+  var relay = Dispatcher.resume(Ledger.new(), start)
+  for kind in Kind.all { relay.submit(kind.name, kind, ["ann@a.test"]) }
+  relay.list_by_hand(:unsubscribed, ["ann@a.test"])
+  relay.expire(start + 121h)
+  expect relay.statuses("newsletter") == [:failed(:unsubscribed, "by hand")]
+  expect relay.statuses("receipt") == [:failed(:expired, "its turn never came")]
+}

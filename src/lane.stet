@@ -2,6 +2,7 @@
 import ./address { Address }
 import ./envelope { Kind }
 import ./line { Line, Slot }
+import ./lists { Lists }
 import ./pace { Pace }
 
 // A message's id, and a recipient's position in that message.
@@ -10,7 +11,7 @@ pub type Delivery = (Text, Size)
 pub data Pick { due: Moment, position: Size, address: Address }
 
 // Recipients of one message who have left the line. Those in `picks` are now being sent to.
-pub data Group { kind: Kind, id: Text, picks: List<Pick>, blocked: List<Pick> }
+pub data Group { kind: Kind, id: Text, picks: List<Pick>, ruled_out: List<Pick> }
 
 pub type Lane {
   pub pace: Pace,
@@ -89,10 +90,10 @@ fn Lane.is_busy(self, to: Address) -> Bool { @busy.has(address.mailbox(to)) }
 
 // Takes the next group of the wanted kind, if its turn has come. After it's sent, call `release`
 // for each pick and then `finish`, unless it has no picks.
-pub fn Lane.start(edit self, wanted: Kind, now: Moment, blocked: Map<Text, Text>) -> Group? {
+pub fn Lane.start(edit self, wanted: Kind, now: Moment, listed: Lists) -> Group? {
   claim if result is some(group) { group.kind == wanted }
   claim if result is some(group) {
-    every pick in group.picks { not blocked.has(address.mailbox(pick.address)) }
+    every pick in group.picks { not listed.rules_out(wanted, address.mailbox(pick.address)) }
   }
 
   // The group has left its line, and its picks' mailboxes are the only ones that became busy.
@@ -103,8 +104,8 @@ pub fn Lane.start(edit self, wanted: Kind, now: Moment, blocked: Map<Text, Text>
   }
 
   claim if result is some(group) {
-    every pick in group.blocked {
-      @has_lost(old self, group, pick) and blocked.has(address.mailbox(pick.address))
+    every pick in group.ruled_out {
+      @has_lost(old self, group, pick) and listed.rules_out(wanted, address.mailbox(pick.address))
     }
   }
 
@@ -125,7 +126,7 @@ pub fn Lane.start(edit self, wanted: Kind, now: Moment, blocked: Map<Text, Text>
       result is some(group)
         and slot.1 == group.id
         and (@busy.get(address.mailbox(to)) == (slot.1, slot.2)
-          or any pick in group.blocked { pick.position == slot.2 })
+          or any pick in group.ruled_out { pick.position == slot.2 })
     }
   }
 
@@ -156,8 +157,8 @@ pub fn Lane.start(edit self, wanted: Kind, now: Moment, blocked: Map<Text, Text>
 
   room = @pace.batch_size()
   group = match wanted {
-    :receipt => take_group(:receipt, edit @receipts, edit @busy, room, now, blocked)
-    :newsletter => take_group(:newsletter, edit @newsletters, edit @busy, room, now, blocked)
+    :receipt => take_group(:receipt, edit @receipts, edit @busy, room, now, listed)
+    :newsletter => take_group(:newsletter, edit @newsletters, edit @busy, room, now, listed)
   }
 
   if not group.picks.is_empty() {
@@ -181,17 +182,17 @@ fn take_group(
   edit busy: Map<Text, Delivery>,
   room: Size,
   now: Moment,
-  blocked: Map<Text, Text>,
+  listed: Lists,
 ) -> Group {
   claim result.kind == kind and result.picks.size <= room
-  claim is_taken(result, old line, line, old busy, busy, blocked)
-  claim every pick in result.picks { not blocked.has(address.mailbox(pick.address)) }
+  claim is_taken(result, old line, line, old busy, busy, listed)
+  claim every pick in result.picks { not listed.rules_out(kind, address.mailbox(pick.address)) }
 
   front = line.front() else panic("a line that has a turn isn't empty")
-  var group = Group { kind, id: front.key.1, picks: [], blocked: [] }
+  var group = Group { kind, id: front.key.1, picks: [], ruled_out: [] }
   while group.picks.size < room and line.front() is some(next) {
     invariant group.kind == kind and group.picks.size <= room
-    invariant is_taken(group, old line, line, old busy, busy, blocked)
+    invariant is_taken(group, old line, line, old busy, busy, listed)
 
     (due, id, position) = next.key
     mailbox = address.mailbox(next.value)
@@ -199,8 +200,8 @@ fn take_group(
 
     pick = Pick { due, position, address: next.value }
     _ = line.remove((due, group.id, position))
-    if blocked.has(mailbox) {
-      group.blocked.push(pick)
+    if listed.rules_out(kind, mailbox) {
+      group.ruled_out.push(pick)
     } else {
       busy[mailbox] = (group.id, position)
       group.picks.push(pick)
@@ -219,7 +220,7 @@ spec fn is_taken(
   after: Line,
   was_busy: Map<Text, Delivery>,
   busy: Map<Text, Delivery>,
-  blocked: Map<Text, Text>,
+  listed: Lists,
 ) -> Bool {
   (every slot: Slot {
     after.get(slot) is none or after.get(slot) == before.get(slot)
@@ -235,16 +236,17 @@ spec fn is_taken(
       has_left(group.id, pick, before, after)
         and busy.get(address.mailbox(pick.address)) == (group.id, pick.position)
         and not was_busy.has(address.mailbox(pick.address))
-        and not blocked.has(address.mailbox(pick.address))
+        and not listed.rules_out(group.kind, address.mailbox(pick.address))
     })
-    and (every pick in group.blocked {
-      has_left(group.id, pick, before, after) and blocked.has(address.mailbox(pick.address))
+    and (every pick in group.ruled_out {
+      has_left(group.id, pick, before, after)
+        and listed.rules_out(group.kind, address.mailbox(pick.address))
     })
     and (every slot: Slot {
       if before.get(slot) is some(to) and after.get(slot) is none {
         slot.1 == group.id
           and (busy.get(address.mailbox(to)) == (slot.1, slot.2)
-            or any pick in group.blocked { pick.position == slot.2 })
+            or any pick in group.ruled_out { pick.position == slot.2 })
       }
     })
 }

@@ -9,7 +9,7 @@ fn Lane.add_mail(edit self, id: Str, kind: Kind, names: [Str], due: Moment = sta
 // Starts the next group, and describes it as in "m: ann bo". It asks for a newsletter first, so
 // it's up to the lane to hold that back.
 fn Lane.start_next(edit self, now: Moment = start) -> Text? {
-  group = try (@start(:newsletter, now, Map()) else @start(:receipt, now, Map()))
+  group = try (@start(:newsletter, now, Lists.new()) else @start(:receipt, now, Lists.new()))
   "{group.id}: {group.picks.map(pick => pick.address.cut('@').0).join(" ")}"
 }
 
@@ -39,7 +39,7 @@ test "an address is on one connection at a time, and newsletters wait behind its
   lane.add_mail("first", :receipt, ["ann"])
   lane.add_mail("second", :receipt, ["ANN"])
   lane.add_mail("news", :newsletter, ["bo"])
-  group = lane.start(:receipt, start, Map()) else panic("the first receipt is due")
+  group = lane.start(:receipt, start, Lists.new()) else panic("the first receipt is due")
   expect lane.start_next() is none
 
   lane.finish_group(group)
@@ -53,7 +53,7 @@ test "a long list goes out a hundred at a time, on three connections" {
   }
 
   for _ in 0..3 {
-    expect lane.start(:newsletter, start, Map())?.picks.size == 100
+    expect lane.start(:newsletter, start, Lists.new())?.picks.size == 100
   }
 
   expect lane.next_turn(:newsletter, start) is none
@@ -62,9 +62,10 @@ test "a long list goes out a hundred at a time, on three connections" {
 test "blocked addresses are set aside, and use none of a slow domain's time" {
   var lane = Lane.new(Pace.new(2000, start))
   lane.add_mail("m", :receipt, ["Ann", "bo", "cy"])
-  group = lane.start(:receipt, start, Map.of_pairs([("ann@a.test", "550")]))
-    else panic("the receipt is due")
-  expect group.blocked == [Pick { due: start, position: 0, address: "Ann@a.test" }]
+  var listed = Lists.new()
+  listed.add(:blocked, "ann@a.test", "550")
+  group = lane.start(:receipt, start, listed) else panic("the receipt is due")
+  expect group.ruled_out == [Pick { due: start, position: 0, address: "Ann@a.test" }]
   expect group.picks == [Pick { due: start, position: 1, address: "bo@a.test" }]
 
   lane.finish_group(group)
@@ -74,7 +75,7 @@ test "blocked addresses are set aside, and use none of a slow domain's time" {
 test "receipts pass a busy address, even on its message, and it keeps its place" {
   var lane = new_lane()
   lane.add_mail("1", :receipt, ["ann"])
-  stuck = lane.start(:receipt, start, Map()) else panic("the first receipt is due")
+  stuck = lane.start(:receipt, start, Lists.new()) else panic("the first receipt is due")
   lane.add_mail("2", :receipt, ["Ann"])
   lane.add_mail("3", :receipt, ["bo", "ANN", "cy"])
   lane.add_mail("4", :newsletter, ["di"])
@@ -90,7 +91,7 @@ test "a receipt that expires while its address is busy strands none of the other
   var lane = new_lane(), ids: List<Str> = ["2", "3", "4"]
   lane.add_mail("1", :receipt, ["ann"])
   for id in ids { lane.add_mail(id, :receipt, ["ann"]) }
-  stuck = lane.start(:receipt, start, Map()) else panic("the first receipt is due")
+  stuck = lane.start(:receipt, start, Lists.new()) else panic("the first receipt is due")
   expect lane.start_next() is none
 
   is_freed_first = each(false, true)
@@ -98,7 +99,7 @@ test "a receipt that expires while its address is busy strands none of the other
   expect lane.remove(:receipt, (start, ids.remove(each(0..3)), 0))
   if not is_freed_first { lane.finish_group(stuck) }
   for id in ids {
-    group = lane.start(:receipt, start, Map()) else panic("the next receipt is due")
+    group = lane.start(:receipt, start, Lists.new()) else panic("the next receipt is due")
     expect group.id == id
     lane.finish_group(group)
   }

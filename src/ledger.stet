@@ -1,6 +1,5 @@
 // All that the relay has to remember. It changes only by entries, which can be saved and replayed.
 import bytes { Bytes }
-import ./address
 import ./lists { Change, Lists }
 import ./mail { Mail, Status }
 import ./pace { Gap }
@@ -96,6 +95,3 @@ pub fn Ledger.each_entry(self, visit: fn(take Entry)) {
   if @last_change > 0 { visit(:caught_up(@last_change)) }
   for domain, gap in @gaps { visit(:paced(domain, gap)) }
 }
-
-// Returns the refusal that put the address on the blocked list, if it's there.
-pub fn Ledger.block_on(self, to: Str) -> read Text? { @lists.blocked.get(address.mailbox(to)) }

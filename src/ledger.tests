@@ -1,3 +1,4 @@
+import ./address
 import ./envelope { Envelope }
 
 const start = Moment.epoch()
@@ -33,7 +34,8 @@ test "a message stays until everyone is settled and its failures are reported, o
 test "a block covers every spelling of the address" {
   var ledger = Ledger {}
   expect ledger.apply(:blocked("ann@a.test", "550 unknown"))
-  expect ledger.block_on("Ann@A.test") == "550 unknown" and ledger.block_on("bo@a.test") is none
+  expect ledger.lists.failure(:receipt, "Ann@A.test") == :failed(:blocked, "550 unknown")
+  expect ledger.lists.failure(:receipt, "bo@a.test") is none
 }
 
 // Applies the next change.

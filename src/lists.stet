@@ -1,5 +1,8 @@
 // The two lists of mailboxes that mail is kept from, and the changes that commands make to them.
 import bytes { Bytes }
+import ./address
+import ./envelope { Kind }
+import ./mail { Status }
 
 pub type ListName = blocked | unsubscribed
 
@@ -23,6 +26,20 @@ pub fn Lists.named(self, list: ListName) -> read Map<Text, Text> {
     :blocked => @blocked
     :unsubscribed => @unsubscribed
   }
+}
+
+pub fn Lists.rules_out(self, kind: Kind, mailbox: Str) -> Bool {
+  @blocked.has(mailbox) or (kind is :newsletter and @unsubscribed.has(mailbox))
+}
+
+// How this kind of mail fails for the address, if a list rules it out.
+pub fn Lists.failure(self, kind: Kind, to: Str) -> Status? {
+  claim (result is not none) == @rules_out(kind, address.mailbox(to))
+
+  mailbox = address.mailbox(to)
+  if @blocked.get(mailbox) is some(reason) { return :failed(:blocked, reason) }
+  if kind is :receipt { return none }
+  :failed(:unsubscribed, try @unsubscribed.get(mailbox))
 }
 
 // A mailbox that's already on the list keeps its reason.

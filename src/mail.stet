@@ -9,7 +9,7 @@ pub type Status =
   | accepted
   | failed(Failure, detail: Text)
 
-pub type Failure = no_such_person | refused | blocked | expired | unconfirmed
+pub type Failure = no_such_person | refused | blocked | expired | unconfirmed | unsubscribed
 
 pub fn Status.is_settled(self) -> Bool { self is :accepted | :failed(_, _) }
 

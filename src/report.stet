@@ -11,6 +11,7 @@ table heading(failure: Failure) -> Str {
   :refused        => "The message was refused for these addresses:"
   :expired        => "The relay ran out of time for these addresses:"
   :unconfirmed    => "These may have the message, but that wasn't confirmed. It won't be resent:"
+  :unsubscribed   => "These addresses have unsubscribed, so they weren't tried:"
 }
 
 // `headers` are those of the message, as far as they could be read.

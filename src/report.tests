@@ -29,6 +29,20 @@ test "the failures are grouped by cause" {
     """
 }
 
+test "the unsubscribed are named last, each with the reason" {
+  recipients = Failure.all.map(failure => address.Address("{failure.name}@a.test")).reversed()
+  var message =
+    Mail.new(Envelope { sender: "shop@home.test", kind: :newsletter, recipients }, Moment.epoch())
+  for position, failure in Failure.all.reversed() {
+    expect message.set_status(position, :failed(failure, "clicked the link"))
+  }
+
+  expect text(id, message, "").lines().last_items(2) == [
+    "These addresses have unsubscribed, so they weren't tried:",
+    "  unsubscribed@a.test: clicked the link",
+  ]
+}
+
 test "a report can be written whatever the message's headers hold" (rest: List<u8>) {
   written = write(id, settled_mail(), concat(["Subject:", rest]), "relay.test", Moment.epoch())
   expect written.is_ascii() and written.contains("To: shop@home.test\r\n")

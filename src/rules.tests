@@ -6,7 +6,8 @@ import ./answer { Answer }
 import ./dispatcher { Batch, Dispatcher, Outcome }
 import ./envelope { Envelope, Kind }
 import ./ledger { Entry, Ledger }
-import ./mail { Mail }
+import ./lists { Change, ListName }
+import ./mail { Mail, Status }
 
 table Person | address: Address | mailbox: Str     | domain: Str {
   ann        | "ann@a.test"     | "ann@a.test"     | "a.test"
@@ -32,6 +33,8 @@ type Step =
   | wait_days(Days)
   | clear_settled
   | restart
+  | list(ListName, Person, List<Person>)
+  | unlist(ListName, Person, List<Person>)
 
 type Days = Int where 1 <= it <= 5
 
@@ -53,13 +56,15 @@ data Owed {
   was_deferred: Bool = false,
 }
 
-type Fate = fresh | deferred(at: Moment) | sending | handed_over | accepted | failed
+type Fate = fresh | deferred(at: Moment) | sending | handed_over | accepted | failed | ruled_out
 
 type World {
   relay: Dispatcher = Dispatcher.resume(Ledger.new(), Moment.epoch()),
   now: Moment = Moment.epoch(),
   owed: List<Owed> = [],
-  blocked: Set<Text> = Set(),
+  blocked: Map<Text, Text> = Map(),
+  unsubscribed: Map<Text, Text> = Map(),
+  commands: Size = 0,
   in_flight: List<Batch> = [],
   crowd: List<Batch> = [],
   troubled: Map<Text, Moment> = Map(),  // when each domain that may be slowed last ended a batch
@@ -90,9 +95,50 @@ fn World.start_crowd(edit self, crowd: Crowd) {
   while @start_batch() {}
 }
 
+fn World.run_command(edit self, list: ListName, people: [Person], is_adding: Bool) {
+  @commands += 1
+  reason = "command {@commands}"
+  mailboxes: List<Text> = people.map(person => "{person.mailbox}")
+  edit reasons = if list is :blocked { @blocked } else { @unsubscribed }
+  for mailbox in mailboxes {
+    if not is_adding {
+      reasons.swap_remove(mailbox)
+    } else if not reasons.has(mailbox) {
+      reasons[mailbox] = reason
+    }
+  }
+
+  action: lists.Action = if is_adding { :add(reason) } else { :remove }
+  @relay.change_lists(Change { number: @commands, list, action, mailboxes })
+}
+
+// How this copy has to fail, if a list rules it out.
+fn World.ruling(self, owed: Owed) -> Status? {
+  match (@blocked.get(owed.person.mailbox), @unsubscribed.get(owed.person.mailbox), owed.kind) {
+    (some(reason), _, _) => :failed(:blocked, reason)
+    (none, some(reason), :newsletter) => :failed(:unsubscribed, reason)
+    else => none
+  }
+}
+
+// The relay may fail a copy at any time that a list rules it out, and that's final.
+fn World.check_lists(edit self) {
+  expect @relay.ledger.lists.blocked == @blocked
+  expect @relay.ledger.lists.unsubscribed == @unsubscribed
+  for id, message in copy @relay.ledger.mails {
+    for recipient in message.recipients {
+      if recipient.status is not :failed(:blocked | :unsubscribed, _) { continue }
+      owed = copy @copy_for(id, recipient.address)
+      if owed.fate is :ruled_out { continue }
+      expect owed.fate is :fresh | :deferred(_) and @ruling(owed) == recipient.status
+      @copy_for(id, recipient.address).fate = :ruled_out
+    }
+  }
+}
+
 fn World.is_waiting(self, owed: Owed) -> Bool {
   is_due = owed.fate is :fresh or (owed.fate is :deferred(at) and @now >= at + 1h)
-  is_due and not @blocked.has(owed.person.mailbox)
+  is_due and @ruling(owed) is none
 }
 
 fn World.has_waiting_receipt(self, domain: Str) -> Bool {
@@ -162,7 +208,7 @@ fn World.start_batch(edit self) -> Bool {
   for pick in batch.picks {
     owed = copy @copy_for(batch.id, pick.address)
     expect owed.fate is :fresh | :deferred(_) and owed.person.domain == batch.domain
-    expect not @blocked.has(owed.person.mailbox)
+    expect @ruling(owed) is none
     expect not @is_busy(owed.person) and not @is_out_of_turn(owed)
     expect owed.kind is :receipt or not @has_waiting_receipt(batch.domain)
     @copy_for(batch.id, pick.address).fate = :sending
@@ -175,8 +221,8 @@ fn World.start_batch(edit self) -> Bool {
 fn World.answer(edit self, batch: Batch, even: Said, odd: Said) {
   var answers = List<Answer>()
   for index, pick in batch.picks {
-    // Nobody was blocked while this batch was on its way to them.
-    expect not @blocked.has(pick.address.lower_ascii())
+    // No refusal blocked anybody while this batch was on its way to them.
+    expect @blocked.get(pick.address.lower_ascii()) != "550"
 
     // A server that was handed the message answers for the message, and not for the address.
     said = if index % 2 == 0 { even } else { odd }
@@ -193,7 +239,10 @@ fn World.answer(edit self, batch: Batch, even: Said, odd: Said) {
       :unconfirmed => (:unconfirmed("lost"), :failed)
     }
 
-    if answer is :no_such_person(_) { @blocked.add(pick.address.lower_ascii()) }
+    if answer is :no_such_person(_) {
+      _ = @blocked.get_or_insert(pick.address.lower_ascii(), "550")
+    }
+
     @copy_for(batch.id, pick.address).fate = fate
     if fate is :deferred(_) { @copy_for(batch.id, pick.address).was_deferred = true }
     answers.push(answer)
@@ -227,6 +276,7 @@ fn World.put_back(edit self, batch: Batch) {
 // Does what the clerk does: expires old mail, reports failures, and forgets what's settled.
 fn World.clear_settled(edit self) {
   @relay.expire(@now)
+  @check_lists()
   for edit owed in @owed {
     if owed.fate is :fresh | :deferred(_) and @now >= owed.since + 120h { owed.fate = :failed }
   }
@@ -320,12 +370,16 @@ test "the rules hold in any order of events, and everyone is settled in the end"
       :clear_settled => world.clear_settled()
       :wait(seconds) => world.now += 1s * Int(seconds)
       :restart => world.restart()
+      :list(list, first, rest) => world.run_command(list, [first] + rest, is_adding: true)
+      :unlist(list, first, rest) => world.run_command(list, [first] + rest, is_adding: false)
     }
+
+    world.check_lists()
   }
 
   // From here on, every server accepts.
   world.accept_everything()
-  expect world.relay.ledger.lists.blocked.keys().sorted() == world.blocked.keys().sorted()
+  world.check_lists()
 
   // The first round queues the last reports, and the second clears those.
   for _ in 0..2 {
@@ -342,7 +396,7 @@ test "the rules hold in any order of events, and everyone is settled in the end"
     for recipient in message.recipients {
       owed = world.copy_for(id, recipient.address)
       expect (recipient.status is :accepted) == (owed.fate is :accepted)
-      expect owed.fate is :accepted | :failed or world.blocked.has(owed.person.mailbox)
+      expect owed.fate is :accepted | :failed | :ruled_out
     }
   }
 }
