@@ -28,6 +28,10 @@ pub fn take_in(files: Spool) {
   if not arrivals.is_empty() { Office.admit(arrivals) }
 }
 
+pub fn clear_changes(files: Spool) {
+  if Office.last_saved_change() is some(number) { files.changes().remove_through(number) }
+}
+
 fn read_arrivals(files: Spool, ids: [Text]) -> List<Arrival> {
   var arrivals = List<Arrival>()
   for id in ids {

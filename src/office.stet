@@ -1,9 +1,13 @@
 // The dispatcher, shared by the worker's tasks. Each change is on disk before its caller goes on.
+//
+// A step that reads the lists or adds to them first applies the changes that commands have left.
 import backoff
 import bytes
 import error
+import io
 import tasks
 import server/wal
+import ./changes { Changes }
 import ./dispatcher { Batch, Dispatcher, Outcome }
 import ./envelope { Envelope }
 import ./ledger { Entry, Ledger }
@@ -14,15 +18,20 @@ const changed = tasks.Notify.new()
 
 pub data Arrival { id: Text, envelope: Envelope }
 
-pub type Desk { dispatcher: Dispatcher, journal: wal.BlockingLog }
+pub type Desk { dispatcher: Dispatcher, journal: wal.BlockingLog, pending: Changes }
   claim @dispatcher.has_lost_nobody()
   claim every method except [settle] {
-    identical(@dispatcher.ledger.lists.blocked, old @dispatcher.ledger.lists.blocked)
+    @has_new_change(old self) or identical(@dispatcher.ledger.lists, old @dispatcher.ledger.lists)
   }
   // Each change is saved before its caller goes on.
-  claim every method except [next_batch] {
+  claim every method {
     if succeeds { @dispatcher.unsaved.is_empty() }
   }
+
+// Whether a command's change has been applied since then.
+spec fn Desk.has_new_change(self, before: Desk) -> Bool {
+  @dispatcher.ledger.last_change > before.dispatcher.ledger.last_change
+}
 
 pub shared port Office = Desk {
   knows,
@@ -36,13 +45,22 @@ pub shared port Office = Desk {
   admit_report,
   remove,
   is_empty,
+  last_saved_change,
 }
 
 // Fails if another worker has the journal open.
-pub fn Desk.open(folder: Path) -> Desk {
+pub fn Desk.open(folder: Path, pending: Changes) -> Desk {
   var saved = Ledger.new()
-  journal = wal.open_blocking(folder, journal_name, record => replay(edit saved, record))
-  Desk { dispatcher: Dispatcher.resume(saved, Clock.now()), journal }
+  var journal = wal.open_blocking(folder, journal_name, record => replay(edit saved, record))
+
+  // These come first, or resuming would fail the mail of somebody who has since been unblocked.
+  missed = pending.after(saved.last_change).flat_map(change => bytes.encode(Entry.changed(change)))
+  if not missed.is_empty() {
+    journal.append(missed)
+    if not replay(edit saved, missed) { panic("the changes are new, and in order") }
+  }
+
+  Desk { dispatcher: Dispatcher.resume(saved, Clock.now()), journal, pending }
 }
 
 // Reads the journal without disturbing a worker. It's only busy while the worker compacts it.
@@ -84,20 +102,43 @@ fn Desk.save(edit self) {
   )
 }
 
+// A large change takes a while, so this looks again until it finds that there's none left.
+fn Desk.catch_up(edit self) {
+  loop {
+    missed = @pending.after(@dispatcher.ledger.last_change)
+    if missed.is_empty() { return }
+    for change in take missed { @dispatcher.change_lists(change) }
+    @save()
+  }
+}
+
+// The changes up to this number are safe in the journal. It's none while that isn't known.
+fn Desk.last_saved_change(edit self) -> Size? fails error.Error {
+  @save()  // Another task's save may just have failed.
+  if @journal.is_ok() { @dispatcher.ledger.last_change } else { none }
+}
+
 fn Desk.knows(self, id: Str) -> Bool { @dispatcher.ledger.mails.has(id) }
 fn Desk.is_empty(self) -> Bool { @dispatcher.ledger.mails.is_empty() }
 fn Desk.next_time(self) -> Moment? { @dispatcher.next_time() }
 
 // The messages are admitted together, so that a receipt among them goes ahead of a newsletter.
-fn Desk.admit(edit self, arrivals: [Arrival]) fails error.Error {
+fn Desk.admit(edit self, arrivals: [Arrival]) fails error.Error | io.Error {
+  @catch_up()
   now = Clock.now()
   for arrival in arrivals { @dispatcher.admit(arrival.id, arrival.envelope, now) }
   @save()
   changed.wake_all()
 }
 
-// This needn't be saved. After a crash, the batch's recipients are simply waiting again.
-fn Desk.next_batch(edit self) -> Batch? { @dispatcher.next_batch(Clock.now()) }
+// After a crash, the batch's recipients are simply waiting again. Those whom a list ruled out are
+// saved as failed, so that they stay failed if they leave the list.
+fn Desk.next_batch(edit self) -> Batch? fails error.Error | io.Error {
+  @catch_up()
+  batch = @dispatcher.next_batch(Clock.now())
+  @save()
+  batch
+}
 
 fn Desk.hand_over(edit self, batch: Batch, indexes: [Size]) fails error.Error {
   claim every index in indexes { @dispatcher.is_handed_over(batch, index) }
@@ -106,20 +147,22 @@ fn Desk.hand_over(edit self, batch: Batch, indexes: [Size]) fails error.Error {
   @save()
 }
 
-fn Desk.settle(edit self, batch: Batch, outcome: Outcome) fails error.Error {
-  claim every mailbox: Text {
+fn Desk.settle(edit self, batch: Batch, outcome: Outcome) fails error.Error | io.Error {
+  claim fails or @has_new_change(old self) or every mailbox: Text {
     @dispatcher.ledger.lists.blocked.has(mailbox)
       == ((old @dispatcher).ledger.lists.blocked.has(mailbox)
         or dispatcher.is_unknown_in(mailbox, batch, outcome, batch.picks.size))
   }
 
+  @catch_up()
   @dispatcher.settle(batch, outcome, Clock.now())
   @save()
   changed.wake_all()
 }
 
 // Expires old mail, and returns the messages that have been settled since the last call.
-fn Desk.collect_settled(edit self) -> List<Text> fails error.Error {
+fn Desk.collect_settled(edit self) -> List<Text> fails error.Error | io.Error {
+  @catch_up()
   planned = @next_time()
   @dispatcher.expire(Clock.now())
   @save()
@@ -129,7 +172,8 @@ fn Desk.collect_settled(edit self) -> List<Text> fails error.Error {
 
 fn Desk.settled_mail(self, id: Str) -> Mail { @dispatcher.ledger.mails[id] }
 
-fn Desk.admit_report(edit self, about: Str, report: Arrival) fails error.Error {
+fn Desk.admit_report(edit self, about: Str, report: Arrival) fails error.Error | io.Error {
+  @catch_up()
   @dispatcher.admit_report(about, report.id, report.envelope, Clock.now())
   @save()
   changed.wake_all()
@@ -143,7 +187,9 @@ fn Desk.remove(edit self, ids: [Text]) fails error.Error {
 // Returns none once the task is canceled.
 pub fn wait_for_batch() -> Batch? {
   while not tasks.is_canceled() {
-    if Office.next_batch() is some(batch) { return batch }
+    // Every idle courier wakes for each batch, and they needn't all look for changes to the lists.
+    is_due = Office.next_time() is some(due) and due <= Clock.now()
+    if is_due and Office.next_batch() is some(batch) { return batch }
 
     // A sleep doesn't follow the date, so this looks again each minute in case that has been set.
     planned = Office.next_time()

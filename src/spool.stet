@@ -3,6 +3,7 @@
 //   inbox/        messages that have been submitted, and that the worker hasn't seen yet
 //   queue/        messages that are in the ledger, or are about to be
 //   undelivered/  files that the worker gave up on, and could tell nobody about
+//   changes/      changes to the lists that the journal doesn't have yet
 //   journal/      the ledger
 //
 // A message's file is named for its id. It has a line with the size of its envelope, the envelope
@@ -11,6 +12,7 @@ import file_changes
 import io
 import json
 import uuid
+import ./changes { Changes }
 import ./envelope { Envelope }
 
 const max_quoted_bytes = 65_536
@@ -41,6 +43,7 @@ fn Spool.inbox(self) -> Path { "{@top}/inbox" }
 fn Spool.queue(self) -> Path { "{@top}/queue" }
 fn Spool.undelivered(self) -> Path { "{@top}/undelivered" }
 pub fn Spool.journal(self) -> Path { "{@top}/journal" }
+pub fn Spool.changes(self) -> Changes { Changes.at("{@top}/changes") }
 
 fn new_id() -> Text { "{uuid.v7(Clock.now(), Random.bytes(16))}" }
 
@@ -87,6 +90,7 @@ pub fn Spool.take_in(self) -> List<Text> {
 pub fn Spool.remove_unfinished(self) {
   _ = file_changes.remove_temps(@inbox())
   _ = file_changes.remove_temps(@queue())
+  @changes().remove_unfinished()
 }
 
 // Makes every move and removal so far durable, even one by a run that was killed.

@@ -24,7 +24,7 @@ pub Options is cli.Cli
 // couldn't then keep track of who has had what.
 pub fn run(folder: Path, setup: Config, until_empty: Bool) {
   files = Spool.create(folder)
-  with Office = Desk.open(files.journal()), Pool = IdleSessions.new() {
+  with Office = Desk.open(files.journal(), files.changes()), Pool = IdleSessions.new() {
     clerk.recover(files)
     _ = sockets.until_signal([:term, :int], shutdown_grace, () => {
       tasks.all(
@@ -41,6 +41,7 @@ fn keep_house(files: Spool, setup: Config, until_empty: Bool) {
   loop {
     clerk.clear_settled(files, setup.hostname)
     clerk.take_in(files)
+    clerk.clear_changes(files)
     pool.trim()
     if until_empty and Office.is_empty() { return tasks.cancel_siblings() }
     if tasks.sleep(poll_interval) is not :woke { return }
