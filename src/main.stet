@@ -3,6 +3,7 @@ import cli
 import io
 import settings
 import smtp
+import ./by_hand
 import ./clerk
 import ./config
 import ./courier
@@ -26,15 +27,20 @@ claim never uses dispatcher.Dispatcher.mark_saved except [office.Desk.save]
 
 // Sends a company's outgoing mail, at a pace that each receiving domain accepts.
 data Relay {
-  spool: cli.File,  // where the mail and the blocked list are kept
+  spool: cli.File,  // where the mail and the lists are kept
   command: Command,
 }
 
 type Command =
-  | submit(submit.Options)  // queue a message, and print its id
-  | run(worker.Options)     // send the mail
-  | status                  // show each domain's backlog and pace
-  | blocked                 // list the blocked addresses
+  | submit(submit.Options)              // queue a message, and print its id
+  | run(worker.Options)                 // send the mail
+  | status                              // show each domain's backlog and pace
+  | blocked                             // list the blocked addresses
+  | block(by_hand.AddOptions)           // send these addresses nothing
+  | unblock(by_hand.RemoveOptions)      // take addresses off the blocked list
+  | unsubscribed                        // list the unsubscribed addresses
+  | unsubscribe(by_hand.AddOptions)     // send these addresses no newsletters
+  | resubscribe(by_hand.RemoveOptions)  // take addresses off the unsubscribed list
 
 Relay is cli.Cli { spool as "--spool FOLDER", command as "COMMAND" }
 
@@ -51,7 +57,12 @@ fn run(relay: Relay) {
     :submit(options) => submit.run(folder, options)
     :run(options) => worker.run(folder, load_config(), options.until_empty)
     :status => status.print_queue(folder)
-    :blocked => status.print_blocked(folder)
+    :blocked => status.print_list(folder, :blocked)
+    :block(options) => by_hand.add(folder, :blocked, options)
+    :unblock(options) => by_hand.remove(folder, :blocked, options)
+    :unsubscribed => status.print_list(folder, :unsubscribed)
+    :unsubscribe(options) => by_hand.add(folder, :unsubscribed, options)
+    :resubscribe(options) => by_hand.remove(folder, :unsubscribed, options)
   }
 }
 

@@ -11,6 +11,7 @@ import ./changes { Changes }
 import ./dispatcher { Batch, Dispatcher, Outcome }
 import ./envelope { Envelope }
 import ./ledger { Entry, Ledger }
+import ./lists { Lists }
 import ./mail { Mail }
 
 const journal_name = "ledger"
@@ -73,6 +74,19 @@ pub fn read_ledger(folder: Path) -> Ledger {
 
     saved
   })
+}
+
+// The lists with every change that has been made, whether or not a worker has seen it.
+pub fn read_lists(folder: Path, pending: Changes) -> Lists {
+  // A worker may be moving a change into the journal. In this order, one or the other has it.
+  left = pending.all()
+  saved = read_ledger(folder)
+  var listed = saved.lists
+  for change in left {
+    if change.number > saved.last_change { listed.apply(change) }
+  }
+
+  listed
 }
 
 // A record holds all the entries of one change, so a crash keeps all of them or none.

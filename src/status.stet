@@ -3,6 +3,7 @@ import io
 import unicode
 import ./address
 import ./ledger { Ledger }
+import ./lists { ListName }
 import ./office
 import ./spool { Spool }
 
@@ -48,9 +49,9 @@ pub fn print_queue(folder: Path) {
   io.write_stdout(unicode.format_table(rows, [:left, :right, :right, :left]))
 }
 
-pub fn print_blocked(folder: Path) {
-  saved = office.read_ledger(Spool.at(folder).journal())
-  for mailbox in saved.lists.blocked.keys().sorted() {
-    Console.print("{mailbox} {saved.lists.blocked[mailbox]}")
-  }
+pub fn print_list(folder: Path, list: ListName) {
+  files = Spool.at(folder)
+  listed = office.read_lists(files.journal(), files.changes())
+  reasons = listed.named(list)
+  for mailbox in reasons.keys().sorted() { Console.print("{mailbox} {reasons[mailbox]}") }
 }

@@ -21,22 +21,22 @@ pub Options is cli.Cli {
   message as "MESSAGE"
 }
 
-fn read_recipients(file: Path) -> List<Address> {
-  var recipients = List<Address>()
+pub fn read_addresses(file: Path) -> List<Address> {
+  var addresses = List<Address>()
   for index, line in io.read_text(file).lines() {
     if line.is_blank() { continue }
-    recipients.push(
+    addresses.push(
       Address.of(line.trim())
         else fail error.other("line {index + 1} of {file.display()} isn't an address: {line}")
     )
   }
 
-  recipients
+  addresses
 }
 
 pub fn run(folder: Path, options: Options) {
   var recipients = copy options.to
-  if options.to_file is some(file) { recipients += read_recipients(file.path()) }
+  if options.to_file is some(file) { recipients += read_addresses(file.path()) }
   if recipients.is_empty() { fail error.other("there are no recipients") }
 
   var message = io.reader_or_stdin(options.message?.path())
