@@ -75,7 +75,8 @@ None.
 - `--file` may be given more than once. `unblock` and `resubscribe` name an address that wasn't on
   their list once, in lower case.
 - If a file in changes/ is damaged or can't be read, the worker and the commands that read the lists
-  name it and exit with 1. Removing it drops that change, unless a worker has already applied it.
+  name it and exit with 1. Removing a change's file drops it, unless a worker has applied it.
+  changes/last may only be removed along with all the others.
 - A report goes out as a receipt, with an empty sender, and obeys the blocked list too.
 - A report quotes the Subject header on one line, with only its line breaks removed. It reads
   headers from the message's first 64 KiB.
