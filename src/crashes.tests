@@ -67,3 +67,54 @@ test "whatever fails, mail that was submitted beside a running worker is sent" {
     }
   })
 }
+
+test "whatever fails as the worker applies changes, none is lost or applied again" {
+  set_time_limit(300s)
+  with_relay(() => {
+    for command in ["block ann@a.test", "unblock ann@a.test", "unsubscribe bo@a.test"] {
+      expect run_command("--spool spool {command}").exit_code == 0
+    }
+
+    for _ in 0..3 { Servers.script("RCPT ann@a.test", :say("550 5.1.1 unknown")) }
+    _ = submit("newsletter", "News", ["ann@a.test", "bo@a.test"])
+    simulate(() => {
+      worker = start_command("{run_worker} --until-empty")
+      if worker.wait_for_exit(2m) is none { worker.signal(:kill) }
+    })
+
+    expect run_command("--spool spool unsubscribed").stdout == "bo@a.test by hand\n"
+    send_everything()
+    expect run_command("--spool spool blocked").stdout == "ann@a.test 550 5.1.1 unknown\n"
+    expect Servers.times_heard("RCPT bo@a.test") == 0
+  })
+}
+
+test "whatever fails, changes that were made beside a running worker are whole, and are obeyed" {
+  set_time_limit(300s)
+  with_relay(() => {
+    expect run_command("--spool spool block cy@a.test").exit_code == 0
+    exit_codes = simulate(() => {
+      worker = start_command(run_worker)
+      codes = tasks.map_index(2, number => {
+        run_command("--spool spool unsubscribe ann{number}@a.test bo{number}@a.test").exit_code
+      })
+
+      _ = worker.wait_for_exit(300ms)
+      worker.signal(:kill)
+      codes
+    })
+
+    // This one would be lost if it got a number that the worker had seen.
+    expect run_command("--spool spool unblock cy@a.test").exit_code == 0
+    listing = run_command("--spool spool unsubscribed").stdout
+    _ = submit("newsletter", "News", ["ann0@a.test", "ann1@a.test", "cy@a.test"])
+    send_everything()
+    expect delivered_to().has("cy@a.test")
+    expect run_command("--spool spool unsubscribed").stdout == listing
+    for number, code in exit_codes {
+      is_listed = listing.contains("ann{number}@")
+      expect (is_listed or code != 0) and listing.contains("bo{number}@") == is_listed
+      expect delivered_to().has("ann{number}@a.test") != is_listed
+    }
+  })
+}

@@ -161,6 +161,19 @@ test "twenty commands can run at once beside a busy worker, and a kill loses non
   })
 }
 
+test "a command sees every change, even one that a worker is moving into the journal" {
+  set_time_limit(120s)
+  with_relay(() => {
+    send_everything()
+    _ = relay("block ann@a.test")
+    scenarios.check_concurrent(
+      "--spool spool {each("blocked", "unblock ann@a.test", "block bo@a.test")}",
+      "{run_worker} --until-empty",
+      reads: ["--spool spool blocked"],
+    )
+  })
+}
+
 test "a damaged change stops the mail until it's removed, and later changes still count" {
   with_relay(() => {
     _ = relay("block bo@a.test")

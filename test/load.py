@@ -1,13 +1,11 @@
 #!/usr/bin/env python3
 """A large newsletter and a large message, with the worker being killed."""
-import email
-import email.policy
 import subprocess
 import sys
-import time
 
 sys.dont_write_bytecode = True
 import relay
+from relay import reported_to, wait_until
 from smtp_server import Server
 
 size = int(sys.argv[1]) if len(sys.argv) > 1 else 100_000
@@ -21,19 +19,6 @@ def answer(address):
         tried.append(address)
         return "550 5.1.1 unknown"
     return "250 ok"
-
-
-def wait_until(condition):
-    deadline = time.monotonic() + 120
-    while not condition():
-        assert time.monotonic() < deadline
-        time.sleep(0.01)
-
-
-def reported_to(home):
-    reports = [email.message_from_bytes(each.text, policy=email.policy.default) for each in home.messages]
-    lines = [line for report in reports for line in report.get_body().get_content().splitlines()]
-    return [line.split(":")[0].strip() for line in lines if line.startswith("  ")]
 
 
 world, home = Server(answer), Server()
