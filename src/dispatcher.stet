@@ -76,6 +76,10 @@ pub type Dispatcher {
   claim every method except [settle, apply_answer, change_lists] {
     identical(@ledger.lists, old @ledger.lists)
   }
+  claim every method except [change_lists] {
+    @ledger.lists.has_only_blocked(old @ledger.lists)
+      and @ledger.last_change == old @ledger.last_change
+  }
   // Only a batch's own handover and answer can mark somebody as accepted, or as due for a retry.
   claim every pub method except [hand_over, settle, remove] { @has_only_given_up(old self) }
   // Each lane goes at the pace that's saved, and only its own batches change that.
@@ -134,6 +138,7 @@ fn record(edit saved: Ledger, edit unsaved: List<u8>, take entry: Entry) {
 fn Dispatcher.set_status(edit self, id: Str, position: Size, take status: Status) {
   proved require not @is_lined_up(id, position)
   proved require not (status.is_settled() and @is_out(id, position))
+  proved require @agrees_with_lists(id, position, status)
   claim identical(@lanes, old @lanes)
   claim @changes_only(old self, id, position) and @recipient(id, position)?.status == status
 
@@ -151,6 +156,10 @@ fn Dispatcher.note_progress(edit self, id: Str) {
 
 // Those who are in line stay there, and fail at their turn if a list rules them out then.
 pub fn Dispatcher.change_lists(edit self, take change: Change) {
+  claim @ledger.lists.has_applied(old @ledger.lists, change, change.mailboxes.size)
+  claim old @ledger.last_change < change.number == @ledger.last_change
+  claim identical(@ledger.mails, old @ledger.mails) and identical(@lanes, old @lanes)
+
   record(edit @ledger, edit @unsaved, :changed(change))
 }
 
@@ -223,6 +232,10 @@ fn Dispatcher.put_in_lane(edit self, domain: Str, id: Str, position: Size, now: 
   proved require @recipient(id, position) is some(each) and address.domain(each.address) == domain
   proved require not @is_out(id, position)
   claim identical(@ledger, old @ledger) and @recipient(id, position)?.status is some(:waiting(_, _))
+  claim every other: Text, mailbox: Text {
+    @busy_with(other, mailbox) == (old self).busy_with(other, mailbox)
+  }
+
   claim every other: Text, at: Size {
     @is_out(other, at) == (old self).is_out(other, at)
       and @is_lined_up(other, at)
@@ -482,6 +495,9 @@ pub fn Dispatcher.settle(edit self, batch: Batch, outcome: Outcome, now: Moment)
         or is_unknown_in(mailbox, batch, outcome, batch.picks.size))
   }
 
+  // Nobody who is still in a batch is blocked by this one.
+  claim @has_blocked_nobody_busy(old self)
+
   // Each recipient gets their own answer, and nobody else is affected.
   claim every index in 0..batch.picks.size { @has_recorded(batch, outcome, index) }
   claim @changes_only_picks(old self, batch)
@@ -491,6 +507,7 @@ pub fn Dispatcher.settle(edit self, batch: Batch, outcome: Outcome, now: Moment)
 
   for index, pick in batch.picks {
     invariant @keeps_paces(old self) and @keeps_messages(old self)
+    invariant @has_blocked_nobody_busy(old self)
     invariant every done in 0..index { @has_recorded(batch, outcome, done) }
     invariant every mailbox: Text {
       @ledger.lists.blocked.has(mailbox)
@@ -526,7 +543,7 @@ fn Dispatcher.finish_batch(edit self, batch: Batch, outcome: Outcome, now: Momen
 fn Dispatcher.apply_answer(edit self, batch: Batch, pick: Pick, answer: Answer, now: Moment) {
   claim @keeps_places(old self) and @changes_only(old self, batch.id, pick.position)
   claim @recipient(batch.id, pick.position) is some(each) and is_status_for(each.status, answer)
-  claim (old self).is_out(batch.id, pick.position)
+  claim (old self).is_out(batch.id, pick.position) and @has_blocked_nobody_busy(old self)
   claim every id: Text, at: Size {
     @is_out(id, at) == ((old self).is_out(id, at) and not (id == batch.id and at == pick.position))
   }
@@ -581,6 +598,7 @@ fn Dispatcher.release(edit self, domain: Str, id: Str, pick: Pick) {
   }
 
   claim every other: Text { @busy_with(other, address.mailbox(pick.address)) is none }
+  claim @has_blocked_nobody_busy(old self)
 
   @lanes[domain].release(id, pick)
   prove every other: Text {
@@ -645,6 +663,10 @@ fn Dispatcher.expire_recipient(edit self, id: Str, position: Size, now: Moment) 
 
   why = queue.trouble else if last_answer.is_empty() { "its turn never came" } else { last_answer }
   failure = @ledger.lists.failure(message.kind, message.recipients[position].address)
+  prove every other: Text, at: Size {
+    (other == id and at == position) or @is_placed(other, at) == (old self).is_placed(other, at)
+  }
+
   @set_status(id, position, failure else :failed(:expired, why))
   @reschedule(domain, now)
 }

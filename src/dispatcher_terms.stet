@@ -87,6 +87,30 @@ pub spec fn is_unknown_in(mailbox: Text, batch: Batch, outcome: Outcome, count: 
   }
 }
 
+// Whether each mailbox that's in a batch was in one before, and hasn't been blocked since.
+pub spec fn Dispatcher.has_blocked_nobody_busy(self, before: Dispatcher) -> Bool {
+  every domain: Text, mailbox: Text {
+    if @busy_with(domain, mailbox) is not none {
+      before.busy_with(domain, mailbox) is not none
+        and @ledger.lists.blocked.has(mailbox) == before.ledger.lists.blocked.has(mailbox)
+    }
+  }
+}
+
+// A failure may only be put down to a list that has the recipient, and with its reason.
+// Unsubscribing only fails a newsletter, and only for somebody who isn't blocked.
+spec fn Dispatcher.agrees_with_lists(self, id: Text, position: Size, status: Status) -> Bool {
+  each = @recipient(id, position) else return true
+  mailbox = address.mailbox(each.address)
+  match status {
+    :failed(:blocked, reason) => @ledger.lists.blocked.get(mailbox) == reason
+    :failed(:unsubscribed, reason) => @ledger.lists.unsubscribed.get(mailbox) == reason
+      and @ledger.mails[id].kind is :newsletter
+      and not @ledger.lists.blocked.has(mailbox)
+    else => true
+  }
+}
+
 // Whether this recipient's status is all that differs among the messages.
 spec fn Dispatcher.changes_only(self, before: Dispatcher, id: Text, position: Size) -> Bool {
   before.recipient(id, position) is some(was)

@@ -28,6 +28,33 @@ pub fn Lists.named(self, list: ListName) -> read Map<Text, Text> {
   }
 }
 
+// Why the mailbox is on this list, if it is.
+pub spec fn Lists.reason(self, list: ListName, mailbox: Text) -> Text? {
+  if list is :blocked { @blocked.get(mailbox) } else { @unsubscribed.get(mailbox) }
+}
+
+// Whether the change has been made for its first `count` mailboxes, and nothing else differs.
+pub spec fn Lists.has_applied(self, before: Lists, change: Change, count: Int) -> Bool {
+  every list: ListName, mailbox: Text {
+    (was, now) = (before.reason(list, mailbox), @reason(list, mailbox))
+    is_named = any at, each in change.mailboxes { at < count and each == mailbox }
+    if list == change.list and is_named {
+      match change.action {
+        :add(reason) => if was is none { now == reason } else { now == was }
+        :remove => now is none
+      }
+    } else {
+      now == was
+    }
+  }
+}
+
+// Whether all that has happened is that more mailboxes have been blocked.
+pub spec fn Lists.has_only_blocked(self, before: Lists) -> Bool {
+  identical(@unsubscribed, before.unsubscribed)
+    and every mailbox, reason in before.blocked { @blocked.get(mailbox) == reason }
+}
+
 pub fn Lists.rules_out(self, kind: Kind, mailbox: Str) -> Bool {
   @blocked.has(mailbox) or (kind is :newsletter and @unsubscribed.has(mailbox))
 }
@@ -58,7 +85,11 @@ fn Lists.remove(edit self, list: ListName, mailbox: Str) {
 }
 
 pub fn Lists.apply(edit self, change: Change) {
-  for mailbox in change.mailboxes {
+  claim @has_applied(old self, change, change.mailboxes.size)
+
+  for done, mailbox in change.mailboxes {
+    invariant @has_applied(old self, change, done)
+
     match change.action {
       :add(reason) => @add(change.list, mailbox, reason)
       :remove => @remove(change.list, mailbox)

@@ -21,17 +21,20 @@ pub data Arrival { id: Text, envelope: Envelope }
 
 pub type Desk { dispatcher: Dispatcher, journal: wal.BlockingLog, pending: Changes }
   claim @dispatcher.has_lost_nobody()
-  claim every method except [settle] {
-    @has_new_change(old self) or identical(@dispatcher.ledger.lists, old @dispatcher.ledger.lists)
-  }
-  // Each change is saved before its caller goes on.
-  claim every method {
+  claim every method except [settle] { @has_new_change(old self) or @keeps_lists(old self) }
+  // Each change is saved before its caller goes on. Only the other methods call `catch_up`.
+  claim every method except [catch_up] {
     if succeeds { @dispatcher.unsaved.is_empty() }
   }
 
 // Whether a command's change has been applied since then.
 spec fn Desk.has_new_change(self, before: Desk) -> Bool {
   @dispatcher.ledger.last_change > before.dispatcher.ledger.last_change
+}
+
+spec fn Desk.keeps_lists(self, before: Desk) -> Bool {
+  @dispatcher.ledger.last_change == before.dispatcher.ledger.last_change
+    and identical(@dispatcher.ledger.lists, before.dispatcher.ledger.lists)
 }
 
 pub shared port Office = Desk {
@@ -118,10 +121,21 @@ fn Desk.save(edit self) {
 
 // A large change takes a while, so this looks again until it finds that there's none left.
 fn Desk.catch_up(edit self) {
+  claim if succeeds {
+    last Changes.after(_, @dispatcher.ledger.last_change) returned []
+  }
+
   loop {
+    invariant @has_new_change(old self) or @keeps_lists(old self)
+
     missed = @pending.after(@dispatcher.ledger.last_change)
     if missed.is_empty() { return }
-    for change in take missed { @dispatcher.change_lists(change) }
+    for change in take missed {
+      invariant @has_new_change(old self) or @keeps_lists(old self)
+
+      @dispatcher.change_lists(change)
+    }
+
     @save()
   }
 }
@@ -138,6 +152,8 @@ fn Desk.next_time(self) -> Moment? { @dispatcher.next_time() }
 
 // The messages are admitted together, so that a receipt among them goes ahead of a newsletter.
 fn Desk.admit(edit self, arrivals: [Arrival]) fails error.Error | io.Error {
+  claim before Dispatcher.admit(_, _, _, _) { Desk.catch_up returned _ }
+
   @catch_up()
   now = Clock.now()
   for arrival in arrivals { @dispatcher.admit(arrival.id, arrival.envelope, now) }
@@ -148,6 +164,8 @@ fn Desk.admit(edit self, arrivals: [Arrival]) fails error.Error | io.Error {
 // After a crash, the batch's recipients are simply waiting again. Those whom a list ruled out are
 // saved as failed, so that they stay failed if they leave the list.
 fn Desk.next_batch(edit self) -> Batch? fails error.Error | io.Error {
+  claim before Dispatcher.next_batch(_, _) { Desk.catch_up returned _ }
+
   @catch_up()
   batch = @dispatcher.next_batch(Clock.now())
   @save()
@@ -167,6 +185,8 @@ fn Desk.settle(edit self, batch: Batch, outcome: Outcome) fails error.Error | io
       == ((old @dispatcher).ledger.lists.blocked.has(mailbox)
         or dispatcher.is_unknown_in(mailbox, batch, outcome, batch.picks.size))
   }
+
+  claim before Dispatcher.settle(_, _, _, _) { Desk.catch_up returned _ }
 
   @catch_up()
   @dispatcher.settle(batch, outcome, Clock.now())
