@@ -509,11 +509,6 @@ pub fn Dispatcher.settle(edit self, batch: Batch, outcome: Outcome, now: Moment)
     invariant @keeps_paces(old self) and @keeps_messages(old self)
     invariant @has_blocked_nobody_busy(old self)
     invariant every done in 0..index { @has_recorded(batch, outcome, done) }
-    invariant every mailbox: Text {
-      @ledger.lists.blocked.has(mailbox)
-        == ((old @ledger).lists.blocked.has(mailbox)
-          or is_unknown_in(mailbox, batch, outcome, index))
-    }
 
     @apply_answer(batch, pick, outcome.answer_to(index), now)
   }

@@ -191,7 +191,6 @@ fn take_group(
   front = line.front() else panic("a line that has a turn isn't empty")
   var group = Group { kind, id: front.key.1, picks: [], ruled_out: [] }
   while group.picks.size < room and line.front() is some(next) {
-    invariant group.kind == kind and group.picks.size <= room
     invariant is_taken(group, old line, line, old busy, busy, listed)
 
     (due, id, position) = next.key

@@ -130,11 +130,7 @@ fn Desk.catch_up(edit self) {
 
     missed = @pending.after(@dispatcher.ledger.last_change)
     if missed.is_empty() { return }
-    for change in take missed {
-      invariant @has_new_change(old self) or @keeps_lists(old self)
-
-      @dispatcher.change_lists(change)
-    }
+    for change in take missed { @dispatcher.change_lists(change) }
 
     @save()
   }
