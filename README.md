@@ -2,8 +2,9 @@
 
 An outgoing mail relay. It groups recipients by domain, reuses up to three connections to each, and
 tracks every address separately. "Try later" slows that domain down, and "no such person" puts the
-address on a blocked list. Receipts go ahead of newsletters. Once a message's last recipient is
-settled, or after five days, its sender is mailed one report of whoever it didn't reach.
+address on a blocked list. Receipts go ahead of newsletters, and unsubscribed addresses get no
+newsletters. Once a message's last recipient is settled, or after five days, its sender is mailed
+one report of whoever it didn't reach.
 
 ## Running it
 
@@ -26,6 +27,7 @@ to its MX servers, which are looked up at `resolver` over TCP and have to have p
       --to ann@example.org --to bo@example.org receipt.eml
     relay --spool spool status
     relay --spool spool run --config relay.json --until-empty
+    relay --spool spool block --reason "old bounce list" cy@example.org
     relay --spool spool blocked
 
 | Command | What it does |
@@ -33,7 +35,9 @@ to its MX servers, which are looked up at `resolver` over TCP and have to have p
 | `submit` | Queues a `receipt` or a `newsletter`, from a file or standard input, and prints its id. `--to-file` takes a list with an address on each line. The worker needn't be running |
 | `run` | Sends mail and logs each answer, until SIGTERM or Ctrl-C, or with `--until-empty` until none is left. It exits with 1 if it can't write to the spool, and carries on from there when it's restarted |
 | `status` | Shows how many recipients are waiting at each domain, and the pace that was learned |
-| `blocked` | Lists the blocked addresses, each with the refusal that blocked it |
+| `blocked`, `unsubscribed` | List those addresses, each with its reason, or the refusal that blocked it |
+| `block`, `unsubscribe` | Put addresses on that list, with `--reason TEXT` or else "by hand". They create a missing spool |
+| `unblock`, `resubscribe` | Take addresses off that list, and name any that weren't on it on standard error |
 
 If a server may have taken a message but its answer was lost, the message is **not** sent again, and
 the report says so. A report that can't be delivered is kept in spool/undelivered. TLS is used when
@@ -46,6 +50,24 @@ addresses pass one that's waiting for it.
 
 Nothing but the relay may change the contents of the spool's files. A message's file doesn't record
 its length, so if something cuts it short after its envelope, the rest is sent as if it were whole.
+
+## The two lists
+
+A blocked address gets nothing. An unsubscribed one gets no newsletters, but still gets receipts and
+reports. Changing one list never changes the other. The report names whoever a list ruled out, with
+the reason, and somebody on both is named as blocked.
+
+The four commands take addresses as arguments, from `--file PATH` with one on each line, or both. A
+reason has up to 200 bytes, and can't be blank or have a control character. An address that's
+already on the list keeps its reason, even if a server then refuses it.
+
+They work with or without a worker, and several may run at once. Each takes effect whole or not at
+all. Once it has exited with 0, its change survives a power cut, and every batch that starts obeys
+it, even for mail that was already queued. A batch that has started isn't interrupted, but its
+retries obey the lists. Taking an address off a list doesn't revive a delivery that has failed.
+
+A spool from before these commands works as it is, but restart its worker before you use them. An
+older worker doesn't see their changes, and can't open the spool once a new one has applied any.
 
 ## What a refusal means
 
@@ -93,10 +115,20 @@ it hands out for sending. They say what can't go wrong there, and not that mail 
 - A message's last line is only sent after a handover has been recorded, and a restart retries
   nobody who's recorded as handed over. That the handover lists the right people is only tested.
 
-**The blocked list.**
-- No batch has a blocked address, and no address is blocked while it's on its way in another batch.
-- Recording a batch's answers blocks each address whose answer is "no such person", and no other.
-  Nothing else changes the list, and no address leaves it.
+**The lists.**
+- No batch is handed out with an address that the ledger has as blocked, and no newsletter's with
+  one that it has as unsubscribed. No refusal blocks an address that's on its way in another batch.
+- A recipient only fails as blocked or unsubscribed if they're on that list, and with its reason.
+  Nobody fails as unsubscribed for a receipt, or while they're blocked.
+- Applying a command's change puts just its addresses on its list, or takes them off. It leaves
+  earlier reasons, the other list and every recipient's status alone. A change is only applied if
+  its number is higher than that of each one before it.
+- Before the worker takes in submitted mail, hands out a batch or records its answers, it applies
+  new changes until it finds none. That the commands number and save them rightly, that the worker
+  finds them all, and what the listings print, are only tested.
+- Recording a batch's answers blocks each address whose answer is "no such person", and no other. It
+  leaves earlier reasons and the unsubscribed list alone. Nothing else changes the lists, apart
+  from a command's change.
 - "No such person" only comes from a 5xx that was read as the reply to that address. Every such
   reply leads to it, unless it's read as "too many" or as something else's fault. A 550 with the
   status code 5.1.1 is never put down to something else. Reading the other codes and the words
@@ -133,8 +165,8 @@ it hands out for sending. They say what can't go wrong there, and not that mail 
   none for anyone else. Quoting the subject, and encoding the text as a mail, are only tested.
 
 **Saving.** Each change to the ledger is appended to the journal before the task that made it goes
-on. The exceptions are failures that are found at a restart or as a batch is made, which are saved
-with the next change. Reading the journal back is only tested.
+on. The exceptions are failures that are found at a restart, which are saved with the next change.
+Reading the journal back is only tested.
 
 ## What's checked as it runs
 
@@ -143,7 +175,7 @@ A slip in these would stop the relay, and wouldn't send a second copy:
 - A batch is only handed over or answered while it's out, and each of its recipients is answered
   once.
 - Somebody who was handed the message only goes back in line after a "try later" or a split.
-- Each entry keeps the ledger's rules.
+- Each entry keeps the ledger's rules, one of which is that a change to a list is a new one.
 
 ## What's only tested
 
@@ -153,25 +185,30 @@ addresses, the spool's files, DNS, TLS, the reuse of connections, and how close 
 comes to a domain's limit.
 
 - src/rules.tests checks the queue's rules in NOTES.md against generated orders of events, with
-  handovers, restarts, expiry, reports and hanging domains. No mail may wait there without a reason.
+  handovers, restarts, expiry, reports, hanging domains and changes to the lists. No mail may wait
+  there without a reason.
+- src/by_hand.tests interrupts the commands at each step, and runs two at once. src/lists.tests runs
+  them beside a worker, and on a spool that an earlier build left.
 - src/session.tests and src/refusals.tests draw refusals, their order, and limits on recipients.
 - src/crashes.tests kills the program, cuts its power and breaks its disk as it works.
 - src/office.tests cuts the power and breaks the disk while the journal is being compacted.
 - test/load.py sends to 100,000 recipients over real sockets, with a kill partway.
+- test/lists.py blocks a million addresses, and unsubscribes twenty at once, during a newsletter.
 - test/refusals.py sends to 20,000 at a domain that takes 50 on a message and has full mailboxes,
   and again when it also refuses any finished message for more than 20.
 - test/tls.py and test/hang_up.py have servers that refuse around the handshake and during the body.
 
-By hand, on loopback, one newsletter to a million recipients took 13 s and 360 MB. The relay hasn't
-been tried against a real resolver or a real provider.
+By hand, on loopback, one newsletter to a million recipients took 17 s and 360 MB, or 17 s and
+470 MB with another million on the blocked list. Blocking, listing or unblocking that million took
+under a second each. The relay hasn't been tried against a real resolver or a real provider.
 
 ## The code
 
 | Files in src/ | What they have |
 |-|-|
-| mail, ledger | Where each recipient stands, and the blocked list |
+| mail, lists, ledger | Where each recipient stands, and the two lists |
 | answer, pace, line, lane, agenda, dispatcher | What a reply means, and what goes next. These do no I/O |
 | dispatcher_terms | The terms that the dispatcher's claims are written in |
-| office, spool, clerk, report | The journal, the files and the reports |
+| office, spool, changes, clerk, report | The journal, the files and the reports |
 | courier, session, pool, routing, dns | The sending |
-| main, submit, worker, status, config | The commands |
+| main, submit, by_hand, worker, status, config | The commands |
