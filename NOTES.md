@@ -1,7 +1,9 @@
 # Notes
 
 ## Open questions
-None.
+- The backup is to get a batch whose connection breaks "while the batch is being sent". If that
+  happens after the message's last line, the domain may have it, so rule 1 wins: those recipients
+  aren't offered to the backup, and are reported as unconfirmed. Would you rather risk a second copy?
 
 ## Rules that must always hold
 1. Nobody gets a message twice: a retry goes only to recipients who haven't accepted it.
@@ -28,6 +30,9 @@ None.
     as made when its batch ends. A command takes effect whole or not at all, and once it has exited
     with 0, no crash or restart loses its change or applies it again.
 12. A change to a list interrupts no batch, and revives no delivery that has failed.
+13. While the backup takes mail, no mail waits for a retry just because its domain's servers can't
+    be reached. Every batch tries those first, and the backup gets one try at it.
+14. The backup is never a way round a domain's refusal.
 
 ## Other rules
 - Addresses are ASCII and have a domain name. They're compared without regard to case, and one
@@ -50,8 +55,19 @@ None.
 - A restart keeps a domain's pace, but not the wait that it was in, so its first batch goes at once.
 - Greylisting and a mailbox's temporary trouble (4.2.x) only take a domain off full speed, whether
   the reply is to the address or to the message. A 4.2.x to MAIL isn't a mailbox's trouble.
-- A domain that can't be reached is left for 2 s, doubling up to 30 minutes. Its mail keeps its
-  place. A refusal before MAIL, even a 5xx, counts as that and as a "try later".
+- A domain that can't be reached, even through the backup, is left for 2 s, doubling up to 30
+  minutes. Its mail keeps its place, and sits that out even if the backup comes back sooner. A
+  refusal before MAIL, even a 5xx, counts as that and as a "try later".
+- A batch isn't offered to the backup if any of its domain's servers turned it away, whatever became
+  of the others. Nor if the connection broke after a refusal of EHLO or MAIL, or partway through any
+  refusal. It then ends as it would have with no backup.
+- A server that talks nonsense before MAIL counts as one that can't be reached. From MAIL on, a reply
+  that can't be read is a "try later", and the batch isn't offered to the backup.
+- Somebody whom the domain put off as "too many" isn't offered to the backup with that batch. They go
+  again at once if the backup takes the message for somebody else in it, or splits it.
+- The backup's connections are reused, by any domain. It gets TLS as any server does, and replacing
+  an idle connection or going without TLS is still its one try. A relay that's stopping doesn't turn
+  to it. `"backup": null` is the same as having none.
 - If a server offers TLS and it fails, the batch goes in the clear on a new connection. A 530 there
   is a "try later", and that connection is only reused while it delivers mail. A 421 to STARTTLS, or
   a refusal that comes over TLS, isn't a failure of TLS.
@@ -71,7 +87,7 @@ None.
   off between two of those still gets the message. The report gives the list and the reason as they
   were when the delivery failed.
 - A batch starts before its connection is made, and it's still the same batch if it moves on to
-  another connection or server before any has answered for its recipients.
+  another connection or server before any has answered for its recipients, or to the backup.
 - `--file` may be given more than once. `unblock` and `resubscribe` name an address that wasn't on
   their list once, in lower case.
 - If a file in changes/ is damaged or can't be read, the worker and the commands that read the lists
