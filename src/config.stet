@@ -15,14 +15,16 @@ fn is_hostname(name: Str) -> Bool {
 
 pub data Config {
   hostname: Hostname,
-  resolver: settings.Peer,           // the DNS server to ask for MX records
+  resolver: settings.Peer,  // the DNS server to ask for MX records
   routes: Map<Text, settings.Peer>,  // These domains go to the given server, whatever DNS says.
+  backup: settings.Peer?,  // It's offered the mail that a domain's own servers fail to take.
 }
 
 data ConfigFile is Json {
   hostname: Hostname,
   resolver: system.Setting,
   routes: Map<Text, system.Setting> = Map(),
+  backup: system.Setting?,
 }
 
 // Call this inside `settings.load`.
@@ -37,5 +39,9 @@ pub fn read(file: Path) -> Config {
       else fail settings.invalid("routes", "the server for {domain} must be HOST:PORT")
   }
 
-  Config { hostname: written.hostname, resolver, routes }
+  backup = written.backup.map(server => {
+    settings.parse_peer(server) else fail settings.invalid("backup", "must be HOST:PORT")
+  })
+
+  Config { hostname: written.hostname, resolver, routes, backup }
 }

@@ -14,7 +14,7 @@ const poll_interval = 200ms
 const shutdown_grace = 30s
 
 pub data Options {
-  config: cli.File,   // a JSON file with the host name, resolver and routes
+  config: cli.File,   // a JSON file with the host name, resolver, routes and backup
   until_empty: Bool,  // exit once no mail is left
 }
 
