@@ -1,4 +1,5 @@
-// Takes batches to their domains' servers, one after another.
+// Takes batches to their domains' servers, or else to the backup, one after another.
+import settings
 import smtp
 import tasks
 import ./answer { Answer }
@@ -9,6 +10,9 @@ import ./pool { Pool }
 import ./routing { Server }
 import ./session { Letter, Session }
 import ./spool { Spool }
+
+// The pool keeps the backup's connections under this name, which can't be a domain's.
+const backup_name = "the backup"
 
 // Runs until the task is canceled. It fails if the spool can't be read or written.
 pub fn run(files: Spool, setup: Config) {
@@ -32,22 +36,59 @@ fn deliver(batch: Batch, files: Spool, setup: Config) -> Outcome {
 
   letter = Letter { sender: batch.sender, to: batch.picks.map(pick => pick.address), stored }
 
-  // A server may close an idle connection at any time, so that's not held against the domain.
-  while Pool.borrow(batch.domain) is some(idle) {
-    var reused = take idle
-    reused.begin(letter)
-    outcome = send(edit reused, batch, letter)
-    if outcome is :answered(_) {
-      pool.keep(batch.domain, reused)
-      return outcome
+  outcome = send_to_domain(batch, letter, setup)
+  backup = setup.backup else return outcome
+  :unreachable(why) = outcome else return outcome
+  if tasks.is_canceled() { return outcome }
+
+  Log.line("{batch.domain}: using the backup: {why}")
+  match send_to_backup(backup, batch, letter, setup.hostname) {
+    :answered(answers) => :answered(answers)
+    :unreachable(trouble) | :turned_away(trouble) => {
+      Log.line("{batch.domain}: the backup failed too: {trouble}")
+      outcome
     }
   }
+}
 
+fn send_to_domain(batch: Batch, letter: Letter, setup: Config) -> Outcome {
+  claim if succeeds and blocks_somebody(result) { Session.send returned result }
+
+  if send_on_idle(batch.domain, batch, letter) is some(outcome) { return outcome }
   match routing.find(batch.domain, setup) {
     :servers(servers) => send_to_first_willing(servers, batch, letter, setup.hostname)
     :nowhere(why) => same_answer(batch, :refused(why))
     :unknown(why) => :unreachable(why)
   }
+}
+
+fn send_to_backup(
+  peer: settings.Peer,
+  batch: Batch,
+  letter: Letter,
+  hostname: Hostname,
+) -> Outcome {
+  claim if succeeds and blocks_somebody(result) { Session.send returned result }
+
+  send_on_idle(backup_name, batch, letter)
+    else send_to(backup_name, :routed(peer), batch, letter, hostname)
+}
+
+// A server may close an idle connection at any time, so that's not held against it.
+fn send_on_idle(destination: Str, batch: Batch, letter: Letter) -> Outcome? {
+  claim if succeeds and result is some(outcome) { Session.send returned outcome }
+
+  while Pool.borrow(destination) is some(idle) {
+    var reused = take idle
+    reused.begin(letter)
+    outcome = send(edit reused, batch, letter)
+    if outcome is :answered(_) {
+      pool.keep(destination, reused)
+      return outcome
+    }
+  }
+
+  none
 }
 
 fn send_to_first_willing(
@@ -60,10 +101,10 @@ fn send_to_first_willing(
 
   var trouble: Outcome? = none
   for server in servers {
-    outcome = send_to(server, batch, letter, hostname)
+    outcome = send_to(batch.domain, server, batch, letter, hostname)
     if outcome is :answered(_) { return outcome }
 
-    // A refusal says more about the domain than a backup server that's down.
+    // A refusal says more about the domain than another of its servers that's down.
     if trouble is not some(:turned_away(_)) { trouble = outcome }
   }
 
@@ -72,6 +113,7 @@ fn send_to_first_willing(
 
 // Uses TLS if the server offers it, and goes without if that turns out to be broken.
 fn send_to(
+  destination: Str,
   server: Server,
   batch: Batch,
   letter: Letter,
@@ -87,10 +129,10 @@ fn send_to(
   outcome = send(edit fresh, batch, letter)
   if fresh.has_failed_at_tls() {
     fresh.quit()
-    return send_to(server, batch, letter, hostname, :never)
+    return send_to(destination, server, batch, letter, hostname, :never)
   }
 
-  pool.keep(batch.domain, fresh)
+  pool.keep(destination, fresh)
   outcome
 }
 

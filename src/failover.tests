@@ -1,15 +1,37 @@
 // The backup server, as the relay's users see it.
-import server/scenarios { run_command, write_file }
-import ./fake_server { FakeServers, Servers }
-import ./scene { run_worker, with_relay }
+import tasks
+import server/scenarios { becomes_true, run_command, wait, write_file }
+import ./fake_server { Action, Delivery, FakeServers, Servers, delivered_to, reports }
+import ./scene { listen, run_worker, send_everything, start_worker, submit, with_relay }
 
 with scenarios, Servers = FakeServers.new()
 
-fn write_config(fields: Str) {
-  write_file(
-    "relay.json",
-    "\{\"hostname\": \"relay.home.test\", \"resolver\": \"127.0.0.1:1\", {fields}}\n",
-  )
+const domain_up = 2525
+const backup_up = 2600
+
+// Nothing listens at these, unless a test does.
+const domain_down = 2526
+const backup_down = 2601
+
+fn write_config(fields: Str, resolver: Int = 1) {
+  start = "\"hostname\": \"relay.home.test\", \"resolver\": \"127.0.0.1:{resolver}\""
+  write_file("relay.json", "\{{start}, {fields}}\n")
+}
+
+// The arguments are ports. `domain` is that of a.test's server.
+fn configure(domain: Int, backup: Int = backup_up, resolver: Int = 53) {
+  routes = "\"a.test\": \"127.0.0.1:{domain}\", \"home.test\": \"127.0.0.1:{domain_up}\""
+  write_config("\"backup\": \"127.0.0.1:{backup}\", \"routes\": \{{routes}}", resolver)
+}
+
+fn status() -> Text { run_command("--spool spool status").stdout }
+fn blocked() -> Text { run_command("--spool spool blocked").stdout }
+
+// A domain that's been slowed would have a line of its own.
+const idle_at_full_speed = "messages: 0 new, 0 queued\n"
+
+fn backup_lines(log: Str) -> List<Text> {
+  log.lines().filter(line => line.contains("using the backup")).map(line => Text(line))
 }
 
 test "the config may name a backup" {
@@ -33,5 +55,196 @@ test "a backup that isn't HOST:PORT is named, and the worker doesn't start" {
     write_config("\"backup\": {value}")
     ran = run_command("{run_worker} --until-empty")
     expect ran.exit_code == 1 and ran.stdout == "" and ran.stderr.contains("backup")
+  })
+}
+
+test "a domain that's down gets its mail through the backup, and directly once it's up" {
+  with_relay(() => {
+    configure(domain_down)
+    readers = List.filled_by(1000, number => "user{number}@a.test")
+    _ = submit("newsletter", "News", readers.map(each => each[..]))
+    worker = start_worker()
+    expect becomes_true(1s, () => delivered_to().size == 1000)
+    wait(1s)
+    expect delivered_to().sorted() == readers.sorted() and status() == idle_at_full_speed
+    expect Servers.deliveries()
+      .all(each => each.sender == "shop@home.test" and each.text == "Subject: News\n\nHi there.\n")
+    expect Servers.times_heard("backup .") == 10 and Servers.times_heard("backup greeting") == 3
+
+    line = Text(`"a.test": using the backup: "connection refused"`)
+    expect backup_lines(worker.stderr()) == List.filled(10, line)
+
+    listener = listen(domain_down)
+    tasks.cancel_when(
+      () => {
+        _ = submit("receipt", "Paid", ["ann@a.test"])
+        expect becomes_true(1s, () => delivered_to().has("ann@a.test"))
+      },
+      () => fake_server.serve(listener),
+    )
+
+    expect Servers.times_heard(".") == 1 and not Servers.offered_to_backup().has("ann@a.test")
+  })
+}
+
+test "a server that hangs up or says nothing before MAIL can't be reached" {
+  with_relay(() => {
+    configure(domain_up)
+    Servers.script(
+      each("greeting", "EHLO"),
+      each(Action.drop, Action.slowly(1h), Action.say("what?")),
+    )
+    _ = submit("receipt", "Paid", ["ann@a.test"])
+    send_everything()
+    expect delivered_to() == ["ann@a.test"] and Servers.times_heard("backup .") == 1
+    expect Servers.times_heard("greeting") == 1 and status() == idle_at_full_speed
+  })
+}
+
+test "a refusal from the domain stands, and slows it" {
+  with_relay(() => {
+    configure(domain_up)
+    (point, reply) = each(
+      ("greeting", "421 4.7.0 Too busy"),
+      ("greeting", "554 No service"),
+      ("RCPT ann@a.test", "451 4.7.0 Later"),
+      (each("MAIL shop@home.test", "DATA", "."), "421 4.7.0 Closing"),
+    )
+
+    Servers.script(point, :say(reply))
+    _ = submit("receipt", "Paid", ["ann@a.test"])
+    worker = start_worker()
+    wait(4s)
+    expect delivered_to().is_empty() and status().contains("one per 10ms")
+    expect becomes_true(1m, () => delivered_to() == ["ann@a.test"])
+    expect Servers.times_heard("backup greeting") == 0 and backup_lines(worker.stderr()).is_empty()
+  })
+}
+
+test "the backup's answers count as the domain's" {
+  with_relay(() => {
+    configure(domain_down)
+    Servers.script("backup RCPT ann@a.test", :say("550 5.1.1 No such user"))
+    Servers.script("backup RCPT bo@a.test", :say("451 4.7.0 Later"))
+    _ = submit("receipt", "Paid", ["ann@a.test", "bo@a.test"])
+    _ = start_worker()
+    wait(59s)
+    expect blocked() == "ann@a.test 550 5.1.1 No such user\n" and status().contains("one per 10ms")
+    expect delivered_to().is_empty()
+    expect becomes_true(2s, () => delivered_to().has("bo@a.test"))
+    expect Servers.offered_to_backup() == ["ann@a.test", "bo@a.test", "bo@a.test"]
+  })
+}
+
+test "mail waits while neither server can be reached, and goes once either can" {
+  with_relay(() => {
+    configure(domain_down, backup_down)
+    _ = submit("receipt", "Paid", ["ann@a.test"])
+    worker = start_worker()
+    wait(5s)
+    expect status().contains("1 queued") and status().contains("full")
+    expect backup_lines(worker.stderr()).size == 2  // It was tried at once, and after 2 s.
+
+    listener = listen(each(domain_down, backup_down))
+    tasks.cancel_when(
+      () => {
+        expect becomes_true(2s, () => delivered_to() == ["ann@a.test"])
+      },
+      () => fake_server.serve(listener),
+    )
+  })
+}
+
+test "a backup that turns the relay away doesn't slow the domain" {
+  with_relay(() => {
+    configure(domain_down)
+    reply = each("554 No service", "421 4.7.0 Too busy")
+    for _ in 0..2 { Servers.script("backup greeting", :say(reply)) }
+    _ = submit("receipt", "Paid", ["ann@a.test"])
+    worker = start_worker()
+    wait(5s)
+    expect status().contains("1 queued") and status().contains("full")
+    expect Servers.times_heard("backup greeting") == 2 and worker.stderr().contains(reply)
+    expect becomes_true(2s, () => delivered_to() == ["ann@a.test"])
+  })
+}
+
+test "the backup gets mail whose servers can't be looked up, or have private addresses" {
+  with_relay(() => {
+    (to, resolver) = each(("di@b.test", 1), ("di@broken.test", 53), ("di@private.test", 53))
+    configure(domain_up, resolver: resolver)
+    _ = submit("receipt", "Paid", [to])
+    _ = start_worker()
+    expect becomes_true(1s, () => delivered_to() == [to] and Servers.offered_to_backup() == [to])
+  })
+}
+
+test "mail for a domain that doesn't exist, or takes none, fails at once" {
+  with_relay(() => {
+    configure(domain_up)
+    _ = submit("receipt", "Paid", [each("di@b.test", "di@null.test")])
+    _ = start_worker()
+    expect becomes_true(1s, () => reports().size == 1)
+    expect Servers.times_heard("backup greeting") == 0
+  })
+}
+
+test "a report goes to the backup too, with no sender" {
+  with_relay(() => {
+    write_config(`"backup": "127.0.0.1:2600"`)
+    Servers.script("backup RCPT ann@a.test", :say("550 5.1.1 No such user"))
+    _ = submit("receipt", "Paid", ["ann@a.test"])
+    send_everything()
+    expect reports() is [Delivery { to: "shop@home.test", .. }]
+    expect Servers.times_heard("backup MAIL ") == 1
+
+    // The two domains shared a connection.
+    expect Servers.times_heard("backup greeting") == 1
+  })
+}
+
+test "an idle connection that was closed isn't a failure, at the domain or at the backup" {
+  with_relay(() => {
+    (port, prefix) = each((domain_up, ""), (domain_down, "backup "))
+    configure(port)
+    Servers.script("{prefix}RSET", each(Action.drop, Action.say("421 idle")))
+    _ = submit("receipt", "Paid", ["ann@a.test"])
+    _ = start_worker()
+    wait(10s)
+    _ = submit("receipt", "Paid", ["bo@a.test"])
+    expect becomes_true(1s, () => delivered_to() == ["ann@a.test", "bo@a.test"])
+    expect Servers.times_heard("{prefix}greeting") == 2 and Servers.times_heard("{prefix}.") == 2
+  })
+}
+
+test "failed TLS is tried in the clear, at the domain and at the backup" {
+  with_relay(() => {
+    (port, prefix) = each((domain_up, ""), (domain_down, "backup "))
+    configure(port)
+    for _ in 0..2 {
+      Servers.script("{prefix}EHLO", :say("250-hello\r\n250 STARTTLS"))
+    }
+
+    Servers.script(
+      "{prefix}STARTTLS",
+      each(Action.say("454 not now"), Action.say("220 go"), Action.drop),
+    )
+    _ = submit("receipt", "Paid", ["ann@a.test"])
+    worker = start_worker()
+    expect becomes_true(30s, () => delivered_to() == ["ann@a.test"])
+    expect Servers.times_heard("{prefix}.") == 1 and not worker.stderr().contains("unavailable")
+  })
+}
+
+test "a relay that's stopping doesn't turn to the backup" {
+  with_relay(() => {
+    Servers.script(each("greeting", "DATA"), :slowly(1m))
+    configure(domain_up)
+    _ = submit("receipt", "Paid", ["ann@a.test"])
+    worker = start_worker()
+    wait(1s)
+    worker.signal(:term)
+    expect worker.wait_for_exit(5s) == 0 and backup_lines(worker.stderr()).is_empty()
+    expect Servers.times_heard("backup greeting") == 0 and status().contains("1 queued")
   })
 }

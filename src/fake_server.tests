@@ -13,7 +13,8 @@ data Limit { count: Size, reply: Text }
 
 pub type FakeServers {
   // The keys are "greeting", "body", ".", and a command's verb and any address, as in
-  // "RCPT ann@a.test". After a reply at "body", a server can stall at "rest of body".
+  // "RCPT ann@a.test". After a reply at "body", a server can stall at "rest of body". The backup's
+  // keys have "backup " in front.
   scripts: Map<Text, Deque<Action>> = Map(),
   limit: Limit? = none,
   late_limits: Map<Text, Limit> = Map(),  // At "DATA" or ".", these refuse the whole message.
@@ -29,6 +30,7 @@ pub shared port Servers = FakeServers {
   late_refusal,
   action_at,
   times_heard,
+  offered_to_backup,
   deliver,
   deliveries,
 }
@@ -67,6 +69,10 @@ fn FakeServers.action_at(edit self, point: Str) -> Action? {
 
 fn FakeServers.times_heard(self, point: Str) -> Int { @heard.count(each => each == point) }
 
+fn FakeServers.offered_to_backup(self) -> List<Text> {
+  @heard.filter_map(each => each.strip_prefix("backup RCPT ").map(to => Text(to)))
+}
+
 fn FakeServers.deliver(edit self, delivery: Delivery) {
   expect not @inboxes.has(delivery)  // Nobody ever gets a message twice.
   @inboxes.push(delivery)
@@ -79,8 +85,9 @@ pub fn delivered_to() -> List<Text> { Servers.deliveries().map(each => each.to) 
 
 pub fn reports() -> List<Delivery> { Servers.deliveries().filter(each => each.sender == "") }
 
-pub fn serve(listener: net.Conn) {
-  tasks.workers(() => listener.next_client(), client => converse(client) catch _ {})
+// `prefix` goes in front of each of this server's points.
+pub fn serve(listener: net.Conn, prefix: Str = "") {
+  tasks.workers(() => listener.next_client(), client => converse(client, prefix) catch _ {})
 }
 
 data HungUp {}
@@ -112,45 +119,55 @@ fn read_line(client: net.Conn, edit lines: streams.LineReader) -> Text {
   lines.line().utf8_lossy()
 }
 
-fn converse(client: net.Conn) {
+fn converse(client: net.Conn, prefix: Str) {
   var lines = streams.LineReader.new(10_000), sender: Text? = none, to = List<Text>()
-  _ = respond(client, "greeting", "220 ready")
+  _ = respond(client, "{prefix}greeting", "220 ready")
   loop {
     line = read_line(client, edit lines)
     address = (line.cut('<').1 else "").cut('>').0
     match line.cut(' ').0 {
-      "EHLO" => _ = respond(client, "EHLO", "250-hello\r\n250 PIPELINING")
-      "MAIL" => if respond(client, "MAIL {address}", "250 ok") { sender = address }
+      "EHLO" => _ = respond(client, "{prefix}EHLO", "250-hello\r\n250 PIPELINING")
+      "MAIL" => if respond(client, "{prefix}MAIL {address}", "250 ok") { sender = address }
       "RCPT" if sender is not none => {
-        if respond(client, "RCPT {address}", Servers.usual_rcpt_reply(to.size)) { to.push(address) }
+        if respond(client, "{prefix}RCPT {address}", Servers.usual_rcpt_reply(to.size)) {
+          to.push(address)
+        }
       }
       "DATA" if sender is some(from) and not to.is_empty() => {
-        usual = Servers.late_refusal("DATA", to.size) else "354 go"
-        if respond(client, "DATA", usual) { receive_message(client, edit lines, from, to) }
+        usual = Servers.late_refusal("{prefix}DATA", to.size) else "354 go"
+        if respond(client, "{prefix}DATA", usual) {
+          receive_message(client, prefix, edit lines, from, to)
+        }
       }
-      "RSET" => if respond(client, "RSET", "250 ok") { (sender, to) = (none, []) }
+      "RSET" => if respond(client, "{prefix}RSET", "250 ok") { (sender, to) = (none, []) }
       // Its TLS is broken.
-      "STARTTLS" => if respond(client, "STARTTLS", "220 go") { fail HungUp {} }
-      "QUIT" => _ = respond(client, "QUIT", "221 bye")
+      "STARTTLS" => if respond(client, "{prefix}STARTTLS", "220 go") { fail HungUp {} }
+      "QUIT" => _ = respond(client, "{prefix}QUIT", "221 bye")
       else => client.add("503 5.5.1 out of order\r\n")
     }
   }
 }
 
-fn receive_message(client: net.Conn, edit lines: streams.LineReader, sender: Str, to: [Text]) {
+fn receive_message(
+  client: net.Conn,
+  prefix: Str,
+  edit lines: streams.LineReader,
+  sender: Str,
+  to: [Text],
+) {
   var text = ""
   loop {
     line = read_line(client, edit lines)
     if line == "." { break }
-    if text.is_empty() and Servers.action_at("body") is some(:say(early)) {
+    if text.is_empty() and Servers.action_at("{prefix}body") is some(:say(early)) {
       client.add("{early}\r\n")
-      _ = reply_at("rest of body", "")
+      _ = reply_at("{prefix}rest of body", "")
     }
 
     text.add("{line.trim_prefix(".")}\n")
   }
 
-  reply = reply_at(".", Servers.late_refusal(".", to.size) else "250 queued")
+  reply = reply_at("{prefix}.", Servers.late_refusal("{prefix}.", to.size) else "250 queued")
   if (reply else "250").starts_with("2") {
     for each in to { Servers.deliver(Delivery { sender, to: each, text }) }
   }

@@ -1,5 +1,6 @@
-// Connections that are open between batches. A courier only opens one if its domain has none here,
-// so the limit on a domain's batches limits its connections too.
+// Connections that are open between batches, by destination: a domain, or the backup. A courier
+// only opens one if its destination has none here, so the limit on a domain's batches limits its
+// connections too.
 import ./session { Session }
 
 const max_idle = 100
@@ -7,7 +8,7 @@ const max_idle = 100
 // This is longer than the slowest pace, so a slowed domain keeps its connection.
 const idle_time = 1m
 
-type Idle { domain: Text, since: MonotonicTime, session: Session }
+type Idle { destination: Text, since: MonotonicTime, session: Session }
 
 pub type IdleSessions { oldest_first: List<Idle> = [] }
 
@@ -15,14 +16,14 @@ pub shared port Pool = IdleSessions { borrow, give_back, take_unwanted }
 
 pub fn IdleSessions.new() -> IdleSessions { IdleSessions {} }
 
-// Returns the domain's most recently used session, which leaves any spare ones to time out.
-fn IdleSessions.borrow(edit self, domain: Str) -> Session? {
-  index = try @oldest_first.find_last_where(idle => idle.domain == domain)
+// Returns the destination's most recently used session, which leaves any spare ones to time out.
+fn IdleSessions.borrow(edit self, destination: Str) -> Session? {
+  index = try @oldest_first.find_last_where(idle => idle.destination == destination)
   @oldest_first.remove(index).session
 }
 
-fn IdleSessions.give_back(edit self, domain: Str, take session: Session) {
-  @oldest_first.push(Idle { domain, since: Clock.monotonic(), session })
+fn IdleSessions.give_back(edit self, destination: Str, take session: Session) {
+  @oldest_first.push(Idle { destination, since: Clock.monotonic(), session })
 }
 
 fn IdleSessions.take_unwanted(edit self, wants_none: Bool) -> Session? {
@@ -33,8 +34,8 @@ fn IdleSessions.take_unwanted(edit self, wants_none: Bool) -> Session? {
 }
 
 // Keeps the session if it can carry another message, and otherwise drops it.
-pub fn keep(domain: Str, take used: Session) {
-  if used.is_reusable { Pool.give_back(domain, used) }
+pub fn keep(destination: Str, take used: Session) {
+  if used.is_reusable { Pool.give_back(destination, used) }
 }
 
 // Closes the sessions that have been idle for too long, or that there's no room for.

@@ -32,11 +32,12 @@ fn serve_mail() {
   _ = tasks.all(
     () => fake_server.serve(listen(2525)),
     () => fake_server.serve(listen(25)),
+    () => fake_server.serve(listen(2600), "backup "),
     () => fake_resolver.serve(listen(53)),
   )
 }
 
-fn listen(port: net.Port) -> net.Conn {
+pub fn listen(port: net.Port) -> net.Conn {
   net.listen("127.0.0.1", port) catch e { panic("can't listen: {e}") }
 }
 
