@@ -134,7 +134,7 @@ fn deferral(reply: Reply, knows_mailbox: Bool) -> Answer {
 fn Reply.is_permanent(self) -> Bool { 500 <= @code <= 599 }
 
 // Whether a refusal says that the message has too many recipients, whatever its code.
-fn Reply.means_too_many(self) -> Bool {
+pub fn Reply.means_too_many(self) -> Bool {
   @detail() == "5.3" or @text.lower_ascii().replace("\n", " ").contains("too many recipients")
 }
 

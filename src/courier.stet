@@ -6,6 +6,7 @@ import ./answer { Answer }
 import ./config { Config, Hostname }
 import ./dispatcher { Batch, Outcome }
 import ./office { Office }
+import ./outage { Outage }
 import ./pool { Pool }
 import ./routing { Server }
 import ./session { Letter, Session }
@@ -13,6 +14,9 @@ import ./spool { Spool }
 
 // The pool keeps the backup's connections under this name, which can't be a domain's.
 const backup_name = "the backup"
+
+// How an offer of a batch ended. Only an outage lets the backup have it.
+data Attempt { outcome: Outcome, outage: Outage? = none }
 
 // Runs until the task is canceled. It fails if the spool can't be read or written.
 pub fn run(files: Spool, setup: Config) {
@@ -35,56 +39,63 @@ fn deliver(batch: Batch, files: Spool, setup: Config) -> Outcome {
   }
 
   letter = Letter { sender: batch.sender, to: batch.picks.map(pick => pick.address), stored }
+  attempt = send_to_domain(batch, letter, setup)
+  if setup.backup is some(backup) and attempt.outage is some(failure) and not tasks.is_canceled() {
+    return fall_back(backup, failure, attempt.outcome, batch, letter, setup.hostname)
+  }
 
-  outcome = send_to_domain(batch, letter, setup)
-  backup = setup.backup else return outcome
-  :unreachable(why) = outcome else return outcome
-  if tasks.is_canceled() { return outcome }
+  attempt.outcome
+}
 
-  Log.line("{batch.domain}: using the backup: {why}")
-  match send_to_backup(backup, batch, letter, setup.hostname) {
-    :answered(answers) => :answered(answers)
-    :unreachable(trouble) | :turned_away(trouble) => {
-      Log.line("{batch.domain}: the backup failed too: {trouble}")
-      outcome
+fn send_to_domain(batch: Batch, letter: Letter, setup: Config) -> Attempt {
+  claim if succeeds and blocks_somebody(result.outcome) { Session.send returned result.outcome }
+
+  if send_on_idle(batch.domain, batch, letter) is some(attempt) { return attempt }
+  match routing.find(batch.domain, setup) {
+    :servers(servers) => send_to_first_willing(servers, batch, letter, setup.hostname)
+    :nowhere(why) => Attempt { outcome: same_answer(batch, :refused(why)) }
+    :unknown(why) => unreached(why, letter)
+  }
+}
+
+// Gives the backup one try at those whom the outage stranded, and returns the whole batch's
+// outcome.
+fn fall_back(
+  backup: settings.Peer,
+  failure: Outage,
+  at_domain: Outcome,
+  batch: Batch,
+  take whole: Letter,
+  hostname: Hostname,
+) -> Outcome {
+  rest = Batch { ..batch, picks: failure.stranded().map(index => batch.picks[index]) }
+  if rest.picks.is_empty() { return at_domain }
+
+  Log.line("{batch.domain}: using the backup: {failure.why}")
+  letter = Letter { ..whole, to: rest.picks.map(pick => pick.address) }
+  attempt = send_on_idle(backup_name, rest, letter)
+    else send_to(backup_name, :routed(backup), rest, letter, hostname)
+
+  match attempt.outcome {
+    :answered(answers) => :answered(failure.merge(at_domain, answers))
+    :unreachable(why) | :turned_away(why) => {
+      Log.line("{batch.domain}: the backup failed too: {why}")
+      at_domain
     }
   }
 }
 
-fn send_to_domain(batch: Batch, letter: Letter, setup: Config) -> Outcome {
-  claim if succeeds and blocks_somebody(result) { Session.send returned result }
-
-  if send_on_idle(batch.domain, batch, letter) is some(outcome) { return outcome }
-  match routing.find(batch.domain, setup) {
-    :servers(servers) => send_to_first_willing(servers, batch, letter, setup.hostname)
-    :nowhere(why) => same_answer(batch, :refused(why))
-    :unknown(why) => :unreachable(why)
-  }
-}
-
-fn send_to_backup(
-  peer: settings.Peer,
-  batch: Batch,
-  letter: Letter,
-  hostname: Hostname,
-) -> Outcome {
-  claim if succeeds and blocks_somebody(result) { Session.send returned result }
-
-  send_on_idle(backup_name, batch, letter)
-    else send_to(backup_name, :routed(peer), batch, letter, hostname)
-}
-
 // A server may close an idle connection at any time, so that's not held against it.
-fn send_on_idle(destination: Str, batch: Batch, letter: Letter) -> Outcome? {
-  claim if succeeds and result is some(outcome) { Session.send returned outcome }
+fn send_on_idle(destination: Str, batch: Batch, letter: Letter) -> Attempt? {
+  claim if succeeds and result is some(attempt) { Session.send returned attempt.outcome }
 
   while Pool.borrow(destination) is some(idle) {
     var reused = take idle
     reused.begin(letter)
-    outcome = send(edit reused, batch, letter)
-    if outcome is :answered(_) {
+    attempt = send(edit reused, batch, letter)
+    if attempt.outcome is :answered(_) {
       pool.keep(destination, reused)
-      return outcome
+      return attempt
     }
   }
 
@@ -96,16 +107,19 @@ fn send_to_first_willing(
   batch: Batch,
   letter: Letter,
   hostname: Hostname,
-) -> Outcome {
-  claim if succeeds and blocks_somebody(result) { Session.send returned result }
+) -> Attempt {
+  claim if succeeds and blocks_somebody(result.outcome) { Session.send returned result.outcome }
 
-  var trouble: Outcome? = none
+  var trouble: Attempt? = none
   for server in servers {
-    outcome = send_to(batch.domain, server, batch, letter, hostname)
-    if outcome is :answered(_) { return outcome }
+    var attempt = send_to(batch.domain, server, batch, letter, hostname)
+
+    // One server's refusal stands, whatever becomes of the next.
+    if trouble is some(earlier) and earlier.outage is none { attempt.outage = none }
+    if attempt.outcome is :answered(_) { return attempt }
 
     // A refusal says more about the domain than another of its servers that's down.
-    if trouble is not some(:turned_away(_)) { trouble = outcome }
+    if trouble?.outcome is not some(:turned_away(_)) { trouble = attempt }
   }
 
   trouble else panic("a route has at least one server")
@@ -119,28 +133,33 @@ fn send_to(
   letter: Letter,
   hostname: Hostname,
   start_tls: smtp.StartTls = :if_offered,
-) -> Outcome {
-  claim if succeeds and blocks_somebody(result) { Session.send returned result }
+) -> Attempt {
+  claim if succeeds and blocks_somebody(result.outcome) { Session.send returned result.outcome }
 
   var fresh = Session.open(server, hostname, start_tls, letter) catch e {
-    return :unreachable(e.why)
+    return unreached(e.why, letter)
   }
 
-  outcome = send(edit fresh, batch, letter)
+  attempt = send(edit fresh, batch, letter)
   if fresh.has_failed_at_tls() {
     fresh.quit()
     return send_to(destination, server, batch, letter, hostname, :never)
   }
 
   pool.keep(destination, fresh)
-  outcome
+  attempt
 }
 
-fn send(edit begun: Session, batch: Batch, letter: Letter) -> Outcome {
+fn send(edit begun: Session, batch: Batch, letter: Letter) -> Attempt {
   // The message is only completed once the ledger has been told who is about to get it.
   claim before smtp.Client.end_data(_, _) { Office.hand_over(batch) returned _ }
 
-  begun.send(letter, taken => Office.hand_over(batch, taken))
+  outcome = begun.send(letter, taken => Office.hand_over(batch, taken))
+  Attempt { outcome, outage: begun.outage }
+}
+
+fn unreached(why: Str, letter: Letter) -> Attempt {
+  Attempt { outcome: :unreachable(why), outage: Outage.unreached(why, letter.to.size) }
 }
 
 spec fn blocks_somebody(outcome: Outcome) -> Bool {

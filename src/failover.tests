@@ -248,3 +248,150 @@ test "a relay that's stopping doesn't turn to the backup" {
     expect Servers.times_heard("backup greeting") == 0 and status().contains("1 queued")
   })
 }
+
+test "when the connection breaks, the backup is offered those who weren't refused" {
+  with_relay(() => {
+    configure(domain_up)
+    if each(false, true) { Servers.script("EHLO", :say("250 hello")) }
+    Servers.script("RCPT bo@a.test", :say("550 5.1.1 No such user"))
+    Servers.script("DATA", each(Action.slowly(1h), Action.pause_and_drop))
+    _ = submit("receipt", "Paid", ["ann@a.test", "bo@a.test", "cy@a.test"])
+    send_everything()
+    expect Servers.offered_to_backup() == ["ann@a.test", "cy@a.test"]
+    expect delivered_to() == ["ann@a.test", "cy@a.test", "shop@home.test"]
+    expect blocked() == "bo@a.test 550 5.1.1 No such user\n" and status() == idle_at_full_speed
+
+    [report] = reports() else panic("there should be one report")
+    expect report.text.count("@a.test: ") == 1 and report.text.contains("bo@a.test: 550")
+  })
+}
+
+test "the backup gets the whole message at once, wherever a new or reused connection breaks" {
+  with_relay(() => {
+    configure(domain_up)
+    worker = start_worker()
+    if each(false, true) {
+      Servers.script("RCPT di@a.test", :say("554 5.7.1 No"))
+      write_file("letter", "Subject: Earlier\n")
+      _ = run_command(
+        "--spool spool submit --from shop@null.test --kind receipt --to di@a.test letter"
+      )
+      wait(1s)
+    }
+
+    Servers.script(
+      each("MAIL shop@home.test", "RCPT ann@a.test", "RCPT bo@a.test", "DATA", "body"),
+      :drop,
+    )
+    text = "Subject: Large\n\n" + "{"x".repeat(999)}\n".repeat(1000)
+    command = "--spool spool submit --from shop@home.test --kind receipt"
+    _ = run_command("{command} --to ann@a.test --to bo@a.test", input: text)
+    expect becomes_true(1s, () => delivered_to() == ["ann@a.test", "bo@a.test"])
+    expect Servers.deliveries().all(each => each.text == text)
+    expect Servers.times_heard("greeting") == 1 and Servers.times_heard("backup .") == 1
+    expect backup_lines(worker.stderr()).size == 1
+    wait(1s)
+    expect status() == idle_at_full_speed
+  })
+}
+
+test "somebody who was deferred before the connection broke waits, and slows the domain" {
+  with_relay(() => {
+    configure(domain_up)
+    Servers.script("RCPT ann@a.test", :say("451 4.7.0 Later"))
+    Servers.script("RCPT bo@a.test", each(Action.say("299 fine"), Action.say("250 ok")))
+    Servers.script(each("RCPT cy@a.test", "DATA"), :pause_and_drop)
+    _ = submit("receipt", "Paid", ["ann@a.test", "bo@a.test", "cy@a.test"])
+    _ = start_worker()
+    wait(59s)
+    expect delivered_to() == ["bo@a.test", "cy@a.test"] and status().contains("one per 10ms")
+    expect becomes_true(3s, () => delivered_to().has("ann@a.test"))
+    expect Servers.offered_to_backup() == ["bo@a.test", "cy@a.test"]
+  })
+}
+
+test "those who were too many for the domain go there at once, if the backup takes the others" {
+  with_relay(() => {
+    configure(domain_up)
+    Servers.limit_recipients(2, "452 4.5.3 Too many recipients")
+    Servers.script("DATA", :pause_and_drop)
+    is_taken = each(true, false)
+    if not is_taken { Servers.script("backup .", :say("554 5.7.1 No")) }
+    _ = submit("receipt", "Paid", ["ann@a.test", "bo@a.test", "cy@a.test"])
+    _ = start_worker()
+    wait(5s)
+    expect Servers.offered_to_backup() == ["ann@a.test", "bo@a.test"]
+    if is_taken {
+      expect delivered_to().size == 3 and status() == idle_at_full_speed
+    } else {
+      expect delivered_to().is_empty() and status().contains("one per 10ms")
+    }
+  })
+}
+
+test "a message that the domain may have isn't offered to the backup" {
+  with_relay(() => {
+    configure(domain_up)
+    Servers.script(".", each(Action.accept_and_drop, Action.drop, Action.slowly(11m)))
+    _ = submit("receipt", "Paid", ["ann@a.test"])
+    send_everything()
+    expect Servers.times_heard("backup greeting") == 0
+    expect reports() is [report] and report.text.contains("wasn't confirmed")
+  })
+}
+
+test "if the backup fails after a broken connection, the batch is deferred and isn't tried again" {
+  with_relay(() => {
+    configure(domain_up)
+    Servers.script("RCPT bo@a.test", :say("550 5.1.1 No such user"))
+    Servers.script("DATA", :pause_and_drop)
+    (point, action) =
+      each(("greeting", Action.say("554 No")), ("EHLO", Action.drop), ("DATA", Action.drop))
+    Servers.script("backup {point}", action)
+    _ = submit("receipt", "Paid", ["ann@a.test", "bo@a.test"])
+    _ = start_worker()
+    wait(59s)
+    expect Servers.times_heard("backup greeting") == 1 and delivered_to().is_empty()
+    expect blocked().starts_with("bo@a.test ") and status().contains("one per 10ms")
+    expect becomes_true(3s, () => delivered_to().has("ann@a.test"))
+  })
+}
+
+test "a kill while the backup has the message gives no second copy, and loses nobody else" {
+  with_relay(() => {
+    configure(domain_up)
+    Servers.script("RCPT ann@a.test", :say("451 4.7.0 Later"))
+    Servers.script("DATA", :pause_and_drop)
+    Servers.script("backup .", :slowly(10s))
+    _ = submit("receipt", "Paid", ["ann@a.test", "bo@a.test"])
+    worker = start_worker()
+    wait(5s)
+    worker.signal(:kill)
+    wait(10s)
+    send_everything()
+    expect delivered_to() == ["bo@a.test", "ann@a.test", "shop@home.test"]
+    expect reports()[0].text.count("@a.test: ") == 1 and reports()[0].text.contains("bo@a.test: ")
+  })
+}
+
+test "one of a domain's servers turning the relay away keeps the batch from the backup" {
+  with_relay(() => {
+    configure(domain_up)
+    (busy, ready) = (Action.say("421 4.7.0 Too busy"), Action.say("220 ready"))
+    (first, second, is_refused) = each(
+      (busy, Action.drop, true),
+      (Action.drop, busy, true),
+      (busy, ready, true),
+      (Action.drop, Action.drop, false),
+      (Action.drop, ready, false),
+    )
+
+    for action in [first, second] { Servers.script("greeting", action) }
+    Servers.script("DATA", :drop)
+    _ = submit("receipt", "Paid", ["ann@published.test"])
+    _ = start_worker()
+    wait(1s)
+    expect Servers.times_heard("greeting") == 2
+    expect Servers.times_heard("backup greeting") == if is_refused { 0 } else { 1 }
+  })
+}

@@ -4,7 +4,12 @@ import streams
 import tasks
 
 // What a server does at some point of the conversation.
-pub type Action = say(Text) | drop | accept_and_drop | slowly(Duration)
+pub type Action =
+  | say(Text)
+  | drop
+  | pause_and_drop  // The simulated network loses the latest replies at a plain `drop`.
+  | accept_and_drop
+  | slowly(Duration)
 
 pub data Delivery { sender: Text, to: Text, text: Text }
 
@@ -98,6 +103,10 @@ fn reply_at(point: Str, usual: Str) -> Text? {
     none => usual
     some(:say(reply)) => reply
     some(:drop) => fail HungUp {}
+    some(:pause_and_drop) => {
+      _ = tasks.sleep(100ms)
+      fail HungUp {}
+    }
     some(:accept_and_drop) => none
     some(:slowly(delay)) => {
       _ = tasks.sleep(delay)
@@ -159,7 +168,9 @@ fn receive_message(
   loop {
     line = read_line(client, edit lines)
     if line == "." { break }
-    if text.is_empty() and Servers.action_at("{prefix}body") is some(:say(early)) {
+    action = if text.is_empty() { Servers.action_at("{prefix}body") } else { none }
+    if action is some(:drop) { fail HungUp {} }
+    if action is some(:say(early)) {
       client.add("{early}\r\n")
       _ = reply_at("{prefix}rest of body", "")
     }

@@ -7,6 +7,7 @@ import ./address { Address }
 import ./answer { Answer, Ending, OwnReply, Reply }
 import ./config { Hostname }
 import ./dispatcher { Outcome }
+import ./outage { Outage }
 import ./routing { Server }
 import ./spool { Stored }
 
@@ -28,6 +29,7 @@ pub type Session {
   outgoing: List<u8> = [],
   is_secured: Bool = false,
   pub readonly is_reusable: Bool = false,
+  pub readonly outage: Outage? = none,  // if that's how the latest letter ended
 }
 
 // The connection failed or timed out.
@@ -97,13 +99,17 @@ pub fn Session.send<E>(edit self, letter: Letter, hand_over: fn([Size]) fails E)
     }
   }
 
+  var is_lost = false
   ending = @converse(letter, hand_over) catch Lost(lost) {
+    is_lost = true
     if tasks.is_canceled() { Ending.interrupted } else { Ending.broken(lost.why) }
   }
 
   // A refusal may be for the lack of TLS, which a new connection would try again.
   @is_reusable = ending is :delivered
     or (ending is :refused(_) and @client.can_send_again() and not @has_given_up_tls)
+
+  @outage = @outage_after(ending, is_lost, letter)
 
   // Whatever happens before MAIL says nothing about the message, even with a 5xx code.
   if not @client.has_sent_mail_command {
@@ -117,6 +123,14 @@ pub fn Session.send<E>(edit self, letter: Letter, hand_over: fn([Size]) fails E)
   has_reached_data = @client.stage() is :data | :body | :end_of_data | :closed
   taken = if has_reached_data { @accepted_indexes(letter).size } else { 0 }
   :answered(List.filled_by(letter.to.size, index => @answer_to(index, ending, taken)))
+}
+
+fn Session.outage_after(self, ending: Ending, is_lost: Bool, letter: Letter) -> Outage? {
+  :broken(why) = ending else return none
+
+  // From MAIL on, a reply that can't be read is a "try later".
+  if @client.has_sent_mail_command and not is_lost { return none }
+  Outage { why, replies: List.filled_by(letter.to.size, index => @own_reply(index)) }
 }
 
 fn Session.answer_to(self, index: Size, ending: Ending, taken: Size) -> Answer {
