@@ -395,3 +395,38 @@ test "one of a domain's servers turning the relay away keeps the batch from the 
     expect Servers.times_heard("backup greeting") == if is_refused { 0 } else { 1 }
   })
 }
+
+test "a refusal stands even if the connection breaks on top of it, or it can't be read" {
+  with_relay(() => {
+    configure(domain_up)
+    too_long = "550 {"x".repeat(3000)}"
+    (point, reply) = each(
+      ("EHLO", "554 5.7.1 Go away"),
+      ("MAIL shop@home.test", each("550 5.7.1 Not from you", "451 4.7.0 Later")),
+      (each("greeting", "MAIL shop@home.test", "RCPT bo@a.test", "DATA"), "451-4.7.0 There's more"),
+      (each("greeting", "RCPT ann@a.test"), too_long),
+      ("greeting", "220 ready\r\n421 4.7.0 Too busy"),
+    )
+
+    Servers.script(point, :say_and_drop(reply))
+    _ = submit("receipt", "Paid", ["ann@a.test", "bo@a.test"])
+    _ = start_worker()
+    wait(1s)
+    expect Servers.times_heard("backup greeting") == 0 and delivered_to().is_empty()
+    expect becomes_true(1m, () => delivered_to() == ["ann@a.test", "bo@a.test"])
+  })
+}
+
+test "a refusal of an earlier message's sender doesn't keep the next from the backup" {
+  with_relay(() => {
+    configure(domain_up)
+    Servers.script("MAIL shop@home.test", :say("451 4.7.0 Later"))
+    Servers.script("MAIL shop@home.test", :drop)
+    _ = submit("receipt", "Paid", ["ann@a.test"])
+    _ = start_worker()
+    wait(10s)
+    _ = submit("receipt", "Paid", ["bo@a.test"])
+    expect becomes_true(1s, () => delivered_to() == ["bo@a.test"])
+    expect Servers.times_heard("greeting") == 1 and Servers.offered_to_backup() == ["bo@a.test"]
+  })
+}

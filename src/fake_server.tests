@@ -8,6 +8,7 @@ pub type Action =
   | say(Text)
   | drop
   | pause_and_drop  // The simulated network loses the latest replies at a plain `drop`.
+  | say_and_drop(Text)
   | accept_and_drop
   | slowly(Duration)
 
@@ -97,16 +98,20 @@ pub fn serve(listener: net.Conn, prefix: Str = "") {
 
 data HungUp {}
 
+fn hang_up_after(client: net.Conn, last_words: Str) -> Text? {
+  client.add(last_words)
+  _ = tasks.sleep(100ms)
+  fail HungUp {}
+}
+
 // Returns the reply for this point, or none if the server should accept and then hang up.
-fn reply_at(point: Str, usual: Str) -> Text? {
+fn reply_at(client: net.Conn, point: Str, usual: Str) -> Text? {
   match Servers.action_at(point) {
     none => usual
     some(:say(reply)) => reply
     some(:drop) => fail HungUp {}
-    some(:pause_and_drop) => {
-      _ = tasks.sleep(100ms)
-      fail HungUp {}
-    }
+    some(:pause_and_drop) => hang_up_after(client, "")
+    some(:say_and_drop(reply)) => hang_up_after(client, "{reply}\r\n")
     some(:accept_and_drop) => none
     some(:slowly(delay)) => {
       _ = tasks.sleep(delay)
@@ -117,7 +122,7 @@ fn reply_at(point: Str, usual: Str) -> Text? {
 
 // Replies, and returns whether the reply was a positive one.
 fn respond(client: net.Conn, point: Str, usual: Str) -> Bool {
-  reply = reply_at(point, usual) else fail HungUp {}
+  reply = reply_at(client, point, usual) else fail HungUp {}
   client.add("{reply}\r\n")
   if reply.starts_with("421") { fail HungUp {} }
   reply[0] is '2' | '3'
@@ -172,13 +177,14 @@ fn receive_message(
     if action is some(:drop) { fail HungUp {} }
     if action is some(:say(early)) {
       client.add("{early}\r\n")
-      _ = reply_at("{prefix}rest of body", "")
+      _ = reply_at(client, "{prefix}rest of body", "")
     }
 
     text.add("{line.trim_prefix(".")}\n")
   }
 
-  reply = reply_at("{prefix}.", Servers.late_refusal("{prefix}.", to.size) else "250 queued")
+  reply =
+    reply_at(client, "{prefix}.", Servers.late_refusal("{prefix}.", to.size) else "250 queued")
   if (reply else "250").starts_with("2") {
     for each in to { Servers.deliver(Delivery { sender, to: each, text }) }
   }

@@ -27,6 +27,7 @@ pub type Session {
   client: smtp.Client,
   has_given_up_tls: Bool,  // The server offered it, but it failed on the previous connection.
   outgoing: List<u8> = [],
+  last_line: List<u8> = [],  // the latest that the server has sent, or begun to
   is_secured: Bool = false,
   pub readonly is_reusable: Bool = false,
   pub readonly outage: Outage? = none,  // if that's how the latest letter ended
@@ -127,10 +128,23 @@ pub fn Session.send<E>(edit self, letter: Letter, hand_over: fn([Size]) fails E)
 
 fn Session.outage_after(self, ending: Ending, is_lost: Bool, letter: Letter) -> Outage? {
   :broken(why) = ending else return none
+  if @was_refusing() { return none }
 
   // From MAIL on, a reply that can't be read is a "try later".
   if @client.has_sent_mail_command and not is_lost { return none }
   Outage { why, replies: List.filled_by(letter.to.size, index => @own_reply(index)) }
+}
+
+// Whether the connection broke on top of a refusal that no recipient's own reply shows. After one
+// of EHLO or MAIL the client still waits for more, and it doesn't count one that's unfinished.
+fn Session.was_refusing(self) -> Bool {
+  is_negative = @last_line.first() is some('4' | '5')
+  is_finished = @last_line.ends_with("\n") and @last_line.get(3) is not some('-')
+  if @client.has_sent_mail_command {
+    @client.is_sender_refused() or (is_negative and not is_finished)
+  } else {
+    is_negative
+  }
 }
 
 fn Session.answer_to(self, index: Size, ending: Ending, taken: Size) -> Answer {
@@ -201,7 +215,7 @@ fn Session.early_reply(edit self) -> smtp.Step? {
     else fail Lost { why: "the server closed the connection" }
 
   if count == 0 { return none }
-  step = @client.read(input, edit @outgoing)
+  step = @hear(input)
   if step is :need_input { @exchange(reply_timeout) } else { step }
 }
 
@@ -276,9 +290,16 @@ fn Session.read_replies(edit self) -> smtp.Step {
   loop {
     input = @connection.next() catch e { fail Lost { why: "{e}" } }
     bytes = input else fail Lost { why: "the server closed the connection" }
-    step = @client.read(bytes, edit @outgoing)
+    step = @hear(bytes)
     if step is not :need_input or not @outgoing.is_empty() { return step }
   }
+}
+
+fn Session.hear(edit self, bytes: [u8]) -> smtp.Step {
+  @last_line.extend(bytes)
+  earlier_end = (@last_line.strip_suffix("\n") else @last_line[..]).find_last('\n')
+  if earlier_end is some(end) { @last_line.remove_range(0, end + 1) }
+  @client.read(bytes, edit @outgoing)
 }
 
 fn Session.flush(edit self) {
