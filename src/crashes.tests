@@ -2,7 +2,7 @@
 // check that nobody gets a message twice.
 import io
 import tasks
-import server/scenarios { main_host, run_command, start_command }
+import server/scenarios { main_host, read_file, run_command, start_command, write_file }
 import ./fake_server { FakeServers, Servers, delivered_to }
 import ./scene { run_worker, send_everything, submit, with_relay }
 
@@ -41,6 +41,27 @@ test "whatever fails, each recipient gets one copy or is named in the one report
     }
 
     expect main_host().run_function(() => io.list_names("spool/queue").is_empty())
+  })
+}
+
+test "whatever fails on the way to the backup, each recipient gets one copy or is reported" {
+  set_time_limit(300s)
+  with_relay(() => {
+    config = read_file("relay.json") else panic("the scene has a config")
+    write_file("relay.json", config.replace(`"routes"`, `"backup": "127.0.0.1:2600", "routes"`))
+    for _ in 0..10 { Servers.script("RCPT ann@a.test", :say("550 5.1.1 unknown")) }
+    Servers.script("DATA", :pause_and_drop)
+    _ = submit("receipt", "Paid", ["ann@a.test", "bo@a.test"])
+
+    simulate(() => {
+      worker = start_command("{run_worker} --until-empty")
+      if worker.wait_for_exit(2m) is none { worker.signal(:kill) }
+    })
+
+    send_everything()
+    for to in ["ann@a.test", "bo@a.test"] {
+      expect delivered_to().has(to) or reports().any(text => text.contains("{to}: "))
+    }
   })
 }
 

@@ -430,3 +430,78 @@ test "a refusal of an earlier message's sender doesn't keep the next from the ba
     expect Servers.times_heard("greeting") == 1 and Servers.offered_to_backup() == ["bo@a.test"]
   })
 }
+
+table Said | reply: Str {
+  yes      | "250 ok"
+  later    | "451 4.7.0 Later"
+  unknown  | "550 5.1.1 No such user"
+  policy   | "554 5.7.1 Not allowed"
+}
+
+// What each server says to one address, if it's asked.
+data Person { at_domain: Said, at_backup: Said }
+type People = List<Person> where 1 <= it.size <= 5
+
+type Fault = down | drops_at_recipient(u8) | drops_at_data
+type BackupState = up | down | turns_away
+
+test "whatever each server says, a batch ends as a plain model of the rules says" (
+  people: People,
+  fault: Fault,
+  backup: BackupState,
+  has_pipelining: Bool,
+) {
+  to = List.filled_by(people.size, index => "user{index}@a.test")
+
+  // The domain answers for this many before it fails.
+  heard = match fault {
+    :down => 0
+    :drops_at_recipient(number) => Int(number) % people.size
+    :drops_at_data => people.size
+  }
+
+  var offered = List<Text>(), delivered = List<Text>(), listing = "", is_slowed = false
+  for index, person in people {
+    var said: Said? = none
+    if index < heard and person.at_domain is not :yes {
+      said = person.at_domain
+    } else if backup is :up {
+      offered.push(to[index])
+      said = person.at_backup
+    } else if fault is not :down {
+      said = Said.later
+    }
+
+    if said is some(:yes) { delivered.push(to[index]) }
+    if said is some(:unknown) { listing.add("{to[index]} {Said.unknown.reply}\n") }
+    if said is some(:later) { is_slowed = true }
+  }
+
+  with_relay(() => {
+    domain_port = if fault is :down { domain_down } else { domain_up }
+    configure(domain_port, if backup is :down { backup_down } else { backup_up })
+    if backup is :turns_away { Servers.script("backup greeting", :say("554 No service")) }
+    if not has_pipelining { Servers.script("EHLO", :say("250 hello")) }
+    for index, person in people {
+      action = if index < heard {
+        Action.say(person.at_domain.reply)
+      } else {
+        Action.pause_and_drop
+      }
+
+      Servers.script("RCPT {to[index]}", action)
+      Servers.script("backup RCPT {to[index]}", :say(person.at_backup.reply))
+    }
+
+    if fault is :drops_at_data and people.any(person => person.at_domain is :yes) {
+      Servers.script("DATA", :pause_and_drop)
+    }
+
+    _ = submit("newsletter", "News", to.map(each => each[..]))
+    _ = start_worker()
+    wait(1s)
+    expect Servers.offered_to_backup() == offered
+    expect delivered_to().filter(each => each != "shop@home.test") == delivered
+    expect blocked() == listing and status().contains("one per") == is_slowed
+  })
+}

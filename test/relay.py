@@ -10,9 +10,9 @@ COMMAND = [os.environ["PROGRAM"], "--spool", "spool"]
 RUN = COMMAND + ["run", "--config", "relay.json"]
 
 
-def configure(routes):
+def configure(routes, **more):
     with open("relay.json", "w") as file:
-        json.dump({"hostname": "relay.home.test", "resolver": "127.0.0.1:1", "routes": routes}, file)
+        json.dump({"hostname": "relay.home.test", "resolver": "127.0.0.1:1", "routes": routes} | more, file)
 
 
 def submit(kind, to, message=b"Subject: Hello\r\n\r\nHi there.\r\n"):

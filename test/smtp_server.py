@@ -9,15 +9,17 @@ class Server(socketserver.ThreadingTCPServer):
     request_queue_size = 256
 
     def __init__(self, answer=lambda address: "250 ok", tls=None, limit=None, refuse=None,
-                 late_limit=None):
+                 late_limit=None, hang_up_at=None):
         """`answer` gives the reply to each RCPT. `tls` is an SSLContext, to offer STARTTLS.
         `limit` is how many recipients it takes on one message. `refuse` is given each command's
         verb and whether TLS is on, and may return a reply to turn it down with. For "body",
         that comes partway through the message, and the server then hangs up. A message for more than
-        `late_limit` recipients is refused once it has been read."""
+        `late_limit` recipients is refused once it has been read. It hangs up without a word when it
+        reads the verb `hang_up_at`, which may be "body" too."""
         super().__init__(("127.0.0.1", 0), Conversation)
         self.answer, self.tls, self.limit, self.refuse = answer, tls, limit, refuse
         self.late_limit, self.late_refusals = late_limit, []
+        self.hang_up_at = hang_up_at
         self.address = f"127.0.0.1:{self.server_address[1]}"
         self.messages = []
         self.connections = 0
@@ -49,6 +51,8 @@ class Conversation(socketserver.StreamRequestHandler):
         self.say("220 ready")
         while line := self.rfile.readline().decode():
             verb, address = line.split()[0], line.partition("<")[2].partition(">")[0]
+            if verb == self.server.hang_up_at:
+                return
             if self.server.refuse and (refusal := self.server.refuse(verb, is_secured)):
                 self.say(refusal)
             elif verb == "EHLO":
@@ -71,6 +75,8 @@ class Conversation(socketserver.StreamRequestHandler):
                 self.say(reply)
             elif verb == "DATA" and to:
                 self.say("354 go")
+                if self.server.hang_up_at == "body":
+                    return self.rfile.readline()
                 if self.server.refuse and (refusal := self.server.refuse("body", is_secured)):
                     self.rfile.readline()
                     return self.say(refusal)
