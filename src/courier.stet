@@ -2,6 +2,7 @@
 import settings
 import smtp
 import tasks
+import ./address { Address }
 import ./answer { Answer }
 import ./config { Config, Hostname }
 import ./dispatcher { Batch, Outcome }
@@ -32,7 +33,19 @@ pub fn run(files: Spool, setup: Config) {
 
 fn deliver(batch: Batch, files: Spool, setup: Config) -> Outcome {
   // A missing file, a missing domain or a lost connection can't block anybody.
-  claim if succeeds and blocks_somebody(result) { Session.send returned result }
+  claim if succeeds and result is :answered(answers) {
+    every index, said in answers {
+      if said is :no_such_person(_) { was_said_to(batch, index, said) }
+    }
+  }
+
+  // The backup gets one try, and only after an outage at the domain's own servers.
+  claim fall_back.calls.size <= 1
+  claim before fall_back(_, failure, at_domain, _, _, _) {
+    any send_to_domain(_, _, _) returned attempt {
+      attempt.outage == failure and attempt.outcome == at_domain
+    }
+  }
 
   stored = files.open(batch.id) catch spool.Damaged(_) {
     return same_answer(batch, :refused("the relay's copy of the message was removed or damaged"))
@@ -40,6 +53,14 @@ fn deliver(batch: Batch, files: Spool, setup: Config) -> Outcome {
 
   letter = Letter { sender: batch.sender, to: batch.picks.map(pick => pick.address), stored }
   attempt = send_to_domain(batch, letter, setup)
+  prove if attempt.outcome is :answered(answers) {
+    every index, said in answers {
+      if said is :no_such_person(_) {
+        letter.to.get(index) == batch.picks[index].address and was_said_to(batch, index, said)
+      }
+    }
+  }
+
   if setup.backup is some(backup) and attempt.outage is some(failure) and not tasks.is_canceled() {
     return fall_back(backup, failure, attempt.outcome, batch, letter, setup.hostname)
   }
@@ -48,7 +69,7 @@ fn deliver(batch: Batch, files: Spool, setup: Config) -> Outcome {
 }
 
 fn send_to_domain(batch: Batch, letter: Letter, setup: Config) -> Attempt {
-  claim if succeeds and blocks_somebody(result.outcome) { Session.send returned result.outcome }
+  claim if succeeds and blocks_somebody(result.outcome) { was_heard(letter.to, result.outcome) }
 
   if send_on_idle(batch.domain, batch, letter) is some(attempt) { return attempt }
   match routing.find(batch.domain, setup) {
@@ -68,6 +89,22 @@ fn fall_back(
   take whole: Letter,
   hostname: Hostname,
 ) -> Outcome {
+  claim if succeeds and result is :answered(answers) {
+    every index, said in answers {
+      if said is :no_such_person(_) {
+        (at_domain is :answered(first) and first.get(index) == said)
+          or was_said_to(batch, index, said)
+      }
+    }
+  }
+
+  // Unless the backup answers, the batch ends as it would have without one.
+  claim if succeeds { result == at_domain or Session.send returned :answered(_) }
+
+  // Whether its connection is new or reused, the backup is offered nobody who was refused.
+  claim before Session.open(_, _, _, letter) { has_nobody_refused(letter.to, batch, failure) }
+  claim before Session.begin(_, letter) { has_nobody_refused(letter.to, batch, failure) }
+
   rest = Batch { ..batch, picks: failure.stranded().map(index => batch.picks[index]) }
   if rest.picks.is_empty() { return at_domain }
 
@@ -87,7 +124,7 @@ fn fall_back(
 
 // A server may close an idle connection at any time, so that's not held against it.
 fn send_on_idle(destination: Str, batch: Batch, letter: Letter) -> Attempt? {
-  claim if succeeds and result is some(attempt) { Session.send returned attempt.outcome }
+  claim if succeeds and result is some(attempt) { was_heard(letter.to, attempt.outcome) }
 
   while Pool.borrow(destination) is some(idle) {
     var reused = take idle
@@ -108,10 +145,23 @@ fn send_to_first_willing(
   letter: Letter,
   hostname: Hostname,
 ) -> Attempt {
-  claim if succeeds and blocks_somebody(result.outcome) { Session.send returned result.outcome }
+  claim if succeeds and blocks_somebody(result.outcome) { was_heard(letter.to, result.outcome) }
+
+  // It's only an outage if it was one at every server that was tried.
+  claim if succeeds and result.outage is not none {
+    every send_to(_) returned tried { tried.outage is not none }
+  }
 
   var trouble: Attempt? = none
   for server in servers {
+    invariant if trouble is none or trouble?.outage is not none {
+      every send_to(_) returned tried { tried.outage is not none }
+    }
+
+    invariant if trouble is some(earlier) and earlier.outcome is :turned_away(_) {
+      earlier.outage is none
+    }
+
     var attempt = send_to(batch.domain, server, batch, letter, hostname)
 
     // One server's refusal stands, whatever becomes of the next.
@@ -134,7 +184,13 @@ fn send_to(
   hostname: Hostname,
   start_tls: smtp.StartTls = :if_offered,
 ) -> Attempt {
-  claim if succeeds and blocks_somebody(result.outcome) { Session.send returned result.outcome }
+  claim if succeeds and result.outcome is :answered(_) { was_heard(letter.to, result.outcome) }
+  claim before Session.open(_, _, _, opened) { opened.to == letter.to }
+  claim Session.begin never called
+  claim if succeeds and result.outcome is :turned_away(_) { result.outage is none }
+  claim if succeeds {
+    every send_to(_) returned again { again == result }
+  }
 
   var fresh = Session.open(server, hostname, start_tls, letter) catch e {
     return unreached(e.why, letter)
@@ -164,6 +220,31 @@ fn unreached(why: Str, letter: Letter) -> Attempt {
 
 spec fn blocks_somebody(outcome: Outcome) -> Bool {
   outcome is :answered(answers) and any each in answers { each is :no_such_person(_) }
+}
+
+// Whether these are the answers that a session for these addresses ended with.
+spec fn was_heard(to: [Address], outcome: Outcome) -> Bool {
+  outcome is :answered(answers)
+    and answers.size == to.size
+    and any Session.send(_, letter) returned heard { letter.to == to and heard == outcome }
+}
+
+// Whether a session gave this answer for the address of this pick.
+spec fn was_said_to(batch: Batch, index: Int, said: Answer) -> Bool {
+  any Session.send(_, letter) returned :answered(heard) {
+    any at, to in letter.to {
+      batch.picks.get(index)?.address == to and heard.get(at) == said
+    }
+  }
+}
+
+// Whether each address is one of the batch's that the domain neither refused nor deferred.
+spec fn has_nobody_refused(addresses: [Address], batch: Batch, failure: Outage) -> Bool {
+  every to in addresses {
+    any index, own in failure.replies {
+      batch.picks.get(index)?.address == to and not outage.is_refusal(own)
+    }
+  }
 }
 
 fn same_answer(batch: Batch, answer: Answer) -> Outcome {

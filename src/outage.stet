@@ -12,10 +12,21 @@ pub fn Outage.unreached(why: Str, recipients: Size) -> Outage {
   Outage { why, replies: List.filled(recipients, OwnReply.missing) }
 }
 
+pub spec fn is_refusal(own: OwnReply) -> Bool {
+  own is :refused(reply) and (reply.code < 200 or reply.code >= 300)
+}
+
 // The indexes of the recipients whom the server had neither refused nor deferred.
 pub fn Outage.stranded(self) -> List<Size> {
+  claim every index in result { index < @replies.size and not is_refusal(@replies[index]) }
+  claim every index, own in @replies { is_refusal(own) or result.has(index) }
+  claim every at in 1..result.size { result[at - 1] < result[at] }
+
   var indexes = List<Size>()
   for index, own in @replies {
+    invariant every each in indexes { each < index and not is_refusal(@replies[each]) }
+    invariant every done in 0..index { is_refusal(@replies[done]) or indexes.has(done) }
+
     // The SMTP client takes an unusual yes for a refusal.
     if own is not :refused(reply) or 200 <= reply.code <= 299 { indexes.push(index) }
   }
@@ -25,6 +36,22 @@ pub fn Outage.stranded(self) -> List<Size> {
 
 // The whole batch's answers, given the backup's for those who were stranded.
 pub fn Outage.merge(self, at_domain: Outcome, at_backup: [Answer]) -> List<Answer> {
+  claim result.size == @replies.size
+
+  // Whoever was stranded gets the backup's answer to their own address.
+  claim every index, own in @replies {
+    is_refusal(own)
+      or any at, each in @stranded() { each == index and at_backup.get(at) == result[index] }
+  }
+
+  // The rest keep the domain's, except that a "too many" needn't wait.
+  claim every index, own in @replies {
+    if is_refusal(own) {
+      result[index] == at_domain.answer_to(index)
+        or (result[index] is :not_tried and own is :refused(reply) and reply.means_too_many())
+    }
+  }
+
   stranded = @stranded()
 
   // As on one connection, "too many" is no reason to wait if the batch got somewhere.

@@ -100,6 +100,18 @@ pub fn Session.send<E>(edit self, letter: Letter, hand_over: fn([Size]) fails E)
     }
   }
 
+  // It's no outage if the server may have the message, or has refused the relay or the sender.
+  claim if succeeds and @outage is not none {
+    smtp.Client.end_data never called
+      and result is not :turned_away(_)
+      and not (@client.has_sent_mail_command and @client.is_sender_refused())
+  }
+
+  claim if succeeds and @outage is some(failure) {
+    failure.replies.size == letter.to.size
+      and every index, own in failure.replies { own == @own_reply(index) }
+  }
+
   var is_lost = false
   ending = @converse(letter, hand_over) catch Lost(lost) {
     is_lost = true
