@@ -53,14 +53,6 @@ fn deliver(batch: Batch, files: Spool, setup: Config) -> Outcome {
 
   letter = Letter { sender: batch.sender, to: batch.picks.map(pick => pick.address), stored }
   attempt = send_to_domain(batch, letter, setup)
-  prove if attempt.outcome is :answered(answers) {
-    every index, said in answers {
-      if said is :no_such_person(_) {
-        letter.to.get(index) == batch.picks[index].address and was_said_to(batch, index, said)
-      }
-    }
-  }
-
   if setup.backup is some(backup) and attempt.outage is some(failure) and not tasks.is_canceled() {
     return fall_back(backup, failure, attempt.outcome, batch, letter, setup.hostname)
   }

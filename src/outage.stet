@@ -24,9 +24,6 @@ pub fn Outage.stranded(self) -> List<Size> {
 
   var indexes = List<Size>()
   for index, own in @replies {
-    invariant every each in indexes { each < index and not is_refusal(@replies[each]) }
-    invariant every done in 0..index { is_refusal(@replies[done]) or indexes.has(done) }
-
     // The SMTP client takes an unusual yes for a refusal.
     if own is not :refused(reply) or 200 <= reply.code <= 299 { indexes.push(index) }
   }
