@@ -62,6 +62,7 @@ fn deliver(batch: Batch, files: Spool, setup: Config) -> Outcome {
 
 fn send_to_domain(batch: Batch, letter: Letter, setup: Config) -> Attempt {
   claim if succeeds and blocks_somebody(result.outcome) { was_heard(letter.to, result.outcome) }
+  claim if succeeds and result.outage is not none { routing.find never returned :nowhere(_) }
 
   if send_on_idle(batch.domain, batch, letter) is some(attempt) { return attempt }
   match routing.find(batch.domain, setup) {
@@ -201,6 +202,7 @@ fn send_to(
 fn send(edit begun: Session, batch: Batch, letter: Letter) -> Attempt {
   // The message is only completed once the ledger has been told who is about to get it.
   claim before smtp.Client.end_data(_, _) { Office.hand_over(batch) returned _ }
+  claim if succeeds and result.outage is not none { smtp.Client.end_data never called }
 
   outcome = begun.send(letter, taken => Office.hand_over(batch, taken))
   Attempt { outcome, outage: begun.outage }
