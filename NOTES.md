@@ -3,7 +3,8 @@
 ## Open questions
 - The backup is to get a batch whose connection breaks "while the batch is being sent". If that
   happens after the message's last line, the domain may have it, so rule 1 wins: those recipients
-  aren't offered to the backup, and are reported as unconfirmed. Would you rather risk a second copy?
+  aren't offered to the backup, and are reported as unconfirmed. Would you rather risk a second
+  copy?
 
 ## Rules that must always hold
 1. Nobody gets a message twice: a retry goes only to recipients who haven't accepted it.
@@ -61,10 +62,10 @@
 - A batch isn't offered to the backup if any of its domain's servers turned it away, whatever became
   of the others. Nor if the connection broke after a refusal of EHLO or MAIL, or partway through any
   refusal. It then ends as it would have with no backup.
-- A server that talks nonsense before MAIL counts as one that can't be reached. From MAIL on, a reply
-  that can't be read is a "try later", and the batch isn't offered to the backup.
-- Somebody whom the domain put off as "too many" isn't offered to the backup with that batch. They go
-  again at once if the backup takes the message for somebody else in it, or splits it.
+- A server that talks nonsense before MAIL counts as one that can't be reached. From MAIL on, a
+  reply that can't be read is a "try later", and the batch isn't offered to the backup.
+- Somebody whom the domain put off as "too many" isn't offered to the backup with that batch. They
+  go again at once if the backup takes the message for somebody else in it, or splits it.
 - The backup's connections are reused, by any domain. It gets TLS as any server does, and replacing
   an idle connection or going without TLS is still its one try. A relay that's stopping doesn't turn
   to it. `"backup": null` is the same as having none.

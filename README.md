@@ -21,6 +21,7 @@ that's written beside it. Give it a config:
 
 `hostname` is what the relay calls itself. A domain in `routes` goes to that server. Any other goes
 to its MX servers, which are looked up at `resolver` over TCP and have to have public addresses.
+The config may also name a [backup server](#the-backup-server).
 
     printf 'From: shop@example.com\nSubject: Your receipt\n\nThank you.\n' > receipt.eml
     relay --spool spool submit --kind receipt --from shop@example.com \
@@ -50,6 +51,25 @@ addresses pass one that's waiting for it.
 
 Nothing but the relay may change the contents of the spool's files. A message's file doesn't record
 its length, so if something cuts it short after its envelope, the rest is sent as if it were whole.
+
+## The backup server
+
+With `"backup": "HOST:PORT"` in the config, a batch goes to that server at once if its domain's
+servers can't be looked up or reached, or if the connection breaks or times out. The log then has a
+line such as `"example.org": using the backup: "connection refused"`. Every batch tries the domain's
+own servers first, so one that hangs still costs each batch a timeout: 10 s to connect, or 5 minutes
+for a reply.
+
+The backup isn't offered:
+
+- an address that the domain refused or deferred, or a batch that it turned away
+- mail for a domain that doesn't exist or takes no mail
+- a message whose last line was sent, since the domain may have it. That's reported as unconfirmed.
+
+It gets one try. If it can't be reached or turns the relay away, the batch ends as it would have
+without it. Otherwise its answers count as the domain's, so they can block an address or slow the
+domain, and the failure before them does neither. The relay doesn't sign in, so the backup has to
+take its mail without that: a `554 5.7.1 Relay access denied` fails the delivery for good.
 
 ## The two lists
 
@@ -147,13 +167,29 @@ it hands out for sending. They say what can't go wrong there, and not that mail 
 - A batch puts its domain's next start off by the gap for each recipient, which is longer for a
   larger gap. While a domain is slowed and the worker runs, nothing cuts that wait short.
 - A domain has at most three batches out, and a slowed one only starts a batch when it has none.
-- After a batch with a "try later", or that's turned away, the domain's gap is longer than it was
-  for that batch, unless it's at the limit. After greylisting or a mailbox's temporary trouble, it's
-  more than zero. No other batch lengthens it, and no batch changes another domain's gap.
+- After a batch with a "try later", or that the domain turned away, the domain's gap is longer than
+  it was for that batch, unless it's at the limit. After greylisting or a mailbox's temporary
+  trouble, it's more than zero. No other batch lengthens it, and no batch changes another domain's
+  gap.
 - Apart from "too many", a temporary refusal of the message counts the same as one of the address.
   Telling greylisting and a mailbox's trouble from a "try later" is only tested.
 - A split leaves the domain's limit on a batch at no more than half of those who were split.
   Counting the accepted addresses, and how long the limit is kept, are only tested.
+
+**The backup.**
+- It gets at most one try at a batch, and only after an attempt at the domain has failed, which
+  a domain that doesn't exist or takes no mail doesn't count as. If no session with the backup gives
+  answers, the batch ends as that attempt did.
+- A connection doesn't count as failed if the message's last line was sent on it, or if it's read as
+  turning the relay away or refusing the sender. Nor does a domain, unless each server that was
+  tried on a new connection failed.
+- The backup is offered nobody whose address was read as refused or deferred in that attempt. They
+  keep the domain's answer, except that a "too many" may go again at once. A "no such person" from
+  either server only goes to the address that it was for.
+- Only tested are: that a failure does lead to the backup, matching its other answers to their
+  addresses, noticing a refusal that a hang-up cut short, and that no earlier connection for the
+  batch had sent the last line.
+
 **No mail vanishes.**
 - Everyone who hasn't accepted or failed is in their domain's line, or in a batch. That a receipt
   which was passed keeps its place, and goes once its address is free, is only tested.
@@ -190,24 +226,28 @@ comes to a domain's limit.
 - src/by_hand.tests interrupts the commands at each step, and runs two at once. src/lists.tests runs
   them beside a worker, and on a spool that an earlier build left.
 - src/session.tests and src/refusals.tests draw refusals, their order, and limits on recipients.
+- src/failover.tests has domains and backups that are down, hang up or refuse, and checks drawn
+  answers from both against a plain model.
 - src/crashes.tests kills the program, cuts its power and breaks its disk as it works.
 - src/office.tests cuts the power and breaks the disk while the journal is being compacted.
 - test/load.py sends to 100,000 recipients over real sockets, with a kill partway.
 - test/lists.py blocks a million addresses, and unsubscribes twenty at once, during a newsletter.
 - test/refusals.py sends to 20,000 at a domain that takes 50 on a message and has full mailboxes,
   and again when it also refuses any finished message for more than 20.
+- test/backup.py sends to 100,000 at domains that are down, hang up or can't be looked up.
 - test/tls.py and test/hang_up.py have servers that refuse around the handshake and during the body.
 
 By hand, on loopback, one newsletter to a million recipients took 17 s and 360 MB, or 17 s and
 470 MB with another million on the blocked list. Blocking, listing or unblocking that million took
-under a second each. The relay hasn't been tried against a real resolver or a real provider.
+under a second each. With every domain down, the million went through the backup in 15 s and 360 MB.
+The relay hasn't been tried against a real resolver or a real provider.
 
 ## The code
 
 | Files in src/ | What they have |
 |-|-|
 | mail, lists, ledger | Where each recipient stands, and the two lists |
-| answer, pace, line, lane, agenda, dispatcher | What a reply means, and what goes next. These do no I/O |
+| answer, outage, pace, line, lane, agenda, dispatcher | What a reply or a lost connection means, and what goes next. These do no I/O |
 | dispatcher_terms | The terms that the dispatcher's claims are written in |
 | office, spool, changes, clerk, report | The journal, the files and the reports |
 | courier, session, pool, routing, dns | The sending |
