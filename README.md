@@ -124,14 +124,20 @@ unconfirmed.
 ## What's proved
 
 The proofs are about the ledger, which is the relay's record of each recipient, and the batches that
-it hands out for sending. They say what can't go wrong there, and not that mail does get sent.
+it hands out for sending, and about some steps of the sending. They say what can't go wrong there,
+and not that mail does get sent.
+
+Two jobs that the rules below depend on are only tested. One is working out what happened on a
+connection: what the server said, and whether it refused, broke off or may have the message. The
+other is passing that on unchanged, to the backup and to the ledger. A slip in either could give a
+second copy, or take mail round a refusal. REVIEWS.md has cases where the first goes wrong.
 
 **Nobody gets a message twice.**
 - A queued message has each address of its envelope once, ignoring case and nothing else.
 - Everyone in a batch is at that batch's domain, is still waiting for the message, and isn't being
   sent it in another batch. The ledger never undoes an acceptance or a failure.
-- Each answer is recorded for its own recipient, and changes nobody else's status. Given the replies
-  that were read, a recipient who was accepted and may have the message is never marked for a retry.
+- Each answer is recorded for its own recipient, and changes nobody else's status. If a message is
+  taken to be delivered or unconfirmed, nobody whose address was accepted is marked for a retry.
 - A message's last line is only sent after a handover has been recorded, and a restart retries
   nobody who's recorded as handed over. That the handover lists the right people is only tested.
 
@@ -152,7 +158,7 @@ it hands out for sending. They say what can't go wrong there, and not that mail 
 - "No such person" only comes from a 5xx that was read as the reply to that address. Every such
   reply leads to it, unless it's read as "too many" or as something else's fault. A 550 with the
   status code 5.1.1 is never put down to something else. Reading the other codes and the words
-  under "What a refusal means" is only tested, and so is that a session's answers do get recorded.
+  under "What a refusal means" is only tested.
 - A recipient whose refusal is read as "too many" is marked for a retry, and so isn't blocked. So is
   one who was accepted, if the message is then refused that way. Any other 552 to an address is
   marked as refused, and so is neither retried nor blocked.
@@ -177,18 +183,17 @@ it hands out for sending. They say what can't go wrong there, and not that mail 
   Counting the accepted addresses, and how long the limit is kept, are only tested.
 
 **The backup.**
-- It gets at most one try at a batch, and only after an attempt at the domain has failed, which
-  a domain that doesn't exist or takes no mail doesn't count as. If no session with the backup gives
-  answers, the batch ends as that attempt did.
-- A connection doesn't count as failed if the message's last line was sent on it, or if it's read as
-  turning the relay away or refusing the sender. Nor does a domain, unless each server that was
-  tried on a new connection failed.
-- The backup is offered nobody whose address was read as refused or deferred in that attempt. They
-  keep the domain's answer, except that a "too many" may go again at once. A "no such person" from
-  either server only goes to the address that it was for.
-- Only tested are: that a failure does lead to the backup, matching its other answers to their
-  addresses, noticing a refusal that a hang-up cut short, and that no earlier connection for the
-  batch had sent the last line.
+- The relay turns to the backup at most once for a batch, and only after an outage, which is a
+  failure to reach the domain or a broken connection. If the backup gives no answers, the batch ends
+  as it would have without it. That an outage does lead to the backup, and that the backup then gets
+  just one try, are only tested.
+- It's no outage if the domain doesn't exist or takes no mail, or if any of its servers turns a new
+  connection away. A refusal on a reused connection, or of STARTTLS, isn't covered.
+- A broken connection is no outage if the server had refused the sender, or the message's last line
+  had been sent on it. That no earlier connection for the batch had sent that line is only tested.
+- The backup is offered nobody who was noted as refused or deferred when the connection broke. They
+  keep the domain's answer, except that a "too many" may go again at once.
+- A "no such person" from either server only goes to the address that it was for.
 
 **No mail vanishes.**
 - Everyone who hasn't accepted or failed is in their domain's line, or in a batch. That a receipt
