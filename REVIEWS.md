@@ -86,3 +86,78 @@ In a scratch copy, I made three slips, and `stet prove` still passed: retrying a
 answer was lost, offering the backup those whom the domain had refused, and trying the backup twice.
 The program has none of them, but README.md read as if the proofs ruled them out. It now says where
 they stop.
+
+## 2027-01-07, second review, at d343263
+
+The code is the same as above, and I didn't repeat those cases. I ran the built program for up to
+ten minutes against servers with limits on rate, connections and messages per connection, and ones
+that greylist, read slowly or stall. I also tried `submit`'s options, pipes and links, random bodies,
+two replies in one write, hang-ups inside batches of 100, signals during TLS, a killed TLS helper,
+few file descriptors, a damaged journal, 30,000 receipts, 30,000 reports, a queue of six million
+recipients, and `status` and `unblock` during a newsletter to a million. I didn't try real MX
+servers, a change of the clock, or the end of the five days.
+
+### Bugs, worst first
+
+In each, a.test is in `routes`.
+
+**5. `submit` drops a whole list without a word if `--to-file` is given twice.**
+- Input: l1 has one@a.test, and l2 has two@a.test. Run
+  `submit --kind receipt --from shop@home.test --to-file l1 --to-file l2 m`, and then `run`.
+- Right: both get the message, or `submit` refuses the command. No mail may vanish (rule 4 in
+  NOTES.md). `--to` and the lists' `--file` both add up when they're repeated, and so does `--to`
+  with `--to-file`, so a user would expect the same here.
+- Seen: `submit` printed an id and exited with 0. Only two@a.test got the message. one@a.test isn't
+  in the log, in `status` or in a report.
+
+**6. A connection that has used up its allowance is reused for all further mail.**
+- Input: the server takes 10 messages on each connection. After that it stays on the line, and
+  answers MAIL with `451 4.7.0 Too many messages in this session, please reconnect`. Send a
+  newsletter to 5,000.
+- Right: all 5,000 get it within minutes, since the server takes mail on any new connection. The
+  relay is to learn how fast a domain accepts mail (SPEC.md), and the refusals are only due to its
+  own reuse. With a 421 in place of the 451, all 5,000 had it in 119 s.
+- Seen: 3,000 got it, and then nobody in ten minutes. The relay never connected again. It kept
+  asking on a spent connection, at one per 30 s, which is too often for that to close as idle. In a
+  second run, a receipt for that domain was deferred three times in 200 s, and after a restart the
+  first batch was accepted at once. `452 4.5.3 Too many recipients in this session` to RCPT stopped
+  the newsletter in the same way.
+- With `552 4.3.1 Session size exceeds fixed maximum session size`, the mail is lost. Of 30 receipts
+  that came a second apart, 10 were delivered. The other 20 were all offered on that one
+  connection, and failed for good. Only the first of those refusals couldn't have been foreseen.
+
+### For the owner to decide
+
+SPEC.md, README.md or NOTES.md allows each of these, or doesn't say. I saw them all.
+
+- **Greylisting that doesn't use the word stops a newsletter.** A server answered each address with
+  `451 4.7.1 Try again later` until 50 s after its first try. Of 2,000 readers, none had the
+  newsletter after ten minutes, and none had been retried. The pace was one per 30 s, and retries
+  wait behind all the first tries, so the first delivery was over 11 hours off. With "Greylisted" in
+  the reply, all had it in 76 s. NOTES.md promises a retry within an hour, and doesn't say that
+  greylisting is told by its wording. Should a retry that's due go ahead of first tries?
+- **A few addresses that are always deferred slow their whole domain.** A server with no rate limit
+  gave one address in 20 a `450 4.1.1 ... unverified address`. After ten minutes, 875 of 2,000
+  readers had the newsletter, and the pace was one per 2.7 s and getting slower.
+- **A domain that allows two connections gets about 110 recipients a second.** The relay keeps going
+  back to three, and rests after each 421. A newsletter to 20,000 took 177 s.
+- **One failure of TLS can block good customers.** The server answered STARTTLS with a 454 on its
+  first three connections, and RCPT in the clear with `550 TLS encryption required`. Of 1,000
+  readers, 300 were blocked. Only a 530 is retried there.
+- **A large report never reaches its sender.** A newsletter had 250,000 unsubscribed readers, so its
+  report was 10.9 MB. The sender's server had a SIZE of 10,240,000, and the report went to
+  undelivered/. Only the log says so.
+- **Stopping the worker can lose mail.** It waits 30 s for a final answer, which no page says. A
+  server that took 40 s to answer with a 451 left 300 readers unconfirmed, and they got nothing.
+- **A damaged journal gives second copies, and the worker carries on.** I stopped the worker while
+  a newsletter was still queued for one address, after 3,000 had it. With the journal cut in half,
+  1,900 got it again, and the log only mentioned 1,230 torn bytes. With journal/ removed, all 3,000
+  did, and so did a blocked address. The log had the same line as at a first start.
+- **Somebody who has just been blocked can still be sent to, through the backup.** The domain's
+  server was silent for 20 s and hung up. `block` and `unsubscribe` had exited with 0 after the
+  first second, and the backup was still given both addresses. SPEC.md says "never tried".
+- **A server that pauses during a large message never gets it.** A pause of 45 s in reading 5 MB
+  timed out on each of three tries. The limit there is 30 s, though README.md only gives 10 s to
+  connect and 5 minutes for a reply.
+- **A hard limit of 256 open files stops the worker.** With a receipt for 600 domains, it logged 456
+  of them as unavailable, and exited with 1. A limit of 1,024 was enough.
