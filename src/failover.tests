@@ -1,4 +1,5 @@
 // The backup server, as the relay's users see it.
+import net
 import tasks
 import server/scenarios { becomes_true, run_command, wait, write_file }
 import ./fake_server { Action, Delivery, FakeServers, Servers, delivered_to, reports }
@@ -32,6 +33,11 @@ const idle_at_full_speed = "messages: 0 new, 0 queued\n"
 
 fn backup_lines(log: Str) -> List<Text> {
   log.lines().filter(line => line.contains("using the backup")).map(line => Text(line))
+}
+
+fn with_server_at(port: net.Port, scene: fn()) {
+  listener = listen(port)
+  tasks.cancel_when(scene, () => fake_server.serve(listener))
 }
 
 test "the config may name a backup" {
@@ -133,6 +139,53 @@ test "the backup's answers count as the domain's" {
     expect delivered_to().is_empty()
     expect becomes_true(2s, () => delivered_to().has("bo@a.test"))
     expect Servers.offered_to_backup() == ["ann@a.test", "bo@a.test", "bo@a.test"]
+  })
+}
+
+test "the backup blocks an address with a 5.1.1, and defers one that it refuses otherwise" {
+  with_relay(() => {
+    configure(domain_down)
+    Servers.script("backup RCPT ann@a.test", :say("550 5.1.1 No such user"))
+    Servers.script("backup RCPT bo@a.test", :say("550 Unrouteable address"))
+    _ = submit("receipt", "Paid", ["ann@a.test", "bo@a.test", "cy@a.test"])
+    worker = start_worker()
+    wait(1s)
+    expect blocked() == "ann@a.test 550 5.1.1 No such user\n" and delivered_to() == ["cy@a.test"]
+    expect worker.stderr().contains(`deferred: "550 Unrouteable address"`)
+    expect status().contains("1 queued") and status().contains("full")
+
+    with_server_at(domain_down, () => {
+      wait(58s)
+      expect delivered_to() == ["cy@a.test"]
+      wait(3s)
+    })
+
+    expect delivered_to() == ["cy@a.test", "bo@a.test", "shop@home.test"]
+    expect Servers.times_heard("RCPT bo@a.test") == 1
+    expect reports()[0].text.count("@a.test: ") == 1 and reports()[0].text.contains("ann@a.test: ")
+  })
+}
+
+test "a newsletter that the backup won't relay waits for the domain's own server" {
+  with_relay(() => {
+    configure(domain_down)
+    readers = List.filled_by(1000, number => "user{number}@a.test")
+    if each(true, false) {
+      refusal = "550 SMTP AUTH is required for message submission on port 587"
+      for to in readers { Servers.script("backup RCPT {to}", :say(refusal)) }
+    } else {
+      for _ in 0..10 { Servers.script("backup .", :say("554 5.7.1 No")) }
+    }
+
+    _ = submit("newsletter", "News", readers.map(each => each[..]))
+    worker = start_worker()
+    wait(2s)
+    expect blocked().is_empty() and delivered_to().is_empty() and status().contains("full")
+    expect worker.stderr().count("deferred: \"55") == 1000
+
+    with_server_at(domain_down, () => wait(61s))
+    expect delivered_to().sorted() == readers.sorted() and status() == idle_at_full_speed
+    expect Servers.offered_to_backup().size == 1000
   })
 }
 
