@@ -17,6 +17,10 @@ pub data Reply { code: Int, text: Text }
 // What the server said to this recipient's own RCPT command.
 pub type OwnReply = missing | accepted | refused(Reply)
 
+pub fn OwnReply.says_unknown_user(self) -> Bool {
+  self is :refused(reply) and reply.status() == "5.1.1"
+}
+
 // How the transaction as a whole ended.
 pub type Ending =
   | delivered

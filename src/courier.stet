@@ -98,11 +98,16 @@ fn fall_back(
   claim before Session.open(_, _, _, letter) { has_nobody_refused(letter.to, batch, failure) }
   claim before Session.begin(_, letter) { has_nobody_refused(letter.to, batch, failure) }
 
+  // What it says to them is read as the backup's.
+  claim before Session.send(_, letter) {
+    letter.is_for_backup and has_nobody_refused(letter.to, batch, failure)
+  }
+
   rest = Batch { ..batch, picks: failure.stranded().map(index => batch.picks[index]) }
   if rest.picks.is_empty() { return at_domain }
 
   Log.line("{batch.domain}: using the backup: {failure.why}")
-  letter = Letter { ..whole, to: rest.picks.map(pick => pick.address) }
+  letter = Letter { ..whole, to: rest.picks.map(pick => pick.address), is_for_backup: true }
   attempt = send_on_idle(backup_name, rest, letter)
     else send_to(backup_name, :routed(backup), rest, letter, hostname)
 
@@ -179,6 +184,10 @@ fn send_to(
 ) -> Attempt {
   claim if succeeds and result.outcome is :answered(_) { was_heard(letter.to, result.outcome) }
   claim before Session.open(_, _, _, opened) { opened.to == letter.to }
+  claim before Session.send(_, sent) {
+    sent.to == letter.to and sent.is_for_backup == letter.is_for_backup
+  }
+
   claim Session.begin never called
   claim if succeeds and result.outcome is :turned_away(_) { result.outage is none }
   claim if succeeds {

@@ -489,6 +489,8 @@ table Said | reply: Str {
   later    | "451 4.7.0 Later"
   unknown  | "550 5.1.1 No such user"
   policy   | "554 5.7.1 Not allowed"
+  plain_no | "550 Unrouteable address"
+  null_mx  | "556 5.1.10 Null MX"
 }
 
 // What each server says to one address, if it's asked.
@@ -496,7 +498,15 @@ data Person { at_domain: Said, at_backup: Said }
 type People = List<Person> where 1 <= it.size <= 5
 
 type Fault = down | drops_at_recipient(u8) | drops_at_data
-type BackupState = up | down | turns_away
+type BackupState = up | down | turns_away | has_size_limit | refuses(WholeStep, Refusal)
+
+table WholeStep | point: Str {
+  sender        | "backup MAIL shop@home.test"
+  start_of_data | "backup DATA"
+  end_of_data   | "backup ."
+}
+
+type Refusal = Said where it is not :yes | :later
 
 test "whatever each server says, a batch ends as a plain model of the rules says" (
   people: People,
@@ -513,27 +523,43 @@ test "whatever each server says, a batch ends as a plain model of the rules says
     :drops_at_data => people.size
   }
 
-  var offered = List<Text>(), delivered = List<Text>(), listing = "", is_slowed = false
+  var offered = List<Text>(), delivered = List<Text>(), failed = List<Text>()
+  var listing = "", is_slowed = false
   for index, person in people {
-    var said: Said? = none
+    var said: Said? = none  // If it stays so, they wait without slowing the domain.
     if index < heard and person.at_domain is not :yes {
       said = person.at_domain
-    } else if backup is :up {
+    } else if backup is :down | :turns_away {
+      if fault is not :down { said = Said.later }
+    } else if backup is not :has_size_limit | :refuses(:sender, _) {
       offered.push(to[index])
-      said = person.at_backup
-    } else if fault is not :down {
-      said = Said.later
+      if person.at_backup is :later | :unknown or (person.at_backup is :yes and backup is :up) {
+        said = person.at_backup
+      }
     }
 
-    if said is some(:yes) { delivered.push(to[index]) }
-    if said is some(:unknown) { listing.add("{to[index]} {Said.unknown.reply}\n") }
-    if said is some(:later) { is_slowed = true }
+    answer = said else continue
+    match answer {
+      :yes => delivered.push(to[index])
+      :later => is_slowed = true
+      :policy => failed.push(to[index])
+      :unknown | :plain_no | :null_mx => {
+        failed.push(to[index])
+        listing.add("{to[index]} {answer.reply}\n")
+      }
+    }
   }
 
   with_relay(() => {
     domain_port = if fault is :down { domain_down } else { domain_up }
     configure(domain_port, if backup is :down { backup_down } else { backup_up })
-    if backup is :turns_away { Servers.script("backup greeting", :say("554 No service")) }
+    match backup {
+      :up | :down => {}
+      :turns_away => Servers.script("backup greeting", :say("554 No service"))
+      :has_size_limit => Servers.script("backup EHLO", :say("250-hello\r\n250 SIZE 10"))
+      :refuses(step, refusal) => Servers.script(step.point, :say(refusal.reply))
+    }
+
     if not has_pipelining { Servers.script("EHLO", :say("250 hello")) }
     for index, person in people {
       action = if index < heard {
@@ -551,8 +577,10 @@ test "whatever each server says, a batch ends as a plain model of the rules says
     }
 
     _ = submit("newsletter", "News", to.map(each => each[..]))
-    _ = start_worker()
+    worker = start_worker()
     wait(1s)
+    refusals = worker.stderr().lines().filter(line => line.contains(": refused")).join("\n")
+    expect to.filter(each => refusals.contains(each)) == failed
     expect Servers.offered_to_backup() == offered
     expect delivered_to().filter(each => each != "shop@home.test") == delivered
     expect blocked() == listing and status().contains("one per") == is_slowed

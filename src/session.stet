@@ -19,7 +19,7 @@ const final_reply_timeout = 10m
 const reset_timeout = 20s
 
 // A message and who to offer it to.
-pub data Letter { sender: Address?, to: List<Address>, stored: Stored }
+pub data Letter { sender: Address?, to: List<Address>, stored: Stored, is_for_backup: Bool = false }
 
 pub type Session {
   server: Server,
@@ -97,6 +97,13 @@ pub fn Session.send<E>(edit self, letter: Letter, hand_over: fn([Size]) fails E)
     every index, said in answers {
       (said is :no_such_person(_))
         == (answer.decide(@own_reply(index), :delivered) is :no_such_person(_))
+    }
+  }
+
+  // The backup ends nobody's delivery with a refusal, unless that's a 5.1.1 to their own address.
+  claim if succeeds and letter.is_for_backup and result is :answered(answers) {
+    every index, said in answers {
+      if said is :no_such_person(_) | :refused(_) { @own_reply(index).says_unknown_user() }
     }
   }
 
