@@ -1,10 +1,7 @@
 # Notes
 
 ## Open questions
-- The backup is to get a batch whose connection breaks "while the batch is being sent". If that
-  happens after the message's last line, the domain may have it, so rule 1 wins: those recipients
-  aren't offered to the backup, and are reported as unconfirmed. Would you rather risk a second
-  copy?
+None.
 
 ## Rules that must always hold
 1. Nobody gets a message twice: a retry goes only to recipients who haven't accepted it.
@@ -34,6 +31,8 @@
 13. While the backup takes mail, no mail waits for a retry just because its domain's servers can't
     be reached. Every batch tries those first, and the backup gets one try at it.
 14. The backup is never a way round a domain's refusal.
+15. No refusal from the backup blocks an address or fails a delivery at once, except a 5.1.1 to that
+    address.
 
 ## Other rules
 - Addresses are ASCII and have a domain name. They're compared without regard to case, and one
@@ -66,6 +65,8 @@
   reply that can't be read is a "try later", and the batch isn't offered to the backup.
 - Somebody whom the domain put off as "too many" isn't offered to the backup with that batch. They
   go again at once if the backup takes the message for somebody else in it, or splits it.
+- A 5.1.1 to an address means at the backup what it does at a domain, so with a code such as 552 it
+  fails that delivery without blocking the address.
 - The backup's connections are reused, by any domain. It gets TLS as any server does, and replacing
   an idle connection or going without TLS is still its one try. A relay that's stopping doesn't turn
   to it. `"backup": null` is the same as having none.

@@ -67,9 +67,14 @@ The backup isn't offered:
 - a message whose last line was sent, since the domain may have it. That's reported as unconfirmed.
 
 It gets one try. If it can't be reached or turns the relay away, the batch ends as it would have
-without it. Otherwise its answers count as the domain's, so they can block an address or slow the
-domain, and the failure before them does neither. The relay doesn't sign in, so the backup has to
-take its mail without that: a `554 5.7.1 Relay access denied` fails the delivery for good.
+without it. Otherwise the failure before it neither slows nor pauses the domain, and the backup's
+"too many" and temporary refusals count as the domain's.
+
+Its only final refusal is one of an address with the status code 5.1.1, which blocks as a domain's
+does. Any other permanent refusal, of the sender, an address or the message, defers those
+recipients, and so does its SIZE limit. The reply is logged, they're retried as any deferred
+recipient is, and the domain is neither slowed nor paused. The relay doesn't sign in, so if the
+backup insists on that, mail waits for its domain's own servers.
 
 ## The two lists
 
@@ -90,6 +95,8 @@ A spool from before these commands works as it is, but restart its worker before
 older worker doesn't see their changes, and can't open the spool once a new one has applied any.
 
 ## What a refusal means
+
+This is about a domain's own servers. [The backup's](#the-backup-server) permanent refusals differ.
 
 A refusal of a recipient means "too many" if its status code is 4.5.3 or 5.5.3, or it says "too many
 recipients" in any case, whatever its three-digit code. If the message reached somebody in that
@@ -156,12 +163,12 @@ second copy, or take mail round a refusal. REVIEWS.md has cases where the first 
   leaves earlier reasons and the unsubscribed list alone. Nothing else changes the lists, apart
   from a command's change.
 - "No such person" only comes from a 5xx that was read as the reply to that address. Every such
-  reply leads to it, unless it's read as "too many" or as something else's fault. A 550 with the
-  status code 5.1.1 is never put down to something else. Reading the other codes and the words
-  under "What a refusal means" is only tested.
+  reply from a domain leads to it, unless it's read as "too many" or as something else's fault. A
+  550 with the status code 5.1.1 is never put down to something else. Reading the other codes and
+  the words under "What a refusal means" is only tested.
 - A recipient whose refusal is read as "too many" is marked for a retry, and so isn't blocked. So is
-  one who was accepted, if the message is then refused that way. Any other 552 to an address is
-  marked as refused, and so is neither retried nor blocked.
+  one who was accepted, if the message is then refused that way. Any other 552 that a domain gives
+  an address is marked as refused, and so is neither retried nor blocked.
 
 **Receipts first.**
 - When a newsletter's batch is handed out, every receipt in the ledger that's due at that domain is
@@ -194,6 +201,9 @@ second copy, or take mail round a refusal. REVIEWS.md has cases where the first 
 - The backup is offered nobody who was noted as refused or deferred when the connection broke. They
   keep the domain's answer, except that a "too many" may go again at once.
 - A "no such person" from either server only goes to the address that it was for.
+- A reply from the backup only blocks somebody, or fails them as refused, if it was read as a 5.1.1
+  to their own address. Whoever else it refuses for good is marked for a retry, and that doesn't
+  lengthen the domain's gap. That it doesn't pause the domain is only tested.
 
 **No mail vanishes.**
 - Everyone who hasn't accepted or failed is in their domain's line, or in a batch. That a receipt
@@ -215,7 +225,7 @@ A slip in these would stop the relay, and wouldn't send a second copy:
 
 - A batch is only handed over or answered while it's out, and each of its recipients is answered
   once.
-- Somebody who was handed the message only goes back in line after a "try later" or a split.
+- Somebody who was handed the message only goes back in line once they're deferred or split.
 - Each entry keeps the ledger's rules, one of which is that a change to a list is a new one.
 
 ## What's only tested

@@ -32,7 +32,8 @@ pub type Ending =
 pub type Answer =
   | accepted
   | try_later(Text)
-  | not_ready(Text)  // It's a "try later" that sending more slowly wouldn't have avoided.
+  | not_ready(Text)    // It's a "try later" that sending more slowly wouldn't have avoided.
+  | not_relayed(Text)  // The backup won't take it, which says nothing about the domain.
   | not_tried
   | split(Text)  // The message was refused for having too many recipients, and can go to fewer.
   | no_such_person(Text)
@@ -40,7 +41,7 @@ pub type Answer =
   | unconfirmed(Text)
 
 pub fn Answer.is_retried(self) -> Bool {
-  self is :try_later(_) | :not_ready(_) | :not_tried | :split(_)
+  self is :try_later(_) | :not_ready(_) | :not_relayed(_) | :not_tried | :split(_)
 }
 
 // `taken` is how many addresses the server had accepted at DATA, or 0 if it never got that far.
@@ -97,6 +98,24 @@ pub fn decide(own: OwnReply, ending: Ending, taken: Size = 0) -> Answer {
       :unanswered(why) => if own is :accepted { :unconfirmed(why) } else { :try_later(why) }
       :interrupted => :not_tried
     }
+  }
+}
+
+// The backup may just be unwilling to relay, so the domain's own server gets the last word.
+pub fn decide_at_backup(own: OwnReply, ending: Ending, taken: Size) -> Answer {
+  claim if result is :no_such_person(_) | :refused(_) { own.says_unknown_user() }
+
+  // Any other refusal for good is put off with its reply, and all else is as it is at a domain.
+  claim if decide(own, ending, taken) is :no_such_person(why) | :refused(why)
+      and not own.says_unknown_user() {
+    result == :not_relayed(why)
+  } else {
+    result == decide(own, ending, taken)
+  }
+
+  match decide(own, ending, taken) {
+    :no_such_person(why) | :refused(why) if not own.says_unknown_user() => :not_relayed(why)
+    said => said
   }
 }
 

@@ -266,7 +266,7 @@ fn log_outcome(batch: Batch, outcome: Outcome) {
 fn describe(answer: Answer) -> LogLine? {
   match answer {
     :accepted => "accepted"
-    :try_later(why) | :not_ready(why) => "deferred: {why}"
+    :try_later(why) | :not_ready(why) | :not_relayed(why) => "deferred: {why}"
     :not_tried | :split(_) => none
     :no_such_person(why) => "refused and blocked: {why}"
     :refused(why) => "refused: {why}"

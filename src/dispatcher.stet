@@ -569,7 +569,7 @@ fn status_after(answer: Answer, pick: Pick, queued_at: Moment, now: Moment) -> S
   match answer {
     :accepted => :accepted
     // Waiting for as long as the message has already waited doubles the delay each time.
-    :try_later(why) | :not_ready(why) =>
+    :try_later(why) | :not_ready(why) | :not_relayed(why) =>
       :waiting(now + min(max(now - queued_at, min_retry_delay), max_retry_delay), why)
     :not_tried => none
     // They keep their place in line. This also undoes a handover, since the message was refused.

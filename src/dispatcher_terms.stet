@@ -141,7 +141,8 @@ pub spec fn Dispatcher.is_handed_over(self, batch: Batch, index: Size) -> Bool {
 pub spec fn is_status_for(status: Status, answer: Answer) -> Bool {
   match answer {
     :accepted => status is :accepted
-    :try_later(_) | :not_ready(_) | :not_tried | :split(_) => status is :waiting(_, _)
+    :try_later(_) | :not_ready(_) | :not_relayed(_) | :not_tried | :split(_) =>
+      status is :waiting(_, _)
     :no_such_person(why) => status == :failed(:no_such_person, why)
     :refused(why) => status == :failed(:refused, why)
     :unconfirmed(why) => status == :failed(:unconfirmed, why)

@@ -127,7 +127,7 @@ test "a refusal from the domain stands, and slows it" {
   })
 }
 
-test "the backup's answers count as the domain's" {
+test "the backup's 5.1.1 and its try later count as the domain's" {
   with_relay(() => {
     configure(domain_down)
     Servers.script("backup RCPT ann@a.test", :say("550 5.1.1 No such user"))

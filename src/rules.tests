@@ -19,7 +19,16 @@ table Person | address: Address | mailbox: Str     | domain: Str {
   shop       | "shop@home.test" | "shop@home.test" | "home.test"
 }
 
-type Said = yes | later | no_such_person | refused | not_tried | greylisted | unconfirmed | split
+type Said =
+  | yes
+  | later
+  | no_such_person
+  | refused
+  | not_tried
+  | greylisted
+  | not_relayed
+  | unconfirmed
+  | split
 
 type Step =
   | submit(Kind, Person, List<Person>)
@@ -236,6 +245,7 @@ fn World.answer(edit self, batch: Batch, even: Said, odd: Said) {
       :not_tried => (:not_tried, :fresh)
       :split => (:split("550"), :fresh)
       :greylisted => (:not_ready("451"), :deferred(@now))
+      :not_relayed => (:not_relayed("554"), :deferred(@now))
       :unconfirmed => (:unconfirmed("lost"), :failed)
     }
 

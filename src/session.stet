@@ -21,6 +21,14 @@ const reset_timeout = 20s
 // A message and who to offer it to.
 pub data Letter { sender: Address?, to: List<Address>, stored: Stored, is_for_backup: Bool = false }
 
+fn Letter.decide(self, own: OwnReply, ending: Ending, taken: Size = 0) -> Answer {
+  if @is_for_backup {
+    answer.decide_at_backup(own, ending, taken)
+  } else {
+    answer.decide(own, ending, taken)
+  }
+}
+
 pub type Session {
   server: Server,
   connection: net.Conn,
@@ -96,7 +104,7 @@ pub fn Session.send<E>(edit self, letter: Letter, hand_over: fn([Size]) fails E)
   claim if succeeds and result is :answered(answers) {
     every index, said in answers {
       (said is :no_such_person(_))
-        == (answer.decide(@own_reply(index), :delivered) is :no_such_person(_))
+        == (letter.decide(@own_reply(index), :delivered) is :no_such_person(_))
     }
   }
 
@@ -142,7 +150,7 @@ pub fn Session.send<E>(edit self, letter: Letter, hand_over: fn([Size]) fails E)
 
   has_reached_data = @client.stage() is :data | :body | :end_of_data | :closed
   taken = if has_reached_data { @accepted_indexes(letter).size } else { 0 }
-  :answered(List.filled_by(letter.to.size, index => @answer_to(index, ending, taken)))
+  :answered(List.filled_by(letter.to.size, index => @answer_to(letter, index, ending, taken)))
 }
 
 fn Session.outage_after(self, ending: Ending, is_lost: Bool, letter: Letter) -> Outage? {
@@ -166,16 +174,16 @@ fn Session.was_refusing(self) -> Bool {
   }
 }
 
-fn Session.answer_to(self, index: Size, ending: Ending, taken: Size) -> Answer {
+fn Session.answer_to(self, letter: Letter, index: Size, ending: Ending, taken: Size) -> Answer {
   // All that's proved of `decide` holds here too, except that a 530 may be retried.
-  claim result == answer.decide(@own_reply(index), ending, taken)
+  claim result == letter.decide(@own_reply(index), ending, taken)
     or (@has_given_up_tls
       and result is :try_later(_)
-      and answer.decide(@own_reply(index), ending, taken) is :refused(_)
+      and letter.decide(@own_reply(index), ending, taken) is :refused(_)
       and (@own_reply(index) is :refused(Reply { code: 530, .. })
         or ending is :refused(Reply { code: 530, .. })))
 
-  said = answer.decide(@own_reply(index), ending, taken)
+  said = letter.decide(@own_reply(index), ending, taken)
 
   // A 530 asks for TLS (RFC 3207, 4), and the server's may be working again by the next try.
   if @has_given_up_tls and said is :refused(why) and why.starts_with("530 ") {
