@@ -14,7 +14,7 @@ pub type Action =
 
 pub data Delivery { sender: Text, to: Text, text: Text }
 
-// How many recipients a server takes on one message, and what it says to the rest.
+// How many recipients or messages a server takes, and what it says to the rest.
 data Limit { count: Size, reply: Text }
 
 pub type FakeServers {
@@ -24,6 +24,7 @@ pub type FakeServers {
   scripts: Map<Text, Deque<Action>> = Map(),
   limit: Limit? = none,
   late_limits: Map<Text, Limit> = Map(),  // At "DATA" or ".", these refuse the whole message.
+  allowances: Map<Text, Limit> = Map(),   // of messages on a connection, by the verb that refuses
   heard: List<Text> = [],
   inboxes: List<Delivery> = [],
 }
@@ -34,6 +35,8 @@ pub shared port Servers = FakeServers {
   usual_rcpt_reply,
   limit_recipients_at,
   late_refusal,
+  limit_messages_at,
+  spent_reply,
   action_at,
   times_heard,
   offered_to_backup,
@@ -65,6 +68,15 @@ fn FakeServers.late_refusal(edit self, point: Str, taken: Size) -> Text? {
   if taken <= limit.count { return none }
   @heard.push("too many")
   limit.reply
+}
+
+fn FakeServers.limit_messages_at(edit self, verb: Str, count: Size, reply: Str) {
+  @allowances[verb] = Limit { count, reply }
+}
+
+fn FakeServers.spent_reply(self, verb: Str, messages: Size) -> Text? {
+  allowance = try @allowances.get(verb)
+  if messages >= allowance.count { allowance.reply } else { none }
 }
 
 fn FakeServers.action_at(edit self, point: Str) -> Action? {
@@ -135,11 +147,18 @@ fn read_line(client: net.Conn, edit lines: streams.LineReader) -> Text {
 
 fn converse(client: net.Conn, prefix: Str) {
   var lines = streams.LineReader.new(10_000), sender: Text? = none, to = List<Text>()
+  var messages: Size = 0
   _ = respond(client, "{prefix}greeting", "220 ready")
   loop {
     line = read_line(client, edit lines)
     address = (line.cut('<').1 else "").cut('>').0
-    match line.cut(' ').0 {
+    verb = line.cut(' ').0
+    if Servers.spent_reply("{prefix}{verb}", messages) is some(refusal) {
+      client.add("{refusal}\r\n")
+      continue
+    }
+
+    match verb {
       "EHLO" => _ = respond(client, "{prefix}EHLO", "250-hello\r\n250 PIPELINING")
       "MAIL" => if respond(client, "{prefix}MAIL {address}", "250 ok") { sender = address }
       "RCPT" if sender is not none => {
@@ -151,6 +170,7 @@ fn converse(client: net.Conn, prefix: Str) {
         usual = Servers.late_refusal("{prefix}DATA", to.size) else "354 go"
         if respond(client, "{prefix}DATA", usual) {
           receive_message(client, prefix, edit lines, from, to)
+          messages += 1
         }
       }
       "RSET" => if respond(client, "{prefix}RSET", "250 ok") { (sender, to) = (none, []) }
