@@ -501,9 +501,9 @@ type Fault = down | drops_at_recipient(u8) | drops_at_data
 type BackupState = up | down | turns_away | has_size_limit | refuses(WholeStep, Refusal)
 
 table WholeStep | point: Str {
-  sender        | "backup MAIL shop@home.test"
-  start_of_data | "backup DATA"
-  end_of_data   | "backup ."
+  sender        | "MAIL shop@home.test"
+  start_of_data | "DATA"
+  end_of_data   | "."
 }
 
 type Refusal = Said where it is not :yes | :later
@@ -557,7 +557,7 @@ test "whatever each server says, a batch ends as a plain model of the rules says
       :up | :down => {}
       :turns_away => Servers.script("backup greeting", :say("554 No service"))
       :has_size_limit => Servers.script("backup EHLO", :say("250-hello\r\n250 SIZE 10"))
-      :refuses(step, refusal) => Servers.script(step.point, :say(refusal.reply))
+      :refuses(step, refusal) => Servers.script("backup {step.point}", :say(refusal.reply))
     }
 
     if not has_pipelining { Servers.script("EHLO", :say("250 hello")) }
@@ -584,5 +584,38 @@ test "whatever each server says, a batch ends as a plain model of the rules says
     expect Servers.offered_to_backup() == offered
     expect delivered_to().filter(each => each != "shop@home.test") == delivered
     expect blocked() == listing and status().contains("one per") == is_slowed
+  })
+}
+
+type Sayings = List<Said> where 1 <= it.size <= 3
+type Objection = Said where it is not :yes
+
+test "a connection is kept just if it delivered to somebody, or nobody in the batch exists" (
+  sayings: Sayings,
+  objection: (WholeStep, Objection)?,
+  is_backup: Bool,
+  has_pipelining: Bool,
+) {
+  is_delivered = objection is none and sayings.has(:yes)
+  are_all_unknown = objection is not some((:sender, _))
+    and sayings.all(said => said is :unknown or (said is :plain_no | :null_mx and not is_backup))
+
+  with_relay(() => {
+    (port, prefix) = if is_backup { (domain_down, "backup ") } else { (domain_up, "") }
+    routes = "\"a.test\": \"127.0.0.1:{port}\""  // The report has nowhere to go.
+    write_config("\"backup\": \"127.0.0.1:{backup_up}\", \"routes\": \{{routes}}", resolver: 53)
+    if not has_pipelining { Servers.script("{prefix}EHLO", :say("250 hello")) }
+    if objection is some((step, said)) { Servers.script(prefix + step.point, :say(said.reply)) }
+    to = List.filled_by(sayings.size, index => "user{index}@a.test")
+    for index, said in sayings { Servers.script("{prefix}RCPT {to[index]}", :say(said.reply)) }
+
+    _ = submit("receipt", "First", to.map(each => each[..]))
+    _ = start_worker()
+    wait(10s)
+    _ = submit("receipt", "Second", ["last@a.test"])
+    wait(1s)
+    expect Servers.times_heard("{prefix}RCPT last@a.test") == 1
+    expect Servers.times_heard("{prefix}greeting")
+      == if is_delivered or are_all_unknown { 1 } else { 2 }
   })
 }

@@ -10,6 +10,7 @@ import ./courier
 import ./dispatcher
 import ./ledger
 import ./office
+import ./pool
 import ./status
 import ./submit
 import ./worker
@@ -20,6 +21,9 @@ claim never uses smtp.Client.end_data except [courier.send]
 // Answers and reports are only recorded by the functions that have claims about them.
 claim never uses office.Office.settle except [courier.run]
 claim never uses office.Office.admit_report except [clerk.queue_report]
+
+// A connection is only kept for more mail where that's been found to be safe.
+claim never uses pool.Pool.give_back except [pool.keep]
 
 // The ledger only changes by entries that are bound for the journal, or that came from it.
 claim never uses ledger.Ledger.apply except [dispatcher.record, office.replay]

@@ -35,6 +35,8 @@ fn IdleSessions.take_unwanted(edit self, wants_none: Bool) -> Session? {
 
 // Keeps the session if it can carry another message, and otherwise drops it.
 pub fn keep(destination: Str, take used: Session) {
+  claim before Pool.give_back(_, kept) { kept.is_reusable }
+
   if used.is_reusable { Pool.give_back(destination, used) }
 }
 

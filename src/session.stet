@@ -115,6 +115,12 @@ pub fn Session.send<E>(edit self, letter: Letter, hand_over: fn([Size]) fails E)
     }
   }
 
+  // A connection may be used up, so it's only kept if it has just shown that it works.
+  claim if succeeds and @is_reusable {
+    result is :answered(answers)
+      and (answers.any(said => said is :accepted) or answers.all(said => said is :no_such_person(_)))
+  }
+
   // It's no outage if the server may have the message, or has refused the relay or the sender.
   claim if succeeds and @outage is not none {
     smtp.Client.end_data never called
