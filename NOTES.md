@@ -33,6 +33,8 @@ None.
 14. The backup is never a way round a domain's refusal.
 15. No refusal from the backup blocks an address or fails a delivery at once, except a 5.1.1 to that
     address.
+16. After a batch that it delivered to nobody, a connection is closed, unless every address in it
+    was refused as "no such person". That goes for the backup's too.
 
 ## Other rules
 - Addresses are ASCII and have a domain name. They're compared without regard to case, and one

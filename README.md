@@ -49,6 +49,10 @@ Up to 100 batches are on their way at once. At most 80 may be newsletters, and r
 include reports, may use all 100. An address is on one connection at a time, and receipts for other
 addresses pass one that's waiting for it.
 
+A server may only take so much on one connection. So after a batch that it delivered to nobody, a
+connection is closed, even the backup's, unless every address in it was refused as "no such person".
+The refusal still counts, so a permanent one fails the batch that finds a connection used up.
+
 Nothing but the relay may change the contents of the spool's files. A message's file doesn't record
 its length, so if something cuts it short after its envelope, the rest is sent as if it were whole.
 
@@ -189,6 +193,9 @@ second copy, or take mail round a refusal. REVIEWS.md has cases where the first 
 - A split leaves the domain's limit on a batch at no more than half of those who were split.
   Counting the accepted addresses, and how long the limit is kept, are only tested.
 
+**Connections.** One is only kept for more mail if somebody accepted its latest batch, or everyone in
+that was answered with "no such person". That such a connection is then reused is only tested.
+
 **The backup.**
 - The relay turns to the backup at most once for a batch, and only after an outage, which is a
   failure to reach the domain or a broken connection. If the backup gives no answers, the batch ends
@@ -232,8 +239,7 @@ A slip in these would stop the relay, and wouldn't send a second copy:
 
 That mail does get sent, and when: the turns of the domains, the retry delays, and that the relay
 only gives up on somebody for one of the reasons above. Also reading replies and matching them to
-addresses, the spool's files, DNS, TLS, the reuse of connections, and how close the learned pace
-comes to a domain's limit.
+addresses, the spool's files, DNS, TLS, and how close the learned pace comes to a domain's limit.
 
 - src/rules.tests checks the queue's rules in NOTES.md against generated orders of events, with
   handovers, restarts, expiry, reports, hanging domains and changes to the lists. No mail may wait

@@ -324,7 +324,7 @@ test "the backup gets the whole message at once, wherever a new or reused connec
     configure(domain_up)
     worker = start_worker()
     if each(false, true) {
-      Servers.script("RCPT di@a.test", :say("554 5.7.1 No"))
+      Servers.script("RCPT di@a.test", :say("550 5.1.1 No such user"))
       write_file("letter", "Subject: Earlier\n")
       _ = run_command(
         "--spool spool submit --from shop@null.test --kind receipt --to di@a.test letter"
@@ -480,7 +480,7 @@ test "a refusal of an earlier message's sender doesn't keep the next from the ba
     wait(10s)
     _ = submit("receipt", "Paid", ["bo@a.test"])
     expect becomes_true(1s, () => delivered_to() == ["bo@a.test"])
-    expect Servers.times_heard("greeting") == 1 and Servers.offered_to_backup() == ["bo@a.test"]
+    expect Servers.times_heard("greeting") == 2 and Servers.offered_to_backup() == ["bo@a.test"]
   })
 }
 

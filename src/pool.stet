@@ -33,11 +33,11 @@ fn IdleSessions.take_unwanted(edit self, wants_none: Bool) -> Session? {
   @oldest_first.remove(0).session
 }
 
-// Keeps the session if it can carry another message, and otherwise drops it.
+// Keeps the session if it can carry another message, and otherwise closes it.
 pub fn keep(destination: Str, take used: Session) {
   claim before Pool.give_back(_, kept) { kept.is_reusable }
 
-  if used.is_reusable { Pool.give_back(destination, used) }
+  if used.is_reusable { Pool.give_back(destination, used) } else { used.close() }
 }
 
 // Closes the sessions that have been idle for too long, or that there's no room for.

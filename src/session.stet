@@ -88,6 +88,11 @@ pub fn Session.quit(take self) {
   Net.shutdown(@connection)
 }
 
+// Ends a session that isn't reusable. It only says goodbye if the server is waiting for a command.
+pub fn Session.close(take self) {
+  if @client.can_send_again() { @quit() }
+}
+
 // Sends the letter that was last begun. Just before the dot that completes the message,
 // it calls `hand_over` with the indexes of the recipients who will get it. If that fails, or the
 // file can't be read, nobody gets the message.
@@ -118,7 +123,8 @@ pub fn Session.send<E>(edit self, letter: Letter, hand_over: fn([Size]) fails E)
   // A connection may be used up, so it's only kept if it has just shown that it works.
   claim if succeeds and @is_reusable {
     result is :answered(answers)
-      and (answers.any(said => said is :accepted) or answers.all(said => said is :no_such_person(_)))
+      and (answers.any(said => said is :accepted)
+        or answers.all(said => said is :no_such_person(_)))
   }
 
   // It's no outage if the server may have the message, or has refused the relay or the sender.
@@ -139,10 +145,7 @@ pub fn Session.send<E>(edit self, letter: Letter, hand_over: fn([Size]) fails E)
     if tasks.is_canceled() { Ending.interrupted } else { Ending.broken(lost.why) }
   }
 
-  // A refusal may be for the lack of TLS, which a new connection would try again.
-  @is_reusable = ending is :delivered
-    or (ending is :refused(_) and @client.can_send_again() and not @has_given_up_tls)
-
+  @is_reusable = false
   @outage = @outage_after(ending, is_lost, letter)
 
   // Whatever happens before MAIL says nothing about the message, even with a 5xx code.
@@ -156,7 +159,19 @@ pub fn Session.send<E>(edit self, letter: Letter, hand_over: fn([Size]) fails E)
 
   has_reached_data = @client.stage() is :data | :body | :end_of_data | :closed
   taken = if has_reached_data { @accepted_indexes(letter).size } else { 0 }
-  :answered(List.filled_by(letter.to.size, index => @answer_to(letter, index, ending, taken)))
+  answers = List.filled_by(letter.to.size, index => @answer_to(letter, index, ending, taken))
+  @is_reusable = @is_worth_keeping(answers)
+  :answered(answers)
+}
+
+// A refusal may be due to the connection: it may be used up, or lack the TLS that a new one would
+// try again.
+fn Session.is_worth_keeping(self, answers: [Answer]) -> Bool {
+  if answers.any(said => said is :accepted) { return true }
+
+  answers.all(said => said is :no_such_person(_))
+    and @client.can_send_again()
+    and not @has_given_up_tls
 }
 
 fn Session.outage_after(self, ending: Ending, is_lost: Bool, letter: Letter) -> Outage? {

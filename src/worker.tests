@@ -266,15 +266,16 @@ test "many messages share a domain's three connections, which close once they're
   })
 }
 
-test "a connection is reused after a refusal" {
+test "a connection is closed after a refusal, and the next mail gets a new one" {
   with_relay(() => {
     Servers.script(each("MAIL shop@home.test", "RCPT ann@a.test", "."), :say("451 later"))
     _ = submit("receipt", "Paid", ["ann@a.test"])
     _ = start_worker()
     wait(10s)
+    expect Servers.times_heard("QUIT") == 1
     _ = submit("receipt", "Paid", ["bo@a.test"])
     expect becomes_true(1s, () => delivered_to() == ["bo@a.test"])
-    expect Servers.times_heard("greeting") == 1
+    expect Servers.times_heard("greeting") == 2
   })
 }
 
