@@ -32,3 +32,21 @@ test "a submission with a mistake in it queues nothing" with scenarios {
     expect not main_host().run_function(() => io.exists("spool"))
   })
 }
+
+test "a mistake in any of several lists is named, and queues nothing" with scenarios {
+  (options, input, complaint) = each(
+    ("--to-file spoiled --to-file good", letter, "spoiled"),
+    ("--to-file nowhere --to di@a.test --to-file good", letter, "nowhere"),
+    ("--to-file good --to-file blank", "", "empty"),
+    ("--to-file blank --to-file blank", letter, "recipients"),
+  )
+
+  with_tool(() => {
+    write_file("good", "cy@a.test\n")
+    write_file("spoiled", "ann@a.test\nbo\n")
+    write_file("blank", "\n\n")
+    ran = run_command("{submit_receipt} {options}", input: input)
+    expect ran.exit_code == 1 and ran.stdout == "" and ran.stderr.contains(complaint)
+    expect not main_host().run_function(() => io.exists("spool"))
+  })
+}

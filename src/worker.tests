@@ -29,6 +29,17 @@ test "each domain gets one copy, and a retry goes only to whoever was deferred" 
   })
 }
 
+test "lists add up, with each other and with --to" {
+  with_relay(() => {
+    write_file("l1", "ann@a.test\nbo@a.test\n")
+    write_file("l2", "BO@a.test\ncy@a.test\n")
+    command = "--spool spool submit --from shop@home.test --kind newsletter"
+    _ = run_command("{command} --to di@a.test --to-file l1 --to-file l2", input: "Hi.\n")
+    send_everything()
+    expect delivered_to().sorted() == ["ann@a.test", "bo@a.test", "cy@a.test", "di@a.test"]
+  })
+}
+
 test "a blocked address isn't tried for queued mail, nor after a restart" {
   with_relay(() => {
     Servers.script("RCPT ann@a.test", :say("550 5.1.1 unknown"))
