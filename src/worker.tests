@@ -40,6 +40,52 @@ test "lists add up, with each other and with --to" {
   })
 }
 
+table Person | address: Str {
+  ann        | "ann@a.test"
+  ann_caps   | "ANN@A.test"
+  bo         | "bo@a.test"
+  cy         | "cy@b.test"
+}
+
+type Source = argument(Person) | list(List<Person>) | spoiled_list | missing_list
+type Sources = List<Source> where it.size <= 5
+
+test "however recipients are given, each gets one copy, or submit fails and nobody does" (
+  sources: Sources,
+) {
+  with_relay(() => {
+    var command = "--spool spool submit --from shop@home.test --kind newsletter"
+    var named = Set<Text>(), first_bad: Text? = none
+    for index, source in sources {
+      file = "list{index}"
+      command.add(
+        if source is :argument(who) { " --to {who.address}" } else { " --to-file {file}" }
+      )
+      match source {
+        :argument(who) => named.add(who.address.lower_ascii())
+        :list(people) => {
+          write_file(file, people.map(who => "{who.address}\n").join(""))
+          named.extend(people.map(who => who.address.lower_ascii()))
+        }
+        :spoiled_list => write_file(file, "di@a.test\nnobody\n")
+        :missing_list => {}
+      }
+
+      if source is :spoiled_list | :missing_list { first_bad = first_bad else file }
+    }
+
+    ran = run_command(command, input: "Hi.\n")
+    send_everything()
+    if first_bad is none and not named.is_empty() {
+      expect ran.exit_code == 0
+      expect delivered_to().map(to => to.lower_ascii()).sorted() == named.keys().sorted()
+    } else {
+      expect ran.exit_code == 1 and ran.stderr.contains(first_bad else "no recipients")
+      expect delivered_to().is_empty()
+    }
+  })
+}
+
 test "a blocked address isn't tried for queued mail, nor after a restart" {
   with_relay(() => {
     Servers.script("RCPT ann@a.test", :say("550 5.1.1 unknown"))
