@@ -33,7 +33,7 @@ The config may also name a [backup server](#the-backup-server).
 
 | Command | What it does |
 |-|-|
-| `submit` | Queues a `receipt` or a `newsletter`, from a file or standard input, and prints its id. `--to-file` takes a list with an address on each line. The worker needn't be running |
+| `submit` | Queues a `receipt` or a `newsletter`, from a file or standard input, and prints its id. `--to-file` takes a list with an address on each line. Lists add up, with each other and with `--to`, and if one is missing or has a bad line, nothing is queued. The worker needn't be running |
 | `run` | Sends mail and logs each answer, until SIGTERM or Ctrl-C, or with `--until-empty` until none is left. It exits with 1 if it can't write to the spool, and carries on from there when it's restarted |
 | `status` | Shows how many recipients are waiting at each domain, and the pace that was learned |
 | `blocked`, `unsubscribed` | List those addresses, each with its reason, or the refusal that blocked it |

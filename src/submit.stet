@@ -7,11 +7,11 @@ import ./envelope { Envelope, Kind }
 import ./spool { Spool }
 
 pub data Options {
-  from: Address,       // the sender, who gets the report of any failures
-  to: List<Address>,   // a recipient
-  to_file: cli.File?,  // a file of recipients, one on each line
-  kind: Kind,          // receipts go ahead of newsletters
-  message: cli.File?,  // the message with its headers, if it isn't on standard input
+  from: Address,            // the sender, who gets the report of any failures
+  to: List<Address>,        // a recipient
+  to_file: List<cli.File>,  // a file of recipients, one on each line
+  kind: Kind,               // receipts go ahead of newsletters
+  message: cli.File?,       // the message with its headers, if it isn't on standard input
 }
 
 pub Options is cli.Cli {
@@ -36,7 +36,7 @@ pub fn read_addresses(file: Path) -> List<Address> {
 
 pub fn run(folder: Path, options: Options) {
   var recipients = copy options.to
-  if options.to_file is some(file) { recipients += read_addresses(file.path()) }
+  for file in options.to_file { recipients += read_addresses(file.path()) }
   if recipients.is_empty() { fail error.other("there are no recipients") }
 
   var message = io.reader_or_stdin(options.message?.path())
