@@ -39,6 +39,16 @@ fn send_to_ann() -> Outcome {
   send_with(["ann@a.test"], _ => {})
 }
 
+// A reply as a server writes it, with the code on each line.
+fn on_the_wire(code: Str, words: Str) -> Text {
+  lines = words.split('\n').list()
+  List
+    .filled_by(lines.size, index => {
+      "{code}{if index == lines.size - 1 { " " } else { "-" }}{lines[index]}"
+    })
+    .join("\r\n")
+}
+
 test "each address gets its own answer" {
   Servers.script("RCPT bo@a.test", :say("450 4.7.0 later"))
   Servers.script("RCPT cy@a.test", :say("550-5.1.1 no\r\n550 5.1.1 such person"))
@@ -275,12 +285,8 @@ test "a refusal blocks the address unless its codes or its words blame something
 ) {
   (status, preamble) = (each(StatusCode.all), each(Preamble.all))
   words = wording.map(((word, separator)) => word.text() + separator.text).join("")
-  lines = "{status.prefix}{"{"x".repeat(70)}\n".repeat(preamble.lines)}{words}".split('\n').list()
-  reply = List.filled_by(lines.size, index => {
-    "{code.digits}{if index == lines.size - 1 { " " } else { "-" }}{lines[index]}"
-  })
-
-  Servers.script("RCPT ann@a.test", :say(reply.join("\r\n")))
+  refusal = "{status.prefix}{"{"x".repeat(70)}\n".repeat(preamble.lines)}{words}"
+  Servers.script("RCPT ann@a.test", :say(on_the_wire(code.digits, refusal)))
   outcome = send_to_ann()
 
   has_listed_word = wording.any(((word, _)) => word is :listed(_) | :capitals(_))
@@ -371,4 +377,54 @@ test "too many doesn't split a batch that it ends before DATA" {
   Servers.script(point, :say(reply))
   expect send_with(["ann@a.test", "bo@a.test", "cy@a.test"], _ => {})
     == :answered(List.filled(3, expected))
+}
+
+// The parts that a temporary refusal is drawn from, each with what README.md says of it.
+table LaterCode | digits: Str | may_greylist: Bool {
+  busy          | "450"       | true
+  aborted       | "451"       | true
+  no_storage    | "452"       | false
+  closing       | "421"       | false
+}
+
+table LaterStatus | prefix: Str  | may_greylist: Bool {
+  absent          | ""           | false
+  policy          | "4.7.1 "     | true
+  other           | "4.7.0 "     | false
+  longer          | "4.7.10 "    | false
+  permanent       | "5.7.1 "     | false
+  not_first       | "See 4.7.1 " | false
+}
+
+type Hint = named | try_again_later | neither
+
+table LaterWords | text: Str                       | hint: Hint {
+  plain          | "Try again later"               | :try_again_later
+  capitals       | "Busy, please TRY AGAIN LATER." | :try_again_later
+  two_lines      | "Please try\nagain later"       | :try_again_later
+  shorter        | "Try later"                     | :neither
+  grey           | "Greylisted"                    | :named
+  gray           | "GRAYLISTING in action"         | :named
+}
+
+table MailStep  | key: Str {
+  sender        | "MAIL shop@home.test"
+  recipient     | "RCPT ann@a.test"
+  start_of_data | "DATA"
+  end_of_data   | "."
+}
+
+test "a temporary refusal is greylisting if it says so, or is a 450 or 451 4.7.1 try again later" (
+  point: MailStep,
+  words: LaterWords,
+) {
+  (code, status) = (each(LaterCode.all), each(LaterStatus.all))
+  refusal = status.prefix + words.text
+  Servers.script(point.key, :say(on_the_wire(code.digits, refusal)))
+
+  quoted = "{code.digits} {refusal.replace("\n", " ")}"
+  is_greylisting = words.hint is :named
+    or (words.hint is :try_again_later and code.may_greylist and status.may_greylist)
+  expect send_to_ann()
+    == :answered([if is_greylisting { :not_ready(quoted) } else { :try_later(quoted) }])
 }
