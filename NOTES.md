@@ -40,7 +40,7 @@ None.
 - Addresses are ASCII and have a domain name. They're compared without regard to case, and one
   that's listed twice on a message gets one copy.
 - A refusal's status code is the first thing on its first line. Its words are runs of ASCII letters.
-  "Too many recipients" may have a line break in place of a space.
+  "Too many recipients" and "try again later" may have a line break in place of a space.
 - These codes say that a refusal isn't the address's fault: 500, 502 to 504, 521, 530 to 539, 552
   and 555, and the status codes x.1.7, x.1.8, x.2.2, x.2.3, x.3.x and x.7.x.
 - Two replies in a log or a report are the relay's own, for what it didn't offer: a 552 5.3.4 for a

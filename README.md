@@ -112,6 +112,12 @@ many", and the domain isn't slowed. Its batches then have at most half as many a
 accepted, until it has no mail left or the worker restarts. If it had accepted only one, it's a "try
 later". An address that was refused for another reason keeps its own answer.
 
+Any other temporary refusal from MAIL on is greylisting if it says "greylist" or "graylist", or if
+it's a 450 or 451 with the status code 4.7.1 that says "try again later", in any case. That only
+takes the domain off full speed, where each "try later" halves its speed. The rule has two limits.
+Greylisting in other words slows the domain, so that retries may come hours late. And a rate limit
+in these words is hardly learned.
+
 Any other permanent refusal of an address blocks it, unless it's put down to something else. Then
 that delivery alone fails, and is reported as refused. That's so if either of these holds:
 

@@ -144,10 +144,8 @@ fn own_refusal(reply: Reply, can_go_at_once: Bool) -> Answer {
 
 // A server that hasn't heard the address yet can't mean its mailbox, whatever the status code.
 fn deferral(reply: Reply, knows_mailbox: Bool) -> Answer {
-  text = reply.text.lower_ascii()
-  is_greylisted = text.contains("greylist") or text.contains("graylist")
   is_about_mailbox = knows_mailbox and reply.detail().starts_with("2.")
-  if is_greylisted or is_about_mailbox {
+  if reply.means_greylisted() or is_about_mailbox {
     :not_ready(reply.line())
   } else {
     :try_later(reply.line())
@@ -157,9 +155,16 @@ fn deferral(reply: Reply, knows_mailbox: Bool) -> Answer {
 fn Reply.is_permanent(self) -> Bool { 500 <= @code <= 599 }
 
 // Whether a refusal says that the message has too many recipients, whatever its code.
-pub fn Reply.means_too_many(self) -> Bool {
-  @detail() == "5.3" or @text.lower_ascii().replace("\n", " ").contains("too many recipients")
+pub fn Reply.means_too_many(self) -> Bool { @detail() == "5.3" or @says("too many recipients") }
+
+// Whether a temporary refusal is one that each address gets at first, at any speed.
+fn Reply.means_greylisted(self) -> Bool {
+  is_usual_wording = @code is 450 | 451 and @status() == "4.7.1" and @says("try again later")
+  is_usual_wording or @says("greylist") or @says("graylist")
 }
+
+// The reply may have the phrase in any case, and with a line break for a space.
+fn Reply.says(self, phrase: Str) -> Bool { @text.lower_ascii().replace("\n", " ").contains(phrase) }
 
 // Whether a permanent reply to RCPT says that the trouble is something other than the address.
 fn Reply.spares_address(self) -> Bool {
