@@ -470,6 +470,35 @@ test "a refusal stands even if the connection breaks on top of it, or it can't b
   })
 }
 
+test "a refusal of the sender fails the delivery, even if the server then hangs up" {
+  with_relay(() => {
+    configure(domain_up)
+    if each(false, true) { Servers.script("EHLO", :say("250 hello")) }
+    Servers.script("MAIL shop@home.test", :say_and_drop("550 5.7.1 Sender refused"))
+    _ = submit("receipt", "Paid", ["ann@a.test"])
+    worker = start_worker()
+    wait(2s)
+    expect worker.stderr().contains(`refused: "550 5.7.1 Sender refused"`)
+    expect reports() is [report] and report.text.contains("ann@a.test: 550 5.7.1 Sender refused")
+    expect status() == idle_at_full_speed and Servers.times_heard("backup greeting") == 0
+  })
+}
+
+test "greylisting of the sender counts as that, even if the server then hangs up" {
+  with_relay(() => {
+    configure(domain_up)
+    for _ in 0..2 {
+      Servers.script("MAIL shop@home.test", :say_and_drop("451 4.7.1 Greylisted"))
+    }
+
+    _ = submit("receipt", "Paid", ["ann@a.test"])
+    worker = start_worker()
+    wait(70s)
+    expect worker.stderr().count(`deferred: "451 4.7.1 Greylisted"`) == 2
+    expect status().contains("one per 10ms") and Servers.times_heard("backup greeting") == 0
+  })
+}
+
 test "a refusal of an earlier message's sender doesn't keep the next from the backup" {
   with_relay(() => {
     configure(domain_up)

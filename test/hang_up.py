@@ -1,5 +1,5 @@
 #!/usr/bin/env python3
-"""A server refuses each message partway through and hangs up, and the sender is told why."""
+"""A server refuses each message partway through, or its sender, and hangs up. The report says why."""
 import subprocess
 import sys
 
@@ -18,4 +18,16 @@ relay.send_everything()
 
 assert len(home.messages) == len(line_counts) == world.connections
 assert all(b"ann@a.test: 552 5.3.4 Too big" in report.text for report in home.messages)
+assert subprocess.check_output(relay.COMMAND + ["status"]) == b"messages: 0 new, 0 queued\n"
+
+# The other commands have been pipelined behind MAIL, and get no reply.
+world = Server(refuse=lambda verb, _: verb == "MAIL" and "550 5.7.1 Sender refused", is_abrupt=True)
+home, backup = Server(), Server()
+relay.configure({"a.test": world.address, "home.test": home.address}, backup=backup.address)
+readers = [f"user{number}@a.test" for number in range(1000)]
+relay.submit("newsletter", readers)
+relay.send_everything()
+
+assert len(home.messages) == 1 and backup.connections == 0
+assert home.messages[0].text.count(b"@a.test: 550 5.7.1 Sender refused") == len(readers)
 assert subprocess.check_output(relay.COMMAND + ["status"]) == b"messages: 0 new, 0 queued\n"

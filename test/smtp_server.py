@@ -9,17 +9,18 @@ class Server(socketserver.ThreadingTCPServer):
     request_queue_size = 256
 
     def __init__(self, answer=lambda address: "250 ok", tls=None, limit=None, refuse=None,
-                 late_limit=None, hang_up_at=None):
+                 late_limit=None, hang_up_at=None, is_abrupt=False):
         """`answer` gives the reply to each RCPT. `tls` is an SSLContext, to offer STARTTLS.
         `limit` is how many recipients it takes on one message. `refuse` is given each command's
         verb and whether TLS is on, and may return a reply to turn it down with. For "body",
         that comes partway through the message, and the server then hangs up. A message for more than
         `late_limit` recipients is refused once it has been read. It hangs up without a word when it
-        reads the verb `hang_up_at`, which may be "body" too."""
+        reads the verb `hang_up_at`, which may be "body" too. If it `is_abrupt`, it hangs up after any
+        reply from `refuse`."""
         super().__init__(("127.0.0.1", 0), Conversation)
         self.answer, self.tls, self.limit, self.refuse = answer, tls, limit, refuse
         self.late_limit, self.late_refusals = late_limit, []
-        self.hang_up_at = hang_up_at
+        self.hang_up_at, self.is_abrupt = hang_up_at, is_abrupt
         self.address = f"127.0.0.1:{self.server_address[1]}"
         self.messages = []
         self.connections = 0
@@ -55,6 +56,8 @@ class Conversation(socketserver.StreamRequestHandler):
                 return
             if self.server.refuse and (refusal := self.server.refuse(verb, is_secured)):
                 self.say(refusal)
+                if self.server.is_abrupt:
+                    return
             elif verb == "EHLO":
                 offer = "250-STARTTLS\r\n" if self.server.tls and not is_secured else ""
                 self.say(f"250-hello\r\n{offer}250 PIPELINING")
