@@ -25,6 +25,12 @@ fn configure(domain: Int, backup: Int = backup_up, resolver: Int = 53) {
   write_config("\"backup\": \"127.0.0.1:{backup}\", \"routes\": \{{routes}}", resolver)
 }
 
+// A report then has nowhere to go, and opens no connection.
+fn configure_without_home(domain: Int) {
+  routes = "\"a.test\": \"127.0.0.1:{domain}\""
+  write_config("\"backup\": \"127.0.0.1:{backup_up}\", \"routes\": \{{routes}}", resolver: 53)
+}
+
 fn status() -> Text { run_command("--spool spool status").stdout }
 fn blocked() -> Text { run_command("--spool spool blocked").stdout }
 
@@ -631,8 +637,7 @@ test "a connection is kept just if it delivered to somebody, or nobody in the ba
 
   with_relay(() => {
     (port, prefix) = if is_backup { (domain_down, "backup ") } else { (domain_up, "") }
-    routes = "\"a.test\": \"127.0.0.1:{port}\""  // The report has nowhere to go.
-    write_config("\"backup\": \"127.0.0.1:{backup_up}\", \"routes\": \{{routes}}", resolver: 53)
+    configure_without_home(port)
     if not has_pipelining { Servers.script("{prefix}EHLO", :say("250 hello")) }
     if objection is some((step, said)) { Servers.script(prefix + step.point, :say(said.reply)) }
     to = List.filled_by(sayings.size, index => "user{index}@a.test")
@@ -646,5 +651,106 @@ test "a connection is kept just if it delivered to somebody, or nobody in the ba
     expect Servers.times_heard("{prefix}RCPT last@a.test") == 1
     expect Servers.times_heard("{prefix}greeting")
       == if is_delivered or are_all_unknown { 1 } else { 2 }
+  })
+}
+
+table RefusalStep | point: Str            | is_before_mail: Bool {
+  greeting        | "greeting"            | true
+  hello           | "EHLO"                | true
+  reset           | "RSET"                | true
+  sender          | "MAIL shop@home.test" | false
+  recipient       | "RCPT ann@a.test"     | false
+  start_of_data   | "DATA"                | false
+  end_of_data     | "."                   | false
+}
+
+// What becomes of the connection after a refusal, or partway through it.
+type Sequel = hang_up | silence | nonsense | closing | cut_in_line | cut_between_lines
+
+fn Sequel.after(self, reply: Str) -> Action {
+  match self {
+    :hang_up => :say_and_drop(reply)
+    :silence => :say_and_stall(reply)
+    :nonsense => :say("{reply}\r\nwhat?")
+    :closing => :say_and_drop("{reply}\r\n421 4.7.0 Closing")
+    :cut_in_line => :begin_and_drop(reply)
+    :cut_between_lines => :say_and_drop("{reply[..3]}-{reply[4..]}")
+  }
+}
+
+test "a domain's refusal counts and is quoted, at any step and whatever follows it" (
+  said: Objection,
+  has_pipelining: Bool,
+) {
+  set_time_limit(300s)
+  (step, sequel) = (each(RefusalStep.all), each(Sequel.all))
+  with_relay(() => {
+    configure_without_home(domain_up)
+    if not has_pipelining and step is not :hello { Servers.script("EHLO", :say("250 hello")) }
+    worker = start_worker()
+    if step is :reset {
+      _ = submit("receipt", "Earlier", ["bo@a.test"])
+      wait(1s)
+      Servers.script("greeting", :drop)
+    }
+
+    Servers.script(step.point, sequel.after(said.reply))
+    _ = submit("receipt", "Paid", ["ann@a.test"])
+    for _ in 0..200 {
+      if worker.stderr().contains(said.reply) { break }
+      wait(2s)
+    }
+
+    // A refusal that was cut off might have gone on to blame something else.
+    is_whole = sequel is not :cut_in_line | :cut_between_lines
+    is_blocked =
+      step is :recipient and (said is :unknown or (said is :plain_no | :null_mx and is_whole))
+    verdict = if step.is_before_mail {
+      "unavailable"
+    } else if said is :later {
+      "deferred"
+    } else if is_blocked {
+      "refused and blocked"
+    } else {
+      "refused"
+    }
+
+    expect worker.stderr().contains("{verdict}: \"{said.reply}")
+    expect status().contains("one per") == (step.is_before_mail or said is :later)
+    expect blocked().is_empty() != is_blocked and Servers.times_heard("backup greeting") == 0
+  })
+}
+
+test "a refusal is quoted even if another connection then takes the mail" {
+  with_relay(() => {
+    configure(domain_up)
+    (point, reply) = (each("greeting", "STARTTLS", "RSET"), "451 4.7.0 Not now")
+    if point == "STARTTLS" { Servers.script("EHLO", :say("250-hello\r\n250 STARTTLS")) }
+    Servers.script(point, :say(reply))
+    worker = start_worker()
+    for to in ["ann@published.test", "bo@published.test"] {
+      _ = submit("receipt", "Paid", [to])
+      wait(1s)
+    }
+
+    expect delivered_to().size == 2 and Servers.times_heard("backup greeting") == 0
+    expect worker.stderr().count(reply) == 1 and status() == idle_at_full_speed
+  })
+}
+
+test "a refusal that's too long to read, or comes out of turn, is quoted as a try later" {
+  with_relay(() => {
+    configure(domain_up)
+    Servers.script(
+      each("EHLO", "MAIL shop@home.test"),
+      :say_and_drop(each("554 5.7.1 No {"x".repeat(3000)}", "250 ok\r\n554 5.7.1 No")),
+    )
+
+    Servers.script("EHLO", :say("250 hello"))
+    _ = submit("receipt", "Paid", ["ann@a.test"])
+    worker = start_worker()
+    wait(1s)
+    expect worker.stderr().contains("554 5.7.1 No") and status().contains("one per 10ms")
+    expect Servers.times_heard("backup greeting") == 0
   })
 }

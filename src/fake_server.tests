@@ -9,6 +9,8 @@ pub type Action =
   | drop
   | pause_and_drop  // The simulated network loses the latest replies at a plain `drop`.
   | say_and_drop(Text)
+  | begin_and_drop(Text)  // The line isn't ended.
+  | say_and_stall(Text)
   | accept_and_drop
   | slowly(Duration)
 
@@ -124,6 +126,12 @@ fn reply_at(client: net.Conn, point: Str, usual: Str) -> Text? {
     some(:drop) => fail HungUp {}
     some(:pause_and_drop) => hang_up_after(client, "")
     some(:say_and_drop(reply)) => hang_up_after(client, "{reply}\r\n")
+    some(:begin_and_drop(words)) => hang_up_after(client, words)
+    some(:say_and_stall(reply)) => {
+      client.add("{reply}\r\n")
+      _ = tasks.sleep(1h)
+      fail HungUp {}
+    }
     some(:accept_and_drop) => none
     some(:slowly(delay)) => {
       _ = tasks.sleep(delay)
