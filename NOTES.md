@@ -30,7 +30,8 @@ None.
 12. A change to a list interrupts no batch, and revives no delivery that has failed.
 13. While the backup takes mail, no mail waits for a retry just because its domain's servers can't
     be reached. Every batch tries those first, and the backup gets one try at it.
-14. The backup is never a way round a domain's refusal.
+14. A refusal from a domain is never lost, and the backup is never a way round it. A refusal counts,
+    and is quoted, at whatever step it comes and whatever then becomes of the connection.
 15. No refusal from the backup blocks an address or fails a delivery at once, except a 5.1.1 to that
     address.
 16. After a batch that it delivered to nobody, a connection is closed, unless every address in it
@@ -63,8 +64,15 @@ None.
 - A batch isn't offered to the backup if any of its domain's servers turned it away, whatever became
   of the others. Nor if the connection broke after a refusal of EHLO or MAIL, or partway through any
   refusal. It then ends as it would have with no backup.
-- A server that talks nonsense before MAIL counts as one that can't be reached. From MAIL on, a
-  reply that can't be read is a "try later", and the batch isn't offered to the backup.
+- A refusal that the connection's end cuts off counts as far as it came, once it has its code. It
+  blocks nobody unless its status code is 5.1.1.
+- A refusal of RSET on an idle connection turns the relay away, as one server of several might: a
+  new connection is tried, but not the backup. A 421 there only closes the connection, unlogged.
+- If another connection is tried after a refusal before MAIL, and gets answers, the refusal is
+  logged as "turned away" and doesn't slow the domain.
+- A server that talks nonsense before MAIL, and hasn't refused, counts as one that can't be reached.
+  From MAIL on, a reply that can't be read or comes out of turn is a "try later", and the batch
+  isn't offered to the backup.
 - Somebody whom the domain put off as "too many" isn't offered to the backup with that batch. They
   go again at once if the backup takes the message for somebody else in it, or splits it.
 - A 5.1.1 to an address means at the backup what it does at a domain, so with a code such as 552 it
@@ -74,7 +82,8 @@ None.
   to it. `"backup": null` is the same as having none.
 - If a server offers TLS and it fails, the batch goes in the clear on a new connection. A 530 there
   is a "try later", and that connection is only reused while it delivers mail. A 421 to STARTTLS, or
-  a refusal that comes over TLS, isn't a failure of TLS.
+  a refusal that comes over TLS, isn't a failure of TLS. Any other refusal of STARTTLS is one, so
+  it's logged, and the try in the clear decides what becomes of the batch.
 - A domain that doesn't exist, or has a null MX, fails its recipients at once and blocks nobody.
 - A receipt whose address is in a batch waits for it, keeps its place, and holds the domain's
   newsletters back. Receipts for other addresses pass it, even on the same message. A newsletter

@@ -102,6 +102,9 @@ older worker doesn't see their changes, and can't open the spool once a new one 
 
 This is about a domain's own servers. [The backup's](#the-backup-server) permanent refusals differ.
 
+A refusal counts, and is quoted, at whatever step it comes, even if the server then hangs up, goes
+silent or talks nonsense. One that comes before MAIL turns the relay away, and the mail waits.
+
 A refusal of a recipient means "too many" if its status code is 4.5.3 or 5.5.3, or it says "too many
 recipients" in any case, whatever its three-digit code. If the message reached somebody in that
 batch, the rest go at once and the domain isn't slowed. Otherwise it's a "try later".
@@ -134,9 +137,9 @@ come first. An unknown address stays off the list if its refusal happens to have
 as `550 <full@a.test> No such user` does.
 
 Only 2,048 bytes of a reply's text are kept, so a refusal that long blocks nobody unless its status
-code is 5.1.1. One with a single line that long, or with hundreds of lines, can't be read at all.
-That's a "try later" for its whole batch, or if it answers the finished message, is reported as
-unconfirmed.
+code is 5.1.1, and nor does one that the server didn't finish. One with a single line that long, or
+with hundreds of lines, can't be read at all. That's a "try later" for its whole batch, or if it
+answers the finished message, is reported as unconfirmed.
 
 ## What's proved
 
@@ -208,7 +211,8 @@ that was answered with "no such person". That such a connection is then reused i
   as it would have without it. That an outage does lead to the backup, and that the backup then gets
   just one try, are only tested.
 - It's no outage if the domain doesn't exist or takes no mail, or if any of its servers turns a new
-  connection away. A refusal on a reused connection, or of STARTTLS, isn't covered.
+  connection away. That a refusal on a reused connection is no outage is only tested, and one of
+  STARTTLS just leads to a try in the clear.
 - A broken connection is no outage if the server had refused the sender, or the message's last line
   had been sent on it. That no earlier connection for the batch had sent that line is only tested.
 - The backup is offered nobody who was noted as refused or deferred when the connection broke. They
@@ -254,7 +258,8 @@ addresses, the spool's files, DNS, TLS, and how close the learned pace comes to 
   them beside a worker, and on a spool that an earlier build left.
 - src/session.tests and src/refusals.tests draw refusals, their order, and limits on recipients.
 - src/failover.tests has domains and backups that are down, hang up or refuse, and checks drawn
-  answers from both against a plain model.
+  answers from both against a plain model. It also follows a refusal at each step with each kind of
+  trouble on the connection.
 - src/crashes.tests kills the program, cuts its power and breaks its disk as it works.
 - src/office.tests cuts the power and breaks the disk while the journal is being compacted.
 - test/load.py sends to 100,000 recipients over real sockets, with a kill partway.
@@ -262,7 +267,8 @@ addresses, the spool's files, DNS, TLS, and how close the learned pace comes to 
 - test/refusals.py sends to 20,000 at a domain that takes 50 on a message and has full mailboxes,
   and again when it also refuses any finished message for more than 20.
 - test/backup.py sends to 100,000 at domains that are down, hang up or can't be looked up.
-- test/tls.py and test/hang_up.py have servers that refuse around the handshake and during the body.
+- test/tls.py and test/hang_up.py have servers that refuse around the handshake, or refuse the
+  sender or the body and hang up.
 
 By hand, on loopback, one newsletter to a million recipients took 17 s and 360 MB, or 17 s and
 470 MB with another million on the blocked list. Blocking, listing or unblocking that million took
@@ -277,5 +283,5 @@ The relay hasn't been tried against a real resolver or a real provider.
 | answer, outage, pace, line, lane, agenda, dispatcher | What a reply or a lost connection means, and what goes next. These do no I/O |
 | dispatcher_terms | The terms that the dispatcher's claims are written in |
 | office, spool, changes, clerk, report | The journal, the files and the reports |
-| courier, session, pool, routing, dns | The sending |
+| courier, session, last_words, pool, routing, dns | The sending |
 | main, submit, by_hand, worker, status, config | The commands |

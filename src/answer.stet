@@ -4,7 +4,7 @@
 const max_reply_bytes = 400
 
 // The SMTP client cuts a reply's text off here.
-const max_read_bytes = 2048
+pub const max_read_bytes = 2048
 
 // These put a refusal down to the sender, the relay or a full mailbox.
 const sparing_words: List<Text> = [
@@ -12,7 +12,11 @@ const sparing_words: List<Text> = [
   "quota",
 ]
 
-pub data Reply { code: Int, text: Text }
+pub data Reply {
+  code: Int,
+  text: Text,
+  is_cut_off: Bool = false,  // The server never finished it.
+}
 
 // What the server said to this recipient's own RCPT command.
 pub type OwnReply = missing | accepted | refused(Reply)
@@ -176,7 +180,7 @@ fn Reply.spares_address(self) -> Bool {
   if is_about_session or is_about_sender or is_about_room or is_about_policy { return true }
 
   // A block is for good, so a reply that was cut off is taken to have such a word.
-  @status() != "5.1.1" and (@has_sparing_word() or @text.size >= max_read_bytes)
+  @status() != "5.1.1" and (@has_sparing_word() or @is_cut_off or @text.size >= max_read_bytes)
 }
 
 // A word is a whole run of letters, in any case.

@@ -64,12 +64,36 @@ fn send_to_domain(batch: Batch, letter: Letter, setup: Config) -> Attempt {
   claim if succeeds and blocks_somebody(result.outcome) { was_heard(letter.to, result.outcome) }
   claim if succeeds and result.outage is not none { routing.find never returned :nowhere(_) }
 
-  if send_on_idle(batch.domain, batch, letter) is some(attempt) { return attempt }
-  match routing.find(batch.domain, setup) {
+  // An idle connection's refusal stands, whatever becomes of a new one.
+  claim if succeeds and result.outage is not none {
+    every send_on_idle(_) returned tried { tried is none or tried?.outage is not none }
+  }
+
+  on_idle = send_on_idle(batch.domain, batch, letter)
+  if on_idle is some(attempt) and attempt.outcome is :answered(_) { return attempt }
+  on_new = match routing.find(batch.domain, setup) {
     :servers(servers) => send_to_first_willing(servers, batch, letter, setup.hostname)
     :nowhere(why) => Attempt { outcome: same_answer(batch, :refused(why)) }
     :unknown(why) => unreached(why, letter)
   }
+
+  after_both(batch.domain, on_idle, on_new)
+}
+
+// How a batch stands after a try that got no answers, if there was one, and then another.
+fn after_both(destination: Str, take earlier: Attempt?, take later: Attempt) -> Attempt {
+  first = take earlier else return later
+  if first.outage is not none { return later }
+
+  // A refusal says more about the domain than another of its servers that's down.
+  if first.outcome is :turned_away(_) and later.outcome is not :answered(_) {
+    log_passed_over(destination, later.outcome)
+    return first
+  }
+
+  // It keeps the batch from the backup, whatever becomes of the later try.
+  log_passed_over(destination, first.outcome)
+  Attempt { outcome: later.outcome }
 }
 
 // Gives the backup one try at those whom the outage stranded, and returns the whole batch's
@@ -108,8 +132,12 @@ fn fall_back(
 
   Log.line("{batch.domain}: using the backup: {failure.why}")
   letter = Letter { ..whole, to: rest.picks.map(pick => pick.address), is_for_backup: true }
-  attempt = send_on_idle(backup_name, rest, letter)
-    else send_to(backup_name, :routed(backup), rest, letter, hostname)
+  on_idle = send_on_idle(backup_name, rest, letter)
+  attempt = if on_idle is some(reused) and reused.outcome is :answered(_) {
+    reused
+  } else {
+    after_both(backup_name, on_idle, send_to(backup_name, :routed(backup), rest, letter, hostname))
+  }
 
   match attempt.outcome {
     :answered(answers) => :answered(failure.merge(at_domain, answers))
@@ -120,9 +148,11 @@ fn fall_back(
   }
 }
 
-// A server may close an idle connection at any time, so that's not held against it.
+// A server may close an idle connection at any time, so that's not held against it. A refusal is.
 fn send_on_idle(destination: Str, batch: Batch, letter: Letter) -> Attempt? {
-  claim if succeeds and result is some(attempt) { was_heard(letter.to, attempt.outcome) }
+  claim if succeeds and result is some(attempt) and attempt.outcome is :answered(_) {
+    was_heard(letter.to, attempt.outcome)
+  }
 
   while Pool.borrow(destination) is some(idle) {
     var reused = take idle
@@ -132,6 +162,8 @@ fn send_on_idle(destination: Str, batch: Batch, letter: Letter) -> Attempt? {
       pool.keep(destination, reused)
       return attempt
     }
+
+    if reused.has_refused_reset() { return attempt }
   }
 
   none
@@ -160,14 +192,10 @@ fn send_to_first_willing(
       earlier.outage is none
     }
 
-    var attempt = send_to(batch.domain, server, batch, letter, hostname)
-
-    // One server's refusal stands, whatever becomes of the next.
-    if trouble is some(earlier) and earlier.outage is none { attempt.outage = none }
+    attempt =
+      after_both(batch.domain, trouble, send_to(batch.domain, server, batch, letter, hostname))
     if attempt.outcome is :answered(_) { return attempt }
-
-    // A refusal says more about the domain than another of its servers that's down.
-    if trouble?.outcome is not some(:turned_away(_)) { trouble = attempt }
+    trouble = attempt
   }
 
   trouble else panic("a route has at least one server")
@@ -200,6 +228,7 @@ fn send_to(
 
   attempt = send(edit fresh, batch, letter)
   if fresh.has_failed_at_tls() {
+    log_passed_over(destination, attempt.outcome)
     fresh.quit()
     return send_to(destination, server, batch, letter, hostname, :never)
   }
@@ -261,6 +290,11 @@ fn log_outcome(batch: Batch, outcome: Outcome) {
     }
     :unreachable(why) | :turned_away(why) => Log.line("{batch.domain}: unavailable: {why}")
   }
+}
+
+// Quotes a refusal that isn't going to be the batch's outcome.
+fn log_passed_over(destination: Str, outcome: Outcome) {
+  if outcome is :turned_away(why) { Log.line("{destination}: turned away: {why}") }
 }
 
 fn describe(answer: Answer) -> LogLine? {

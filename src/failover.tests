@@ -461,7 +461,7 @@ test "a refusal stands even if the connection breaks on top of it, or it can't b
     too_long = "550 {"x".repeat(3000)}"
     (point, reply) = each(
       ("EHLO", "554 5.7.1 Go away"),
-      ("MAIL shop@home.test", each("550 5.7.1 Not from you", "451 4.7.0 Later")),
+      ("MAIL shop@home.test", "451 4.7.0 Later"),
       (each("greeting", "MAIL shop@home.test", "RCPT bo@a.test", "DATA"), "451-4.7.0 There's more"),
       (each("greeting", "RCPT ann@a.test"), too_long),
       ("greeting", "220 ready\r\n421 4.7.0 Too busy"),

@@ -7,6 +7,7 @@ import ./address { Address }
 import ./answer { Answer, Ending, OwnReply, Reply }
 import ./config { Hostname }
 import ./dispatcher { Outcome }
+import ./last_words { LastWords }
 import ./outage { Outage }
 import ./routing { Server }
 import ./spool { Stored }
@@ -35,7 +36,8 @@ pub type Session {
   client: smtp.Client,
   has_given_up_tls: Bool,  // The server offered it, but it failed on the previous connection.
   outgoing: List<u8> = [],
-  last_line: List<u8> = [],  // the latest that the server has sent, or begun to
+  last_words: LastWords = LastWords.new(),
+  cut_off: Reply? = none,  // a refusal that the connection was lost partway through
   is_secured: Bool = false,
   pub readonly is_reusable: Bool = false,
   pub readonly outage: Outage? = none,  // if that's how the latest letter ended
@@ -76,6 +78,7 @@ pub fn Session.open(
 
 // Begins another message on a session that's reusable.
 pub fn Session.begin(edit self, letter: Letter) {
+  @last_words = LastWords.new()
   sender = letter.sender.map(address.for_smtp)
   to = letter.to.map(address.for_smtp)
   step = @client.start_next_message(sender, to, letter.stored.size, false, edit @outgoing)
@@ -90,7 +93,13 @@ pub fn Session.quit(take self) {
 
 // Ends a session that isn't reusable. It only says goodbye if the server is waiting for a command.
 pub fn Session.close(take self) {
-  if @client.can_send_again() { @quit() }
+  if @client.can_send_again() { return @quit() }
+
+  // The client is still waiting for the replies that `hear` left unread.
+  if @client.is_sender_refused() {
+    @outgoing = copy "QUIT\r\n".bytes
+    @quit()
+  }
 }
 
 // Sends the letter that was last begun. Just before the dot that completes the message,
@@ -142,7 +151,8 @@ pub fn Session.send<E>(edit self, letter: Letter, hand_over: fn([Size]) fails E)
   var is_lost = false
   ending = @converse(letter, hand_over) catch Lost(lost) {
     is_lost = true
-    if tasks.is_canceled() { Ending.interrupted } else { Ending.broken(lost.why) }
+    @unfinished_refusal()
+      else if tasks.is_canceled() { Ending.interrupted } else { Ending.broken(lost.why) }
   }
 
   @is_reusable = false
@@ -150,6 +160,7 @@ pub fn Session.send<E>(edit self, letter: Letter, hand_over: fn([Size]) fails E)
 
   // Whatever happens before MAIL says nothing about the message, even with a 5xx code.
   if not @client.has_sent_mail_command {
+    if @quote_refusals() is some(quoted) { return :turned_away(quoted) }
     match ending {
       :refused(reply) => return :turned_away(reply.line())
       :broken(why) => return :unreachable(why)
@@ -183,16 +194,29 @@ fn Session.outage_after(self, ending: Ending, is_lost: Bool, letter: Letter) -> 
   Outage { why, replies: List.filled_by(letter.to.size, index => @own_reply(index)) }
 }
 
-// Whether the connection broke on top of a refusal that no recipient's own reply shows. After one
-// of EHLO or MAIL the client still waits for more, and it doesn't count one that's unfinished.
+// Whether the connection broke on top of a refusal, other than a whole one of an address.
 fn Session.was_refusing(self) -> Bool {
-  is_negative = @last_line.first() is some('4' | '5')
-  is_finished = @last_line.ends_with("\n") and @last_line.get(3) is not some('-')
+  if @cut_off is not none or @last_words.is_refusal_next() { return true }
   if @client.has_sent_mail_command {
-    @client.is_sender_refused() or (is_negative and not is_finished)
+    @client.is_sender_refused()
   } else {
-    is_negative
+    @quote_refusals() is not none
   }
+}
+
+// Call this when the connection is lost. A refusal counts even if the server didn't finish it, and
+// ends the transaction unless it was for one address.
+fn Session.unfinished_refusal(edit self) -> Ending? {
+  @cut_off = @last_words.refusals().first_where(reply => reply.is_cut_off)
+  if @client.stage() is :recipients { return none }
+  :refused(try @cut_off)
+}
+
+// There may be two worth quoting, since the client answers a refusal of EHLO with HELO.
+fn Session.quote_refusals(self) -> Text? {
+  refusals = @last_words.refusals()
+  (first, last) = ((try refusals.first()).line(), (try refusals.last()).line())
+  if first == last { first } else { "{first}, and then {last}" }
 }
 
 fn Session.answer_to(self, letter: Letter, index: Size, ending: Ending, taken: Size) -> Answer {
@@ -241,11 +265,18 @@ fn Session.start_tls(edit self) -> smtp.Step {
 // away.
 pub fn Session.has_failed_at_tls(self) -> Bool {
   match @client.stage() {
-    :start_tls => @client.code != 421
-    :hello => @is_secured and @client.code < 400
+    :start_tls => @refusal_code() != 421
+    :hello => @is_secured and @refusal_code() is none
     else => false
   }
 }
+
+// Whether the server refused to begin another message. A 421 only closes an idle connection.
+pub fn Session.has_refused_reset(self) -> Bool {
+  @client.stage() is :reset and @refusal_code() is some(code) and code != 421
+}
+
+fn Session.refusal_code(self) -> Int? { @last_words.refusals().first()?.code }
 
 fn Session.write_body(edit self, letter: Letter) {
   letter.stored.file.read_with(at: letter.stored.start, chunk => {
@@ -269,7 +300,7 @@ fn Session.early_reply(edit self) -> smtp.Step? {
 
 // A server that stopped taking the message may have said why first.
 fn Session.parting_refusal(edit self) -> Ending? {
-  step = tasks.limit_waits(1s, () => @read_replies()) catch Lost(_) { return none }
+  step = tasks.limit_waits(1s, () => @read_replies()) catch Lost(_) { return @unfinished_refusal() }
   if step is :failed(:refused) and 400 <= @client.code <= 599 {
     :refused(@last_reply())
   } else {
@@ -280,10 +311,14 @@ fn Session.parting_refusal(edit self) -> Ending? {
 fn Session.complete_message(edit self) -> Ending {
   _ = @client.end_data(edit @outgoing)
   @flush() catch lost { return @parting_refusal() else :unanswered(lost.why) }
-  match @exchange(final_reply_timeout) catch lost { return :unanswered(lost.why) } {
+  step = @exchange(final_reply_timeout) catch lost {
+    return @unfinished_refusal() else :unanswered(lost.why)
+  }
+
+  match step {
     :sent | :partly_sent => :delivered
     :failed(:refused) if 400 <= @client.code <= 599 => :refused(@last_reply())
-    else => :unanswered("the server's answer made no sense")
+    else => :unanswered(@with_refusal("the server's answer made no sense"))
   }
 }
 
@@ -291,7 +326,16 @@ fn Session.refusal(self, step: smtp.Step) -> Ending {
   if step is :failed(:refused) {
     :refused(@last_reply())
   } else {
-    :broken("the server's reply made no sense")
+    :broken(@with_refusal("the server's reply made no sense"))
+  }
+}
+
+// A refusal that was too long to read, or came out of turn, is still quoted.
+fn Session.with_refusal(self, why: Str) -> Text {
+  if @last_words.refusals().last() is some(reply) {
+    "{why}, at or after {reply.line()}"
+  } else {
+    why
   }
 }
 
@@ -308,6 +352,7 @@ fn Session.accepted_indexes(self, letter: Letter) -> List<Size> {
 
 fn Session.own_reply(self, index: Size) -> OwnReply {
   match @client.recipient_status(index) {
+    :no_reply if @cut_off is some(reply) and @is_being_answered(index) => :refused(reply)
     :no_reply => :missing
     :accepted => :accepted
     // The client doesn't know every positive code, but the server will deliver to them all the
@@ -322,6 +367,12 @@ fn Session.own_reply(self, index: Size) -> OwnReply {
       :refused(Reply { code, text: refusal.text })
     }
   }
+}
+
+// Whether a recipient who has no reply yet is the one that the next is for.
+fn Session.is_being_answered(self, index: Size) -> Bool {
+  @client.stage() is :recipients
+    and (index == 0 or @client.recipient_status(index - 1) is not :no_reply)
 }
 
 // Trades commands and replies until the client needs something else.
@@ -343,10 +394,24 @@ fn Session.read_replies(edit self) -> smtp.Step {
   }
 }
 
+// A refusal of MAIL ends the exchange at once. The client would wait for the replies to the
+// commands that it had pipelined, and forget the refusal if they made no sense.
 fn Session.hear(edit self, bytes: [u8]) -> smtp.Step {
-  @last_line.extend(bytes)
-  earlier_end = (@last_line.strip_suffix("\n") else @last_line[..]).find_last('\n')
-  if earlier_end is some(end) { @last_line.remove_range(0, end + 1) }
+  var rest = bytes
+  while @client.stage() is :sender
+      and @last_words.is_refusal_next(rest)
+      and rest.find('\n') is some(end) {
+    step = @pass_to_client(rest[..end + 1])
+    if @client.is_sender_refused() { return :failed(:refused) }
+    if step is not :need_input { return step }
+    rest = rest[end + 1..]
+  }
+
+  @pass_to_client(rest)
+}
+
+fn Session.pass_to_client(edit self, bytes: [u8]) -> smtp.Step {
+  @last_words.add(bytes)
   @client.read(bytes, edit @outgoing)
 }
 
