@@ -1,7 +1,12 @@
 # Notes
 
 ## Open questions
-None.
+- A refusal is saved when its batch ends. If the relay is killed before that, the address is tried
+  again, and goes to the backup if its domain is down by then, in spite of rule 14. Is that worth a
+  write to the journal partway through each batch?
+- Two refusals don't keep a batch from the backup if the next connection fails: a 421 to RSET, which
+  is taken for an idle connection closing, and a refusal of STARTTLS other than a 421, which is
+  taken for a failure of TLS. Should they?
 
 ## Rules that must always hold
 1. Nobody gets a message twice: a retry goes only to recipients who haven't accepted it.

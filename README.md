@@ -103,7 +103,8 @@ older worker doesn't see their changes, and can't open the spool once a new one 
 This is about a domain's own servers. [The backup's](#the-backup-server) permanent refusals differ.
 
 A refusal counts, and is quoted, at whatever step it comes, even if the server then hangs up, goes
-silent or talks nonsense. One that comes before MAIL turns the relay away, and the mail waits.
+silent or talks nonsense. One that comes before MAIL turns the relay away, and the mail waits unless
+another connection takes it.
 
 A refusal of a recipient means "too many" if its status code is 4.5.3 or 5.5.3, or it says "too many
 recipients" in any case, whatever its three-digit code. If the message reached somebody in that
@@ -117,8 +118,8 @@ later". An address that was refused for another reason keeps its own answer.
 
 Any other temporary refusal from MAIL on is greylisting if it says "greylist" or "graylist", or if
 it's a 450 or 451 with the status code 4.7.1 that says "try again later", in any case. That only
-takes the domain off full speed, where each "try later" halves its speed. The rule has two limits.
-Greylisting in other words slows the domain, so that retries may come hours late. And a rate limit
+takes the domain off full speed, whereas each "try later" halves its speed. The rule has two limits:
+greylisting in other words slows the domain, so that retries may come hours late, and a rate limit
 in these words is hardly learned.
 
 Any other permanent refusal of an address blocks it, unless it's put down to something else. Then
@@ -202,8 +203,8 @@ second copy, or take mail round a refusal. REVIEWS.md has cases where the first 
 - A split leaves the domain's limit on a batch at no more than half of those who were split.
   Counting the accepted addresses, and how long the limit is kept, are only tested.
 
-**Connections.** One is only kept for more mail if somebody accepted its latest batch, or everyone in
-that was answered with "no such person". That such a connection is then reused is only tested.
+**Connections.** One is only kept for more mail if somebody accepted its latest batch, or the answer
+for everyone in it was "no such person". That such a connection is then reused is only tested.
 
 **The backup.**
 - The relay turns to the backup at most once for a batch, and only after an outage, which is a
@@ -219,8 +220,8 @@ that was answered with "no such person". That such a connection is then reused i
   keep the domain's answer, except that a "too many" may go again at once.
 - A "no such person" from either server only goes to the address that it was for.
 - A reply from the backup only blocks somebody, or fails them as refused, if it was read as a 5.1.1
-  to their own address. Whoever else it refuses for good is marked for a retry, and that doesn't
-  lengthen the domain's gap. That it doesn't pause the domain is only tested.
+  to their own address. Whoever else it refuses for good is marked for a retry, and unless that's
+  "too many", it doesn't lengthen the domain's gap. That it doesn't pause the domain is only tested.
 
 **No mail vanishes.**
 - Everyone who hasn't accepted or failed is in their domain's line, or in a batch. That a receipt
