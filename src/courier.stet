@@ -39,6 +39,9 @@ fn deliver(batch: Batch, files: Spool, setup: Config) -> Outcome {
     }
   }
 
+  // What a domain's own servers say is read as theirs.
+  claim before send_to_domain(_, letter, _) { not letter.is_for_backup }
+
   // The backup gets one try, and only after an outage at the domain's own servers.
   claim fall_back.calls.size <= 1
   claim before fall_back(_, failure, at_domain, _, _, _) {

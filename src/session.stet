@@ -23,6 +23,8 @@ const reset_timeout = 20s
 pub data Letter { sender: Address?, to: List<Address>, stored: Stored, is_for_backup: Bool = false }
 
 fn Letter.decide(self, own: OwnReply, ending: Ending, taken: Size = 0) -> Answer {
+  claim @is_for_backup or result == answer.decide(own, ending, taken)
+
   if @is_for_backup {
     answer.decide_at_backup(own, ending, taken)
   } else {
