@@ -144,7 +144,7 @@ fn reply_at(client: net.Conn, point: Str, usual: Str) -> Text? {
 fn respond(client: net.Conn, point: Str, usual: Str) -> Bool {
   reply = reply_at(client, point, usual) else fail HungUp {}
   client.add("{reply}\r\n")
-  if reply.starts_with("421") { fail HungUp {} }
+  if reply.starts_with("421") { _ = hang_up_after(client, "") }
   reply[0] is '2' | '3'
 }
 
