@@ -1,46 +1,37 @@
 # Notes
 
-## Open questions
-- A refusal is saved when its batch ends. If the relay is killed before that, the address is tried
-  again, and goes to the backup if its domain is down by then, in spite of rule 14. Is that worth a
-  write to the journal partway through each batch?
-- Two refusals don't keep a batch from the backup if the next connection fails: a 421 to RSET, which
-  is taken for an idle connection closing, and a refusal of STARTTLS other than a 421, which is
-  taken for a failure of TLS. Should they?
-
 ## Rules that must always hold
-1. Nobody gets a message twice: a retry goes only to recipients who haven't accepted it.
-2. No batch starts with an address that's on the blocked list, even for mail that was already
+1. Nobody gets a message twice, even after a retry, a restart or the splitting of a batch.
+2. No mail vanishes. Each recipient gets the message, or is named in the one report to its sender.
+3. No batch starts with an address that's on the blocked list, even for mail that was already
    queued. The same goes for the unsubscribed list and newsletters. Unsubscribing never stops a
    receipt or a report.
-3. An address is on one connection at a time, and no newsletter starts while a receipt is waiting
-   for the same domain.
-4. No mail vanishes. Each recipient gets the message, or is named in the one report to its sender.
-5. Nobody is blocked except by `block`, or because their own address was refused for good. A refusal
-   that README.md's rules put down to the sender, the relay, a full mailbox or the number of
-   recipients never blocks an address.
-6. A domain that says "try later" is sent to more slowly, and never gets more than a few
-   connections. It doesn't slow any other domain.
-7. Splitting a batch, at whatever step it was refused, loses nobody, blocks nobody and gives nobody
-   a second copy.
-8. Apart from "too many", what a refusal means doesn't depend on where the address stands in the
-   list. The log and the report quote the code that the server sent.
-9. Newsletters never have more than 80 batches out, so they alone can't hold up a receipt for
-   another domain.
-10. Only `unblock` takes an address off the blocked list, and only `unsubscribe` and `resubscribe`
-    change the unsubscribed list. An address keeps its reason for as long as it's on a list.
-11. On each list, the latest change to an address stands, whatever the clock says. A refusal counts
-    as made when its batch ends. A command takes effect whole or not at all, and once it has exited
-    with 0, no crash or restart loses its change or applies it again.
-12. A change to a list interrupts no batch, and revives no delivery that has failed.
-13. While the backup takes mail, no mail waits for a retry just because its domain's servers can't
+4. Nobody is blocked except by `block`, or because their own address was refused for good. A refusal
+   that's put down to the sender, the relay, a full mailbox or the number of recipients blocks
+   nobody. The backup blocks an address, or fails its delivery at once, only with a 5.1.1 to it.
+5. Only `unblock` takes an address off the blocked list, and only `unsubscribe` and `resubscribe`
+   change the unsubscribed list. An address keeps its reason for as long as it's on a list, and the
+   latest change to it stands, whatever the clock says. A refusal counts as made when its batch ends.
+6. A command that changes a list takes effect whole or not at all. Once it has exited with 0, no
+   crash or restart loses its change or applies it again. It interrupts no batch, and revives no
+   delivery that has failed.
+7. Receipts go first. No newsletter starts while a receipt is waiting for the same domain, and
+   newsletters never have more than 80 batches out, so they alone can't hold up another domain's.
+8. A domain that says "try later" is sent to more slowly, and doesn't slow any other domain.
+9. A domain never gets more than a few connections, and an address is on one at a time. After a
+   batch that it delivered to nobody, a connection is closed, even the backup's, unless every address
+   in it was refused as "no such person".
+10. While the backup takes mail, no mail waits for a retry just because its domain's servers can't
     be reached. Every batch tries those first, and the backup gets one try at it.
-14. A refusal from a domain is never lost, and the backup is never a way round it. A refusal counts,
-    and is quoted, at whatever step it comes and whatever then becomes of the connection.
-15. No refusal from the backup blocks an address or fails a delivery at once, except a 5.1.1 to that
-    address.
-16. After a batch that it delivered to nobody, a connection is closed, unless every address in it
-    was refused as "no such person". That goes for the backup's too.
+11. A refusal from a domain is never lost, and the backup is never a way round it. It counts, and the
+    log and the report quote the code that the server sent, at whatever step it comes and whatever
+    then becomes of the connection. Apart from "too many", what it means doesn't depend on where the
+    address stands in the list. The rule has two limits:
+    - A refusal is saved when its batch ends. If the relay is killed before that, the address is
+      tried again, and goes to the backup if its domain is down by then.
+    - Two refusals don't keep a batch from the backup if the next connection fails. One is a 421 to
+      RSET, which is taken for an idle connection closing, and isn't logged. The other is a refusal
+      of STARTTLS other than a 421, which is taken for a failure of TLS.
 
 ## Other rules
 - Addresses are ASCII and have a domain name. They're compared without regard to case, and one
@@ -68,11 +59,10 @@
   refusal before MAIL, even a 5xx, counts as that and as a "try later".
 - A batch isn't offered to the backup if any of its domain's servers turned it away, whatever became
   of the others. Nor if the connection broke after a refusal of EHLO or MAIL, or partway through any
-  refusal. It then ends as it would have with no backup.
-- A refusal that the connection's end cuts off counts as far as it came, once it has its code. It
-  blocks nobody unless its status code is 5.1.1.
+  refusal.
+- A refusal that the connection's end cuts off counts as far as it came, once it has its code.
 - A refusal of RSET on an idle connection turns the relay away, as one server of several might: a
-  new connection is tried, but not the backup. A 421 there only closes the connection, unlogged.
+  new connection is tried, but not the backup.
 - If another connection is tried after a refusal before MAIL, and gets answers, the refusal is
   logged as "turned away" and doesn't slow the domain.
 - A server that talks nonsense before MAIL, and hasn't refused, counts as one that can't be reached.
@@ -80,6 +70,8 @@
   isn't offered to the backup.
 - Somebody whom the domain put off as "too many" isn't offered to the backup with that batch. They
   go again at once if the backup takes the message for somebody else in it, or splits it.
+- If the backup hangs up partway through a batch, that's a "try later" for those it hadn't refused.
+  So it slows the domain, even if the backup had just refused another address.
 - A 5.1.1 to an address means at the backup what it does at a domain, so with a code such as 552 it
   fails that delivery without blocking the address.
 - The backup's connections are reused, by any domain. It gets TLS as any server does, and replacing
@@ -99,7 +91,6 @@
 - At most 100 batches are on their way at once, and 100 more connections may be idle, each for a
   minute. When all 100 are in use, domains with a receipt get the next turns. A newsletter that's
   held back by the limit of 80 goes as soon as there's room.
-- An address stays blocked until it's unblocked, even one that today's rules wouldn't have blocked.
 - A waiting recipient is checked against the lists when a worker first sees the message, at a
   restart, at their turn and when their five days run out. Somebody who is put on a list and taken
   off between two of those still gets the message. The report gives the list and the reason as they
@@ -114,7 +105,5 @@
 - A report goes out as a receipt, with an empty sender, and obeys the blocked list too.
 - A report quotes the Subject header on one line, with only its line breaks removed. It reads
   headers from the message's first 64 KiB.
-- If the relay is killed between a refusal and the end of that batch, the address isn't on the
-  blocked list yet, and is tried once more.
 - A message whose file is removed from queue/ fails for its remaining recipients, and is reported.
   If the file is there but can't be read, the worker names it and exits with 1.
