@@ -5,9 +5,10 @@ import tasks
 import ./address { Address }
 import ./answer { Answer }
 import ./config { Config, Hostname }
-import ./dispatcher { Batch, Outcome }
+import ./dispatcher { Batch }
 import ./office { Office }
 import ./outage { Outage }
+import ./outcome { Outcome }
 import ./pool { Pool }
 import ./routing { Server }
 import ./session { Letter, Session }

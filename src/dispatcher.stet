@@ -14,6 +14,7 @@ import ./ledger { Entry, Ledger }
 import ./line { Slot }
 import ./lists { Change }
 import ./mail { Mail, Recipient, Status }
+import ./outcome { Outcome }
 import ./pace { Gap, Pace }
 
 const min_retry_delay = 1m
@@ -25,18 +26,6 @@ const max_newsletters_out = 80
 
 // One message, for some of its recipients at one domain.
 pub data Batch { domain: Text, id: Text, kind: Kind, sender: Address?, picks: List<Pick>, gap: Gap }
-
-pub type Outcome =
-  | answered(List<Answer>)  // one for each pick
-  | unreachable(why: Text)  // No server was offered the message.
-  | turned_away(why: Text)  // The same, but because one refused the connection.
-
-pub fn Outcome.answer_to(self, index: Size) -> Answer {
-  match self {
-    :answered(answers) => answers[index]
-    :unreachable(_) | :turned_away(_) => :not_tried
-  }
-}
 
 pub type Dispatcher {
   pub readonly ledger: Ledger,

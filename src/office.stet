@@ -8,11 +8,12 @@ import io
 import tasks
 import server/wal
 import ./changes { Changes }
-import ./dispatcher { Batch, Dispatcher, Outcome }
+import ./dispatcher { Batch, Dispatcher }
 import ./envelope { Envelope }
 import ./ledger { Entry, Ledger }
 import ./lists { Lists }
 import ./mail { Mail }
+import ./outcome { Outcome }
 
 const journal_name = "ledger"
 const changed = tasks.Notify.new()

@@ -1,6 +1,6 @@
 // Works out who in a batch is offered to the backup, and what its answers mean for the batch.
 import ./answer { Answer, OwnReply }
-import ./dispatcher { Outcome }
+import ./outcome { Outcome }
 
 // A server didn't get the message, because it couldn't be reached or the connection was lost.
 pub data Outage {

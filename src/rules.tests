@@ -3,11 +3,12 @@
 import bytes
 import ./address { Address }
 import ./answer { Answer }
-import ./dispatcher { Batch, Dispatcher, Outcome }
+import ./dispatcher { Batch, Dispatcher }
 import ./envelope { Envelope, Kind }
 import ./ledger { Entry, Ledger }
 import ./lists { Change, ListName }
 import ./mail { Mail, Status }
+import ./outcome { Outcome }
 
 table Person | address: Address | mailbox: Str     | domain: Str {
   ann        | "ann@a.test"     | "ann@a.test"     | "a.test"

@@ -6,9 +6,9 @@ import tasks
 import ./address { Address }
 import ./answer { Answer, Ending, OwnReply, Reply }
 import ./config { Hostname }
-import ./dispatcher { Outcome }
 import ./last_words { LastWords }
 import ./outage { Outage }
+import ./outcome { Outcome }
 import ./routing { Server }
 import ./spool { Stored }
 
