@@ -18,8 +18,14 @@ pub data Reply {
   is_cut_off: Bool = false,  // The server never finished it.
 }
 
+pub type Yes = Reply where 200 <= it.code <= 299
+
 // What the server said to this recipient's own RCPT command.
-pub type OwnReply = missing | accepted | refused(Reply)
+pub type OwnReply =
+  | missing
+  | accepted
+  | unusual_yes(Yes)  // The SMTP client doesn't know its code, and never went on to the message.
+  | refused(Reply)
 
 pub fn OwnReply.says_unknown_user(self) -> Bool {
   self is :refused(reply) and reply.status() == "5.1.1"
@@ -71,6 +77,9 @@ pub fn decide(own: OwnReply, ending: Ending, taken: Size = 0) -> Answer {
   // Nobody who was asked to try later is given up on.
   claim if own is :refused(reply) and 400 <= reply.code <= 499 { result.is_retried() }
 
+  // Nor is somebody whom the server would have taken.
+  claim if own is :unusual_yes(_) { result.is_retried() }
+
   // Nobody is blocked or given up on for the number of recipients.
   claim if own is :refused(reply) and reply.means_too_many() { result.is_retried() }
   claim if own is :accepted and ending is :refused(reply) and reply.means_too_many() {
@@ -87,8 +96,10 @@ pub fn decide(own: OwnReply, ending: Ending, taken: Size = 0) -> Answer {
   }
 
   is_split = taken >= 2 and ending is :refused(refusal) and refusal.means_too_many()
+  can_go_at_once = ending is :delivered or is_split
   match own {
-    :refused(reply) => own_refusal(reply, can_go_at_once: ending is :delivered or is_split)
+    :refused(reply) => own_refusal(reply, can_go_at_once)
+    :unusual_yes(reply) => own_refusal(reply, can_go_at_once)
     :accepted | :missing => match ending {
       :delivered => if own is :accepted { :accepted } else { :not_tried }
       :refused(reply) if own is :accepted and reply.means_too_many() => if is_split {

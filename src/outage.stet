@@ -12,9 +12,7 @@ pub fn Outage.unreached(why: Str, recipients: Size) -> Outage {
   Outage { why, replies: List.filled(recipients, OwnReply.missing) }
 }
 
-pub spec fn is_refusal(own: OwnReply) -> Bool {
-  own is :refused(reply) and (reply.code < 200 or reply.code >= 300)
-}
+pub spec fn is_refusal(own: OwnReply) -> Bool { own is :refused(_) }
 
 // The indexes of the recipients whom the server had neither refused nor deferred.
 pub fn Outage.stranded(self) -> List<Size> {
@@ -24,8 +22,7 @@ pub fn Outage.stranded(self) -> List<Size> {
 
   var indexes = List<Size>()
   for index, own in @replies {
-    // The SMTP client takes an unusual yes for a refusal.
-    if own is not :refused(reply) or 200 <= reply.code <= 299 { indexes.push(index) }
+    if own is not :refused(_) { indexes.push(index) }
   }
 
   indexes

@@ -353,6 +353,9 @@ fn Session.accepted_indexes(self, letter: Letter) -> List<Size> {
 }
 
 fn Session.own_reply(self, index: Size) -> OwnReply {
+  // A yes is never taken for a refusal.
+  claim if @client.recipient_status(index) is :refused(200..=299, _) { result is not :refused(_) }
+
   match @client.recipient_status(index) {
     :no_reply if @cut_off is some(reply) and @is_being_answered(index) => :refused(reply)
     :no_reply => :missing
@@ -366,7 +369,8 @@ fn Session.own_reply(self, index: Size) -> OwnReply {
         panic("the client keeps each refusal")
       }
 
-      :refused(Reply { code, text: refusal.text })
+      reply = Reply { code, text: refusal.text }
+      if 200 <= code <= 299 { :unusual_yes(reply) } else { :refused(reply) }
     }
   }
 }
