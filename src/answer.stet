@@ -134,6 +134,44 @@ pub fn decide_at_backup(own: OwnReply, ending: Ending, taken: Size) -> Answer {
   }
 }
 
+// What's known of a server that changes the meaning of its replies.
+pub data Speaker {
+  is_backup: Bool,
+  has_given_up_tls: Bool,  // The server offered it, but it failed on the previous connection.
+}
+
+pub fn Speaker.decide(self, own: OwnReply, ending: Ending, taken: Size = 0) -> Answer {
+  // All that's proved of the two functions above holds here too, except that a 530 may be retried.
+  spec usual = if @is_backup {
+    decide_at_backup(own, ending, taken)
+  } else {
+    decide(own, ending, taken)
+  }
+
+  claim result == usual
+    or (@has_given_up_tls
+      and result is :try_later(_)
+      and usual is :refused(_)
+      and (own is :refused(Reply { code: 530, .. }) or ending is :refused(Reply { code: 530, .. })))
+
+  said = if @is_backup { decide_at_backup(own, ending, taken) } else { decide(own, ending, taken) }
+
+  // The server's TLS may be working again by the next try.
+  if @has_given_up_tls and said is :refused(why) and is_asked_for_tls(own, ending) {
+    return :try_later(why)
+  }
+
+  said
+}
+
+// Whether the refusal that applies to this recipient is a 530 (RFC 3207, 4).
+fn is_asked_for_tls(own: OwnReply, ending: Ending) -> Bool {
+  match (own, ending) {
+    (:refused(reply), _) | (_, :refused(reply)) => reply.code == 530
+    else => false
+  }
+}
+
 // A server may put off its "try later" until it has seen the message, and that means the same.
 pub proof fn late_deferral_means_the_same(reply: Reply, taken: Size) {
   require 400 <= reply.code <= 499, not reply.means_too_many()

@@ -61,3 +61,14 @@ test "a refusal that only looks like too many recipients isn't one" {
   line = each("550 5.5.30 no", "550 5.1.1 see 5.5.3", "550 too many unknown recipients")
   expect decide(:refused(reply(line)), :delivered) == :no_such_person(line)
 }
+
+test "after failed TLS, a 530 is retried only by those whom it was said to" {
+  in_the_clear = Speaker { is_backup: false, has_given_up_tls: true }
+  (demand, other) = (reply("530 5.7.0 use TLS"), reply("554 5.7.1 no"))
+  expect in_the_clear.decide(:refused(demand), :refused(other)) == :try_later(demand.line())
+  expect in_the_clear.decide(:accepted, :refused(demand)) == :try_later(demand.line())
+  expect in_the_clear.decide(:refused(other), :refused(demand)) == :refused(other.line())
+
+  as_usual = Speaker { is_backup: false, has_given_up_tls: false }
+  expect as_usual.decide(:accepted, :refused(demand)) == :refused(demand.line())
+}

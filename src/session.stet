@@ -4,7 +4,7 @@ import net
 import smtp
 import tasks
 import ./address { Address }
-import ./answer { Answer, Ending, OwnReply, Reply }
+import ./answer { Answer, Ending, OwnReply, Reply, Speaker }
 import ./config { Hostname }
 import ./last_words { LastWords }
 import ./outage { Outage }
@@ -21,16 +21,6 @@ const reset_timeout = 20s
 
 // A message and who to offer it to.
 pub data Letter { sender: Address?, to: List<Address>, stored: Stored, is_for_backup: Bool = false }
-
-fn Letter.decide(self, own: OwnReply, ending: Ending, taken: Size = 0) -> Answer {
-  claim @is_for_backup or result == answer.decide(own, ending, taken)
-
-  if @is_for_backup {
-    answer.decide_at_backup(own, ending, taken)
-  } else {
-    answer.decide(own, ending, taken)
-  }
-}
 
 pub type Session {
   server: Server,
@@ -120,7 +110,7 @@ pub fn Session.send<E>(edit self, letter: Letter, hand_over: fn([Size]) fails E)
   claim if succeeds and result is :answered(answers) {
     every index, said in answers {
       (said is :no_such_person(_))
-        == (letter.decide(@own_reply(index), :delivered) is :no_such_person(_))
+        == (@speaker(letter).decide(@own_reply(index), :delivered) is :no_such_person(_))
     }
   }
 
@@ -172,7 +162,9 @@ pub fn Session.send<E>(edit self, letter: Letter, hand_over: fn([Size]) fails E)
 
   has_reached_data = @client.stage() is :data | :body | :end_of_data | :closed
   taken = if has_reached_data { @accepted_indexes(letter).size } else { 0 }
-  answers = List.filled_by(letter.to.size, index => @answer_to(letter, index, ending, taken))
+  speaker = @speaker(letter)
+  answers =
+    List.filled_by(letter.to.size, index => speaker.decide(@own_reply(index), ending, taken))
   @is_reusable = @is_worth_keeping(answers)
   :answered(answers)
 }
@@ -221,23 +213,8 @@ fn Session.quote_refusals(self) -> Text? {
   if first == last { first } else { "{first}, and then {last}" }
 }
 
-fn Session.answer_to(self, letter: Letter, index: Size, ending: Ending, taken: Size) -> Answer {
-  // All that's proved of `decide` holds here too, except that a 530 may be retried.
-  claim result == letter.decide(@own_reply(index), ending, taken)
-    or (@has_given_up_tls
-      and result is :try_later(_)
-      and letter.decide(@own_reply(index), ending, taken) is :refused(_)
-      and (@own_reply(index) is :refused(Reply { code: 530, .. })
-        or ending is :refused(Reply { code: 530, .. })))
-
-  said = letter.decide(@own_reply(index), ending, taken)
-
-  // A 530 asks for TLS (RFC 3207, 4), and the server's may be working again by the next try.
-  if @has_given_up_tls and said is :refused(why) and why.starts_with("530 ") {
-    return :try_later(why)
-  }
-
-  said
+fn Session.speaker(self, letter: Letter) -> Speaker {
+  Speaker { is_backup: letter.is_for_backup, has_given_up_tls: @has_given_up_tls }
 }
 
 fn Session.converse<E>(edit self, letter: Letter, hand_over: fn([Size]) fails E) -> Ending {
