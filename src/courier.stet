@@ -4,6 +4,7 @@ import smtp
 import tasks
 import ./address { Address }
 import ./answer { Answer }
+import ./attempt { Attempt }
 import ./config { Config, Hostname }
 import ./dispatcher { Batch }
 import ./office { Office }
@@ -16,9 +17,6 @@ import ./spool { Spool }
 
 // The pool keeps the backup's connections under this name, which can't be a domain's.
 const backup_name = "the backup"
-
-// How an offer of a batch ended. Only an outage lets the backup have it.
-data Attempt { outcome: Outcome, outage: Outage? = none }
 
 // Runs until the task is canceled. It fails if the spool can't be read or written.
 pub fn run(files: Spool, setup: Config) {
@@ -78,7 +76,7 @@ fn send_to_domain(batch: Batch, letter: Letter, setup: Config) -> Attempt {
   on_new = match routing.find(batch.domain, setup) {
     :servers(servers) => send_to_first_willing(servers, batch, letter, setup.hostname)
     :nowhere(why) => Attempt { outcome: same_answer(batch, :refused(why)) }
-    :unknown(why) => unreached(why, letter)
+    :unknown(why) => Attempt.unreached(why, letter.to.size)
   }
 
   after_both(batch.domain, on_idle, on_new)
@@ -120,7 +118,9 @@ fn fall_back(
   }
 
   // Unless the backup answers, the batch ends as it would have without one.
-  claim if succeeds { result == at_domain or Session.send returned :answered(_) }
+  claim if succeeds {
+    result == at_domain or any Session.send(_, _) returned heard { heard.outcome is :answered(_) }
+  }
 
   // Whether its connection is new or reused, the backup is offered nobody who was refused.
   claim before Session.open(_, _, _, letter) { has_nobody_refused(letter.to, batch, failure) }
@@ -227,7 +227,7 @@ fn send_to(
   }
 
   var fresh = Session.open(server, hostname, start_tls, letter) catch e {
-    return unreached(e.why, letter)
+    return Attempt.unreached(e.why, letter.to.size)
   }
 
   attempt = send(edit fresh, batch, letter)
@@ -246,12 +246,7 @@ fn send(edit begun: Session, batch: Batch, letter: Letter) -> Attempt {
   claim before smtp.Client.end_data(_, _) { Office.hand_over(batch) returned _ }
   claim if succeeds and result.outage is not none { smtp.Client.end_data never called }
 
-  outcome = begun.send(letter, taken => Office.hand_over(batch, taken))
-  Attempt { outcome, outage: begun.outage }
-}
-
-fn unreached(why: Str, letter: Letter) -> Attempt {
-  Attempt { outcome: :unreachable(why), outage: Outage.unreached(why, letter.to.size) }
+  begun.send(letter, taken => Office.hand_over(batch, taken))
 }
 
 spec fn blocks_somebody(outcome: Outcome) -> Bool {
@@ -262,12 +257,12 @@ spec fn blocks_somebody(outcome: Outcome) -> Bool {
 spec fn was_heard(to: [Address], outcome: Outcome) -> Bool {
   outcome is :answered(answers)
     and answers.size == to.size
-    and any Session.send(_, letter) returned heard { letter.to == to and heard == outcome }
+    and any Session.send(_, letter) returned heard { letter.to == to and heard.outcome == outcome }
 }
 
 // Whether a session gave this answer for the address of this pick.
 spec fn was_said_to(batch: Batch, index: Int, said: Answer) -> Bool {
-  any Session.send(_, letter) returned :answered(heard) {
+  any Session.send(_, letter) returned Attempt { outcome: :answered(heard), .. } {
     any at, to in letter.to {
       batch.picks.get(index)?.address == to and heard.get(at) == said
     }

@@ -8,10 +8,6 @@ pub data Outage {
   replies: List<OwnReply>,  // what it had said to each of the batch's recipients
 }
 
-pub fn Outage.unreached(why: Str, recipients: Size) -> Outage {
-  Outage { why, replies: List.filled(recipients, OwnReply.missing) }
-}
-
 pub spec fn is_refusal(own: OwnReply) -> Bool { own is :refused(_) }
 
 // The indexes of the recipients whom the server had neither refused nor deferred.

@@ -5,6 +5,7 @@ import smtp
 import tasks
 import ./address { Address }
 import ./answer { Answer, Ending, OwnReply, Reply, Speaker }
+import ./attempt { Attempt }
 import ./config { Hostname }
 import ./last_words { LastWords }
 import ./outage { Outage }
@@ -32,7 +33,6 @@ pub type Session {
   cut_off: Reply? = none,  // a refusal that the connection was lost partway through
   is_secured: Bool = false,
   pub readonly is_reusable: Bool = false,
-  pub readonly outage: Outage? = none,  // if that's how the latest letter ended
 }
 
 // The connection failed or timed out.
@@ -97,8 +97,8 @@ pub fn Session.close(take self) {
 // Sends the letter that was last begun. Just before the dot that completes the message,
 // it calls `hand_over` with the indexes of the recipients who will get it. If that fails, or the
 // file can't be read, nobody gets the message.
-pub fn Session.send<E>(edit self, letter: Letter, hand_over: fn([Size]) fails E) -> Outcome {
-  claim if succeeds and result is :answered(answers) {
+pub fn Session.send<E>(edit self, letter: Letter, hand_over: fn([Size]) fails E) -> Attempt {
+  claim if succeeds and result.outcome is :answered(answers) {
     answers.size == letter.to.size and every index, said in answers {
       if said is :no_such_person(_) {
         @own_reply(index) is :refused(reply) and 500 <= reply.code <= 599
@@ -107,7 +107,7 @@ pub fn Session.send<E>(edit self, letter: Letter, hand_over: fn([Size]) fails E)
   }
 
   // However the message ends, each refusal of an address leads to a block if it should.
-  claim if succeeds and result is :answered(answers) {
+  claim if succeeds and result.outcome is :answered(answers) {
     every index, said in answers {
       (said is :no_such_person(_))
         == (@speaker(letter).decide(@own_reply(index), :delivered) is :no_such_person(_))
@@ -115,7 +115,7 @@ pub fn Session.send<E>(edit self, letter: Letter, hand_over: fn([Size]) fails E)
   }
 
   // The backup ends nobody's delivery with a refusal, unless that's a 5.1.1 to their own address.
-  claim if succeeds and letter.is_for_backup and result is :answered(answers) {
+  claim if succeeds and letter.is_for_backup and result.outcome is :answered(answers) {
     every index, said in answers {
       if said is :no_such_person(_) | :refused(_) { @own_reply(index).says_unknown_user() }
     }
@@ -123,19 +123,19 @@ pub fn Session.send<E>(edit self, letter: Letter, hand_over: fn([Size]) fails E)
 
   // A connection may be used up, so it's only kept if it has just shown that it works.
   claim if succeeds and @is_reusable {
-    result is :answered(answers)
+    result.outcome is :answered(answers)
       and (answers.any(said => said is :accepted)
         or answers.all(said => said is :no_such_person(_)))
   }
 
   // It's no outage if the server may have the message, or has refused the relay or the sender.
-  claim if succeeds and @outage is not none {
+  claim if succeeds and result.outage is not none {
     smtp.Client.end_data never called
-      and result is not :turned_away(_)
+      and result.outcome is not :turned_away(_)
       and not (@client.has_sent_mail_command and @client.is_sender_refused())
   }
 
-  claim if succeeds and @outage is some(failure) {
+  claim if succeeds and result.outage is some(failure) {
     failure.replies.size == letter.to.size
       and every index, own in failure.replies { own == @own_reply(index) }
   }
@@ -147,9 +147,12 @@ pub fn Session.send<E>(edit self, letter: Letter, hand_over: fn([Size]) fails E)
       else if tasks.is_canceled() { Ending.interrupted } else { Ending.broken(lost.why) }
   }
 
-  @is_reusable = false
-  @outage = @outage_after(ending, is_lost, letter)
+  outcome = @outcome(ending, letter)
+  @is_reusable = outcome is :answered(answers) and @is_worth_keeping(answers)
+  Attempt { outcome, outage: @outage_after(ending, is_lost, letter) }
+}
 
+fn Session.outcome(self, ending: Ending, letter: Letter) -> Outcome {
   // Whatever happens before MAIL says nothing about the message, even with a 5xx code.
   if not @client.has_sent_mail_command {
     if @quote_refusals() is some(quoted) { return :turned_away(quoted) }
@@ -163,10 +166,9 @@ pub fn Session.send<E>(edit self, letter: Letter, hand_over: fn([Size]) fails E)
   has_reached_data = @client.stage() is :data | :body | :end_of_data | :closed
   taken = if has_reached_data { @accepted_indexes(letter).size } else { 0 }
   speaker = @speaker(letter)
-  answers =
+  :answered(
     List.filled_by(letter.to.size, index => speaker.decide(@own_reply(index), ending, taken))
-  @is_reusable = @is_worth_keeping(answers)
-  :answered(answers)
+  )
 }
 
 // A refusal may be due to the connection: it may be used up, or lack the TLS that a new one would

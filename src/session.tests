@@ -29,7 +29,7 @@ fn send_letter<E>(letter: Letter, hand_over: fn([Size]) fails E) -> Outcome {
   tasks.cancel_when(
     () => {
       var session = open_session(letter)
-      session.send(letter, hand_over)
+      session.send(letter, hand_over).outcome
     },
     () => fake_server.serve(listener),
   )
@@ -193,7 +193,7 @@ test "whatever a server says, whoever has the message isn't retried" (
 
 fn send_and_check(edit session: Session, letter: Letter) {
   var handed_over = List<Size>()
-  outcome = session.send(letter, taken => handed_over.extend(taken))
+  outcome = session.send(letter, taken => handed_over.extend(taken)).outcome
   for index, to in letter.to {
     has_it = delivered_to().has(to)
 
