@@ -7,12 +7,13 @@ import ./answer { Answer }
 import ./attempt { Attempt }
 import ./config { Config, Hostname }
 import ./dispatcher { Batch }
+import ./letter { Letter }
 import ./office { Office }
 import ./outage { Outage }
 import ./outcome { Outcome }
 import ./pool { Pool }
 import ./routing { Server }
-import ./session { Letter, Session }
+import ./session { Session }
 import ./spool { Spool }
 
 // The pool keeps the backup's connections under this name, which can't be a domain's.
@@ -167,7 +168,7 @@ fn send_on_idle(destination: Str, batch: Batch, letter: Letter) -> Attempt? {
       return attempt
     }
 
-    if reused.has_refused_reset() { return attempt }
+    if reused.dialogue.has_refused_reset() { return attempt }
   }
 
   none
@@ -231,7 +232,7 @@ fn send_to(
   }
 
   attempt = send(edit fresh, batch, letter)
-  if fresh.has_failed_at_tls() {
+  if fresh.dialogue.has_failed_at_tls() {
     log_passed_over(destination, attempt.outcome)
     fresh.quit()
     return send_to(destination, server, batch, letter, hostname, :never)

@@ -22,10 +22,26 @@ pub fn LastWords.add(edit self, bytes: [u8]) {
 }
 
 // Those since the server last said yes to something. Only the last may be cut off.
-pub fn LastWords.refusals(self) -> List<Reply> {
+fn LastWords.refusals(self) -> List<Reply> {
   var refusals = copy @ended
   note_line(edit refusals, @line, has_ended: false)
   refusals
+}
+
+pub fn LastWords.first_code(self) -> Int? { @refusals().first()?.code }
+
+pub fn LastWords.unfinished(self) -> Reply? { @refusals().first_where(reply => reply.is_cut_off) }
+
+// There may be two worth quoting, since the client answers a refusal of EHLO with HELO.
+pub fn LastWords.quote(self) -> Text? {
+  refusals = @refusals()
+  (first, last) = ((try refusals.first()).line(), (try refusals.last()).line())
+  if first == last { first } else { "{first}, and then {last}" }
+}
+
+// A refusal that was too long to read, or came out of turn, is still quoted.
+pub fn LastWords.add_latest_to(self, why: Str) -> Text {
+  if @refusals().last() is some(reply) { "{why}, at or after {reply.line()}" } else { why }
 }
 
 // Whether the line that these bytes begin or go on with belongs to a refusal.

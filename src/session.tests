@@ -1,7 +1,11 @@
 import fake_net
 import settings
 import system { FakeDisk }
+import ./address { Address }
+import ./answer { Answer }
 import ./fake_server { Action, Delivery, FakeServers, Servers, delivered_to }
+import ./outcome { Outcome }
+import ./spool { Stored }
 
 const text = "Subject: Hello\n\n.\n.A dot doesn't end it.\n"
 
