@@ -12,12 +12,9 @@ import ./office { Office }
 import ./outage { Outage }
 import ./outcome { Outcome }
 import ./pool { Pool }
-import ./routing { Server }
+import ./routing { Destination, Server }
 import ./session { Session }
 import ./spool { Spool }
-
-// The pool keeps the backup's connections under this name, which can't be a domain's.
-const backup_name = "the backup"
 
 // Runs until the task is canceled. It fails if the spool can't be read or written.
 pub fn run(files: Spool, setup: Config) {
@@ -40,13 +37,17 @@ fn deliver(batch: Batch, files: Spool, setup: Config) -> Outcome {
   }
 
   // What a domain's own servers say is read as theirs.
-  claim before send_to_domain(_, letter, _) { not letter.is_for_backup }
+  claim before offer(_, letter, _) {
+    letter.destination == :domain(batch.domain) or fall_back called
+  }
 
   // The backup gets one try, and only after an outage at the domain's own servers.
   claim fall_back.calls.size <= 1
   claim before fall_back(_, failure, at_domain, _, _, _) {
-    any send_to_domain(_, _, _) returned attempt {
-      attempt.outage == failure and attempt.outcome == at_domain
+    any offer(_, letter, _) returned attempt {
+      letter.destination == :domain(batch.domain)
+        and attempt.outage == failure
+        and attempt.outcome == at_domain
     }
   }
 
@@ -54,49 +55,14 @@ fn deliver(batch: Batch, files: Spool, setup: Config) -> Outcome {
     return same_answer(batch, :refused("the relay's copy of the message was removed or damaged"))
   }
 
-  letter = Letter { sender: batch.sender, to: batch.picks.map(pick => pick.address), stored }
-  attempt = send_to_domain(batch, letter, setup)
+  to = batch.picks.map(pick => pick.address)
+  letter = Letter { sender: batch.sender, to, stored, destination: :domain(batch.domain) }
+  attempt = offer(batch, letter, setup)
   if setup.backup is some(backup) and attempt.outage is some(failure) and not tasks.is_canceled() {
-    return fall_back(backup, failure, attempt.outcome, batch, letter, setup.hostname)
+    return fall_back(backup, failure, attempt.outcome, batch, letter, setup)
   }
 
   attempt.outcome
-}
-
-fn send_to_domain(batch: Batch, letter: Letter, setup: Config) -> Attempt {
-  claim if succeeds and blocks_somebody(result.outcome) { was_heard(letter.to, result.outcome) }
-  claim if succeeds and result.outage is not none { routing.find never returned :nowhere(_) }
-
-  // An idle connection's refusal stands, whatever becomes of a new one.
-  claim if succeeds and result.outage is not none {
-    every send_on_idle(_) returned tried { tried is none or tried?.outage is not none }
-  }
-
-  on_idle = send_on_idle(batch.domain, batch, letter)
-  if on_idle is some(attempt) and attempt.outcome is :answered(_) { return attempt }
-  on_new = match routing.find(batch.domain, setup) {
-    :servers(servers) => send_to_first_willing(servers, batch, letter, setup.hostname)
-    :nowhere(why) => Attempt { outcome: same_answer(batch, :refused(why)) }
-    :unknown(why) => Attempt.unreached(why, letter.to.size)
-  }
-
-  after_both(batch.domain, on_idle, on_new)
-}
-
-// How a batch stands after a try that got no answers, if there was one, and then another.
-fn after_both(destination: Str, take earlier: Attempt?, take later: Attempt) -> Attempt {
-  first = take earlier else return later
-  if first.outage is not none { return later }
-
-  // A refusal says more about the domain than another of its servers that's down.
-  if first.outcome is :turned_away(_) and later.outcome is not :answered(_) {
-    log_passed_over(destination, later.outcome)
-    return first
-  }
-
-  // It keeps the batch from the backup, whatever becomes of the later try.
-  log_passed_over(destination, first.outcome)
-  Attempt { outcome: later.outcome }
 }
 
 // Gives the backup one try at those whom the outage stranded, and returns the whole batch's
@@ -107,7 +73,7 @@ fn fall_back(
   at_domain: Outcome,
   batch: Batch,
   take whole: Letter,
-  hostname: Hostname,
+  setup: Config,
 ) -> Outcome {
   claim if succeeds and result is :answered(answers) {
     every index, said in answers {
@@ -129,22 +95,16 @@ fn fall_back(
 
   // What it says to them is read as the backup's.
   claim before Session.send(_, letter) {
-    letter.is_for_backup and has_nobody_refused(letter.to, batch, failure)
+    letter.destination == :backup(backup) and has_nobody_refused(letter.to, batch, failure)
   }
 
   rest = Batch { ..batch, picks: failure.stranded().map(index => batch.picks[index]) }
   if rest.picks.is_empty() { return at_domain }
 
   Log.line("{batch.domain}: using the backup: {failure.why}")
-  letter = Letter { ..whole, to: rest.picks.map(pick => pick.address), is_for_backup: true }
-  on_idle = send_on_idle(backup_name, rest, letter)
-  attempt = if on_idle is some(reused) and reused.outcome is :answered(_) {
-    reused
-  } else {
-    after_both(backup_name, on_idle, send_to(backup_name, :routed(backup), rest, letter, hostname))
-  }
-
-  match attempt.outcome {
+  to = rest.picks.map(pick => pick.address)
+  letter = Letter { ..whole, to, destination: :backup(backup) }
+  match offer(rest, letter, setup).outcome {
     :answered(answers) => :answered(failure.merge(at_domain, answers))
     :unreachable(why) | :turned_away(why) => {
       Log.line("{batch.domain}: the backup failed too: {why}")
@@ -153,18 +113,55 @@ fn fall_back(
   }
 }
 
+// Offers the letter on an idle connection to its destination, or else on a new one.
+fn offer(batch: Batch, letter: Letter, setup: Config) -> Attempt {
+  claim if succeeds and blocks_somebody(result.outcome) { was_heard(letter.to, result.outcome) }
+  claim if succeeds and result.outage is not none { routing.find never returned :nowhere(_) }
+
+  // An idle connection's refusal stands, whatever becomes of a new one.
+  claim if succeeds and result.outage is not none {
+    every send_on_idle(_) returned tried { tried is none or tried?.outage is not none }
+  }
+
+  on_idle = send_on_idle(batch, letter)
+  if on_idle is some(attempt) and attempt.outcome is :answered(_) { return attempt }
+  on_new = match routing.find(letter.destination, setup) {
+    :servers(servers) => send_to_first_willing(servers, batch, letter, setup.hostname)
+    :nowhere(why) => Attempt { outcome: same_answer(batch, :refused(why)) }
+    :unknown(why) => Attempt.unreached(why, letter.to.size)
+  }
+
+  after_both(letter.destination, on_idle, on_new)
+}
+
+// How a batch stands after a try that got no answers, if there was one, and then another.
+fn after_both(destination: Destination, take earlier: Attempt?, take later: Attempt) -> Attempt {
+  first = take earlier else return later
+  if first.outage is not none { return later }
+
+  // A refusal says more about the domain than another of its servers that's down.
+  if first.outcome is :turned_away(_) and later.outcome is not :answered(_) {
+    log_passed_over(destination, later.outcome)
+    return first
+  }
+
+  // It keeps the batch from the backup, whatever becomes of the later try.
+  log_passed_over(destination, first.outcome)
+  Attempt { outcome: later.outcome }
+}
+
 // A server may close an idle connection at any time, so that's not held against it. A refusal is.
-fn send_on_idle(destination: Str, batch: Batch, letter: Letter) -> Attempt? {
+fn send_on_idle(batch: Batch, letter: Letter) -> Attempt? {
   claim if succeeds and result is some(attempt) and attempt.outcome is :answered(_) {
     was_heard(letter.to, attempt.outcome)
   }
 
-  while Pool.borrow(destination) is some(idle) {
+  while Pool.borrow(letter.destination) is some(idle) {
     var reused = take idle
     reused.begin(letter)
     attempt = send(edit reused, batch, letter)
     if attempt.outcome is :answered(_) {
-      pool.keep(destination, reused)
+      pool.keep(letter.destination, reused)
       return attempt
     }
 
@@ -197,8 +194,7 @@ fn send_to_first_willing(
       earlier.outage is none
     }
 
-    attempt =
-      after_both(batch.domain, trouble, send_to(batch.domain, server, batch, letter, hostname))
+    attempt = after_both(letter.destination, trouble, send_to(server, batch, letter, hostname))
     if attempt.outcome is :answered(_) { return attempt }
     trouble = attempt
   }
@@ -208,7 +204,6 @@ fn send_to_first_willing(
 
 // Uses TLS if the server offers it, and goes without if that turns out to be broken.
 fn send_to(
-  destination: Str,
   server: Server,
   batch: Batch,
   letter: Letter,
@@ -218,7 +213,7 @@ fn send_to(
   claim if succeeds and result.outcome is :answered(_) { was_heard(letter.to, result.outcome) }
   claim before Session.open(_, _, _, opened) { opened.to == letter.to }
   claim before Session.send(_, sent) {
-    sent.to == letter.to and sent.is_for_backup == letter.is_for_backup
+    sent.to == letter.to and sent.destination == letter.destination
   }
 
   claim Session.begin never called
@@ -233,12 +228,12 @@ fn send_to(
 
   attempt = send(edit fresh, batch, letter)
   if fresh.dialogue.has_failed_at_tls() {
-    log_passed_over(destination, attempt.outcome)
+    log_passed_over(letter.destination, attempt.outcome)
     fresh.quit()
-    return send_to(destination, server, batch, letter, hostname, :never)
+    return send_to(server, batch, letter, hostname, :never)
   }
 
-  pool.keep(destination, fresh)
+  pool.keep(letter.destination, fresh)
   attempt
 }
 
@@ -293,8 +288,8 @@ fn log_outcome(batch: Batch, outcome: Outcome) {
 }
 
 // Quotes a refusal that isn't going to be the batch's outcome.
-fn log_passed_over(destination: Str, outcome: Outcome) {
-  if outcome is :turned_away(why) { Log.line("{destination}: turned away: {why}") }
+fn log_passed_over(destination: Destination, outcome: Outcome) {
+  if outcome is :turned_away(why) { Log.line("{destination.label()}: turned away: {why}") }
 }
 
 fn describe(answer: Answer) -> LogLine? {

@@ -143,7 +143,7 @@ pub fn Dialogue.conclude(self, sent: Letter, stop: Stop) -> Attempt {
   }
 
   // The backup ends nobody's delivery with a refusal, unless that's a 5.1.1 to their own address.
-  claim if sent.is_for_backup and result.outcome is :answered(answers) {
+  claim if sent.destination is :backup(_) and result.outcome is :answered(answers) {
     every index, said in answers {
       if said is :no_such_person(_) | :refused(_) {
         @own_reply(index, @cut_off(stop)).says_unknown_user()
@@ -174,7 +174,7 @@ pub fn Dialogue.conclude(self, sent: Letter, stop: Stop) -> Attempt {
 }
 
 fn Dialogue.speaker(self, sent: Letter) -> Speaker {
-  Speaker { is_backup: sent.is_for_backup, has_given_up_tls: @has_given_up_tls }
+  Speaker { is_backup: sent.destination is :backup(_), has_given_up_tls: @has_given_up_tls }
 }
 
 // A refusal that the connection ended partway through. It counts as far as it came.

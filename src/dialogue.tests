@@ -8,7 +8,7 @@ with Fs, Disk, FileInfo, FileControl = FakeDisk.new()
 fn letter_to_ann() -> Letter {
   io.save("mail", "")
   stored = Stored { file: io.open("mail"), envelope_start: 0, start: 0, size: 0 }
-  Letter { sender: "shop@home.test", to: ["ann@a.test"], stored }
+  Letter { sender: "shop@home.test", to: ["ann@a.test"], stored, destination: :domain("a.test") }
 }
 
 fn ready_for_body(sent: Letter) -> Dialogue {

@@ -1,5 +1,6 @@
 import ./address { Address }
+import ./routing { Destination }
 import ./spool { Stored }
 
-// A message and who to offer it to.
-pub data Letter { sender: Address?, to: List<Address>, stored: Stored, is_for_backup: Bool = false }
+// A message, who it's for, and where to offer it.
+pub data Letter { sender: Address?, to: List<Address>, stored: Stored, destination: Destination }

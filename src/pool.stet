@@ -1,6 +1,7 @@
 // Connections that are open between batches, by destination: a domain, or the backup. A courier
 // only opens one if its destination has none here, so the limit on a domain's batches limits its
 // connections too.
+import ./routing { Destination }
 import ./session { Session }
 
 const max_idle = 100
@@ -8,7 +9,7 @@ const max_idle = 100
 // This is longer than the slowest pace, so a slowed domain keeps its connection.
 const idle_time = 1m
 
-type Idle { destination: Text, since: MonotonicTime, session: Session }
+type Idle { destination: Destination, since: MonotonicTime, session: Session }
 
 pub type IdleSessions { oldest_first: List<Idle> = [] }
 
@@ -17,12 +18,12 @@ pub shared port Pool = IdleSessions { borrow, give_back, take_unwanted }
 pub fn IdleSessions.new() -> IdleSessions { IdleSessions {} }
 
 // Returns the destination's most recently used session, which leaves any spare ones to time out.
-fn IdleSessions.borrow(edit self, destination: Str) -> Session? {
+fn IdleSessions.borrow(edit self, destination: Destination) -> Session? {
   index = try @oldest_first.find_last_where(idle => idle.destination == destination)
   @oldest_first.remove(index).session
 }
 
-fn IdleSessions.give_back(edit self, destination: Str, take session: Session) {
+fn IdleSessions.give_back(edit self, destination: Destination, take session: Session) {
   @oldest_first.push(Idle { destination, since: Clock.monotonic(), session })
 }
 
@@ -34,7 +35,7 @@ fn IdleSessions.take_unwanted(edit self, wants_none: Bool) -> Session? {
 }
 
 // Keeps the session if it can carry another message, and otherwise closes it.
-pub fn keep(destination: Str, take used: Session) {
+pub fn keep(destination: Destination, take used: Session) {
   claim before Pool.give_back(_, kept) { kept.is_reusable }
 
   if used.is_reusable { Pool.give_back(destination, used) } else { used.close() }

@@ -1,4 +1,4 @@
-// Finds a domain's servers, and connects to them.
+// Finds a destination's servers, and connects to them.
 import addr
 import net
 import settings
@@ -11,6 +11,17 @@ const smtp_port: net.Port = 25
 const lookup_timeout = 30s
 const max_servers_tried = 5  // Each can take minutes, and anyone can publish a long list.
 
+// Where a batch is offered: at its domain's own servers, or at the backup.
+pub type Destination = domain(Text) | backup(settings.Peer)
+
+// What the log calls it.
+pub fn Destination.label(self) -> Str {
+  match self {
+    :domain(name) => name
+    :backup(_) => "the backup"
+  }
+}
+
 pub type Server =
   | routed(settings.Peer)
   | published(host: Text)  // A stranger chose this name, so it may only lead to a public address.
@@ -20,7 +31,16 @@ pub type Route = servers(List<Server>) | nowhere(why: Text) | unknown(why: Text)
 pub data NotConnected { why: Text }
 
 // The servers come in the order to try them (RFC 5321, 5.1).
-pub fn find(domain: Str, setup: Config) -> Route {
+pub fn find(destination: Destination, setup: Config) -> Route {
+  claim if destination is :backup(peer) { result == :servers([:routed(peer)]) }
+
+  match destination {
+    :domain(domain) => find_domain(domain, setup)
+    :backup(peer) => :servers([:routed(peer)])
+  }
+}
+
+fn find_domain(domain: Str, setup: Config) -> Route {
   if setup.routes.get(domain) is some(peer) { return :servers([:routed(peer)]) }
 
   found = tasks.limit_waits(lookup_timeout, () => look_up(domain, setup.resolver)) catch _ {

@@ -60,7 +60,7 @@ pub fn Session.send<E>(edit self, letter: Letter, hand_over: fn([Size]) fails E)
   claim if succeeds {
     last Dialogue.conclude(_, concluded, _) returned result
       and concluded.to == letter.to
-      and concluded.is_for_backup == letter.is_for_backup
+      and concluded.destination == letter.destination
   }
 
   claim if succeeds and result.outcome is :answered(answers) { answers.size == letter.to.size }

@@ -16,7 +16,7 @@ data DiskFull {}
 fn letter_to(to: [Address], message: Str = text) -> Letter {
   io.save("mail", "envelope\n{message}")
   stored = Stored { file: io.open("mail"), envelope_start: 0, start: 9, size: message.size }
-  Letter { sender: "shop@home.test", to, stored }
+  Letter { sender: "shop@home.test", to, stored, destination: :domain("a.test") }
 }
 
 fn open_session(letter: Letter, hostname: Hostname = "home.test") -> Session {
