@@ -131,23 +131,14 @@ fn offer(batch: Batch, letter: Letter, setup: Config) -> Attempt {
     :unknown(why) => Attempt.unreached(why, letter.to.size)
   }
 
-  after_both(letter.destination, on_idle, on_new)
+  combine_and_log(letter.destination, on_idle, on_new)
 }
 
-// How a batch stands after a try that got no answers, if there was one, and then another.
-fn after_both(destination: Destination, take earlier: Attempt?, take later: Attempt) -> Attempt {
-  first = take earlier else return later
-  if first.outage is not none { return later }
-
-  // A refusal says more about the domain than another of its servers that's down.
-  if first.outcome is :turned_away(_) and later.outcome is not :answered(_) {
-    log_passed_over(destination, later.outcome)
-    return first
-  }
-
-  // It keeps the batch from the backup, whatever becomes of the later try.
-  log_passed_over(destination, first.outcome)
-  Attempt { outcome: later.outcome }
+// Combines a try with any before it, and logs a refusal that the result leaves out.
+fn combine_and_log(destination: Destination, earlier: Attempt?, take later: Attempt) -> Attempt {
+  first = earlier else return later
+  log_passed_over(destination, first.passed_over(later))
+  first.combined_with(later)
 }
 
 // A server may close an idle connection at any time, so that's not held against it. A refusal is.
@@ -194,7 +185,7 @@ fn send_to_first_willing(
       earlier.outage is none
     }
 
-    attempt = after_both(letter.destination, trouble, send_to(server, batch, letter, hostname))
+    attempt = combine_and_log(letter.destination, trouble, send_to(server, batch, letter, hostname))
     if attempt.outcome is :answered(_) { return attempt }
     trouble = attempt
   }
