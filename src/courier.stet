@@ -36,9 +36,10 @@ fn deliver(batch: Batch, files: Spool, setup: Config) -> Outcome {
     }
   }
 
-  // What a domain's own servers say is read as theirs.
+  // A batch is offered to its own domain first, and what's said there is read as the domain's.
   claim before offer(_, letter, _) {
-    letter.destination == :domain(batch.domain) or fall_back called
+    letter.destination == :domain(batch.domain)
+      or any offer(_, _, _) returned earlier { earlier.outage is not none }
   }
 
   // The backup gets one try, and only after an outage at the domain's own servers.
@@ -116,6 +117,10 @@ fn fall_back(
 // Offers the letter on an idle connection to its destination, or else on a new one.
 fn offer(batch: Batch, letter: Letter, setup: Config) -> Attempt {
   claim if succeeds and blocks_somebody(result.outcome) { was_heard(letter.to, result.outcome) }
+  claim if succeeds and letter.destination is :backup(_) and result.outcome is :answered(_) {
+    was_heard(letter.to, result.outcome)
+  }
+
   claim if succeeds and result.outage is not none { routing.find never returned :nowhere(_) }
 
   // An idle connection's refusal stands, whatever becomes of a new one.
@@ -168,7 +173,7 @@ fn send_to_first_willing(
   letter: Letter,
   hostname: Hostname,
 ) -> Attempt {
-  claim if succeeds and blocks_somebody(result.outcome) { was_heard(letter.to, result.outcome) }
+  claim if succeeds and result.outcome is :answered(_) { was_heard(letter.to, result.outcome) }
 
   // It's only an outage if it was one at every server that was tried.
   claim if succeeds and result.outage is not none {
@@ -179,10 +184,6 @@ fn send_to_first_willing(
   for server in servers {
     invariant if trouble is none or trouble?.outage is not none {
       every send_to(_) returned tried { tried.outage is not none }
-    }
-
-    invariant if trouble is some(earlier) and earlier.outcome is :turned_away(_) {
-      earlier.outage is none
     }
 
     attempt = combine_and_log(letter.destination, trouble, send_to(server, batch, letter, hostname))

@@ -58,7 +58,8 @@ pub fn Session.close(take self) {
 pub fn Session.send<E>(edit self, letter: Letter, hand_over: fn([Size]) fails E) -> Attempt {
   // All that's proved of `conclude` holds here too.
   claim if succeeds {
-    last Dialogue.conclude(_, concluded, _) returned result
+    last Dialogue.conclude(heard, concluded, _) returned result
+      and identical(heard, @dialogue)
       and concluded.to == letter.to
       and concluded.destination == letter.destination
   }
