@@ -16,10 +16,7 @@ import ./lists { Change }
 import ./mail { Mail, Recipient, Status }
 import ./outcome { Outcome }
 import ./pace { Gap, Pace }
-
-const min_retry_delay = 1m
-const max_retry_delay = 1h
-const lifetime = 120h  // RFC 5321, 4.5.4.1, asks for four or five days.
+import ./retry
 
 // How many batches may be newsletters. The rest of the worker's couriers are kept for receipts.
 const max_newsletters_out = 80
@@ -138,7 +135,7 @@ fn Dispatcher.set_status(edit self, id: Str, position: Size, take status: Status
 fn Dispatcher.note_progress(edit self, id: Str) {
   message = @ledger.mails[id]
   if message.is_settled() {
-    _ = @deadlines.remove((message.queued_at + lifetime, id))
+    _ = @deadlines.remove((retry.deadline(message.queued_at), id))
     @settled.add(id)
   }
 }
@@ -240,7 +237,7 @@ fn Dispatcher.put_in_lane(edit self, domain: Str, id: Str, position: Size, now: 
   queue.add(message.kind, (due, id, position), recipient.address)
 
   // This is set each time, since it may have passed while the recipient was being sent to.
-  _ = @deadlines.add((message.queued_at + lifetime, id))
+  _ = @deadlines.add((retry.deadline(message.queued_at), id))
 }
 
 fn Dispatcher.fail_ruled_out(edit self, id: Str, position: Size) {
@@ -515,7 +512,7 @@ fn Dispatcher.finish_batch(edit self, batch: Batch, outcome: Outcome, now: Momen
   edit queue = @lanes[batch.domain]
   queue.finish()
   queue.trouble = if outcome is :unreachable(why) | :turned_away(why) { why } else { none }
-  learn(edit queue.pace, batch.gap, outcome, now)
+  queue.pace.learn(batch.gap, outcome, now)
   gap = queue.pace.gap
   if gap != (@ledger.gaps.get(batch.domain) else 0) {
     record(edit @ledger, edit @unsaved, :paced(batch.domain, gap))
@@ -557,9 +554,8 @@ fn status_after(answer: Answer, pick: Pick, queued_at: Moment, now: Moment) -> S
 
   match answer {
     :accepted => :accepted
-    // Waiting for as long as the message has already waited doubles the delay each time.
     :try_later(why) | :not_ready(why) | :not_relayed(why) =>
-      :waiting(now + min(max(now - queued_at, min_retry_delay), max_retry_delay), why)
+      :waiting(retry.next_try(queued_at, now), why)
     :not_tried => none
     // They keep their place in line. This also undoes a handover, since the message was refused.
     :split(why) => :waiting(pick.due, why)
@@ -593,37 +589,6 @@ fn Dispatcher.release(edit self, domain: Str, id: Str, pick: Pick) {
         @ledger.mails[its_id].recipients[at].address,
         @ledger.mails[id].recipients[pick.position].address,
       )
-    }
-  }
-}
-
-fn learn(edit speed: Pace, sent_at: Gap, outcome: Outcome, now: Moment) {
-  claim is_gap_after(outcome, sent_at, old speed.gap, speed.gap)
-  claim speed.next_start >= old speed.next_start
-
-  // Later batches are at most half the size of one that was split, so the splitting comes to an
-  // end.
-  claim speed.batch_limit <= old speed.batch_limit
-  claim if outcome is :answered(answers) and answers.count(each => each is :split(_)) >= 2 {
-    2 * speed.batch_limit <= answers.count(each => each is :split(_))
-  }
-
-  match outcome {
-    :answered(answers) => {
-      speed.note_reached()
-      split = answers.count(each => each is :split(_))
-      if split >= 2 { speed.note_too_many(split) }
-      if answers.any(each => each is :try_later(_)) {
-        speed.slow_down(sent_at, now)
-      } else {
-        speed.speed_up(sent_at, answers.count(each => each is :accepted))
-        if answers.any(each => each is :not_ready(_)) { speed.ease_off() }
-      }
-    }
-    :unreachable(_) => speed.note_unreachable(now)
-    :turned_away(_) => {
-      speed.slow_down(sent_at, now)
-      speed.note_unreachable(now)
     }
   }
 }

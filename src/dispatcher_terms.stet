@@ -227,23 +227,10 @@ pub spec fn Dispatcher.has_finished(
   outcome: Outcome,
 ) -> Bool {
   (was, gap) = (before.gap_at(batch.domain), @gap_at(batch.domain))
-  is_gap_after(outcome, batch.gap, was, gap)
+  pace.is_gap_after(outcome, batch.gap, was, gap)
     and (if was > 0 and gap > 0 and before.next_start(batch.domain) is some(owed) {
       @next_start(batch.domain) is some(time) and time >= owed
     })
     and @batches_out(batch.domain) == before.batches_out(batch.domain) - 1
     and every other: Text { other == batch.domain or @keeps_pace(before, other) }
-}
-
-// Whether a domain's gap may go from `was` to `gap` for a batch that began at the gap `sent_at`.
-pub spec fn is_gap_after(outcome: Outcome, sent_at: Gap, was: Gap, gap: Gap) -> Bool {
-  is_slower = gap >= was and (gap > sent_at or gap == pace.max_gap)
-  match outcome {
-    :answered(answers) if answers.any(each => each is :try_later(_)) => is_slower
-    :answered(answers) if answers.any(each => each is :not_ready(_)) => gap > 0
-    // Neither a permanent refusal nor a batch that's split slows the domain.
-    :answered(_) => gap <= was
-    :turned_away(_) => is_slower
-    :unreachable(_) => gap == was
-  }
 }

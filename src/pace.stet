@@ -1,5 +1,6 @@
 // How fast one domain is sent to. It starts at full speed. Each temporary refusal halves the speed,
 // and each batch that's accepted wins a little back, so it settles near what the domain allows.
+import ./outcome { Outcome }
 
 pub const max_connections = 3
 pub const max_batch_size = 100  // Every server has to take this many (RFC 5321, 4.5.3.1.8).
@@ -44,9 +45,53 @@ pub fn Pace.batch_size(self) -> Size {
   if @gap == 0 { @batch_limit } else { (max_burst_ms / @gap).clamp(1, @batch_limit) }
 }
 
+// Learns from how a batch ended. `sent_at` is the gap when it began.
+pub fn Pace.learn(edit self, sent_at: Gap, outcome: Outcome, now: Moment) {
+  claim is_gap_after(outcome, sent_at, old @gap, @gap)
+  claim @next_start >= old @next_start
+
+  // Later batches are at most half the size of one that was split, so the splitting ends.
+  claim @batch_limit <= old @batch_limit
+  claim if outcome is :answered(answers) and answers.count(each => each is :split(_)) >= 2 {
+    2 * @batch_limit <= answers.count(each => each is :split(_))
+  }
+
+  match outcome {
+    :answered(answers) => {
+      @note_reached()
+      split = answers.count(each => each is :split(_))
+      if split >= 2 { @note_too_many(split) }
+      if answers.any(each => each is :try_later(_)) {
+        @slow_down(sent_at, now)
+      } else {
+        @speed_up(sent_at, answers.count(each => each is :accepted))
+        if answers.any(each => each is :not_ready(_)) { @ease_off() }
+      }
+    }
+    :unreachable(_) => @note_unreachable(now)
+    :turned_away(_) => {
+      @slow_down(sent_at, now)
+      @note_unreachable(now)
+    }
+  }
+}
+
+// Whether a domain's gap may go from `was` to `gap` for a batch that began at the gap `sent_at`.
+pub spec fn is_gap_after(outcome: Outcome, sent_at: Gap, was: Gap, gap: Gap) -> Bool {
+  is_slower = gap >= was and (gap > sent_at or gap == max_gap)
+  match outcome {
+    :answered(answers) if answers.any(each => each is :try_later(_)) => is_slower
+    :answered(answers) if answers.any(each => each is :not_ready(_)) => gap > 0
+    // Neither a permanent refusal nor a batch that's split slows the domain.
+    :answered(_) => gap <= was
+    :turned_away(_) => is_slower
+    :unreachable(_) => gap == was
+  }
+}
+
 // Learns that a message for this many addresses was too much for the domain. Batches that were out
 // together only halve the limit once, and one that ends late can't raise it.
-pub fn Pace.note_too_many(edit self, taken: Size) {
+fn Pace.note_too_many(edit self, taken: Size) {
   require taken >= 2
 
   @batch_limit = min(@batch_limit, taken / 2)
@@ -68,9 +113,8 @@ pub proof fn larger_gap_is_slower(recipients: Size, smaller: Gap, larger: Gap) {
   claim time_for(recipients, smaller) < time_for(recipients, larger)
 }
 
-// `sent_at` is the gap when the batch began. Batches that were out together are often refused
-// together, and that only counts once.
-pub fn Pace.slow_down(edit self, sent_at: Gap, now: Moment) {
+// Batches that were out together are often refused together, and that only counts once.
+fn Pace.slow_down(edit self, sent_at: Gap, now: Moment) {
   claim @gap > sent_at or @gap == max_gap
   claim @gap >= old @gap and @next_start >= old @next_start
   claim @gap >= min(2 * sent_at, 30_000) and @next_start >= now + 5s
@@ -80,10 +124,10 @@ pub fn Pace.slow_down(edit self, sent_at: Gap, now: Moment) {
 }
 
 // Leaves full speed, but slows no further. It's for refusals that would go on at any speed.
-pub fn Pace.ease_off(edit self) { @gap = max(@gap, first_gap) }
+fn Pace.ease_off(edit self) { @gap = max(@gap, first_gap) }
 
 // Takes a 32nd off the gap for each recipient who accepted, and at most a 16th for one batch.
-pub fn Pace.speed_up(edit self, sent_at: Gap, accepted: Size) {
+fn Pace.speed_up(edit self, sent_at: Gap, accepted: Size) {
   claim @gap <= old @gap
 
   // A domain that accepts mail doesn't stay slow for ever.
@@ -93,7 +137,7 @@ pub fn Pace.speed_up(edit self, sent_at: Gap, accepted: Size) {
   if sent_at >= @gap { @gap -= (@gap * min(accepted, 2)).ceil_div(32) }
 }
 
-pub fn Pace.note_unreachable(edit self, now: Moment) {
+fn Pace.note_unreachable(edit self, now: Moment) {
   // A batch that fails during a pause began before it, so that try has already been counted.
   if @pause is some(last) and now < last.since + last.length { return }
 
@@ -102,6 +146,6 @@ pub fn Pace.note_unreachable(edit self, now: Moment) {
   @wait_until(now + length)
 }
 
-pub fn Pace.note_reached(edit self) { @pause = none }
+fn Pace.note_reached(edit self) { @pause = none }
 
 fn Pace.wait_until(edit self, time: Moment) { @next_start = max(@next_start, time) }
