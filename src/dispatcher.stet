@@ -165,25 +165,16 @@ fn Dispatcher.line_up(edit self, id: Str, now: Moment) {
     not @is_lined_up(id, position) and not @is_out(id, position)
   }
 
-  claim every other: Text, at: Size {
-    @is_out(other, at) == (old self).is_out(other, at)
-      and (other == id or @is_lined_up(other, at) == (old self).is_lined_up(other, at))
-  }
-
+  claim @keeps_batches(old self)
+  claim @keeps_lines_except(old self, id, @ledger.mails[id].recipients.size)
   claim @keeps_places(old self) and every position: Size { @is_placed(id, position) }
-
   claim @has_only_given_up(old self)
 
   kind = @ledger.mails[id].kind
   var domains = Set<Text>()
   for position in 0..@ledger.mails[id].recipients.size {
     invariant @has_only_given_up(old self) and @keeps_paces(old self) and @keeps_messages(old self)
-    invariant every other: Text, at: Size {
-      @is_out(other, at) == (old self).is_out(other, at)
-        and ((other == id and at < position)
-          or @is_lined_up(other, at) == (old self).is_lined_up(other, at))
-    }
-
+    invariant @keeps_batches(old self) and @keeps_lines_except(old self, id, position)
     invariant @keeps_places(old self) and every at in 0..position { @is_placed(id, at) }
     invariant identical(@ledger.lists, old @ledger.lists)
 
@@ -222,11 +213,7 @@ fn Dispatcher.put_in_lane(edit self, domain: Str, id: Str, position: Size, now: 
     @busy_with(other, mailbox) == (old self).busy_with(other, mailbox)
   }
 
-  claim every other: Text, at: Size {
-    @is_out(other, at) == (old self).is_out(other, at)
-      and @is_lined_up(other, at)
-        == ((other == id and at == position) or (old self).is_lined_up(other, at))
-  }
+  claim @keeps_batches(old self) and @has_only_lined_up(old self, id, position)
 
   message = @ledger.mails[id]
   recipient = message.recipients[position]
@@ -245,10 +232,7 @@ fn Dispatcher.fail_ruled_out(edit self, id: Str, position: Size) {
   claim identical(@lanes, old @lanes) and @keeps_places(old self) and @is_placed(id, position)
   claim @changes_only(old self, id, position)
     and @recipient(id, position)?.status is some(:failed(_, _))
-  claim every other: Text, at: Size {
-    @is_out(other, at) == (old self).is_out(other, at)
-      and @is_lined_up(other, at) == (old self).is_lined_up(other, at)
-  }
+  claim @keeps_batches(old self) and @keeps_lines(old self)
 
   message = @ledger.mails[id]
   failure = @ledger.lists.failure(message.kind, message.recipients[position].address)
@@ -258,11 +242,7 @@ fn Dispatcher.fail_ruled_out(edit self, id: Str, position: Size) {
 // This has to follow every change to a lane.
 fn Dispatcher.reschedule(edit self, domain: Str, now: Moment) {
   claim identical(@ledger, old @ledger)
-  claim every other: Text, at: Size {
-    @is_out(other, at) == (old self).is_out(other, at)
-      and @is_lined_up(other, at) == (old self).is_lined_up(other, at)
-  }
-
+  claim @keeps_batches(old self) and @keeps_lines(old self)
   claim if @batches_out(domain) > 0 { identical(@lanes, old @lanes) }
   claim every other: Text, kind: Kind, slot: Slot {
     @in_line(other, kind, slot) == (old self).in_line(other, kind, slot)
@@ -329,7 +309,7 @@ pub fn Dispatcher.next_batch(edit self, now: Moment) -> Batch? {
 
   while @agenda.pop_due(@kinds_with_room(), now) is some((domain, kind)) {
     invariant @keeps_paces(old self) and @keeps_messages(old self)
-    invariant every id: Text, at: Size { @is_out(id, at) == (old self).is_out(id, at) }
+    invariant @keeps_batches(old self)
     invariant @keeps_places(old self) and @has_only_given_up(old self)
 
     gap = @lanes[domain].pace.gap
@@ -369,8 +349,7 @@ fn Dispatcher.start_group(edit self, domain: Str, wanted: Kind, now: Moment) -> 
     }
   }
 
-  claim (result is some(group) and not group.picks.is_empty())
-    or every id: Text, at: Size { @is_out(id, at) == (old self).is_out(id, at) }
+  claim (result is some(group) and not group.picks.is_empty()) or @keeps_batches(old self)
 
   claim every id: Text, at: Size {
     if (old self).is_placed(id, at) and not @is_placed(id, at) {
@@ -427,21 +406,12 @@ fn Dispatcher.fail_all_ruled_out(edit self, group: Group) {
   }
 
   claim identical(@lanes, old @lanes) and @has_only_given_up(old self)
-  claim every id: Text, at: Size {
-    @is_out(id, at) == (old self).is_out(id, at)
-      and @is_lined_up(id, at) == (old self).is_lined_up(id, at)
-      and (not @is_out(id, at) or @recipient(id, at) == (old self).recipient(id, at))
-  }
-
+  claim @keeps_batches(old self) and @keeps_lines(old self) and @changes_nobody_out(old self)
   claim @keeps_places(old self)
     and every pick in group.ruled_out { @is_placed(group.id, pick.position) }
 
   for pick in group.ruled_out {
-    invariant every id: Text, at: Size {
-      @is_out(id, at) == (old self).is_out(id, at)
-        and @is_lined_up(id, at) == (old self).is_lined_up(id, at)
-        and (not @is_out(id, at) or @recipient(id, at) == (old self).recipient(id, at))
-    }
+    invariant @keeps_batches(old self) and @keeps_lines(old self) and @changes_nobody_out(old self)
 
     @fail_ruled_out(group.id, pick.position)
   }
@@ -450,19 +420,13 @@ fn Dispatcher.fail_all_ruled_out(edit self, group: Group) {
 // Notes who is about to be given the whole message. Once that's saved, a restart won't retry them.
 pub fn Dispatcher.hand_over(edit self, batch: Batch, indexes: [Size]) {
   claim every index in indexes { @is_handed_over(batch, index) }
-  claim every id: Text, position: Size {
-    @recipient(id, position) == (old self).recipient(id, position)
-      or (@is_out(id, position) and @recipient(id, position)?.status is some(:handed_over))
-  }
+  claim @has_only_handed_over(old self)
 
   for done, index in indexes {
     invariant @keeps_paces(old self) and @keeps_messages(old self)
     invariant @keeps_places(old self)
       and every each in indexes[..done] { @is_handed_over(batch, each) }
-    invariant every id: Text, position: Size {
-      @recipient(id, position) == (old self).recipient(id, position)
-        or (@is_out(id, position) and @recipient(id, position)?.status is some(:handed_over))
-    }
+    invariant @has_only_handed_over(old self)
 
     pick = batch.picks[index]
     if not @lanes[batch.domain].is_sending(batch.id, pick) {
@@ -507,7 +471,7 @@ pub fn Dispatcher.settle(edit self, batch: Batch, outcome: Outcome, now: Moment)
 fn Dispatcher.finish_batch(edit self, batch: Batch, outcome: Outcome, now: Moment) {
   claim @has_finished(old self, batch, outcome)
   claim identical(@ledger.mails, old @ledger.mails) and @keeps_places(old self)
-  claim every id: Text, at: Size { @is_out(id, at) == (old self).is_out(id, at) }
+  claim @keeps_batches(old self)
 
   edit queue = @lanes[batch.domain]
   queue.finish()
@@ -525,10 +489,7 @@ fn Dispatcher.apply_answer(edit self, batch: Batch, pick: Pick, answer: Answer, 
   claim @keeps_places(old self) and @changes_only(old self, batch.id, pick.position)
   claim @recipient(batch.id, pick.position) is some(each) and is_status_for(each.status, answer)
   claim (old self).is_out(batch.id, pick.position) and @has_blocked_nobody_busy(old self)
-  claim every id: Text, at: Size {
-    @is_out(id, at) == ((old self).is_out(id, at) and not (id == batch.id and at == pick.position))
-  }
-
+  claim @has_only_released(old self, batch.id, pick.position)
   claim every mailbox: Text {
     @ledger.lists.blocked.has(mailbox)
       == ((old @ledger).lists.blocked.has(mailbox)
@@ -571,12 +532,7 @@ fn Dispatcher.release(edit self, domain: Str, id: Str, pick: Pick) {
   claim @recipient(id, pick.position) is some(each)
     and address.domain(each.address) == domain
     and address.mailbox(each.address) == address.mailbox(pick.address)
-  claim every other: Text, at: Size {
-    @is_lined_up(other, at) == (old self).is_lined_up(other, at)
-      and @is_out(other, at)
-        == ((old self).is_out(other, at) and not (other == id and at == pick.position))
-  }
-
+  claim @keeps_lines(old self) and @has_only_released(old self, id, pick.position)
   claim every other: Text { @busy_with(other, address.mailbox(pick.address)) is none }
   claim @has_blocked_nobody_busy(old self)
 

@@ -41,6 +41,44 @@ pub spec fn Dispatcher.is_out(self, id: Text, position: Size) -> Bool {
     and @busy_with(address.domain(each.address), address.mailbox(each.address)) == (id, position)
 }
 
+// Whether nobody has joined or left a batch.
+spec fn Dispatcher.keeps_batches(self, before: Dispatcher) -> Bool {
+  every id: Text, at: Size { @is_out(id, at) == before.is_out(id, at) }
+}
+
+// Whether this recipient is out of their batch, and nobody else has joined or left one.
+spec fn Dispatcher.has_only_released(self, before: Dispatcher, id: Text, position: Size) -> Bool {
+  every other: Text, at: Size {
+    @is_out(other, at) == (before.is_out(other, at) and not (other == id and at == position))
+  }
+}
+
+// Whether nobody has joined or left a line.
+spec fn Dispatcher.keeps_lines(self, before: Dispatcher) -> Bool {
+  every id: Text, at: Size { @is_lined_up(id, at) == before.is_lined_up(id, at) }
+}
+
+// The same, apart from this message's first `count` recipients.
+spec fn Dispatcher.keeps_lines_except(self, before: Dispatcher, id: Text, count: Int) -> Bool {
+  every other: Text, at: Size {
+    (other == id and at < count) or @is_lined_up(other, at) == before.is_lined_up(other, at)
+  }
+}
+
+// Whether this recipient is in line, and nobody else has joined or left one.
+spec fn Dispatcher.has_only_lined_up(self, before: Dispatcher, id: Text, position: Size) -> Bool {
+  every other: Text, at: Size {
+    @is_lined_up(other, at) == ((other == id and at == position) or before.is_lined_up(other, at))
+  }
+}
+
+// Whether everyone who is in a batch has the status that they had.
+spec fn Dispatcher.changes_nobody_out(self, before: Dispatcher) -> Bool {
+  every id: Text, at: Size {
+    not @is_out(id, at) or @recipient(id, at) == before.recipient(id, at)
+  }
+}
+
 // Whether the recipient is settled, in line or in a batch. Anyone else would wait for ever.
 spec fn Dispatcher.is_placed(self, id: Text, position: Size) -> Bool {
   each = @recipient(id, position) else return true
@@ -135,6 +173,14 @@ pub spec fn Dispatcher.keeps_messages(self, before: Dispatcher) -> Bool {
 pub spec fn Dispatcher.is_handed_over(self, batch: Batch, index: Size) -> Bool {
   batch.picks.get(index) is some(pick)
     and @recipient(batch.id, pick.position)?.status is some(:handed_over)
+}
+
+// Whether all that has happened to the recipients is that some in a batch have been handed over.
+pub spec fn Dispatcher.has_only_handed_over(self, before: Dispatcher) -> Bool {
+  every id: Text, position: Size {
+    @recipient(id, position) == before.recipient(id, position)
+      or (@is_out(id, position) and @recipient(id, position)?.status is some(:handed_over))
+  }
 }
 
 // Where an answer has to leave its recipient.
