@@ -3,10 +3,10 @@ import cli
 import error
 import io
 import ./address { Address }
+import ./address_file
+import ./journal
 import ./lists { Change, ListName }
-import ./office
 import ./spool { Spool }
-import ./submit
 
 const max_reason_bytes = 200
 
@@ -37,7 +37,7 @@ pub RemoveOptions is cli.Cli { addresses as "ADDRESS", file as "--file PATH" }
 fn read_mailboxes(addresses: [Address], files: [cli.File]) -> List<Text> {
   var mailboxes = Set.of(addresses.map(each => address.mailbox(each)))
   for file in files {
-    for each in submit.read_addresses(file.path()) { mailboxes.add(address.mailbox(each)) }
+    for each in address_file.read(file.path()) { mailboxes.add(address.mailbox(each)) }
   }
 
   if mailboxes.is_empty() { fail error.other("there are no addresses") }
@@ -46,7 +46,7 @@ fn read_mailboxes(addresses: [Address], files: [cli.File]) -> List<Text> {
 
 // The journal can be slow to read, so it's only asked if changes/ is new, or has been emptied.
 fn next_number(files: Spool) -> Size {
-  (files.changes().last_number() else office.read_ledger(files.journal()).last_change) + 1
+  (files.changes().last_number() else journal.read_ledger(files.journal()).last_change) + 1
 }
 
 pub fn add(folder: Path, list: ListName, options: AddOptions) {
@@ -69,7 +69,7 @@ pub fn remove(folder: Path, list: ListName, options: RemoveOptions) {
 // refusal that comes meanwhile.
 fn remove_listed(files: Spool, list: ListName, mailboxes: [Text]) -> List<Text> {
   _lock = files.changes().lock()
-  listed = office.read_lists(files.journal(), files.changes())
+  listed = journal.read_lists(files.journal(), files.changes())
   present = mailboxes.filter(mailbox => listed.named(list).has(mailbox))
 
   // Even an empty change is saved. That makes one that a killed command left durable too.

@@ -8,6 +8,7 @@ import ./clerk
 import ./config
 import ./courier
 import ./dispatcher
+import ./journal
 import ./ledger
 import ./office
 import ./pool
@@ -26,7 +27,7 @@ claim never uses office.Office.admit_report except [clerk.queue_report]
 claim never uses pool.Pool.give_back except [pool.keep]
 
 // The ledger only changes by entries that are bound for the journal, or that came from it.
-claim never uses ledger.Ledger.apply except [dispatcher.record, office.replay]
+claim never uses ledger.Ledger.apply except [dispatcher.record, journal.replay]
 claim never uses dispatcher.Dispatcher.mark_saved except [office.Desk.save]
 
 // Sends a company's outgoing mail, at a pace that each receiving domain accepts.

@@ -1,7 +1,6 @@
 // The dispatcher, shared by the worker's tasks. Each change is on disk before its caller goes on.
 //
 // A step that reads the lists or adds to them first applies the changes that commands have left.
-import backoff
 import bytes
 import error
 import io
@@ -10,12 +9,10 @@ import server/wal
 import ./changes { Changes }
 import ./dispatcher { Batch, Dispatcher }
 import ./envelope { Envelope }
-import ./ledger { Entry, Ledger }
-import ./lists { Lists }
+import ./journal
 import ./mail { Mail }
 import ./outcome { Outcome }
 
-const journal_name = "ledger"
 const changed = tasks.Notify.new()
 
 pub data Arrival { id: Text, envelope: Envelope }
@@ -55,53 +52,8 @@ pub shared port Office = Desk {
 
 // Fails if another worker has the journal open.
 pub fn Desk.open(folder: Path, pending: Changes) -> Desk {
-  var saved = Ledger.new()
-  var journal = wal.open_blocking(folder, journal_name, record => replay(edit saved, record))
-
-  // These come first, or resuming would fail the mail of somebody who has since been unblocked.
-  missed = pending.after(saved.last_change).flat_map(change => bytes.encode(Entry.changed(change)))
-  if not missed.is_empty() {
-    journal.append(missed)
-    if not replay(edit saved, missed) { panic("the changes are new, and in order") }
-  }
-
-  Desk { dispatcher: Dispatcher.resume(saved, Clock.now()), journal, pending }
-}
-
-// Reads the journal without disturbing a worker. It's only busy while the worker compacts it.
-pub fn read_ledger(folder: Path) -> Ledger {
-  backoff.retry(should_retry: e => e.cause is :busy, max_attempts: 8, attempt: () => {
-    var saved = Ledger.new()
-    wal.read(folder, journal_name, record => replay(edit saved, record)) catch e {
-      if e.cause is not :missing { fail e }  // Otherwise no worker has run yet.
-    }
-
-    saved
-  })
-}
-
-// The lists with every change that has been made, whether or not a worker has seen it.
-pub fn read_lists(folder: Path, pending: Changes) -> Lists {
-  // A worker may be moving a change into the journal. In this order, one or the other has it.
-  left = pending.all()
-  saved = read_ledger(folder)
-  var listed = saved.lists
-  for change in left {
-    if change.number > saved.last_change { listed.apply(change) }
-  }
-
-  listed
-}
-
-// A record holds all the entries of one change, so a crash keeps all of them or none.
-fn replay(edit saved: Ledger, record: [u8]) -> Bool {
-  var at = 0
-  while at < record.size {
-    entry = bytes.try_decode_at<Entry>(record, edit at) else return false
-    if not saved.apply(entry) { return false }
-  }
-
-  true
+  (saved, log) = journal.open(folder, pending)
+  Desk { dispatcher: Dispatcher.resume(saved, Clock.now()), journal: log, pending }
 }
 
 fn Desk.save(edit self) {

@@ -3,6 +3,7 @@ import sim
 import system { FakeDisk }
 import ./address { Address }
 import ./answer { Answer }
+import ./ledger { Ledger }
 import ./lists { Action, Change, ListName }
 
 with Fs, Disk, FileInfo, FileControl = FakeDisk.new()
@@ -40,7 +41,7 @@ fn Desk.send_one(edit self, id: Str, saved: fn(Ledger)) {
 test "the journal reads back as the ledger, however often it's compacted" {
   var desk = open_desk()
   for number in 0..20 {
-    desk.send_one("m{number}", ledger => { expect read_ledger("journal") == ledger })
+    desk.send_one("m{number}", ledger => { expect journal.read_ledger("journal") == ledger })
   }
 }
 
@@ -77,7 +78,7 @@ test "a power cut as the journal is compacted loses no change that was saved" {
 
 fn expect_journal_has(latest: Ledger) {
   // The change that failed may have been saved too, so the journal can be one ahead.
-  found = read_ledger("journal")
+  found = journal.read_ledger("journal")
   expect latest.lists.blocked.all((mailbox, _) => found.lists.blocked.has(mailbox))
   expect latest.lists.unsubscribed.all((mailbox, _) => found.lists.unsubscribed.has(mailbox))
   expect found.last_change >= latest.last_change
@@ -101,7 +102,8 @@ test "each step obeys the changes that were left before it" {
   desk.admit_receipt("first")
   leave_change(:blocked, :add("by hand"), "ann@a.test")
   expect desk.next_batch() is none
-  expect read_ledger("journal").mails["first"].recipients[0].status == :failed(:blocked, "by hand")
+  expect journal.read_ledger("journal").mails["first"].recipients[0].status
+    == :failed(:blocked, "by hand")
 
   leave_change(:blocked, :remove, "ann@a.test")
   desk.admit_receipt("second")
@@ -112,7 +114,7 @@ test "each step obeys the changes that were left before it" {
   for action in [Action.add("again"), :remove] { leave_change(:blocked, action, "ann@a.test") }
   desk.settle(batch, :answered([:no_such_person("550")]))
   expect desk.next_batch() is none
-  expect read_ledger("journal").lists.blocked.get("ann@a.test") == "550"
+  expect journal.read_ledger("journal").lists.blocked.get("ann@a.test") == "550"
 }
 
 fn queue_receipt_and_block() {

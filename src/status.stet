@@ -2,9 +2,9 @@
 import io
 import unicode
 import ./address
+import ./journal
 import ./ledger { Ledger }
 import ./lists { ListName }
-import ./office
 import ./spool { Spool }
 
 // How many recipients at one domain aren't settled yet.
@@ -29,7 +29,7 @@ fn backlogs(saved: Ledger) -> Map<Text, Backlog> {
 pub fn print_queue(folder: Path) {
   files = Spool.at(folder)
   unseen = files.inbox_size()
-  saved = office.read_ledger(files.journal())
+  saved = journal.read_ledger(files.journal())
   Console.print("messages: {unseen} new, {saved.mails.size} queued")
 
   by_domain = backlogs(saved)
@@ -51,7 +51,7 @@ pub fn print_queue(folder: Path) {
 
 pub fn print_list(folder: Path, list: ListName) {
   files = Spool.at(folder)
-  listed = office.read_lists(files.journal(), files.changes())
+  listed = journal.read_lists(files.journal(), files.changes())
   reasons = listed.named(list)
   for mailbox in reasons.keys().sorted() { Console.print("{mailbox} {reasons[mailbox]}") }
 }

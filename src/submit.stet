@@ -3,6 +3,7 @@ import cli
 import error
 import io
 import ./address { Address }
+import ./address_file
 import ./envelope { Envelope, Kind }
 import ./spool { Spool }
 
@@ -21,22 +22,9 @@ pub Options is cli.Cli {
   message as "MESSAGE"
 }
 
-pub fn read_addresses(file: Path) -> List<Address> {
-  var addresses = List<Address>()
-  for index, line in io.read_text(file).lines() {
-    if line.is_blank() { continue }
-    addresses.push(
-      Address.of(line.trim())
-        else fail error.other("line {index + 1} of {file.display()} isn't an address: {line}")
-    )
-  }
-
-  addresses
-}
-
 pub fn run(folder: Path, options: Options) {
   var recipients = copy options.to
-  for file in options.to_file { recipients += read_addresses(file.path()) }
+  for file in options.to_file { recipients += address_file.read(file.path()) }
   if recipients.is_empty() { fail error.other("there are no recipients") }
 
   var message = io.reader_or_stdin(options.message?.path())
