@@ -30,12 +30,13 @@ spec fn is_accounted_for(message: Mail) -> Bool {
 pub type Entry =
   | queued(id: Text, Mail)
   | updated(id: Text, position: Size, Status)
-  | blocked(mailbox: Text, refusal: Text)
+  // A server's "no such person". After compaction it also stands for a block that was made by hand.
+  | blocked(mailbox: Text, reason: Text)
   | paced(domain: Text, Gap)
   | reported(id: Text)
   | removed(id: Text)
   | changed(Change)
-  // These two stand for the earlier changes, in a journal that has been compacted.
+  // In a journal that has been compacted, `blocked` and these two stand for the earlier changes.
   | unsubscribed(mailbox: Text, reason: Text)
   | caught_up(last_change: Size)
 
