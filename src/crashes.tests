@@ -3,14 +3,14 @@
 import io
 import tasks
 import server/scenarios { main_host, read_file, run_command, start_command, write_file }
-import ./fake_server { FakeServers, Servers, delivered_to }
-import ./scene { run_worker, send_everything, submit, with_relay }
+import ./fake_server { FakeServers, Servers, delivered_to, reports }
+import ./scene { files_in, run_worker, send_everything, submit, with_relay }
 
 with scenarios, Servers = FakeServers.new()
 
 // The reports that reached the sender, and those that were kept because that wasn't confirmed.
-fn reports() -> Set<Text> {
-  var texts = Set.of(Servers.deliveries().filter(each => each.sender == "").map(each => each.text))
+fn reports_sent_or_kept() -> Set<Text> {
+  var texts = Set.of(reports().map(each => each.text))
   main_host().run_function(() => {
     for id in io.list_names("spool/undelivered") catch io.Error { reason: :missing, .. } { [] } {
       file = io.read_text("spool/undelivered/{id}")
@@ -34,13 +34,14 @@ test "whatever fails, each recipient gets one copy or is named in the one report
     })
 
     send_everything()
-    [report] = reports().keys() else panic("there should be one report: {reports()}")
+    [report] = reports_sent_or_kept().keys()
+      else panic("there should be one report: {reports_sent_or_kept()}")
     expect report.contains("cy@a.test: ")
     for to in ["ann@a.test", "bo@a.test"] {
       expect delivered_to().has(to) or report.contains("{to}: ")
     }
 
-    expect main_host().run_function(() => io.list_names("spool/queue").is_empty())
+    expect files_in("queue").is_empty()
   })
 }
 
@@ -60,7 +61,7 @@ test "whatever fails on the way to the backup, each recipient gets one copy or i
 
     send_everything()
     for to in ["ann@a.test", "bo@a.test"] {
-      expect delivered_to().has(to) or reports().any(text => text.contains("{to}: "))
+      expect delivered_to().has(to) or reports_sent_or_kept().any(text => text.contains("{to}: "))
     }
   })
 }
@@ -84,7 +85,9 @@ test "whatever fails, mail that was submitted beside a running worker is sent" {
     send_everything()
     for number, code in exit_codes {
       to = "user{number}@a.test"
-      expect code != 0 or delivered_to().has(to) or reports().any(text => text.contains("{to}: "))
+      expect code != 0
+        or delivered_to().has(to)
+        or reports_sent_or_kept().any(text => text.contains("{to}: "))
     }
   })
 }

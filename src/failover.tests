@@ -3,7 +3,10 @@ import net
 import tasks
 import server/scenarios { becomes_true, run_command, wait, write_file }
 import ./fake_server { Action, Delivery, FakeServers, Servers, delivered_to, reports }
-import ./scene { listen, run_worker, send_everything, start_worker, submit, with_relay }
+import ./scene {
+  blocked_listing, idle_at_full_speed, listen, run_worker, send_everything, start_worker, status,
+  submit, with_relay,
+}
 
 with scenarios, Servers = FakeServers.new()
 
@@ -30,12 +33,6 @@ fn configure_without_home(domain: Int) {
   routes = "\"a.test\": \"127.0.0.1:{domain}\""
   write_config("\"backup\": \"127.0.0.1:{backup_up}\", \"routes\": \{{routes}}", resolver: 53)
 }
-
-fn status() -> Text { run_command("--spool spool status").stdout }
-fn blocked() -> Text { run_command("--spool spool blocked").stdout }
-
-// A domain that's been slowed would have a line of its own.
-const idle_at_full_speed = "messages: 0 new, 0 queued\n"
 
 fn backup_lines(log: Str) -> List<Text> {
   log.lines().filter(line => line.contains("using the backup")).map(line => Text(line))
@@ -141,7 +138,8 @@ test "the backup's 5.1.1 and its try later count as the domain's" {
     _ = submit("receipt", "Paid", ["ann@a.test", "bo@a.test"])
     _ = start_worker()
     wait(59s)
-    expect blocked() == "ann@a.test 550 5.1.1 No such user\n" and status().contains("one per 10ms")
+    expect blocked_listing() == "ann@a.test 550 5.1.1 No such user\n"
+      and status().contains("one per 10ms")
     expect delivered_to().is_empty()
     expect becomes_true(2s, () => delivered_to().has("bo@a.test"))
     expect Servers.offered_to_backup() == ["ann@a.test", "bo@a.test", "bo@a.test"]
@@ -156,7 +154,8 @@ test "the backup blocks an address with a 5.1.1, and defers one that it refuses 
     _ = submit("receipt", "Paid", ["ann@a.test", "bo@a.test", "cy@a.test"])
     worker = start_worker()
     wait(1s)
-    expect blocked() == "ann@a.test 550 5.1.1 No such user\n" and delivered_to() == ["cy@a.test"]
+    expect blocked_listing() == "ann@a.test 550 5.1.1 No such user\n"
+      and delivered_to() == ["cy@a.test"]
     expect worker.stderr().contains(`deferred: "550 Unrouteable address"`)
     expect status().contains("1 queued") and status().contains("full")
 
@@ -186,7 +185,7 @@ test "a newsletter that the backup won't relay waits for the domain's own server
     _ = submit("newsletter", "News", readers.map(each => each[..]))
     worker = start_worker()
     wait(2s)
-    expect blocked().is_empty() and delivered_to().is_empty() and status().contains("full")
+    expect blocked_listing().is_empty() and delivered_to().is_empty() and status().contains("full")
     expect worker.stderr().count("deferred: \"55") == 1000
 
     with_server_at(domain_down, () => wait(61s))
@@ -318,7 +317,8 @@ test "when the connection breaks, the backup is offered those who weren't refuse
     send_everything()
     expect Servers.offered_to_backup() == ["ann@a.test", "cy@a.test"]
     expect delivered_to() == ["ann@a.test", "cy@a.test", "shop@home.test"]
-    expect blocked() == "bo@a.test 550 5.1.1 No such user\n" and status() == idle_at_full_speed
+    expect blocked_listing() == "bo@a.test 550 5.1.1 No such user\n"
+      and status() == idle_at_full_speed
 
     [report] = reports() else panic("there should be one report")
     expect report.text.count("@a.test: ") == 1 and report.text.contains("bo@a.test: 550")
@@ -411,7 +411,7 @@ test "if the backup fails after a broken connection, the batch is deferred and i
     _ = start_worker()
     wait(59s)
     expect Servers.times_heard("backup greeting") == 1 and delivered_to().is_empty()
-    expect blocked().starts_with("bo@a.test ") and status().contains("one per 10ms")
+    expect blocked_listing().starts_with("bo@a.test ") and status().contains("one per 10ms")
     expect becomes_true(3s, () => delivered_to().has("ann@a.test"))
   })
 }
@@ -618,7 +618,7 @@ test "whatever each server says, a batch ends as a plain model of the rules says
     expect to.filter(each => refusals.contains(each)) == failed
     expect Servers.offered_to_backup() == offered
     expect delivered_to().filter(each => each != "shop@home.test") == delivered
-    expect blocked() == listing and status().contains("one per") == is_slowed
+    expect blocked_listing() == listing and status().contains("one per") == is_slowed
   })
 }
 
@@ -717,7 +717,8 @@ test "a domain's refusal counts and is quoted, at any step and whatever follows 
 
     expect worker.stderr().contains("{verdict}: \"{said.reply}")
     expect status().contains("one per") == (step.is_before_mail or said is :later)
-    expect blocked().is_empty() != is_blocked and Servers.times_heard("backup greeting") == 0
+    expect blocked_listing().is_empty() != is_blocked
+      and Servers.times_heard("backup greeting") == 0
   })
 }
 

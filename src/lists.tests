@@ -3,11 +3,13 @@ import codec
 import io
 import tasks
 import server/scenarios {
-  CommandResult, becomes_true, main_host, move_clock, read_file, read_file_bytes, remove_file,
-  run_command, wait, write_file,
+  becomes_true, main_host, move_clock, read_file, read_file_bytes, remove_file, run_command, wait,
+  write_file,
 }
 import ./fake_server { FakeServers, Servers, delivered_to, reports }
-import ./scene { run_worker, send_everything, start_worker, submit, with_relay }
+import ./scene {
+  files_in, output_of, run_worker, send_everything, start_worker, submit, with_relay,
+}
 
 with scenarios, Servers = FakeServers.new()
 
@@ -15,17 +17,6 @@ const no_such_user = "550 5.1.1 No such user"
 const unknown_heading = "There is no such person. These addresses are now blocked:"
 const blocked_heading = "These addresses were already blocked, so they weren't tried:"
 const unsubscribed_heading = "These addresses have unsubscribed, so they weren't tried:"
-
-// Runs a command that has to succeed, and returns what it printed.
-fn relay(command: Str) -> Text {
-  ran = run_command("--spool spool {command}")
-  expect ran is CommandResult { exit_code: 0, stderr: "", .. }
-  ran.stdout
-}
-
-fn files_in(folder: Str) -> List<Text> {
-  main_host().run_function(() => io.list_names("spool/{folder}"))
-}
 
 // The headings and the names in the one report.
 fn reported() -> List<Text> {
@@ -42,8 +33,8 @@ fn submit_newsletter(count: Size) -> List<Text> {
 
 test "the unsubscribed get receipts but no newsletters, and the blocked get neither" {
   with_relay(() => {
-    _ = relay("unsubscribe --reason 'clicked the link' ann@a.test cy@a.test")
-    _ = relay("block bo@a.test cy@a.test")
+    _ = output_of("unsubscribe --reason 'clicked the link' ann@a.test cy@a.test")
+    _ = output_of("block bo@a.test cy@a.test")
     everyone: List<Str> = ["ann@a.test", "bo@a.test", "cy@a.test", "di@a.test"]
     _ = submit("newsletter", "News", everyone)
     send_everything()
@@ -71,7 +62,7 @@ test "somebody who is unblocked gets new mail at once, and a new refusal blocks 
     wait(1s)
 
     if is_refused_again { Servers.script("RCPT ann@a.test", :say(no_such_user)) }
-    _ = relay("unblock ann@a.test")
+    _ = output_of("unblock ann@a.test")
     unblocking = read_file_bytes("spool/changes/1") else panic("the worker hasn't looked yet")
     _ = submit("receipt", "Second", ["ann@a.test"])
     wait(1s)
@@ -79,9 +70,9 @@ test "somebody who is unblocked gets new mail at once, and a new refusal blocks 
 
     worker.signal(:kill)
     write_file("spool/changes/1", unblocking)  // A power cut could bring it back.
-    listing = relay("blocked")
+    listing = output_of("blocked")
     send_everything()
-    expect relay("blocked") == listing
+    expect output_of("blocked") == listing
 
     copies = Servers.deliveries().filter(each => each.to == "ann@a.test").map(each => each.text)
     if is_refused_again {
@@ -98,7 +89,7 @@ test "unsubscribing stops the very next batch, and none that has started" {
     readers = submit_newsletter(1000)
     _ = start_worker()
     wait(1090ms)  // The answers come before the worker next looks at its inbox.
-    _ = relay("unsubscribe {readers[299]} {readers[300]}")
+    _ = output_of("unsubscribe {readers[299]} {readers[300]}")
     expect Servers.times_heard(".") == 3 and delivered_to().is_empty()
 
     wait(1s)
@@ -120,22 +111,22 @@ test "the answer for somebody who was blocked during their batch counts, but the
     _ = submit("receipt", "Paid", ["ann@a.test"])
     _ = start_worker()
     wait(1s)
-    _ = relay("block ann@a.test")
+    _ = output_of("block ann@a.test")
     wait(2m)
     expect Servers.times_heard("RCPT ann@a.test") == 1
     expect reported() == [heading, "  ann@a.test: {why}"]
-    expect relay("blocked") == "ann@a.test by hand\n" and relay("unsubscribed") == ""
+    expect output_of("blocked") == "ann@a.test by hand\n" and output_of("unsubscribed") == ""
   })
 }
 
 test "a sender who has unsubscribed gets their report, and a blocked one's is kept" {
   with_relay(() => {
-    _ = relay("unsubscribe ann@a.test shop@home.test")
+    _ = output_of("unsubscribe ann@a.test shop@home.test")
     _ = submit("newsletter", "First", ["ann@a.test"])
     send_everything()
     expect reported() == [unsubscribed_heading, "  ann@a.test: by hand"]
 
-    _ = relay("block shop@home.test")
+    _ = output_of("block shop@home.test")
     _ = submit("newsletter", "Second", ["ann@a.test"])
     send_everything()
     [id] = files_in("undelivered") else panic("one file should be kept")
@@ -149,15 +140,15 @@ test "twenty commands can run at once beside a busy worker, and a kill loses non
     for _ in 0..10 { Servers.script(".", :slowly(10ms)) }
     leavers = copy submit_newsletter(1000)[980..]
     worker = start_worker()
-    _ = tasks.map(leavers, leaver => relay("unsubscribe {leaver}"))
+    _ = tasks.map(leavers, leaver => output_of("unsubscribe {leaver}"))
     listing = leavers.map(leaver => "{leaver} by hand\n").join("")
-    expect relay("unsubscribed") == listing
+    expect output_of("unsubscribed") == listing
 
     wait(each(0ms, 15ms, 1s))
     worker.signal(:kill)
-    expect relay("unsubscribed") == listing
+    expect output_of("unsubscribed") == listing
     send_everything()
-    expect relay("unsubscribed") == listing
+    expect output_of("unsubscribed") == listing
   })
 }
 
@@ -165,7 +156,7 @@ test "a command sees every change, even one that a worker is moving into the jou
   set_time_limit(120s)
   with_relay(() => {
     send_everything()
-    _ = relay("block ann@a.test")
+    _ = output_of("block ann@a.test")
     scenarios.check_concurrent(
       "--spool spool {each("blocked", "unblock ann@a.test", "block bo@a.test")}",
       "{run_worker} --until-empty",
@@ -176,9 +167,9 @@ test "a command sees every change, even one that a worker is moving into the jou
 
 test "a damaged change stops the mail until it's removed, and later changes still count" {
   with_relay(() => {
-    _ = relay("block bo@a.test")
+    _ = output_of("block bo@a.test")
     send_everything()
-    _ = relay("block ann@a.test")
+    _ = output_of("block ann@a.test")
     _ = submit("receipt", "Paid", ["ann@a.test"])
     path = "spool/changes/{each("2", "last")}"
     write_file(path, "junk")
@@ -187,7 +178,7 @@ test "a damaged change stops the mail until it's removed, and later changes stil
 
     remove_file("spool/changes/2")
     if path.ends_with("last") { remove_file(path) }
-    _ = relay("block ann@a.test")
+    _ = output_of("block ann@a.test")
     send_everything()
     expect reported() == [blocked_heading, "  ann@a.test: by hand"]
   })
@@ -221,10 +212,10 @@ test "a spool from before these commands keeps its mail and its blocked list" {
       "97\n\{\"sender\":\"shop@home.test\",\"kind\":\"receipt\",{recipients}}\nSubject: Paid\n\n",
     )
 
-    expect relay("blocked") == "ann@a.test {no_such_user}\n" and relay("unsubscribed") == ""
-    _ = relay("unblock ann@a.test")
+    expect output_of("blocked") == "ann@a.test {no_such_user}\n" and output_of("unsubscribed") == ""
+    _ = output_of("unblock ann@a.test")
     send_everything()
-    expect relay("blocked") == "" and delivered_to() == ["bo@a.test", "shop@home.test"]
+    expect output_of("blocked") == "" and delivered_to() == ["bo@a.test", "shop@home.test"]
     expect reported() == [unknown_heading, "  ann@a.test: {no_such_user}"]
   })
 }

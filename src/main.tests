@@ -1,11 +1,9 @@
 // These tests run the real main on a simulated machine.
-import io
-import server/scenarios { CommandResult, main_host, read_file, run_command, write_file }
+import server/scenarios { CommandResult, read_file, run_command, write_file }
+import ./scene { has_spool, with_tool }
 
 const letter = "Subject: Hello\n\nHi there.\n"
 const submit_receipt = "--spool spool submit --from shop@home.test --kind receipt"
-
-fn with_tool(scene: fn()) { scenarios.run(main, autostart: false, scene) }
 
 test "a submitted message waits in the inbox with its envelope" with scenarios {
   with_tool(() => {
@@ -29,7 +27,7 @@ test "a submission with a mistake in it queues nothing" with scenarios {
     expect run_command("{submit_receipt} --to ann@a.test")
       == CommandResult { exit_code: 1, stderr: "relay: the message is empty\n" }
     expect run_command("{submit_receipt} --to ann", input: letter).exit_code == 2
-    expect not main_host().run_function(() => io.exists("spool"))
+    expect not has_spool()
   })
 }
 
@@ -47,6 +45,6 @@ test "a mistake in any of several lists is named, and queues nothing" with scena
     write_file("blank", "\n\n")
     ran = run_command("{submit_receipt} {options}", input: input)
     expect ran.exit_code == 1 and ran.stdout == "" and ran.stderr.contains(complaint)
-    expect not main_host().run_function(() => io.exists("spool"))
+    expect not has_spool()
   })
 }

@@ -1,20 +1,12 @@
 // What a server's refusal of a recipient leads to, as the relay's users see it.
-import server/scenarios { becomes_true, run_command, start_command, wait }
+import server/scenarios { becomes_true, start_command, wait }
 import ./fake_server { FakeServers, Servers, delivered_to, reports }
-import ./scene { run_worker, send_everything, start_worker, submit, with_relay }
-
-with scenarios, Servers = FakeServers.new()
-
-fn blocked() -> List<Text> {
-  listing = run_command("--spool spool blocked")
-  expect listing.exit_code == 0
-  listing.stdout.lines().map(line => Text(line.cut(' ').0))
+import ./scene {
+  blocked_addresses, idle_at_full_speed, run_worker, send_everything, start_worker, status, submit,
+  with_relay,
 }
 
-fn status() -> Text { run_command("--spool spool status").stdout }
-
-// A domain that's been slowed would have a line of its own.
-const idle_at_full_speed = "messages: 0 new, 0 queued\n"
+with scenarios, Servers = FakeServers.new()
 
 // The one report, without the line breaks that its encoding added.
 fn only_report() -> Text {
@@ -36,7 +28,7 @@ test "a refusal for the sender, the relay or a full mailbox fails that delivery 
     Servers.script("RCPT bo@a.test", :say(reply))
     _ = submit("newsletter", "News", ["ann@a.test", "bo@a.test"])
     send_everything()
-    expect blocked().is_empty()
+    expect blocked_addresses().is_empty()
     expect delivered_to() == ["ann@a.test", "shop@home.test"]
     expect only_report().contains("refused for these addresses:\n  bo@a.test: {reply[..3]} ")
 
@@ -54,7 +46,7 @@ test "a refusal of the address itself blocks it" {
     Servers.script("RCPT cy@a.test", :say("550 5.4.1 Recipient address rejected: Access denied"))
     _ = submit("newsletter", "News", ["ann@a.test", "bo@a.test", "fuller@a.test", "cy@a.test"])
     send_everything()
-    expect blocked() == ["bo@a.test", "cy@a.test", "fuller@a.test"]
+    expect blocked_addresses() == ["bo@a.test", "cy@a.test", "fuller@a.test"]
   })
 }
 
@@ -72,7 +64,7 @@ test "a server that takes 50 recipients on a message gets them all at once" {
     readers = List.filled_by(2000, number => "user{number}@a.test")
     _ = submit("newsletter", "News", readers.map(reader => reader[..]))
     expect start_command("{run_worker} --until-empty").wait_for_exit(4s) == 0
-    expect blocked().is_empty() and status() == idle_at_full_speed
+    expect blocked_addresses().is_empty() and status() == idle_at_full_speed
     expect delivered_to().sorted() == readers.sorted()
   })
 }
@@ -83,7 +75,7 @@ test "too many recipients is a try later, if the message reached nobody" {
     _ = submit("receipt", "Paid", ["bo@a.test"])
     worker = start_worker()
     wait(10s)
-    expect blocked().is_empty() and status().contains("one per 10ms")
+    expect blocked_addresses().is_empty() and status().contains("one per 10ms")
     expect worker.stderr().contains(`deferred: "550 5.5.3 Too many recipients"`)
     expect becomes_true(1m, () => delivered_to() == ["bo@a.test"])
   })
@@ -98,7 +90,9 @@ test "a server that refuses any message for more than 20 gets them all at once" 
     readers = List.filled_by(2000, number => "user{number}@a.test")
     _ = submit("newsletter", "News", readers.map(reader => reader[..]))
     expect start_command("{run_worker} --until-empty").wait_for_exit(4s) == 0
-    expect blocked().is_empty() and status() == idle_at_full_speed and reports().is_empty()
+    expect blocked_addresses().is_empty()
+      and status() == idle_at_full_speed
+      and reports().is_empty()
     expect delivered_to().sorted() == readers.sorted()
     expect Servers.times_heard("too many") < 20
   })
@@ -111,7 +105,7 @@ test "an unknown address keeps its own answer when the rest are too many" {
     _ = submit("receipt", "Paid", ["ann@a.test", "bo@a.test", "gone@a.test"])
     expect start_command("{run_worker} --until-empty").wait_for_exit(4s) == 0
     expect delivered_to().sorted() == ["ann@a.test", "bo@a.test", "shop@home.test"]
-    expect Servers.times_heard("RCPT gone@a.test") == 1 and blocked() == ["gone@a.test"]
+    expect Servers.times_heard("RCPT gone@a.test") == 1 and blocked_addresses() == ["gone@a.test"]
     expect only_report().count("@a.test") == 1 and only_report().contains("gone@a.test: 550 5.1.1")
   })
 }
@@ -122,7 +116,7 @@ test "too many recipients is a try later, if the server had accepted only one" {
     _ = submit("receipt", "Paid", ["bo@a.test"])
     worker = start_worker()
     wait(10s)
-    expect blocked().is_empty() and status().contains("one per 10ms")
+    expect blocked_addresses().is_empty() and status().contains("one per 10ms")
     expect worker.stderr().contains(`deferred: "550 5.5.3 Too many recipients"`)
     expect becomes_true(1m, () => delivered_to() == ["bo@a.test"])
   })
@@ -170,7 +164,7 @@ test "however a batch is split, each reader gets one copy or is reported, and no
 
     _ = submit("newsletter", "News", to.map(each => each[..]))
     expect start_command("{run_worker} --until-empty").wait_for_exit(4s) == 0
-    expect blocked() == unknown.sorted() and status() == idle_at_full_speed
+    expect blocked_addresses() == unknown.sorted() and status() == idle_at_full_speed
     for each in to {
       expect delivered_to().count(other => other == each) == if unknown.has(each) { 0 } else { 1 }
     }
@@ -194,7 +188,7 @@ test "a 552 fails at once and is quoted as it was sent, wherever the address sta
     wait(2s)
     expect worker.stderr().count("refused: \"{reply}\"") == 2
     expect only_report().contains("  full1@a.test: {reply}\n  full2@a.test: {reply}\n")
-    expect blocked().is_empty() and status() == idle_at_full_speed
+    expect blocked_addresses().is_empty() and status() == idle_at_full_speed
     expect to.all(each => Servers.times_heard("RCPT {each}") == 1)
   })
 }

@@ -1,7 +1,8 @@
 // Runs the real program on a simulated machine, beside the fake mail servers.
+import io
 import net
 import tasks
-import server/scenarios { HostProcess, run_command, start_command }
+import server/scenarios { CommandResult, HostProcess, main_host, run_command, start_command }
 import ./fake_resolver
 import ./fake_server
 import ./main
@@ -28,6 +29,9 @@ pub fn with_relay(scene: fn()) {
   )
 }
 
+// For commands that need no config and no servers.
+pub fn with_tool(scene: fn()) { scenarios.run(main.main, autostart: false, scene) }
+
 fn serve_mail() {
   _ = tasks.all(
     () => fake_server.serve(listen(2525)),
@@ -39,6 +43,32 @@ fn serve_mail() {
 
 pub fn listen(port: net.Port) -> net.Conn {
   net.listen("127.0.0.1", port) catch e { panic("can't listen: {e}") }
+}
+
+pub fn run_on_spool(command: Str) -> CommandResult { run_command("--spool spool {command}") }
+
+// Runs a command that has to succeed, and returns what it printed.
+pub fn output_of(command: Str) -> Text {
+  ran = run_on_spool(command)
+  expect ran is CommandResult { exit_code: 0, stderr: "", .. }
+  ran.stdout
+}
+
+pub fn status() -> Text { output_of("status") }
+
+// A domain that's been slowed would have a line of its own.
+pub const idle_at_full_speed = "messages: 0 new, 0 queued\n"
+
+pub fn blocked_listing() -> Text { output_of("blocked") }
+
+pub fn blocked_addresses() -> List<Text> {
+  blocked_listing().lines().map(line => Text(line.cut(' ').0))
+}
+
+pub fn has_spool() -> Bool { main_host().run_function(() => io.exists("spool")) }
+
+pub fn files_in(folder: Str) -> List<Text> {
+  main_host().run_function(() => io.list_names("spool/{folder}"))
 }
 
 // Returns the message's id.

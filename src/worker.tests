@@ -3,13 +3,9 @@ import server/scenarios {
   becomes_true, main_host, move_clock, read_file, remove_file, run_command, wait, write_file,
 }
 import ./fake_server { Action, Delivery, FakeServers, Servers, delivered_to, reports }
-import ./scene { run_worker, send_everything, start_worker, submit, with_relay }
+import ./scene { files_in, run_worker, send_everything, start_worker, submit, with_relay }
 
 with scenarios, Servers = FakeServers.new()
-
-fn files_in(folder: Str) -> List<Text> {
-  main_host().run_function(() => io.list_names("spool/{folder}"))
-}
 
 test "each domain gets one copy, and a retry goes only to whoever was deferred" {
   with_relay(() => {
