@@ -2,7 +2,10 @@
 import net
 import tasks
 import server/scenarios { becomes_true, run_command, wait, write_file }
-import ./fake_server { Action, Delivery, FakeServers, Servers, delivered_to, reports }
+import ./fake_server {
+  Action, Delivery, FakeServers, MessagePoint, Point, Servers, choose_pipelining, delivered_to,
+  offer_tls, reports,
+}
 import ./scene {
   blocked_listing, idle_at_full_speed, listen, run_worker, send_everything, start_worker, status,
   submit, with_relay,
@@ -279,10 +282,7 @@ test "failed TLS is tried in the clear, at the domain and at the backup" {
   with_relay(() => {
     (port, prefix) = each((domain_up, ""), (domain_down, "backup "))
     configure(port)
-    for _ in 0..2 {
-      Servers.script("{prefix}EHLO", :say("250-hello\r\n250 STARTTLS"))
-    }
-
+    for _ in 0..2 { offer_tls(prefix) }
     Servers.script(
       "{prefix}STARTTLS",
       each(Action.say("454 not now"), Action.say("220 go"), Action.drop),
@@ -310,7 +310,7 @@ test "a relay that's stopping doesn't turn to the backup" {
 test "when the connection breaks, the backup is offered those who weren't refused" {
   with_relay(() => {
     configure(domain_up)
-    if each(false, true) { Servers.script("EHLO", :say("250 hello")) }
+    choose_pipelining(each(true, false))
     Servers.script("RCPT bo@a.test", :say("550 5.1.1 No such user"))
     Servers.script("DATA", each(Action.slowly(1h), Action.pause_and_drop))
     _ = submit("receipt", "Paid", ["ann@a.test", "bo@a.test", "cy@a.test"])
@@ -479,7 +479,7 @@ test "a refusal stands even if the connection breaks on top of it, or it can't b
 test "a refusal of the sender fails the delivery, even if the server then hangs up" {
   with_relay(() => {
     configure(domain_up)
-    if each(false, true) { Servers.script("EHLO", :say("250 hello")) }
+    choose_pipelining(each(true, false))
     Servers.script("MAIL shop@home.test", :say_and_drop("550 5.7.1 Sender refused"))
     _ = submit("receipt", "Paid", ["ann@a.test"])
     worker = start_worker()
@@ -533,13 +533,7 @@ data Person { at_domain: Said, at_backup: Said }
 type People = List<Person> where 1 <= it.size <= 5
 
 type Fault = down | drops_at_recipient(u8) | drops_at_data
-type BackupState = up | down | turns_away | has_size_limit | refuses(WholeStep, Refusal)
-
-table WholeStep | point: Str {
-  sender        | "MAIL shop@home.test"
-  start_of_data | "DATA"
-  end_of_data   | "."
-}
+type BackupState = up | down | turns_away | has_size_limit | refuses(MessagePoint, Refusal)
 
 type Refusal = Said where it is not :yes | :later
 
@@ -592,10 +586,10 @@ test "whatever each server says, a batch ends as a plain model of the rules says
       :up | :down => {}
       :turns_away => Servers.script("backup greeting", :say("554 No service"))
       :has_size_limit => Servers.script("backup EHLO", :say("250-hello\r\n250 SIZE 10"))
-      :refuses(step, refusal) => Servers.script("backup {step.point}", :say(refusal.reply))
+      :refuses(step, refusal) => Servers.script("backup {step.key}", :say(refusal.reply))
     }
 
-    if not has_pipelining { Servers.script("EHLO", :say("250 hello")) }
+    choose_pipelining(has_pipelining)
     for index, person in people {
       action = if index < heard {
         Action.say(person.at_domain.reply)
@@ -627,7 +621,7 @@ type Objection = Said where it is not :yes
 
 test "a connection is kept just if it delivered to somebody, or nobody in the batch exists" (
   sayings: Sayings,
-  objection: (WholeStep, Objection)?,
+  objection: (MessagePoint, Objection)?,
   is_backup: Bool,
   has_pipelining: Bool,
 ) {
@@ -638,8 +632,8 @@ test "a connection is kept just if it delivered to somebody, or nobody in the ba
   with_relay(() => {
     (port, prefix) = if is_backup { (domain_down, "backup ") } else { (domain_up, "") }
     configure_without_home(port)
-    if not has_pipelining { Servers.script("{prefix}EHLO", :say("250 hello")) }
-    if objection is some((step, said)) { Servers.script(prefix + step.point, :say(said.reply)) }
+    choose_pipelining(has_pipelining, prefix)
+    if objection is some((step, said)) { Servers.script(prefix + step.key, :say(said.reply)) }
     to = List.filled_by(sayings.size, index => "user{index}@a.test")
     for index, said in sayings { Servers.script("{prefix}RCPT {to[index]}", :say(said.reply)) }
 
@@ -652,16 +646,6 @@ test "a connection is kept just if it delivered to somebody, or nobody in the ba
     expect Servers.times_heard("{prefix}greeting")
       == if is_delivered or are_all_unknown { 1 } else { 2 }
   })
-}
-
-table RefusalStep | point: Str            | is_before_mail: Bool {
-  greeting        | "greeting"            | true
-  hello           | "EHLO"                | true
-  reset           | "RSET"                | true
-  sender          | "MAIL shop@home.test" | false
-  recipient       | "RCPT ann@a.test"     | false
-  start_of_data   | "DATA"                | false
-  end_of_data     | "."                   | false
 }
 
 // What becomes of the connection after a refusal, or partway through it.
@@ -683,10 +667,10 @@ test "a domain's refusal counts and is quoted, at any step and whatever follows 
   has_pipelining: Bool,
 ) {
   set_time_limit(300s)
-  (step, sequel) = (each(RefusalStep.all), each(Sequel.all))
+  (step, sequel) = (each(Point.all.filter(point => point.is_for_ann())), each(Sequel.all))
   with_relay(() => {
     configure_without_home(domain_up)
-    if not has_pipelining and step is not :hello { Servers.script("EHLO", :say("250 hello")) }
+    if step is not :hello { choose_pipelining(has_pipelining) }
     worker = start_worker()
     if step is :reset {
       _ = submit("receipt", "Earlier", ["bo@a.test"])
@@ -694,7 +678,7 @@ test "a domain's refusal counts and is quoted, at any step and whatever follows 
       Servers.script("greeting", :drop)
     }
 
-    Servers.script(step.point, sequel.after(said.reply))
+    Servers.script(step.key, sequel.after(said.reply))
     _ = submit("receipt", "Paid", ["ann@a.test"])
     for _ in 0..200 {
       if worker.stderr().contains(said.reply) { break }
@@ -704,7 +688,7 @@ test "a domain's refusal counts and is quoted, at any step and whatever follows 
     // A refusal that was cut off might have gone on to blame something else.
     is_whole = sequel is not :cut_in_line | :cut_between_lines
     is_blocked =
-      step is :recipient and (said is :unknown or (said is :plain_no | :null_mx and is_whole))
+      step is :first_recipient and (said is :unknown or (said is :plain_no | :null_mx and is_whole))
     verdict = if step.is_before_mail {
       "unavailable"
     } else if said is :later {
@@ -726,7 +710,7 @@ test "a refusal is quoted even if another connection then takes the mail" {
   with_relay(() => {
     configure(domain_up)
     (point, reply) = (each("greeting", "STARTTLS", "RSET"), "451 4.7.0 Not now")
-    if point == "STARTTLS" { Servers.script("EHLO", :say("250-hello\r\n250 STARTTLS")) }
+    if point == "STARTTLS" { offer_tls() }
     Servers.script(point, :say(reply))
     worker = start_worker()
     for to in ["ann@published.test", "bo@published.test"] {
@@ -747,7 +731,7 @@ test "a refusal that's too long to read, or comes out of turn, is quoted as a tr
       :say_and_drop(each("554 5.7.1 No {"x".repeat(3000)}", "250 ok\r\n554 5.7.1 No")),
     )
 
-    Servers.script("EHLO", :say("250 hello"))
+    choose_pipelining(false)
     _ = submit("receipt", "Paid", ["ann@a.test"])
     worker = start_worker()
     wait(1s)

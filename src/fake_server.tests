@@ -3,6 +3,25 @@ import net
 import streams
 import tasks
 
+// The steps of a conversation, in which shop writes to ann and bo, and then to cy.
+pub table Point    | key: Str              | is_before_mail: Bool {
+  greeting         | "greeting"            | true
+  hello            | "EHLO"                | true
+  reset            | "RSET"                | true
+  sender           | "MAIL shop@home.test" | false
+  first_recipient  | "RCPT ann@a.test"     | false
+  second_recipient | "RCPT bo@a.test"      | false
+  next_message     | "RCPT cy@a.test"      | false
+  start_of_data    | "DATA"                | false
+  end_of_data      | "."                   | false
+}
+
+// Whether a message for ann alone comes to this step.
+pub fn Point.is_for_ann(self) -> Bool { self is not :second_recipient | :next_message }
+
+// A reply here is to the message, and so to everyone in the batch.
+pub type MessagePoint = Point where it is :sender | :start_of_data | :end_of_data
+
 // What a server does at some point of the conversation.
 pub type Action =
   | say(Text)
@@ -104,6 +123,17 @@ fn FakeServers.deliveries(self) -> List<Delivery> { @inboxes }
 pub fn delivered_to() -> List<Text> { Servers.deliveries().map(each => each.to) }
 
 pub fn reports() -> List<Delivery> { Servers.deliveries().filter(each => each.sender == "") }
+
+// This is for the next connection. Without pipelining, the client waits for each reply, and may
+// stop offering addresses after a refusal.
+pub fn choose_pipelining(is_offered: Bool, prefix: Str = "") {
+  if not is_offered { Servers.script("{prefix}EHLO", :say("250 hello")) }
+}
+
+// This is for the next connection too.
+pub fn offer_tls(prefix: Str = "") {
+  Servers.script("{prefix}EHLO", :say("250-hello\r\n250 STARTTLS"))
+}
 
 // `prefix` goes in front of each of this server's points.
 pub fn serve(listener: net.Conn, prefix: Str = "") {

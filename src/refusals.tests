@@ -1,6 +1,6 @@
 // What a server's refusal of a recipient leads to, as the relay's users see it.
 import server/scenarios { becomes_true, start_command, wait }
-import ./fake_server { FakeServers, Servers, delivered_to, reports }
+import ./fake_server { FakeServers, Point, Servers, choose_pipelining, delivered_to, reports }
 import ./scene {
   blocked_addresses, idle_at_full_speed, run_worker, send_everything, start_worker, status, submit,
   with_relay,
@@ -134,20 +134,12 @@ type Reader = known | unknown
 type Readers = List<Reader> where 1 <= it.size <= 12
 type Limit = Int where 1 <= it <= 4
 
-table LateStep  | point: Str {
-  start_of_data | "DATA"
-  end_of_data   | "."
-}
-
-// Without pipelining, the client stops offering addresses once it has heard some of these replies.
-fn choose_pipelining(is_offered: Bool) {
-  if not is_offered { Servers.script("EHLO", :say("250 hello")) }
-}
+type LatePoint = Point where it is :start_of_data | :end_of_data
 
 test "however a batch is split, each reader gets one copy or is reported, and none waits" (
   readers: Readers,
   limit: Limit?,
-  late_limits: List<(LateStep, Limit)>,
+  late_limits: List<(LatePoint, Limit)>,
   too_many: TooMany,
   has_pipelining: Bool,
 ) {
@@ -155,7 +147,7 @@ test "however a batch is split, each reader gets one copy or is reported, and no
     choose_pipelining(has_pipelining)
     if limit is some(count) { Servers.limit_recipients(count, too_many.reply) }
     for (step, count) in late_limits {
-      Servers.limit_recipients_at(step.point, count, too_many.reply)
+      Servers.limit_recipients_at(step.key, count, too_many.reply)
     }
 
     to = List.filled_by(readers.size, index => "{readers[index]}{index}@a.test")

@@ -3,7 +3,9 @@ import settings
 import system { FakeDisk }
 import ./address { Address }
 import ./answer { Answer }
-import ./fake_server { Action, Delivery, FakeServers, Servers, delivered_to }
+import ./fake_server {
+  Action, Delivery, FakeServers, Point, Servers, choose_pipelining, delivered_to,
+}
 import ./outcome { Outcome }
 import ./spool { Stored }
 
@@ -147,18 +149,6 @@ test "every host name that the config allows can begin a session" {
   if Hostname.of(hostname) is some(allowed) {
     expect open_session(letter_to(["ann@a.test"]), allowed) succeeds
   }
-}
-
-table Point        | key: Str {
-  greeting         | "greeting"
-  hello            | "EHLO"
-  reset            | "RSET"
-  sender           | "MAIL shop@home.test"
-  first_recipient  | "RCPT ann@a.test"
-  second_recipient | "RCPT bo@a.test"
-  next_message     | "RCPT cy@a.test"
-  start_of_data    | "DATA"
-  end_of_data      | "."
 }
 
 table Oddity   | reply: Str {
@@ -322,7 +312,7 @@ test "each address is answered by its own reply as it was sent, wherever it stan
   sayings: Sayings,
   has_pipelining: Bool,
 ) {
-  if not has_pipelining { Servers.script("EHLO", :say("250 hello")) }
+  choose_pipelining(has_pipelining)
   to = List.filled_by(sayings.size, index => Address("user{index}@a.test"))
   for index, said in sayings { Servers.script("RCPT {to[index]}", :say(said.reply)) }
 
@@ -343,7 +333,7 @@ test "a late too many splits the batch if two were accepted, and other refusals 
 ) {
   reply = each("421 4.5.3 Bye", "451 4.5.3 Greylisted", "530 Too many recipients", "552 5.5.3 No")
   Servers.script(each("DATA", "."), :say(reply))
-  if not has_pipelining { Servers.script("EHLO", :say("250 hello")) }
+  choose_pipelining(has_pipelining)
   others = List.filled_by(sayings.size, index => Address("user{index}@a.test"))
   for index, said in sayings { Servers.script("RCPT {others[index]}", :say(said.reply)) }
   Servers.script("RCPT last@a.test", :say("452 4.5.3 enough"))
@@ -377,7 +367,7 @@ test "too many doesn't split a batch that it ends before DATA" {
     ("RCPT cy@a.test", "421 4.5.3 Bye", Answer.try_later("421 4.5.3 Bye")),
   )
 
-  if each(false, true) { Servers.script("EHLO", :say("250 hello")) }
+  choose_pipelining(each(true, false))
   Servers.script(point, :say(reply))
   expect send_with(["ann@a.test", "bo@a.test", "cy@a.test"], _ => {})
     == :answered(List.filled(3, expected))
@@ -411,15 +401,10 @@ table LaterWords | text: Str                       | hint: Hint {
   gray           | "GRAYLISTING in action"         | :named
 }
 
-table MailStep  | key: Str {
-  sender        | "MAIL shop@home.test"
-  recipient     | "RCPT ann@a.test"
-  start_of_data | "DATA"
-  end_of_data   | "."
-}
+type MailPoint = Point where it.is_for_ann() and not it.is_before_mail
 
 test "a temporary refusal is greylisting if it says so, or is a 450 or 451 4.7.1 try again later" (
-  point: MailStep,
+  point: MailPoint,
   words: LaterWords,
 ) {
   (code, status) = (each(LaterCode.all), each(LaterStatus.all))

@@ -2,7 +2,7 @@ import io
 import server/scenarios {
   becomes_true, main_host, move_clock, read_file, remove_file, run_command, wait, write_file,
 }
-import ./fake_server { Action, Delivery, FakeServers, Servers, delivered_to, reports }
+import ./fake_server { Action, Delivery, FakeServers, Servers, delivered_to, offer_tls, reports }
 import ./scene { files_in, run_worker, send_everything, start_worker, submit, with_relay }
 
 with scenarios, Servers = FakeServers.new()
@@ -384,7 +384,7 @@ test "mail waits while a lookup fails, or a domain's server has a private addres
 
 test "a server whose TLS is broken still gets its mail" {
   with_relay(() => {
-    for _ in 0..2 { Servers.script("EHLO", :say("250-hello\r\n250 STARTTLS")) }
+    for _ in 0..2 { offer_tls() }
     Servers.script("STARTTLS", each(Action.say("454 not now"), Action.say("220 go"), Action.drop))
     _ = submit("receipt", "Paid", ["ann@a.test"])
     _ = start_worker()
@@ -395,7 +395,7 @@ test "a server whose TLS is broken still gets its mail" {
 
 test "a server that insists on TLS gets its mail once its TLS works again" {
   with_relay(() => {
-    Servers.script("EHLO", :say("250-hello\r\n250 STARTTLS"))
+    offer_tls()
     Servers.script("STARTTLS", :drop)
     Servers.script("MAIL shop@home.test", :say("530 5.7.0 Must issue a STARTTLS command first"))
     _ = submit("receipt", "Paid", ["ann@a.test"])
@@ -409,14 +409,14 @@ test "when TLS fails, only a demand for TLS is retried, and a refusal makes the 
   point = each("MAIL shop@home.test", "RCPT ann@a.test", "DATA", ".")
   (reply, is_retried) = each(("530 5.7.0 Use TLS", true), ("554 5.7.1 No", false))
   with_relay(() => {
-    Servers.script("EHLO", :say("250-hello\r\n250 STARTTLS"))
+    offer_tls()
     Servers.script("STARTTLS", trouble)
     Servers.script(point, :say(reply))
     _ = submit("receipt", "Paid", ["ann@a.test"])
     _ = start_worker()
     wait(10s)
 
-    Servers.script("EHLO", :say("250-hello\r\n250 STARTTLS"))
+    offer_tls()
     _ = submit("receipt", "Paid", ["bo@a.test"])
     wait(2m)
     expect Servers.times_heard("STARTTLS") == 2 and delivered_to().has("bo@a.test")
