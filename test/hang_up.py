@@ -5,9 +5,14 @@ import sys
 
 sys.dont_write_bytecode = True
 import relay
-from smtp_server import Server
+from smtp_server import HangUp, Server
 
-world, home = Server(refuse=lambda verb, _: verb == "body" and "552 5.3.4 Too big"), Server()
+
+def hangs_up_at(name, reply):
+    return Server(lambda step: HangUp(reply) if step.name == name else None)
+
+
+world, home = hangs_up_at("body", "552 5.3.4 Too big"), Server()
 relay.configure({"a.test": world.address, "home.test": home.address})
 
 # The size decides which write fails: none, the final dot, or part of the body.
@@ -21,7 +26,7 @@ assert all(b"ann@a.test: 552 5.3.4 Too big" in report.text for report in home.me
 assert subprocess.check_output(relay.COMMAND + ["status"]) == b"messages: 0 new, 0 queued\n"
 
 # The other commands have been pipelined behind MAIL, and get no reply.
-world = Server(refuse=lambda verb, _: verb == "MAIL" and "550 5.7.1 Sender refused", is_abrupt=True)
+world = hangs_up_at("MAIL", "550 5.7.1 Sender refused")
 home, backup = Server(), Server()
 relay.configure({"a.test": world.address, "home.test": home.address}, backup=backup.address)
 readers = [f"user{number}@a.test" for number in range(1000)]

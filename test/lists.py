@@ -17,14 +17,14 @@ def run(*words):
     return ran.stdout.decode().splitlines()
 
 
-def answer(address):
-    offered.append(address)
-    released.wait()
-    return "250 ok"
+def hold_recipients(step):
+    if step.name == "RCPT":
+        offered.append(step.address)
+        released.wait()
 
 
 offered, released = [], threading.Event()
-world, home = Server(answer), Server()
+world, home = Server(hold_recipients), Server()
 relay.configure({"a.test": world.address, "home.test": home.address})
 
 readers = [f"user{number:05}@a.test" for number in range(20_000)]

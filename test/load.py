@@ -14,14 +14,13 @@ unknown = set(readers[::997])
 tried = []
 
 
-def answer(address):
-    if address in unknown:
-        tried.append(address)
+def refuse_unknown(step):
+    if step.name == "RCPT" and step.address in unknown:
+        tried.append(step.address)
         return "550 5.1.1 unknown"
-    return "250 ok"
 
 
-world, home = Server(answer), Server()
+world, home = Server(refuse_unknown), Server()
 relay.configure({f"d{number}.test": world.address for number in range(50)} | {"home.test": home.address})
 
 # A kill loses nobody and repeats nobody. Those who were cut off at the last moment are reported.

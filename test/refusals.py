@@ -10,17 +10,28 @@ from smtp_server import Server
 size = int(sys.argv[1]) if len(sys.argv) > 1 else 20_000
 readers = [f"user{number}@a.test" for number in range(size)]
 full = set(readers[7::50])
+too_many = "550 5.5.3 Too many recipients"
+
+
+def limit_recipients(step):
+    if step.name == "RCPT" and step.accepted == 50:
+        return too_many
+    if step.name == "RCPT" and step.address in full:
+        return "552 5.2.2 Mailbox full"
+    if step.name == "." and late_limit and step.accepted > late_limit:
+        late_refusals.append(step.accepted)
+        return too_many
+
 
 for late_limit in (None, 20):
-    world = Server(lambda address: "552 5.2.2 Mailbox full" if address in full else "250 ok",
-                   limit=50, late_limit=late_limit)
-    home = Server()
+    late_refusals = []
+    world, home = Server(limit_recipients), Server()
     relay.configure({"a.test": world.address, "home.test": home.address})
     relay.submit("newsletter", readers)
     relay.send_everything()
 
     assert world.copies() == {to: 1 for to in readers if to not in full}
-    assert len(world.late_refusals) < 20
+    assert len(late_refusals) < 20 and bool(late_refusals) == bool(late_limit)
     assert len(home.messages) == 1
     assert home.messages[0].text.count(b"@a.test: 552 5.2.2 Mailbox full") == len(full)
     with open("log") as log:

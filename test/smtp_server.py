@@ -3,24 +3,25 @@ import collections
 import socketserver
 import threading
 
+# Where a conversation has got to. `name` is a command's verb, "body" for the message's first line or
+# "." for its last. `accepted` is how many recipients the server has taken for this message.
+Step = collections.namedtuple("Step", "name address accepted is_secured")
+
+# Closes the connection, after this reply if there is one.
+HangUp = collections.namedtuple("HangUp", "reply", defaults=[None])
+
+Message = collections.namedtuple("Message", "sender to text is_secured")
+
 
 class Server(socketserver.ThreadingTCPServer):
     daemon_threads = True
     request_queue_size = 256
 
-    def __init__(self, answer=lambda address: "250 ok", tls=None, limit=None, refuse=None,
-                 late_limit=None, hang_up_at=None, is_abrupt=False):
-        """`answer` gives the reply to each RCPT. `tls` is an SSLContext, to offer STARTTLS.
-        `limit` is how many recipients it takes on one message. `refuse` is given each command's
-        verb and whether TLS is on, and may return a reply to turn it down with. For "body",
-        that comes partway through the message, and the server then hangs up. A message for more than
-        `late_limit` recipients is refused once it has been read. It hangs up without a word when it
-        reads the verb `hang_up_at`, which may be "body" too. If it `is_abrupt`, it hangs up after any
-        reply from `refuse`."""
+    def __init__(self, script=lambda step: None, tls=None):
+        """`script` is given each Step, and returns None to go on as usual, a refusal or a HangUp.
+        `tls` is an SSLContext, to offer STARTTLS."""
         super().__init__(("127.0.0.1", 0), Conversation)
-        self.answer, self.tls, self.limit, self.refuse = answer, tls, limit, refuse
-        self.late_limit, self.late_refusals = late_limit, []
-        self.hang_up_at, self.is_abrupt = hang_up_at, is_abrupt
+        self.script, self.tls = script, tls
         self.address = f"127.0.0.1:{self.server_address[1]}"
         self.messages = []
         self.connections = 0
@@ -29,9 +30,6 @@ class Server(socketserver.ThreadingTCPServer):
     def copies(self):
         """How many messages each address has been sent."""
         return collections.Counter(to for message in self.messages for to in message.to)
-
-
-Message = collections.namedtuple("Message", "sender to text is_secured")
 
 
 class Conversation(socketserver.StreamRequestHandler):
@@ -45,60 +43,56 @@ class Conversation(socketserver.StreamRequestHandler):
         try:
             self.converse()
         except OSError:
-            pass  # The relay hung up, or was killed.
+            pass  # One side hung up, or the relay was killed.
+
+    def is_refused(self, name, address=""):
+        """Does what the script says for this step."""
+        action = self.server.script(Step(name, address, len(self.to), self.is_secured))
+        if isinstance(action, HangUp):
+            if action.reply:
+                self.say(action.reply)
+            raise ConnectionError
+        if action:
+            self.say(action)
+        return bool(action)
 
     def converse(self):
-        sender, to, is_secured = None, [], False
+        self.sender, self.to, self.is_secured = None, [], False
         self.say("220 ready")
         while line := self.rfile.readline().decode():
             verb, address = line.split()[0], line.partition("<")[2].partition(">")[0]
-            if verb == self.server.hang_up_at:
-                return
-            if self.server.refuse and (refusal := self.server.refuse(verb, is_secured)):
-                self.say(refusal)
-                if self.server.is_abrupt:
-                    return
-            elif verb == "EHLO":
-                offer = "250-STARTTLS\r\n" if self.server.tls and not is_secured else ""
+            if self.is_refused(verb, address):
+                continue
+            if verb == "EHLO":
+                offer = "250-STARTTLS\r\n" if self.server.tls and not self.is_secured else ""
                 self.say(f"250-hello\r\n{offer}250 PIPELINING")
             elif verb == "STARTTLS":
                 self.say("220 go")
                 self.request = self.server.tls.wrap_socket(self.request, server_side=True)
                 self.setup()
-                is_secured = True
+                self.is_secured = True
             elif verb in ("MAIL", "RSET"):
-                sender, to = address, []
+                self.sender, self.to = address, []
                 self.say("250 ok")
-            elif verb == "RCPT" and len(to) == self.server.limit:
-                self.say("550 5.5.3 Too many recipients")
             elif verb == "RCPT":
-                reply = self.server.answer(address)
-                if reply.startswith("2"):
-                    to.append(address)
-                self.say(reply)
-            elif verb == "DATA" and to:
+                self.to.append(address)
+                self.say("250 ok")
+            elif verb == "DATA" and self.to:
                 self.say("354 go")
-                if self.server.hang_up_at == "body":
-                    return self.rfile.readline()
-                if self.server.refuse and (refusal := self.server.refuse("body", is_secured)):
-                    self.rfile.readline()
-                    return self.say(refusal)
-                text = self.read_message()
-                if self.server.late_limit and len(to) > self.server.late_limit:
-                    self.server.late_refusals.append(len(to))
-                    self.say("550 5.5.3 Too many recipients")
-                    continue
-                self.server.messages.append(Message(sender, to, text, is_secured))
-                self.say("250 queued")
+                self.receive_message()
             elif verb == "QUIT":
                 return self.say("221 bye")
             else:
                 self.say("503 5.5.1 out of order")
 
-    def read_message(self):
-        lines = []
+    def receive_message(self):
+        lines, has_refused = [], False
         while (line := self.rfile.readline()) != b".\r\n":
             if not line:
                 raise ConnectionError
+            if not lines:
+                has_refused = self.is_refused("body")
             lines.append(line.removeprefix(b"."))
-        return b"".join(lines)
+        if not (has_refused or self.is_refused(".")):
+            self.server.messages.append(Message(self.sender, self.to, b"".join(lines), self.is_secured))
+            self.say("250 queued")

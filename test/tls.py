@@ -32,9 +32,9 @@ assert secure.connections <= 3
 assert [message.is_secured for message in broken.messages] == [False] * 10
 
 
-def refuses_once(step, reply):
+def refuses_once(where, reply):
     replies = iter([reply])
-    return Server(tls=context, refuse=lambda *heard: heard == step and next(replies, None))
+    return Server(lambda step: next(replies, None) if (step.name, step.is_secured) == where else None, context)
 
 
 # A refusal before MAIL doesn't cost the mail its TLS, unless it's TLS that was refused.
