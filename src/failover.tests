@@ -1,10 +1,13 @@
 // The backup server, as the relay's users see it.
-import net
 import tasks
 import server/scenarios { becomes_true, run_command, wait, write_file }
+import ./backup_scene {
+  backup_down, backup_lines, backup_up, configure, configure_without_home, domain_down, domain_up,
+  with_server_at, write_config,
+}
 import ./fake_server {
-  Action, Delivery, FakeServers, MessagePoint, Point, Servers, choose_pipelining, delivered_to,
-  offer_tls, reports,
+  Action, Delivery, FakeServers, MessagePoint, Objection, Point, Said, Servers, choose_pipelining,
+  delivered_to, offer_tls, reports,
 }
 import ./scene {
   blocked_listing, idle_at_full_speed, listen, run_worker, send_everything, start_worker, status,
@@ -12,39 +15,6 @@ import ./scene {
 }
 
 with scenarios, Servers = FakeServers.new()
-
-const domain_up = 2525
-const backup_up = 2600
-
-// Nothing listens at these, unless a test does.
-const domain_down = 2526
-const backup_down = 2601
-
-fn write_config(fields: Str, resolver: Int = 1) {
-  start = "\"hostname\": \"relay.home.test\", \"resolver\": \"127.0.0.1:{resolver}\""
-  write_file("relay.json", "\{{start}, {fields}}\n")
-}
-
-// The arguments are ports. `domain` is that of a.test's server.
-fn configure(domain: Int, backup: Int = backup_up, resolver: Int = 53) {
-  routes = "\"a.test\": \"127.0.0.1:{domain}\", \"home.test\": \"127.0.0.1:{domain_up}\""
-  write_config("\"backup\": \"127.0.0.1:{backup}\", \"routes\": \{{routes}}", resolver)
-}
-
-// A report then has nowhere to go, and opens no connection.
-fn configure_without_home(domain: Int) {
-  routes = "\"a.test\": \"127.0.0.1:{domain}\""
-  write_config("\"backup\": \"127.0.0.1:{backup_up}\", \"routes\": \{{routes}}", resolver: 53)
-}
-
-fn backup_lines(log: Str) -> List<Text> {
-  log.lines().filter(line => line.contains("using the backup")).map(line => Text(line))
-}
-
-fn with_server_at(port: net.Port, scene: fn()) {
-  listener = listen(port)
-  tasks.cancel_when(scene, () => fake_server.serve(listener))
-}
 
 test "the config may name a backup" {
   with_relay(() => {
@@ -261,36 +231,6 @@ test "a report goes to the backup too, with no sender" {
 
     // The two domains shared a connection.
     expect Servers.times_heard("backup greeting") == 1
-  })
-}
-
-test "an idle connection that was closed isn't a failure, at the domain or at the backup" {
-  with_relay(() => {
-    (port, prefix) = each((domain_up, ""), (domain_down, "backup "))
-    configure(port)
-    Servers.script("{prefix}RSET", each(Action.drop, Action.say("421 idle")))
-    _ = submit("receipt", "Paid", ["ann@a.test"])
-    _ = start_worker()
-    wait(10s)
-    _ = submit("receipt", "Paid", ["bo@a.test"])
-    expect becomes_true(1s, () => delivered_to() == ["ann@a.test", "bo@a.test"])
-    expect Servers.times_heard("{prefix}greeting") == 2 and Servers.times_heard("{prefix}.") == 2
-  })
-}
-
-test "failed TLS is tried in the clear, at the domain and at the backup" {
-  with_relay(() => {
-    (port, prefix) = each((domain_up, ""), (domain_down, "backup "))
-    configure(port)
-    for _ in 0..2 { offer_tls(prefix) }
-    Servers.script(
-      "{prefix}STARTTLS",
-      each(Action.say("454 not now"), Action.say("220 go"), Action.drop),
-    )
-    _ = submit("receipt", "Paid", ["ann@a.test"])
-    worker = start_worker()
-    expect becomes_true(30s, () => delivered_to() == ["ann@a.test"])
-    expect Servers.times_heard("{prefix}.") == 1 and not worker.stderr().contains("unavailable")
   })
 }
 
@@ -519,15 +459,6 @@ test "a refusal of an earlier message's sender doesn't keep the next from the ba
   })
 }
 
-table Said | reply: Str {
-  yes      | "250 ok"
-  later    | "451 4.7.0 Later"
-  unknown  | "550 5.1.1 No such user"
-  policy   | "554 5.7.1 Not allowed"
-  plain_no | "550 Unrouteable address"
-  null_mx  | "556 5.1.10 Null MX"
-}
-
 // What each server says to one address, if it's asked.
 data Person { at_domain: Said, at_backup: Said }
 type People = List<Person> where 1 <= it.size <= 5
@@ -613,38 +544,6 @@ test "whatever each server says, a batch ends as a plain model of the rules says
     expect Servers.offered_to_backup() == offered
     expect delivered_to().filter(each => each != "shop@home.test") == delivered
     expect blocked_listing() == listing and status().contains("one per") == is_slowed
-  })
-}
-
-type Sayings = List<Said> where 1 <= it.size <= 3
-type Objection = Said where it is not :yes
-
-test "a connection is kept just if it delivered to somebody, or nobody in the batch exists" (
-  sayings: Sayings,
-  objection: (MessagePoint, Objection)?,
-  is_backup: Bool,
-  has_pipelining: Bool,
-) {
-  is_delivered = objection is none and sayings.has(:yes)
-  are_all_unknown = objection is not some((:sender, _))
-    and sayings.all(said => said is :unknown or (said is :plain_no | :null_mx and not is_backup))
-
-  with_relay(() => {
-    (port, prefix) = if is_backup { (domain_down, "backup ") } else { (domain_up, "") }
-    configure_without_home(port)
-    choose_pipelining(has_pipelining, prefix)
-    if objection is some((step, said)) { Servers.script(prefix + step.key, :say(said.reply)) }
-    to = List.filled_by(sayings.size, index => "user{index}@a.test")
-    for index, said in sayings { Servers.script("{prefix}RCPT {to[index]}", :say(said.reply)) }
-
-    _ = submit("receipt", "First", to.map(each => each[..]))
-    _ = start_worker()
-    wait(10s)
-    _ = submit("receipt", "Second", ["last@a.test"])
-    wait(1s)
-    expect Servers.times_heard("{prefix}RCPT last@a.test") == 1
-    expect Servers.times_heard("{prefix}greeting")
-      == if is_delivered or are_all_unknown { 1 } else { 2 }
   })
 }
 

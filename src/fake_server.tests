@@ -22,6 +22,18 @@ pub fn Point.is_for_ann(self) -> Bool { self is not :second_recipient | :next_me
 // A reply here is to the message, and so to everyone in the batch.
 pub type MessagePoint = Point where it is :sender | :start_of_data | :end_of_data
 
+// Replies for the tests to draw from.
+pub table Said | reply: Str {
+  yes          | "250 ok"
+  later        | "451 4.7.0 Later"
+  unknown      | "550 5.1.1 No such user"
+  policy       | "554 5.7.1 Not allowed"
+  plain_no     | "550 Unrouteable address"
+  null_mx      | "556 5.1.10 Null MX"
+}
+
+pub type Objection = Said where it is not :yes
+
 // What a server does at some point of the conversation.
 pub type Action =
   | say(Text)

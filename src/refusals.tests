@@ -199,38 +199,6 @@ test "a domain that greylists after the message is slowed, but not stalled" {
   })
 }
 
-test "a newsletter gets past a server that takes ten messages on each connection" {
-  set_time_limit(300s)
-  (verb, reply) = each(
-    ("MAIL", "451 4.7.0 Too many messages in this session, please reconnect"),
-    ("RCPT", "452 4.5.3 Too many recipients in this session"),
-  )
-
-  with_relay(() => {
-    Servers.limit_messages_at(verb, 10, reply)
-    readers = List.filled_by(5000, number => "user{number}@a.test")
-    _ = submit("newsletter", "News", readers.map(reader => reader[..]))
-    expect start_command("{run_worker} --until-empty").wait_for_exit(5m) == 0
-    expect delivered_to().sorted() == readers.sorted()
-  })
-}
-
-test "a connection that's used up fails only the receipt that finds that out" {
-  with_relay(() => {
-    reply = "552 4.3.1 Session size exceeds fixed maximum session size"
-    Servers.limit_messages_at("MAIL", 10, reply)
-    _ = start_worker()
-    for number in 1..=30 {
-      _ = submit("receipt", "Paid", ["user{number}@a.test"])
-      wait(1s)
-    }
-
-    expect delivered_to().count(to => to.starts_with("user")) == 28
-    [first, second] = reports() else panic("there should be two reports")
-    expect first.text.contains("user11@a.test: 552") and second.text.contains("user22@a.test: 552")
-  })
-}
-
 test "a newsletter gets past greylisting that only says to try again later" {
   set_time_limit(120s)
   with_relay(() => {

@@ -293,20 +293,20 @@ test "a refusal blocks the address unless its codes or its words blame something
 }
 
 // What a server may say to one address, apart from "too many".
-table Said    | reply: Str {
-  yes         | "250 ok"
-  unusual_yes | "299 fine"
-  later       | "450 4.7.0 later"
-  no_storage  | "452 insufficient storage"
-  full_today  | "452 4.2.2 Mailbox full"
-  full        | "552 5.2.2 Mailbox full"
-  plainly     | "552 Mailbox full"
-  too_big     | "552 5.3.4 Message too big"
-  no_sender   | "550 Sender verify failed"
-  unknown     | "550 5.1.1 unknown"
+table RcptReply | reply: Str {
+  yes           | "250 ok"
+  unusual_yes   | "299 fine"
+  later         | "450 4.7.0 later"
+  no_storage    | "452 insufficient storage"
+  full_today    | "452 4.2.2 Mailbox full"
+  full          | "552 5.2.2 Mailbox full"
+  plainly       | "552 Mailbox full"
+  too_big       | "552 5.3.4 Message too big"
+  no_sender     | "550 Sender verify failed"
+  unknown       | "550 5.1.1 unknown"
 }
 
-type Sayings = List<Said> where 1 <= it.size <= 6
+type Sayings = List<RcptReply> where 1 <= it.size <= 6
 
 test "each address is answered by its own reply as it was sent, wherever it stands" (
   sayings: Sayings,

@@ -2,7 +2,7 @@ import io
 import server/scenarios {
   becomes_true, main_host, move_clock, read_file, remove_file, run_command, wait, write_file,
 }
-import ./fake_server { Action, Delivery, FakeServers, Servers, delivered_to, offer_tls, reports }
+import ./fake_server { Delivery, FakeServers, Servers, delivered_to, reports }
 import ./scene { files_in, run_worker, send_everything, start_worker, submit, with_relay }
 
 with scenarios, Servers = FakeServers.new()
@@ -304,48 +304,6 @@ test "a queued message whose file is removed is reported" {
   })
 }
 
-test "many messages share a domain's three connections, which close once they're idle" {
-  with_relay(() => {
-    for number in 0..20 {
-      _ = submit("receipt", "Order {number}", ["user{number}@a.test"])
-    }
-
-    _ = start_worker()
-    wait(30s)
-    expect delivered_to().size == 20 and Servers.times_heard("greeting") == 3
-    expect Servers.times_heard("QUIT") == 0
-    wait(31s)
-    expect Servers.times_heard("QUIT") == 3
-  })
-}
-
-test "a connection is closed after a refusal, and the next mail gets a new one" {
-  with_relay(() => {
-    Servers.script(each("MAIL shop@home.test", "RCPT ann@a.test", "."), :say("451 later"))
-    _ = submit("receipt", "Paid", ["ann@a.test"])
-    _ = start_worker()
-    wait(10s)
-    expect Servers.times_heard("QUIT") == 1
-    _ = submit("receipt", "Paid", ["bo@a.test"])
-    expect becomes_true(1s, () => delivered_to() == ["bo@a.test"])
-    expect Servers.times_heard("greeting") == 2
-  })
-}
-
-test "a connection that died while it was idle is replaced, without slowing the domain" {
-  with_relay(() => {
-    Servers.script("RSET", each(Action.drop, Action.say("421 idle"), Action.slowly(1h)))
-    _ = submit("receipt", "Paid", ["ann@a.test"])
-    worker = start_worker()
-    wait(10s)
-    _ = submit("receipt", "Paid", ["bo@a.test"])
-    expect becomes_true(21s, () => delivered_to() == ["ann@a.test", "bo@a.test"])
-    expect worker.stderr()
-      .lines()
-      .all(line => line.starts_with("journal:") or line.ends_with("accepted"))
-  })
-}
-
 test "a domain with no route goes to its published servers, one after another" {
   with_relay(() => {
     Servers.script("greeting", :say("421 busy"))
@@ -379,47 +337,5 @@ test "mail waits while a lookup fails, or a domain's server has a private addres
     wait(1m)
     expect Servers.times_heard("greeting") == 0 and files_in("queue").size == 1
     expect worker.stderr().contains("DNS lookup failed") and worker.stderr().contains("127.0.0.2")
-  })
-}
-
-test "a server whose TLS is broken still gets its mail" {
-  with_relay(() => {
-    for _ in 0..2 { offer_tls() }
-    Servers.script("STARTTLS", each(Action.say("454 not now"), Action.say("220 go"), Action.drop))
-    _ = submit("receipt", "Paid", ["ann@a.test"])
-    _ = start_worker()
-    expect becomes_true(30s, () => delivered_to() == ["ann@a.test"])
-    expect Servers.times_heard("STARTTLS") == 1 and Servers.times_heard("greeting") == 2
-  })
-}
-
-test "a server that insists on TLS gets its mail once its TLS works again" {
-  with_relay(() => {
-    offer_tls()
-    Servers.script("STARTTLS", :drop)
-    Servers.script("MAIL shop@home.test", :say("530 5.7.0 Must issue a STARTTLS command first"))
-    _ = submit("receipt", "Paid", ["ann@a.test"])
-    send_everything()
-    expect delivered_to() == ["ann@a.test"]
-  })
-}
-
-test "when TLS fails, only a demand for TLS is retried, and a refusal makes the next batch try TLS" {
-  trouble = each(Action.say("454 not now"), Action.say("220 go"), Action.drop)
-  point = each("MAIL shop@home.test", "RCPT ann@a.test", "DATA", ".")
-  (reply, is_retried) = each(("530 5.7.0 Use TLS", true), ("554 5.7.1 No", false))
-  with_relay(() => {
-    offer_tls()
-    Servers.script("STARTTLS", trouble)
-    Servers.script(point, :say(reply))
-    _ = submit("receipt", "Paid", ["ann@a.test"])
-    _ = start_worker()
-    wait(10s)
-
-    offer_tls()
-    _ = submit("receipt", "Paid", ["bo@a.test"])
-    wait(2m)
-    expect Servers.times_heard("STARTTLS") == 2 and delivered_to().has("bo@a.test")
-    expect delivered_to().has("ann@a.test") == is_retried and reports().is_empty() == is_retried
   })
 }
