@@ -136,6 +136,12 @@ pub fn delivered_to() -> List<Text> { Servers.deliveries().map(each => each.to) 
 
 pub fn reports() -> List<Delivery> { Servers.deliveries().filter(each => each.sender == "") }
 
+// The one report, without the line breaks that its encoding added.
+pub fn only_report() -> Text {
+  [report] = reports() else panic("there should be one report")
+  report.text.replace("=\n", "")
+}
+
 // This is for the next connection. Without pipelining, the client waits for each reply, and may
 // stop offering addresses after a refusal.
 pub fn choose_pipelining(is_offered: Bool, prefix: Str = "") {

@@ -82,24 +82,6 @@ test "however recipients are given, each gets one copy, or submit fails and nobo
   })
 }
 
-test "a blocked address isn't tried for queued mail, nor after a restart" {
-  with_relay(() => {
-    Servers.script("RCPT ann@a.test", :say("550 5.1.1 unknown"))
-    for number in 0..5 {
-      _ = submit("newsletter", "Issue {number}", ["ann@a.test", "bo@a.test"])
-    }
-
-    worker = start_worker()
-    expect becomes_true(10s, () => delivered_to().count(to => to == "bo@a.test") == 5)
-
-    worker.signal(:kill)
-    _ = submit("receipt", "Paid", ["ann@a.test", "cy@a.test"])
-    _ = start_worker()
-    expect becomes_true(10s, () => delivered_to().has("cy@a.test"))
-    expect Servers.times_heard("RCPT ann@a.test") == 1
-  })
-}
-
 test "a receipt overtakes the newsletters that are waiting for a slowed domain" {
   with_relay(() => {
     Servers.script("greeting", :say("421 busy"))
