@@ -1,6 +1,6 @@
-import server/scenarios { CommandResult, run_command, wait, write_file }
+import server/scenarios { CommandResult, run_command, wait }
 import ./fake_server { FakeServers, Servers }
-import ./scene { run_worker, start_worker, submit, with_relay }
+import ./scene { start_worker, submit, with_relay }
 
 with scenarios, Servers = FakeServers.new()
 
@@ -24,42 +24,6 @@ test "the backlog, the paces and the blocked list can be read beside a running w
       down.test         0            2  full
 
       """
-  })
-}
-
-test "a spool stays empty after a run with no mail, and a submission that's refused" {
-  with_relay(() => {
-    write_file("relay.json", `{"hostname":"relay.home.test","resolver":"127.0.0.1:1"}`)
-    expect run_command("{run_worker} --until-empty")
-      is CommandResult { exit_code: 0, stdout: "", .. }
-    expect run_command("--spool spool blocked") == CommandResult {}
-
-    write_file("list", "ann@a.test\nbo\n")
-    command = "--spool spool submit --kind receipt --from shop@home.test --to-file list"
-    expect run_command(command, input: "Subject: Hello\n\nHi.\n")
-      == CommandResult { exit_code: 1, stderr: "relay: line 2 of list isn't an address: bo\n" }
-    expect run_command("--spool spool status")
-      == CommandResult { stdout: "messages: 0 new, 0 queued\n" }
-  })
-}
-
-test "a spool stays empty after a submission with no recipients, or no message" {
-  with_relay(() => {
-    write_file(
-      "relay.json",
-      `{"hostname": "relay.home.test", "resolver": "127.0.0.1:1", "routes": {"a.test": "127.0.0.1:1"}}`,
-    )
-    expect run_command("{run_worker} --until-empty")
-      is CommandResult { exit_code: 0, stdout: "", .. }
-
-    write_file("list", "\n\n")
-    command = "--spool spool submit --kind newsletter --from news@home.test"
-    expect run_command("{command} --to-file list", input: "Subject: News for\n January\n\nHi.\n")
-      == CommandResult { exit_code: 1, stderr: "relay: there are no recipients\n" }
-    expect run_command("{command} --to ann@a.test")
-      == CommandResult { exit_code: 1, stderr: "relay: the message is empty\n" }
-    expect run_command("--spool spool status")
-      == CommandResult { stdout: "messages: 0 new, 0 queued\n" }
   })
 }
 

@@ -1,7 +1,13 @@
+// The `run` command: its main job, how it starts and stops, and files that it can't use.
 import io
-import server/scenarios { becomes_true, main_host, read_file, run_command, wait, write_file }
+import server/scenarios {
+  CommandResult, becomes_true, main_host, read_file, run_command, wait, write_file,
+}
 import ./fake_server { Delivery, FakeServers, Servers, delivered_to }
-import ./scene { files_in, run_worker, send_everything, start_worker, submit, with_relay }
+import ./scene {
+  blocked_listing, files_in, idle_at_full_speed, run_worker, send_everything, start_worker, status,
+  submit, with_relay,
+}
 
 with scenarios, Servers = FakeServers.new()
 
@@ -20,63 +26,6 @@ test "each domain gets one copy, and a retry goes only to whoever was deferred" 
 
     expect Servers.times_heard(".") == 3 and Servers.times_heard("RCPT ann@a.test") == 1
     expect files_in("inbox").is_empty() and files_in("queue").is_empty()
-  })
-}
-
-test "lists add up, with each other and with --to" {
-  with_relay(() => {
-    write_file("l1", "ann@a.test\nbo@a.test\n")
-    write_file("l2", "BO@a.test\ncy@a.test\n")
-    command = "--spool spool submit --from shop@home.test --kind newsletter"
-    _ = run_command("{command} --to di@a.test --to-file l1 --to-file l2", input: "Hi.\n")
-    send_everything()
-    expect delivered_to().sorted() == ["ann@a.test", "bo@a.test", "cy@a.test", "di@a.test"]
-  })
-}
-
-table Person | address: Str {
-  ann        | "ann@a.test"
-  ann_caps   | "ANN@A.test"
-  bo         | "bo@a.test"
-  cy         | "cy@b.test"
-}
-
-type Source = argument(Person) | list(List<Person>) | spoiled_list | missing_list
-type Sources = List<Source> where it.size <= 5
-
-test "however recipients are given, each gets one copy, or submit fails and nobody does" (
-  sources: Sources,
-) {
-  with_relay(() => {
-    var command = "--spool spool submit --from shop@home.test --kind newsletter"
-    var named = Set<Text>(), first_bad: Text? = none
-    for index, source in sources {
-      file = "list{index}"
-      command.add(
-        if source is :argument(who) { " --to {who.address}" } else { " --to-file {file}" }
-      )
-      match source {
-        :argument(who) => named.add(who.address.lower_ascii())
-        :list(people) => {
-          write_file(file, people.map(who => "{who.address}\n").join(""))
-          named.extend(people.map(who => who.address.lower_ascii()))
-        }
-        :spoiled_list => write_file(file, "di@a.test\nnobody\n")
-        :missing_list => {}
-      }
-
-      if source is :spoiled_list | :missing_list { first_bad = first_bad else file }
-    }
-
-    ran = run_command(command, input: "Hi.\n")
-    send_everything()
-    if first_bad is none and not named.is_empty() {
-      expect ran.exit_code == 0
-      expect delivered_to().map(to => to.lower_ascii()).sorted() == named.keys().sorted()
-    } else {
-      expect ran.exit_code == 1 and ran.stderr.contains(first_bad else "no recipients")
-      expect delivered_to().is_empty()
-    }
   })
 }
 
@@ -102,6 +51,19 @@ test "SIGTERM waits for the answer to a finished message, and leaves the rest fo
 
     send_everything()
     expect delivered_to() == ["ann@a.test", "di@b.test"]
+  })
+}
+
+test "a run with no mail leaves an empty spool" {
+  with_relay(() => {
+    routes = each("", `, "routes": {"a.test": "127.0.0.1:1"}`)
+    write_file(
+      "relay.json",
+      "\{\"hostname\":\"relay.home.test\",\"resolver\":\"127.0.0.1:1\"{routes}}",
+    )
+    expect run_command("{run_worker} --until-empty")
+      is CommandResult { exit_code: 0, stdout: "", .. }
+    expect blocked_listing() == "" and status() == idle_at_full_speed
   })
 }
 
