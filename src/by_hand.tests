@@ -81,6 +81,15 @@ test "a reason has up to 200 bytes, isn't blank, and has no control character" {
   })
 }
 
+test "a blank reason is named, and so is the spool that it didn't create" {
+  with_tool(() => {
+    refused = run_on_spool("unsubscribe --reason '  ' ann@a.test")
+    expect refused.exit_code == 2 and refused.stdout == "" and refused.stderr.contains("blank")
+    listed = run_on_spool("unsubscribed")
+    expect listed.exit_code == 1 and listed.stdout == "" and listed.stderr.contains("inbox")
+  })
+}
+
 test "changes apply in the order that they were made, even if the clock is set back" {
   with_tool(() => {
     for round in 0..6 {

@@ -184,6 +184,27 @@ test "a damaged change stops the mail until it's removed, and later changes stil
   })
 }
 
+test "a message that an earlier build submitted obeys a block, and its report is kept" {
+  with_relay(() => {
+    write_file("relay.json", `{"hostname": "relay.home.test", "resolver": "127.0.0.1:1"}`)
+    envelope = `{"sender":"shop@home.test","kind":"receipt","recipients":["Ann@a.test"]}`
+    write_file("spool/inbox/{old_id}", "73\n{envelope}\nSubject: Paid\n\nThank you.\n")
+    expect output_of("block --reason 'closed account' ann@a.test shop@home.test") == ""
+    expect output_of("status") == "messages: 1 new, 0 queued\n"
+
+    ran = run_command("{run_worker} --until-empty")
+    expect ran.exit_code == 0 and ran.stdout == "" and ran.stderr.contains("undelivered")
+    [id] = files_in("undelivered") else panic("one file should be kept")
+    expect read_file("spool/undelivered/{id}") is some(kept)
+      and kept.contains("{blocked_heading}\r\n  Ann@a.test: closed account")
+    expect output_of("blocked") == "ann@a.test closed account\nshop@home.test closed account\n"
+
+    write_file("spool/changes/last", "junk\n")
+    stopped = run_command("{run_worker} --until-empty")
+    expect stopped.exit_code == 1 and stopped.stdout == "" and stopped.stderr.contains("damaged")
+  })
+}
+
 // The relay wrote this before it had these commands. Its one message, queued at `old_time`, was
 // refused for ann, put off for bo and accepted for cy.
 const old_journal = """

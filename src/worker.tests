@@ -6,7 +6,7 @@ import server/scenarios {
 import ./fake_server { Delivery, FakeServers, Servers, delivered_to }
 import ./scene {
   blocked_listing, files_in, idle_at_full_speed, run_worker, send_everything, start_worker, status,
-  submit, with_relay,
+  submit, with_relay, with_tool,
 }
 
 with scenarios, Servers = FakeServers.new()
@@ -78,6 +78,17 @@ test "a second worker refuses to start, and so does one with a bad config" {
       `{"hostname": "relay.test", "resolver": "dns:53", "routes": {"a.test": "nowhere"}}`,
     )
     expect run_command(run_worker).stderr.contains("must be HOST:PORT")
+  })
+}
+
+test "a route that isn't HOST:PORT is named, and the worker doesn't start" {
+  with_tool(() => {
+    write_file(
+      "relay.json",
+      `{"hostname": "relay.home.test", "resolver": "127.0.0.1:1", "routes": {"a.test": "nowhere"}}`,
+    )
+    ran = run_command("{run_worker} --until-empty")
+    expect ran.exit_code == 1 and ran.stdout == "" and ran.stderr.contains("routes")
   })
 }
 
