@@ -6,30 +6,46 @@ address on a blocked list. Receipts go ahead of newsletters, and unsubscribed ad
 newsletters. Once a message's last recipient is settled, or after five days, its sender is mailed
 one report of whoever it didn't reach.
 
-## Running it
+## Sending a first message
 
-`stet build` writes the program to tmp/main, which is called `relay` below. It needs the TLS helper
-that's written beside it. Give it a config:
+Run this from the top of the project. It builds the relay, starts a small Python mail server that
+stands in for example.org, queues a receipt and sends it.
 
-    cat > relay.json <<'END'
-    {
-      "hostname": "relay.example.com",
-      "resolver": "127.0.0.53:53",
-      "routes": {"example.com": "127.0.0.1:2525", "example.org": "127.0.0.1:2525"}
-    }
-    END
+```sh
+stet build
+cd tmp
+python3 ../test/print_mail.py 2525 &
+sleep 1
 
-`hostname` is what the relay calls itself. A domain in `routes` goes to that server. Any other goes
-to its MX servers, which are looked up at `resolver` over TCP and have to have public addresses.
-The config may also name a [backup server](#the-backup-server).
+cat > relay.json <<'END'
+{
+  "hostname": "relay.example.com",
+  "resolver": "127.0.0.53:53",
+  "routes": {"example.org": "127.0.0.1:2525"}
+}
+END
 
-    printf 'From: shop@example.com\nSubject: Your receipt\n\nThank you.\n' > receipt.eml
-    relay --spool spool submit --kind receipt --from shop@example.com \
-      --to ann@example.org --to bo@example.org receipt.eml
-    relay --spool spool status
-    relay --spool spool run --config relay.json --until-empty
-    relay --spool spool block --reason "old bounce list" cy@example.org
-    relay --spool spool blocked
+printf 'From: shop@example.com\nSubject: Your receipt\n\nThank you.\n' > receipt.eml
+./main --spool spool submit --kind receipt --from shop@example.com \
+  --to ann@example.org --to bo@example.org receipt.eml
+./main --spool spool run --config relay.json --until-empty
+wait
+```
+
+The relay logs both addresses as accepted, and the server prints what it got:
+
+```text
+Mail from shop@example.com for ann@example.org, bo@example.org:
+From: shop@example.com
+Subject: Your receipt
+
+Thank you.
+```
+
+The program is tmp/main, and it needs the TLS helper that's built beside it. `--spool` names the
+folder where it keeps the mail and its records. In the config, `hostname` is what the relay calls
+itself. A domain in `routes` goes to that server. Any other goes to its own mail servers, which are
+looked up at `resolver` over TCP and have to have public addresses.
 
 | Command | What it does |
 |-|-|

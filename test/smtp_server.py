@@ -1,4 +1,4 @@
-"""A receiving mail server for the scripts, on a free loopback port. It ends with its script."""
+"""A receiving mail server for the scripts, on a loopback port. It ends with its script."""
 import collections
 import socketserver
 import threading
@@ -17,10 +17,10 @@ class Server(socketserver.ThreadingTCPServer):
     daemon_threads = True
     request_queue_size = 256
 
-    def __init__(self, script=lambda step: None, tls=None):
+    def __init__(self, script=lambda step: None, tls=None, port=0):
         """`script` is given each Step, and returns None to go on as usual, a refusal or a HangUp.
-        `tls` is an SSLContext, to offer STARTTLS."""
-        super().__init__(("127.0.0.1", 0), Conversation)
+        `tls` is an SSLContext, to offer STARTTLS. Port 0 is any free one."""
+        super().__init__(("127.0.0.1", port), Conversation)
         self.script, self.tls = script, tls
         self.address = f"127.0.0.1:{self.server_address[1]}"
         self.messages = []
