@@ -69,9 +69,6 @@ A server may only take so much on one connection. So after a batch that it deliv
 connection is closed, even the backup's, unless every address in it was refused as "no such person".
 The refusal still counts, so a permanent one fails the batch that finds a connection used up.
 
-Nothing but the relay may change the contents of the spool's files. A message's file doesn't record
-its length, so if something cuts it short after its envelope, the rest is sent as if it were whole.
-
 ## The backup server
 
 With `"backup": "HOST:PORT"` in the config, a batch goes to that server at once if its domain's
@@ -158,6 +155,27 @@ code is 5.1.1, and nor does one that the server didn't finish. One with a single
 with hundreds of lines, can't be read at all. That's a "try later" for its whole batch, or if it
 answers the finished message, is reported as unconfirmed.
 
+## Known limits
+
+- If a server hangs up just after it has asked for the message (its 354), or partway through a short
+  one, the delivery can be reported as unconfirmed. It isn't retried, or offered to the backup.
+- If spool/journal is damaged or removed, the worker carries on, and people get second copies. A
+  message's file that something has cut short is sent as if it were whole. So let nothing but the
+  relay change the spool.
+- After failed TLS, a reply such as `550 TLS encryption required` blocks the address. More generally,
+  a server that blames the sender in unusual words can get a good address blocked.
+- A few addresses that are always deferred slow their whole domain. So does greylisting in unusual
+  words, and retries may then come hours late.
+- The relay waits only 30 seconds for a final answer when it's stopping, and then leaves those
+  deliveries unconfirmed. It also waits only 30 seconds for a server that stops reading.
+- A server that hangs costs each batch a timeout before the backup is tried: 10 seconds to connect,
+  or 5 minutes for a reply. That can hold receipts up for minutes.
+- The backup has no limit of its own on connections, so it may get up to 100 at once. A domain that
+  allows only two is sent to slowly, since the relay keeps going back to three.
+- A batch that has started may still go to somebody who has just been blocked, even by the backup.
+- A report that's too large for the sender's server is only logged, and kept in spool/undelivered.
+- The worker can stop for lack of open files. A limit of 256 was too few, and 1,024 was enough.
+
 ## What's proved
 
 The proofs are about the ledger, which is the relay's record of each recipient, and the batches that
@@ -167,7 +185,7 @@ and not that mail does get sent.
 Two jobs that the rules below depend on are only tested. One is working out what happened on a
 connection: what the server said, and whether it refused, broke off or may have the message. The
 other is passing that on unchanged, to the backup and to the ledger. A slip in either could give a
-second copy, or take mail round a refusal. REVIEWS.md has cases where the first goes wrong.
+second copy, or take mail round a refusal.
 
 **Nobody gets a message twice.**
 - A queued message has each address of its envelope once, ignoring case and nothing else.
