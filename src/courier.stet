@@ -43,7 +43,7 @@ fn deliver(batch: Batch, files: Spool, setup: Config) -> Outcome {
   }
 
   // The backup gets one try, and only after an outage at the domain's own servers.
-  claim fall_back.calls.size <= 1
+  claim fall_back.calls.size <= 1 and offer.calls.size <= 2
   claim before fall_back(_, failure, at_domain, _, _, _) {
     any offer(_, letter, _) returned attempt {
       letter.destination == :domain(batch.domain)
