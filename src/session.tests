@@ -208,8 +208,7 @@ fn send_and_check(edit session: Session, letter: Letter) {
   }
 }
 
-// The parts that a permanent refusal is drawn from, each with what NOTES.md and README.md say of
-// it.
+// The parts that a permanent refusal is drawn from, each with what NOTES.md says of it.
 table Code    | digits: Str | may_block: Bool {
   unavailable | "550"       | true
   not_local   | "551"       | true
@@ -373,7 +372,7 @@ test "too many doesn't split a batch that it ends before DATA" {
     == :answered(List.filled(3, expected))
 }
 
-// The parts that a temporary refusal is drawn from, each with what README.md says of it.
+// The parts that a temporary refusal is drawn from, each with what NOTES.md says of it.
 table LaterCode | digits: Str | may_greylist: Bool {
   busy          | "450"       | true
   aborted       | "451"       | true
