@@ -161,11 +161,7 @@ fn Dispatcher.fail_all_ruled_out(edit self, group: Group) {
   claim @keeps_places(old self)
     and every pick in group.ruled_out { @is_placed(group.id, pick.position) }
 
-  for pick in group.ruled_out {
-    invariant @keeps_batches(old self) and @keeps_lines(old self) and @changes_nobody_out(old self)
-
-    @fail_ruled_out(group.id, pick.position)
-  }
+  for pick in group.ruled_out { @fail_ruled_out(group.id, pick.position) }
 }
 
 // Notes who is about to be given the whole message. Once that's saved, a restart won't retry them.
@@ -208,6 +204,8 @@ pub fn Dispatcher.settle(edit self, batch: Batch, outcome: Outcome, now: Moment)
 
   for index, pick in batch.picks {
     invariant @keeps_paces(old self) and @keeps_messages(old self)
+
+    // Each answer frees its own mailbox before it can block it.
     invariant @has_blocked_nobody_busy(old self)
     invariant every done in 0..index { @has_recorded(batch, outcome, done) }
 
